@@ -1,0 +1,87 @@
+// A center's rooms, with their age limits and staffing, as the rooms server describes them.
+import json { Json }
+import time { Date }
+import ./calendar { Weekday, age_in_months, days_after, weekday_of }
+
+// These ranges are far beyond any real daycare's, and only keep nonsense out of the arithmetic.
+pub type Headcount = Int where 0 <= it <= 10_000
+pub type Months = Int where 0 <= it <= 216
+pub type LeewayWeeks = Int where 0 <= it <= 104
+
+pub data Center { id: Text, name: Text, leeway: Leeway, closed: List<Date> = [], rooms: List<Room> }
+
+// How long before or after reaching an age limit a child may change rooms.
+pub data Leeway { early_weeks: LeewayWeeks, late_weeks: LeewayWeeks }
+
+pub data Room {
+  id: Text,
+  ages: Ages,
+  capacity: Headcount,
+  children_per_adult: Headcount,
+  staffing: List<Staffing>,
+}
+
+// A child is of these ages from the day they're `from_months` old until they're `under_months` old.
+pub data Ages { from_months: Months, under_months: Months }
+  where from_months < under_months, "from_months must be less than under_months"
+
+// The adults in a room from Monday to Friday. It holds until a later entry takes over.
+pub data Staffing { from: Date, adults: [Headcount; 5] }
+
+pub Center is Json
+
+// A room has no adults before its staffing begins, or on a weekend.
+pub fn Room.adults_on(self, date: Date) -> Headcount {
+  weekday = weekday_of(date) else return 0
+  current = @staffing.filter(entry => entry.from <= date).max_by(entry => entry.from) else return 0
+  current.adults[Int(weekday)]
+}
+
+// Returns the most children that the room may have on that day.
+pub fn Room.places_on(self, date: Date) -> Int {
+  min(@capacity, @adults_on(date) * @children_per_adult)
+}
+
+// Returns the rooms' different ages, youngest first. These are the stages that a child goes
+// through, and each may have several rooms.
+pub fn Center.stages(self) -> List<Ages> {
+  var stages = @rooms.map(room => room.ages)
+  stages.sort_by(ages => (ages.from_months, ages.under_months))
+  stages.dedup()
+  stages
+}
+
+// Whether a child may have moved up to these ages by the week of `monday`.
+pub fn Leeway.is_old_enough(self, ages: Ages, born: Date, monday: Date) -> Bool {
+  age_in_months(born, days_after(monday, 7 * @early_weeks)) >= ages.from_months
+}
+
+// Whether a child has to have moved up from these ages by the week of `monday`.
+pub fn Leeway.is_too_old(self, ages: Ages, born: Date, monday: Date) -> Bool {
+  age_in_months(born, days_after(monday, -7 * @late_weeks)) >= ages.under_months
+}
+
+// Returns why the center can't be projected, or none if it can.
+pub fn Center.defect(self) -> Text? {
+  if @rooms.is_empty() { return "it has no rooms" }
+  for room in @rooms {
+    if @rooms.count(other => other.id == room.id) > 1 { return "room {room.id} is listed twice" }
+    if Set.of(room.staffing.map(entry => entry.from)).size < room.staffing.size {
+      return "room {room.id} has two staffing entries from the same day"
+    }
+  }
+
+  stages = @stages()
+  for at in 1..stages.size {
+    (younger, older) = (stages[at - 1], stages[at])
+    if older.from_months > younger.under_months {
+      return "no room takes children of {younger.under_months} months"
+    }
+
+    if older.under_months < younger.under_months {
+      return "one room's ages lie inside another's, so it's unclear which way is up"
+    }
+  }
+
+  none
+}

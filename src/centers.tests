@@ -1,0 +1,45 @@
+import ./samples { date, elm, room }
+
+test "a room's places follow its capacity and the staffing that's in force" {
+  babies = Room {
+    ..room("babies", 0, 12, 10),
+    children_per_adult: 4,
+    staffing: [
+      Staffing { from: date("2027-03-10"), adults: [1, 1, 1, 1, 0] },
+      Staffing { from: date("2027-03-01"), adults: [2, 3, 2, 2, 2] },
+    ],
+  }
+
+  expect babies.places_on(date("2027-02-26")) == 0
+  expect babies.places_on(date("2027-03-01")) == 8
+  expect babies.places_on(date("2027-03-06")) == 0
+  expect babies.places_on(date("2027-03-09")) == 10
+  expect babies.places_on(date("2027-03-10")) == 4
+  expect babies.places_on(date("2031-03-07")) == 0
+}
+
+test "leeway is counted from the day that a child reaches the age limit" {
+  leeway = Leeway { early_weeks: 2, late_weeks: 1 }
+  (babies, toddlers) = (room("a", 0, 12, 1).ages, room("b", 12, 24, 1).ages)
+  expect leeway.is_old_enough(toddlers, date("2026-03-15"), date("2027-03-01"))
+  expect not leeway.is_old_enough(toddlers, date("2026-03-16"), date("2027-03-01"))
+  expect leeway.is_too_old(babies, date("2026-03-15"), date("2027-03-22"))
+  expect not leeway.is_too_old(babies, date("2026-03-16"), date("2027-03-22"))
+}
+
+test "rooms for the same ages are one stage, and stages may overlap" {
+  center = elm([room("b", 12, 36, 1), room("a", 0, 18, 1), room("c", 12, 36, 1)])
+  expect center.stages().map(ages => Int(ages.from_months)) == [0, 12]
+  expect center.defect() is none
+}
+
+test "rooms that don't form a ladder are a defect" {
+  babies = room("a", 0, 12, 1)
+  expect elm([]).defect() == "it has no rooms"
+  expect elm([babies, babies]).defect() == "room a is listed twice"
+  expect elm([babies, room("b", 13, 24, 1)]).defect() == "no room takes children of 12 months"
+  expect elm([babies, room("b", 3, 9, 1)]).defect()
+    == "one room's ages lie inside another's, so it's unclear which way is up"
+  expect elm([Room { ..babies, staffing: babies.staffing + babies.staffing }]).defect()
+    == "room a has two staffing entries from the same day"
+}

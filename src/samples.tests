@@ -1,0 +1,20 @@
+// Values that the tests of several modules share.
+import time { Date }
+import ./centers { Ages, Center, Headcount, Leeway, LeewayWeeks, Months, Room, Staffing }
+
+pub fn date(text: Str) -> Date { Date.parse(text) else panic("a test's date is valid") }
+
+// Only its capacity limits this room.
+pub fn room(id: Str, from_months: Months, under_months: Months, capacity: Headcount) -> Room {
+  Room {
+    id,
+    ages: Ages { from_months, under_months },
+    capacity,
+    children_per_adult: 100,
+    staffing: [Staffing { from: date("2020-01-01"), adults: [1; 5] }],
+  }
+}
+
+pub fn elm(rooms: [Room], early_weeks: LeewayWeeks = 0, late_weeks: LeewayWeeks = 0) -> Center {
+  Center { id: "elm", name: "Elm Street", leeway: Leeway { early_weeks, late_weeks }, rooms }
+}
