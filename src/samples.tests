@@ -1,5 +1,7 @@
 // Values that the tests of several modules share.
 import time { Date }
+import ./calendar { Weekday }
+import ./children { Booking }
 import ./centers { Ages, Center, Headcount, Leeway, LeewayWeeks, Months, Room, Staffing }
 
 pub fn date(text: Str) -> Date { Date.parse(text) else panic("a test's date is valid") }
@@ -17,4 +19,8 @@ pub fn room(id: Str, from_months: Months, under_months: Months, capacity: Headco
 
 pub fn elm(rooms: [Room], early_weeks: LeewayWeeks = 0, late_weeks: LeewayWeeks = 0) -> Center {
   Center { id: "elm", name: "Elm Street", leeway: Leeway { early_weeks, late_weeks }, rooms }
+}
+
+pub fn booking(center: Str, days: [Weekday], first_day: Str) -> Booking {
+  Booking { center, days, first_day: date(first_day) }
 }

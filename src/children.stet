@@ -1,0 +1,84 @@
+// The children who are enrolled or have been promised a start, and where each one is on a day.
+import json { Json }
+import time { Date }
+import ./calendar { Weekday, age_in_months, falls_on }
+
+// The bookings are the child's at every center of the chain.
+pub data Child { id: Text, born: Date, bookings: List<Booking> }
+
+// An enrollment or a promised start. The two bind a center equally, so they aren't told apart.
+pub data Booking {
+  center: Text,
+  days: List<Weekday>,
+  first_day: Date,
+  last_day: Date? = none,
+  room: Text? = none,
+  transfer_from: Text? = none,  // This ends the child's earlier bookings at that center.
+}
+
+pub Child is Json
+
+// A child can be promised a start before the birth, but not long before.
+pub fn is_plausible_birth(born: Date, today: Date) -> Bool { age_in_months(born, today) >= -12 }
+
+fn Booking.replaces(self, earlier: Booking) -> Bool {
+  @transfer_from == earlier.center and earlier.first_day < @first_day
+}
+
+fn Child.has_ended(self, booking: Booking, date: Date) -> Bool {
+  if booking.last_day is some(last_day) and last_day < date { return true }
+  @bookings.any(other => other.first_day <= date and other.replaces(booking))
+}
+
+fn Child.is_booked(self, booking: Booking, date: Date) -> Bool {
+  booking.first_day <= date and falls_on(date, booking.days) and not @has_ended(booking, date)
+}
+
+// Returns the one booking that the child uses on that day. Where bookings overlap, as they do while
+// a family gives notice, it's the one that began last.
+pub fn Child.booking_on(self, date: Date) -> read Booking? {
+  var latest: Size? = none
+  for at, booking in @bookings {
+    if not @is_booked(booking, date) { continue }
+    if latest is some(best) and booking.first_day <= @bookings[best].first_day { continue }
+    latest = at
+  }
+
+  @bookings[try latest]
+}
+
+// Returns the room that the child is in today at that center, or else is going to start in.
+pub fn Child.present_room(self, center: Str, today: Date) -> Text? {
+  named = @bookings.filter(booking => {
+    booking.center == center and booking.room is not none and not @has_ended(booking, today)
+  })
+
+  begun = named.filter(booking => booking.first_day <= today)
+  if begun.max_by(booking => booking.first_day) is some(booking) { return booking.room }
+  named.min_by(booking => booking.first_day)?.room
+}
+
+// Returns why it's unclear where the child will be, or none if it's clear.
+pub fn Child.defect(self, today: Date) -> Text? {
+  if not is_plausible_birth(@born, today) { return "child {@id} is born over a year from now" }
+  for booking in @bookings {
+    if booking.last_day is some(last_day) and last_day < booking.first_day {
+      return "child {@id} has a booking that ends before it begins"
+    }
+
+    // A guess could give away the place at the center where the child does turn up.
+    if @bookings.any(other => @is_tie(booking, other, today)) {
+      return "child {@id} starts at two centers on {booking.first_day}, for the same weekday"
+    }
+  }
+
+  none
+}
+
+fn Child.is_tie(self, one: Booking, other: Booking, today: Date) -> Bool {
+  one.center != other.center
+    and one.first_day == other.first_day
+    and one.days.any(weekday => other.days.has(weekday))
+    and not @has_ended(one, today)
+    and not @has_ended(other, today)
+}

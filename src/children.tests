@@ -1,0 +1,75 @@
+import ./calendar { days_after }
+import ./samples { booking, date }
+
+fn child_with(bookings: [Booking]) -> Child {
+  Child { id: "c1", born: date("2026-01-01"), bookings }
+}
+
+// Shows where the child is from Monday to Friday.
+fn week_of(child: Child, monday: Str) -> Text {
+  List
+    .filled_by(5, offset => {
+      Text(child.booking_on(days_after(date(monday), offset))?.center else "-")
+    })
+    .join(" ")
+}
+
+test "a booking covers its weekdays from its first day to its last" {
+  child = child_with([
+    Booking { ..booking("elm", [:mon, :wed, :fri], "2027-03-03"), last_day: date("2027-03-10") },
+  ])
+  expect week_of(child, "2027-03-01") == "- - elm - elm"
+  expect week_of(child, "2027-03-08") == "elm - elm - -"
+}
+
+test "a transfer ends the old booking on every weekday, in either order of the list" {
+  enrolled = booking("elm", [:mon, :wed, :thu], "2026-09-01")
+  promised = Booking { ..booking("oak", [:wed, :fri], "2027-03-03"), transfer_from: "elm" }
+  child = child_with(if each(true, false) { [enrolled, promised] } else { [promised, enrolled] })
+  expect week_of(child, "2027-02-22") == "elm - elm elm -"
+  expect week_of(child, "2027-03-01") == "elm - oak - oak"
+  expect week_of(child, "2027-03-08") == "- - oak - oak"
+}
+
+test "without a transfer, the later booking takes only the days that the two share" {
+  child = child_with([
+    booking("elm", [:mon, :wed], "2026-09-01"),
+    booking("oak", [:wed, :fri], "2027-03-01"),
+  ])
+  expect week_of(child, "2027-03-01") == "elm - oak - oak"
+}
+
+test "a child can transfer away and back" {
+  child = child_with([
+    booking("elm", [:mon], "2026-09-01"),
+    Booking { ..booking("oak", [:tue], "2027-03-01"), transfer_from: "elm" },
+    Booking { ..booking("elm", [:wed], "2027-03-08"), transfer_from: "oak" },
+  ])
+  expect week_of(child, "2027-03-01") == "- oak - - -"
+  expect week_of(child, "2027-03-08") == "- - elm - -"
+}
+
+test "the present room is the latest that has begun, or else the next to begin" {
+  child = child_with([
+    Booking { ..booking("elm", [:mon], "2027-06-01"), room: "c" },
+    Booking { ..booking("elm", [:mon], "2026-09-01"), room: "a" },
+    Booking { ..booking("elm", [:mon], "2027-01-01"), room: "b", last_day: date("2027-03-31") },
+  ])
+  expect child.present_room("elm", date("2026-08-01")) == "a"
+  expect child.present_room("elm", date("2027-03-01")) == "b"
+  expect child.present_room("elm", date("2027-06-01")) == "c"
+  expect child.present_room("oak", date("2027-03-01")) is none
+}
+
+test "records that leave it unclear where a child will be are defects" {
+  today = date("2027-03-01")
+  at_elm = booking("elm", [:mon, :tue], "2027-04-05")
+  expect child_with([at_elm, booking("oak", [:wed], "2027-04-05")]).defect(today) is none
+  expect child_with([at_elm, at_elm]).defect(today) is none
+  expect child_with([at_elm, booking("oak", [:tue], "2027-04-05")]).defect(today)
+    == "child c1 starts at two centers on 2027-04-05, for the same weekday"
+  expect child_with([Booking { ..at_elm, last_day: date("2027-04-04") }]).defect(today)
+    == "child c1 has a booking that ends before it begins"
+  expect Child { ..child_with([]), born: date("2028-03-02") }.defect(today)
+    == "child c1 is born over a year from now"
+}
