@@ -42,6 +42,19 @@ pub fn Room.places_on(self, date: Date) -> Int {
   min(@capacity, @adults_on(date) * @children_per_adult)
 }
 
+// Whether going from this room to the other is a move up.
+pub fn Room.is_below(self, other: Room) -> Bool {
+  (@ages.from_months, @ages.under_months) < (other.ages.from_months, other.ages.under_months)
+}
+
+pub fn Center.find_room(self, id: Str) -> Size? { @rooms.find_where(room => room.id == id) }
+
+// Whether a child is too old for every room on that day. Leeway doesn't apply to leaving.
+pub fn Center.is_outgrown(self, born: Date, date: Date) -> Bool {
+  age = age_in_months(born, date)
+  @rooms.all(room => age >= room.ages.under_months)
+}
+
 // Returns the rooms' different ages, youngest first. These are the stages that a child goes
 // through, and each may have several rooms.
 pub fn Center.stages(self) -> List<Ages> {

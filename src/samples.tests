@@ -1,7 +1,7 @@
 // Values that the tests of several modules share.
 import time { Date }
 import ./calendar { Weekday }
-import ./children { Booking }
+import ./children { Booking, Child }
 import ./centers { Ages, Center, Headcount, Leeway, LeewayWeeks, Months, Room, Staffing }
 
 pub fn date(text: Str) -> Date { Date.parse(text) else panic("a test's date is valid") }
@@ -23,4 +23,17 @@ pub fn elm(rooms: [Room], early_weeks: LeewayWeeks = 0, late_weeks: LeewayWeeks 
 
 pub fn booking(center: Str, days: [Weekday], first_day: Str) -> Booking {
   Booking { center, days, first_day: date(first_day) }
+}
+
+// The child has been at elm since before any test begins.
+pub fn enrolled(id: Str, born: Str, room_id: Str, days: [Weekday] = Weekday.all) -> Child {
+  Child {
+    id,
+    born: date(born),
+    bookings: [Booking { ..booking("elm", days, "2027-01-04"), room: room_id }],
+  }
+}
+
+pub fn promised(id: Str, born: Str, first_day: Str, days: [Weekday] = Weekday.all) -> Child {
+  Child { id, born: date(born), bookings: [booking("elm", days, first_day)] }
 }

@@ -1,0 +1,114 @@
+// One center's coming weeks, and the rules that a plan for them has to keep.
+import time { Date }
+import ./calendar { Week, weeks_from }
+import ./centers { Center, Room }
+import ./children { Booking, Child }
+
+pub data Forecast { center: Center, today: Date, weeks: List<Week>, children: List<Child> }
+
+// `rooms[child][week]` is a room of the center, and all three are positions in the forecast's
+// lists. So children change rooms on Mondays, and are never in two rooms at once.
+pub data Plan { rooms: List<List<Size>> }
+
+// Says why the servers' records for a center can't be projected.
+pub data Defect { reason: Text }
+
+// The forecast runs until the center has been outgrown by all of these children, and by a new one
+// with that date of birth.
+pub fn Forecast.new(
+  center: Center,
+  children: [Child],
+  today: Date,
+  newcomer_born: Date,
+) -> Forecast {
+  if center.defect() is some(reason) { fail Defect { reason } }
+
+  var ids = Set<Text>(), youngest = newcomer_born
+  for child in children {
+    if child.defect(today) is some(reason) { fail Defect { reason } }
+    if ids.has(child.id) { fail Defect { reason: "child {child.id} is listed twice" } }
+    if child.present_room(center.id, today) is some(id) and center.find_room(id) is none {
+      fail Defect { reason: "child {child.id} is in room {id}, which it doesn't have" }
+    }
+
+    ids.add(child.id)
+    if child.born > youngest { youngest = child.born }
+  }
+
+  weeks = weeks_from(today, center.closed, monday => not center.is_outgrown(youngest, monday))
+  Forecast { center, today, weeks, children }
+}
+
+// Whether the child needs a place at this center on that day.
+pub fn Forecast.attends(self, child: Child, date: Date) -> Bool {
+  booking = child.booking_on(date) else return false
+  booking.center == @center.id and not @has_aged_out(child, booking, date)
+}
+
+// A booking with no last day ends when the child outgrows the center. If it was kept or made past
+// that age, nothing says when the child will go, so the place stays theirs.
+fn Forecast.has_aged_out(self, child: Child, booking: Booking, date: Date) -> Bool {
+  booking.last_day is none
+    and @center.is_outgrown(child.born, date)
+    and not @center.is_outgrown(child.born, @today)
+    and not @center.is_outgrown(child.born, booking.first_day)
+}
+
+pub fn Forecast.present_room(self, child: Child) -> Size? {
+  @center.find_room(try child.present_room(@center.id, @today))
+}
+
+// Whether the room's age limits, with the leeway, let the child be in it in the week of `monday`.
+// A child who has been booked is never too young for the youngest room or the one they're already
+// in, and never too old for the oldest.
+fn Forecast.admits(self, room: Room, child: Child, monday: Date) -> Bool {
+  is_old_enough = @center.leeway.is_old_enough(room.ages, child.born, monday)
+    or not @center.rooms.any(other => other.is_below(room))
+    or child.present_room(@center.id, @today) == room.id
+  is_young_enough = not @center.leeway.is_too_old(room.ages, child.born, monday)
+    or not @center.rooms.any(other => room.is_below(other))
+  is_old_enough and is_young_enough
+}
+
+// Whether `path` gives the child a room that admits them in every week, and only moves them up.
+fn Forecast.is_permitted(self, child: Child, path: [Size]) -> Bool {
+  if path.size != @weeks.size { return false }
+
+  var previous = @present_room(child)
+  for week, room in path {
+    if room >= @center.rooms.size { return false }
+    if not @admits(@center.rooms[room], child, @weeks[week].monday) { return false }
+    if previous is some(before) and before != room {
+      if not @center.rooms[before].is_below(@center.rooms[room]) { return false }
+    }
+
+    previous = room
+  }
+
+  true
+}
+
+fn Forecast.is_within_limits(self, plan: Plan, week: Size, date: Date) -> Bool {
+  var headcounts = List.filled(@center.rooms.size, 0)
+  for at, child in @children {
+    if @attends(child, date) { headcounts[plan.rooms[at][week]] += 1 }
+  }
+
+  every at, room in @center.rooms { headcounts[at] <= room.places_on(date) }
+}
+
+// Checks a plan against the servers' records, and takes nothing from the search on trust.
+pub fn Forecast.is_workable(self, plan: Plan) -> Bool {
+  if plan.rooms.size != @children.size { return false }
+  for at, child in @children {
+    if not @is_permitted(child, plan.rooms[at]) { return false }
+  }
+
+  for at, week in @weeks {
+    for date in week.open_days {
+      if not @is_within_limits(plan, at, date) { return false }
+    }
+  }
+
+  true
+}

@@ -1,0 +1,90 @@
+import ./centers { Staffing }
+import ./samples { date, elm, enrolled, promised, room }
+
+fn from_march(center: Center, children: [Child]) -> Forecast {
+  Forecast(center, children, date("2027-03-01"), date("2026-01-01"))
+}
+
+// Whether these paths, which have a digit for each week's room, work for the weeks that they cover.
+fn works(center: Center, children: [Child], paths: [Str]) -> Bool {
+  var forecast = from_march(center, children)
+  forecast.weeks.truncate(paths[0].size)
+  forecast.is_workable(Plan {
+    rooms: paths.map(path => path.bytes.map(digit => Size(digit - '0'))),
+  })
+}
+
+fn two_rooms() -> List<Room> { [room("babies", 0, 12, 1), room("toddlers", 12, 24, 1)] }
+
+test "the forecast runs until the youngest child has outgrown the center" {
+  expect from_march(elm(two_rooms()), []).weeks.last()?.monday == date("2027-12-27")
+  expect from_march(elm(two_rooms()), [promised("a", "2027-06-01", "2027-09-01")]).weeks
+      .last()?.monday
+    == date("2029-05-28")
+}
+
+test "a child leaves on outgrowing the center, unless they're booked past that" {
+  forecast = from_march(elm(two_rooms()), [])
+  var child = enrolled("a", "2025-03-10", "toddlers")
+  expect forecast.attends(child, date("2027-03-09"))
+  expect not forecast.attends(child, date("2027-03-10"))
+
+  child.bookings[0].last_day = date("2027-08-31")
+  expect forecast.attends(child, date("2027-08-31"))
+  expect forecast.attends(enrolled("b", "2025-01-01", "toddlers"), date("2027-12-01"))
+  expect forecast.attends(promised("c", "2025-03-10", "2027-04-05"), date("2027-12-01"))
+}
+
+test "a move has to be within the leeway" {
+  center = elm(two_rooms(), early_weeks: 1, late_weeks: 1)
+  children = [enrolled("a", "2026-03-15", "babies")]
+  expect works(center, children, [each("01111", "00111", "00011")])
+  expect not works(center, children, [each("11111", "00001")])
+}
+
+test "a child is never moved down or sideways, but may stay where they were moved early" {
+  center = elm(two_rooms() + [room("also toddlers", 12, 24, 1)], early_weeks: 4, late_weeks: 4)
+  expect not works(center, [enrolled("a", "2026-03-15", "babies")], [each("010", "012")])
+  expect not works(center, [enrolled("a", "2026-03-15", "toddlers")], [each("001", "222")])
+  expect works(center, [enrolled("a", "2026-09-01", "toddlers")], ["111"])
+}
+
+test "a room can be shared by children who come on different days" {
+  center = elm(two_rooms())
+  first = enrolled("a", "2026-09-01", "babies", [:mon, :tue])
+  expect works(center, [first, enrolled("b", "2026-09-01", "babies", [:wed])], ["00", "00"])
+  expect not works(center, [first, promised("b", "2026-09-01", "2027-03-09")], ["00", "00"])
+}
+
+test "a day without enough adults breaks a plan, unless the center is closed then" {
+  var center = elm(two_rooms())
+  center.rooms[0].staffing.push(Staffing { from: date("2027-03-08"), adults: [1, 1, 0, 1, 1] })
+  children = [enrolled("a", "2026-09-01", "babies")]
+  expect not works(center, children, ["00"])
+
+  center.closed.push(date("2027-03-10"))
+  expect works(center, children, ["00"])
+}
+
+test "a plan has to give every child a real room in every week" {
+  children = [enrolled("a", "2026-09-01", "babies"), enrolled("b", "2026-01-01", "toddlers")]
+  expect works(elm(two_rooms()), children, ["00", "11"])
+  expect not works(elm(two_rooms()), children, ["00"])
+  expect not works(elm(two_rooms()), children, ["00", each("1", "12")])
+}
+
+test "records that don't fit together are refused" {
+  child = enrolled("a", "2026-09-01", "babies")
+  expect from_march(elm([]), []) fails Defect { reason: "it has no rooms" }
+  expect from_march(elm(two_rooms()), [child, child]) fails Defect {
+    reason: "child a is listed twice",
+  }
+
+  expect from_march(elm(two_rooms()), [enrolled("a", "2026-09-01", "attic")]) fails Defect {
+    reason: "child a is in room attic, which it doesn't have",
+  }
+
+  expect from_march(elm(two_rooms()), [promised("a", "9999-01-01", "9999-06-01")]) fails Defect {
+    reason: "child a is born over a year from now",
+  }
+}
