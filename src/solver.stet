@@ -1,0 +1,268 @@
+// Finds yes-or-no choices that meet constraints of the form "at least n of these conditions hold",
+// or shows that there are none. It knows nothing about daycare.
+//
+// The search is conflict-driven clause learning, as in a SAT solver. At each dead end it works out
+// which choices were to blame, and never combines them again. So a crowded week in one year doesn't
+// make it retry all the unrelated moves of another.
+
+// Says that a choice is yes, or that it's no. The code is twice the choice's number, plus 1 for no.
+pub type Condition { code: Size }
+
+// Choice 0 is always yes.
+pub const yes = Condition { code: 0 }
+pub const no = Condition { code: 1 }
+
+pub fn Condition.negated(self) -> Condition { Condition { code: @code ^ 1 } }
+fn Condition.choice(self) -> Size { @code / 2 }
+
+pub type Verdict = solved | impossible | gave_up
+
+// Only the first `needed + 1` conditions are watched, since nothing follows until one of them
+// fails.
+type Constraint { needed: Size, conditions: List<Condition> }
+
+type Choice {
+  guess: Condition,  // What to try first. After the first time, it's what the choice last was.
+  rank: Size,  // Its latest position in the solver's `order`.
+  level: Size = 0,  // How many guesses were in force when it was made.
+  reason: Size? = none,  // The constraint that forced it, or none if it was guessed.
+  is_blamed: Bool = false,  // This is only true while a dead end is being explained.
+}
+
+pub type Solver {
+  choices: List<Choice> = [],
+  is_true: List<Bool> = [],  // By a condition's code. Both sides of an open choice are false.
+  watchers: List<List<Size>> = [],  // By a condition's code, the constraints that watch it.
+  constraints: List<Constraint> = [],
+  is_contradictory: Bool = false,
+  trail: List<Condition> = [],  // What's true, in the order that it became so.
+  propagated: Size = 0,  // How much of the trail has had its consequences drawn.
+  guesses: List<Size> = [],  // Where the guesses are on the trail.
+  order: List<Size> = [],  // Choices are guessed from the end, and go there when they're blamed.
+  open_below: Size = 0,  // No open choice has this rank or a higher one.
+}
+
+const dead_ends_per_restart = 100
+
+pub fn Solver.new() -> Solver {
+  var solver = Solver {}
+  solver.assign(solver.new_choice(guess: true), none)
+  solver
+}
+
+// Returns the condition that a new choice is yes.
+pub fn Solver.new_choice(edit self, guess: Bool) -> Condition {
+  choice = @choices.size
+  condition = Condition { code: 2 * choice }
+  @choices.push(Choice { guess: if guess { condition } else { condition.negated() }, rank: choice })
+  @is_true.grow_by(2, false)
+  @watchers.grow_by(2, [])
+  @order.push(choice)
+  @open_below = @order.size
+  condition
+}
+
+// Once the constraints are solved, this gives the answer.
+pub fn Solver.holds(self, condition: Condition) -> Bool { @is_true[condition.code] }
+
+fn Solver.is_false(self, condition: Condition) -> Bool { @holds(condition.negated()) }
+
+fn Solver.is_open(self, condition: Condition) -> Bool {
+  not @holds(condition) and not @is_false(condition)
+}
+
+// Constraints are added before `solve` is called. None may name a choice twice, apart from the
+// constants `yes` and `no`.
+pub fn Solver.at_least(edit self, count: Int, conditions: [Condition]) {
+  needed = count - conditions.count(condition => @holds(condition))
+  if needed <= 0 { return }
+
+  open = conditions.filter(condition => @is_open(condition))
+  if open.size < needed {
+    @is_contradictory = true
+  } else if open.size == needed {
+    for condition in open { @assign(condition, none) }
+  } else {
+    @watch(Constraint { needed, conditions: open })
+  }
+}
+
+pub fn Solver.at_most(edit self, count: Int, conditions: [Condition]) {
+  @at_least(conditions.size - count, conditions.map(condition => condition.negated()))
+}
+
+pub fn Solver.implies(edit self, premise: Condition, conclusion: Condition) {
+  @at_least(1, [premise.negated(), conclusion])
+}
+
+// Calls after this one may only read the answer.
+pub fn Solver.solve(edit self, max_dead_ends: Size) -> Verdict {
+  if @is_contradictory { return :impossible }
+
+  var dead_ends = 0
+  loop {
+    if @propagate() is some(broken) {
+      if @guesses.is_empty() { return :impossible }
+      if dead_ends == max_dead_ends { return :gave_up }
+
+      dead_ends += 1
+      @learn(@explain(broken))
+      if dead_ends % dead_ends_per_restart == 0 { @restart() }
+    } else {
+      guess = @next_guess() else return :solved
+      @guesses.push(@trail.size)
+      @assign(guess, none)
+    }
+  }
+}
+
+fn Solver.watch(edit self, take constraint: Constraint) {
+  for condition in constraint.conditions[..constraint.needed + 1] {
+    @watchers[condition.code].push(@constraints.size)
+  }
+
+  @constraints.push(constraint)
+}
+
+fn Solver.assign(edit self, condition: Condition, reason: Size?) {
+  edit choice = @choices[condition.choice()]
+  choice.guess = condition
+  choice.level = @guesses.size
+  choice.reason = reason
+  @is_true[condition.code] = true
+  @trail.push(condition)
+}
+
+fn Solver.next_guess(edit self) -> Condition? {
+  while @open_below > 0 {
+    choice = @choices[@order[@open_below - 1]]
+    if @is_open(choice.guess) { return choice.guess }
+    @open_below -= 1
+  }
+
+  none
+}
+
+// Makes every choice that's forced. Returns a constraint that can no longer be met, if it finds
+// one.
+fn Solver.propagate(edit self) -> Size? {
+  while @propagated < @trail.size {
+    failed = @trail[@propagated].negated()
+    @propagated += 1
+    for at in reverse 0..@watchers[failed.code].size {
+      id = @watchers[failed.code][at]
+      if @watch_another(id, failed) {
+        _ = @watchers[failed.code].swap_remove(at)
+      } else if not @force_the_rest(id, failed) {
+        return id
+      }
+    }
+  }
+
+  none
+}
+
+// Returns false if all of the constraint's unwatched conditions have failed too.
+fn Solver.watch_another(edit self, id: Size, failed: Condition) -> Bool {
+  edit constraint = @constraints[id]
+  for spare in constraint.needed + 1..constraint.conditions.size {
+    condition = constraint.conditions[spare]
+    if @is_true[condition.negated().code] { continue }
+
+    watched = constraint.conditions.find(failed) else panic("a constraint has what it watches")
+    constraint.conditions.swap(watched, spare)
+    @watchers[condition.code].push(id)
+    return true
+  }
+
+  false
+}
+
+// Makes the other watched conditions true, or returns false if one of them has failed.
+fn Solver.force_the_rest(edit self, id: Size, failed: Condition) -> Bool {
+  watched = @constraints[id].needed + 1
+  if @constraints[id].conditions[..watched].any(other => other != failed and @is_false(other)) {
+    return false
+  }
+
+  for at in 0..watched {
+    condition = @constraints[id].conditions[at]
+    if @is_open(condition) { @assign(condition, id) }
+  }
+
+  true
+}
+
+// Returns conditions that are all false now, though any solution has one of them. Only the first
+// dates from the latest guess.
+fn Solver.explain(edit self, broken: Size) -> List<Condition> {
+  var earlier = List<Condition>(), blamed = List<Size>()
+  var id = broken, unexplained = 0, at = @trail.size
+  loop {
+    for condition in @constraints[id].conditions {
+      edit choice = @choices[condition.choice()]
+      if choice.is_blamed or choice.level == 0 or not @is_true[condition.negated().code] {
+        continue
+      }
+
+      choice.is_blamed = true
+      blamed.push(condition.choice())
+      if choice.level == @guesses.size { unexplained += 1 } else { earlier.push(condition) }
+    }
+
+    at = @trail[..at].find_last_where(made => @choices[made.choice()].is_blamed)
+      else panic("the latest guess led to the dead end")
+    unexplained -= 1
+    if unexplained == 0 { break }
+    id = @choices[@trail[at].choice()].reason else panic("only a level's first choice is a guess")
+  }
+
+  blamed.sort_by(choice => @choices[choice].rank)
+  for choice in blamed {
+    @choices[choice].is_blamed = false
+    @choices[choice].rank = @order.size
+    @order.push(choice)
+  }
+
+  earlier.sort_by(condition => -@choices[condition.choice()].level)
+  earlier.insert(0, @trail[at].negated())
+  earlier
+}
+
+// Goes back to the first point at which the explanation forces a choice, and makes that choice.
+fn Solver.learn(edit self, take explanation: List<Condition>) {
+  forced = explanation[0]
+  if explanation.size == 1 {
+    @undo_to(0)
+    return @assign(forced, none)
+  }
+
+  @undo_to(@choices[explanation[1].choice()].level)
+  @assign(forced, @constraints.size)
+  @watch(Constraint { needed: 1, conditions: explanation })
+}
+
+// Takes back all but that many guesses.
+fn Solver.undo_to(edit self, level: Size) {
+  kept = @guesses.get(level) else return
+  for condition in @trail[kept..] {
+    @is_true[condition.code] = false
+    @open_below = max(@open_below, @choices[condition.choice()].rank + 1)
+  }
+
+  @trail.truncate(kept)
+  @guesses.truncate(level)
+  @propagated = kept
+}
+
+// Starts again with what's been learned, and drops the entries in `order` that are out of date.
+fn Solver.restart(edit self) {
+  @undo_to(0)
+  for rank, choice in replace(edit @order, []) {
+    if @choices[choice].rank != rank { continue }
+    @choices[choice].rank = @order.size
+    @order.push(choice)
+  }
+
+  @open_below = @order.size
+}

@@ -1,0 +1,66 @@
+import random
+
+// Every pigeon needs a hole of its own.
+fn pigeons_in_holes(pigeons: Size, holes: Size) -> Solver {
+  var solver = Solver(), sits = List<List<Condition>>()
+  for _ in 0..pigeons {
+    row = List.filled_by(holes, _ => solver.new_choice(guess: false))
+    solver.at_least(1, row)
+    sits.push(row)
+  }
+
+  for hole in 0..holes { solver.at_most(1, sits.map(row => row[hole])) }
+  solver
+}
+
+test "it solves what it can, refutes what it can't, and says when it gave up" {
+  expect pigeons_in_holes(8, 8).solve(100_000) == :solved
+  expect pigeons_in_holes(8, 7).solve(100_000) == :impossible
+  expect pigeons_in_holes(8, 7).solve(10) == :gave_up
+}
+
+test "a free choice keeps its guess" {
+  var solver = Solver()
+  (a, b) = (solver.new_choice(guess: true), solver.new_choice(guess: false))
+  solver.at_least(2, [yes, no, yes, a.negated(), b])
+  expect solver.solve(0) == :solved and solver.holds(a) and not solver.holds(b)
+}
+
+// At least `count` of these choices have the value that's beside them.
+data Rule { count: Int, wanted: List<(Int, Bool)> }
+
+fn Rule.is_met(self, value: fn(Int) -> Bool) -> Bool {
+  @wanted.count(((choice, is_yes)) => value(choice) == is_yes) >= @count
+}
+
+test "it agrees with trying every assignment" {
+  var rng = random.new(1), solved = 0
+  numbers = List.filled_by(10, number => number)
+  for _ in 0..1_000 {
+    rules = List.filled_by(rng.between(25, 65), _ => {
+      size = rng.between(3, 7)
+      wanted = rng.sample(numbers, size).map(number => (number, rng.chance(0.5)))
+      Rule { count: rng.between(1, size / 2), wanted }
+    })
+
+    var solver = Solver()
+    choices = numbers.map(_ => solver.new_choice(guess: rng.chance(0.5)))
+    for rule in rules {
+      solver.at_least(rule.count, rule.wanted.map(((at, is_yes)) => if is_yes {
+        choices[at]
+      } else {
+        choices[at].negated()
+      }))
+    }
+
+    if any bits in 0..1 << 10 { rules.all(rule => rule.is_met(at => (bits >> at) % 2 == 1)) } {
+      expect solver.solve(100_000) == :solved
+      expect rules.all(rule => rule.is_met(at => solver.holds(choices[at])))
+      solved += 1
+    } else {
+      expect solver.solve(100_000) == :impossible
+    }
+  }
+
+  expect 200 < solved < 800  // Both answers get plenty of trials.
+}
