@@ -95,6 +95,20 @@ pub fn Solver.implies(edit self, premise: Condition, conclusion: Condition) {
   @at_least(1, [premise.negated(), conclusion])
 }
 
+// Returns a condition that holds whenever all of these do. It may hold at other times too, so it's
+// only of use in `at_most`.
+pub fn Solver.all_of(edit self, conditions: [Condition]) -> Condition {
+  if conditions.has(no) { return no }
+  if conditions.count(condition => condition != yes) <= 1 {
+    return conditions.first_where(condition => condition != yes) else yes
+  }
+
+  guess = conditions.all(condition => @choices[condition.choice()].guess == condition)
+  all = @new_choice(guess)
+  @at_least(1, conditions.map(condition => condition.negated()) + [all])
+  all
+}
+
 // Calls after this one may only read the answer.
 pub fn Solver.solve(edit self, max_dead_ends: Size) -> Verdict {
   if @is_contradictory { return :impossible }

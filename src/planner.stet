@@ -1,0 +1,241 @@
+// Searches for a plan that fits a forecast, by putting its rules to the solver.
+//
+// There are two kinds of choice. One is whether a child has reached a stage, for each week in which
+// the leeway leaves that open. The other is which of a stage's rooms the child uses.
+import ./calendar { age_in_months }
+import ./centers { Ages }
+import ./children { Child }
+import ./forecast { Forecast, Plan }
+import ./solver { Condition, Solver, no, yes }
+
+// This keeps what every search needs, since a center is searched for many different starts.
+pub type Planner {
+  pub readonly forecast: Forecast,
+  stages: List<Stage>,
+  needs: List<Need>,  // One for each of the forecast's children.
+  max_dead_ends: Size,
+}
+
+type Stage { ages: Ages, rooms: List<Size> }
+
+type Need {
+  attendance: List<u8>,   // By week. Bit n is set if the child comes on that week's nth open day.
+  windows: List<Window>,  // By stage.
+  present_room: Size?,
+  first_try: List<Size>,  // By week, the room that the search tries first.
+}
+
+// The child can't have reached the stage before week `earliest`, and has to have by week `latest`.
+type Window { earliest: Size, latest: Size }
+
+pub type Search = found(Plan) | impossible | gave_up
+
+pub fn Planner.new(forecast: Forecast, max_dead_ends: Size) -> Planner {
+  var stages = forecast.center.stages().map(ages => Stage { ages, rooms: [] })
+  for edit stage in stages {
+    for at, room in forecast.center.rooms {
+      if room.ages == stage.ages { stage.rooms.push(at) }
+    }
+  }
+
+  var planner = Planner { forecast, stages, needs: [], max_dead_ends }
+  for child in forecast.children { planner.needs.push(planner.next_need(child)) }
+  planner
+}
+
+pub fn Planner.add(edit self, child: Child) {
+  @needs.push(@next_need(child))
+  @forecast.children.push(child)
+}
+
+// Has later searches begin from this plan, which then usually needs only a few changes.
+pub fn Planner.start_from(edit self, plan: Plan) {
+  for at, path in plan.rooms { @needs[at].first_try = path }
+}
+
+fn Planner.next_need(self, child: Child) -> Need {
+  weeks = @forecast.weeks
+  leeway = @forecast.center.leeway
+  present_room = @forecast.present_room(child)
+  present_stage =
+    @stages.find_where(stage => present_room is some(room) and stage.rooms.has(room)) else 0
+
+  windows = List.filled_by(@stages.size, stage => {
+    if stage <= present_stage { return Window { earliest: 0, latest: 0 } }
+    (below, ages) = (@stages[stage - 1].ages, @stages[stage].ages)
+    Window {
+      earliest: weeks.partition_point(
+        week => not leeway.is_old_enough(ages, child.born, week.monday)
+      ),
+      latest: weeks.partition_point(week => not leeway.is_too_old(below, child.born, week.monday)),
+    }
+  })
+
+  // The first try uses no leeway, and deals the children out among a stage's rooms.
+  first_try = weeks.map(week => {
+    age = age_in_months(child.born, week.monday)
+    due = @stages.find_last_where(stage => stage.ages.from_months <= age) else 0
+    if due <= present_stage and present_room is some(room) { return room }
+    @stages[due].rooms[@needs.size % @stages[due].rooms.size]
+  })
+
+  attendance = weeks.map(week => {
+    var days = u8(0)
+    for day, date in week.open_days {
+      if @forecast.attends(child, date) { days |= 1 << day }
+    }
+
+    days
+  })
+
+  Need { attendance, windows, present_room, first_try }
+}
+
+fn Need.attends(self, week: Size, day: Size) -> Bool { (@attendance[week] >> day) & 1 == 1 }
+
+// Looks for a plan that keeps the rooms within their limits for that many weeks.
+pub fn Planner.search(self, week_count: Size) -> Search {
+  var solver = Solver()
+  paths = @needs.map(need => @new_path(edit solver, need))
+  for week in 0..week_count {
+    spans = @needs.map(need => need.span(week))
+    @limit_stages(edit solver, paths, spans, week)
+    for stage in 0..@stages.size {
+      if @stages[stage].rooms.size > 1 { @limit_rooms(edit solver, paths, spans, week, stage) }
+    }
+  }
+
+  match solver.solve(@max_dead_ends) {
+    :solved => :found(Plan { rooms: paths.map(path => @chosen_rooms(solver, path)) })
+    :impossible => :impossible
+    :gave_up => :gave_up
+  }
+}
+
+// The lowest and the highest stage that a child can be in, in one week.
+type Span { lowest: Size, highest: Size }
+
+fn Need.span(self, week: Size) -> Span {
+  Span {
+    lowest: @windows[1..].count(window => window.latest <= week),
+    highest: @windows[1..].count(window => window.earliest <= week),
+  }
+}
+
+// The solver's choices for one child.
+type ChildPath {
+  moves: List<Move>,           // By stage.
+  uses_room: List<Condition>,  // By room: whether it's the child's while they're in its stage.
+}
+
+// Whether the child has reached a stage, for each week of its window.
+type Move { earliest: Size, is_made: List<Condition> }
+
+fn ChildPath.has_reached(self, stage: Size, week: Size) -> Condition {
+  move = @moves.get(stage) else return no
+  if week < move.earliest { no } else { move.is_made.get(week - move.earliest) else yes }
+}
+
+fn Planner.new_path(self, edit solver: Solver, need: Need) -> ChildPath {
+  rooms = @forecast.center.rooms
+  var path = ChildPath { moves: [], uses_room: List.filled(rooms.size, no) }
+  for at, stage in @stages {
+    window = need.windows[at]
+    var is_made = List<Condition>()
+    for week in window.earliest..window.latest {
+      has_reached =
+        solver.new_choice(guess: not rooms[need.first_try[week]].is_below(rooms[stage.rooms[0]]))
+      solver.implies(has_reached, path.has_reached(at - 1, week))
+      if is_made.last() is some(week_before) { solver.implies(week_before, has_reached) }
+      is_made.push(has_reached)
+    }
+
+    path.moves.push(Move { earliest: window.earliest, is_made })
+
+    if need.present_room is some(room) and stage.rooms.has(room) {
+      path.uses_room[room] = yes
+    } else {
+      for room in stage.rooms {
+        path.uses_room[room] = solver.new_choice(guess: need.first_try.has(room))
+      }
+
+      solver.at_least(1, stage.rooms.map(room => path.uses_room[room]))
+    }
+  }
+
+  path
+}
+
+// Limits each stage to the places in its rooms. Each run of neighboring stages is limited too. That
+// follows from the rest, but without it the solver would try every way of shuffling children
+// between two full stages before it saw that they can't fit.
+fn Planner.limit_stages(self, edit solver: Solver, paths: [ChildPath], spans: [Span], week: Size) {
+  for day, date in @forecast.weeks[week].open_days {
+    var spare =
+      @stages.map(stage => stage.rooms.sum(room => @forecast.center.rooms[room].places_on(date)))
+    var movers = List<Size>()
+    for child, span in spans {
+      if not @needs[child].attends(week, day) { continue }
+      if span.lowest == span.highest { spare[span.lowest] -= 1 } else { movers.push(child) }
+    }
+
+    for first in 0..@stages.size {
+      for end in first + 1..=@stages.size {
+        places = spare[first..end].sum()
+        if movers.size <= places { continue }
+
+        // A child inside the run meets both of their two conditions, and any other child meets one.
+        var conditions = List<Condition>()
+        for child in movers {
+          conditions.push(paths[child].has_reached(first, week))
+          conditions.push(paths[child].has_reached(end, week).negated())
+        }
+
+        solver.at_most(places + movers.size, conditions)
+      }
+    }
+  }
+}
+
+// Limits each room of a stage that has several.
+fn Planner.limit_rooms(
+  self,
+  edit solver: Solver,
+  paths: [ChildPath],
+  spans: [Span],
+  week: Size,
+  stage: Size,
+) {
+  var children = List<Size>()
+  for child, span in spans {
+    if span.lowest <= stage <= span.highest and @needs[child].attendance[week] != 0 {
+      children.push(child)
+    }
+  }
+
+  for room in @stages[stage].rooms {
+    is_in_room = children.map(child => {
+      path = paths[child]
+      has_left = path.has_reached(stage + 1, week)
+      solver.all_of([path.has_reached(stage, week), has_left.negated(), path.uses_room[room]])
+    })
+
+    for day, date in @forecast.weeks[week].open_days {
+      var conditions = List<Condition>()
+      for at, child in children {
+        if @needs[child].attends(week, day) { conditions.push(is_in_room[at]) }
+      }
+
+      solver.at_most(@forecast.center.rooms[room].places_on(date), conditions)
+    }
+  }
+}
+
+fn Planner.chosen_rooms(self, solver: Solver, path: ChildPath) -> List<Size> {
+  var stage: Size = 0
+  List.filled_by(@forecast.weeks.size, week => {
+    while solver.holds(path.has_reached(stage + 1, week)) { stage += 1 }
+    @stages[stage].rooms.first_where(room => solver.holds(path.uses_room[room]))
+      else panic("a child uses one of each stage's rooms")
+  })
+}
