@@ -1,0 +1,91 @@
+// Finds a family's earliest lasting start at one center.
+import time { Date }
+import ./calendar { Weekday, age_in_months, falls_on }
+import ./forecast { Forecast, Plan }
+import ./offers { Offer, Stay }
+import ./planner { Planner }
+
+pub data Request { born: Date, days: List<Weekday>, from: Date, until: Date? = none }
+
+pub type Outlook =
+  | searched(Openings)
+  | no_suitable_days  // The child is the wrong age, or the center is closed, when care is wanted.
+  | overbooked(by_week_of: Date)  // The children who are already booked can't all be kept.
+  | undecided  // The search gave up before it knew whether they can.
+
+pub data Openings {
+  asked: Offer? = none,
+  is_complete: Bool = true,  // If it's false, the search gave up on a sooner start.
+}
+
+// Scheduling is hard in general, so each search gives up after `max_dead_ends`. Any answer that
+// this leaves in doubt says so.
+pub fn outlook(forecast: Forecast, request: Request, max_dead_ends: Size) -> Outlook {
+  stays = possible_stays(forecast, request, request.days)
+  if stays.is_empty() { return :no_suitable_days }
+
+  var planner = Planner(forecast, max_dead_ends)
+  match planner.search(forecast.weeks.size) {
+    :found(plan) => planner.start_from(plan)
+    :impossible => return :overbooked(first_overbooked_week(planner))
+    :gave_up => return :undecided
+  }
+
+  (asked, is_complete) = earliest(planner, stays)
+  :searched(Openings { asked, is_complete })
+}
+
+// Lists the stays that the family could take on these weekdays if there were room, earliest first.
+// They all end on the same day, and each has every one of the weekdays at least once.
+fn possible_stays(forecast: Forecast, request: Request, days: [Weekday]) -> List<Stay> {
+  dates = forecast.weeks.flat_map(week => {
+    week.open_days.filter(date => falls_on(date, days) and wants_care(forecast, request, date))
+  })
+
+  last_day = dates.last() else return []
+
+  var stays = List<Stay>()
+  for at, first_day in dates {
+    if not days.all(weekday => dates[at..].any(date => falls_on(date, [weekday]))) { break }
+    stays.push(Stay { born: request.born, days, first_day, last_day })
+  }
+
+  stays
+}
+
+// Whether the family wants care on that date, and the center takes a child of that age.
+fn wants_care(forecast: Forecast, request: Request, date: Date) -> Bool {
+  if date < request.from or (request.until is some(until) and date > until) { return false }
+  age = age_in_months(request.born, date)
+  forecast.center.rooms.any(room => room.ages.from_months <= age < room.ages.under_months)
+}
+
+// Returns an offer of the first stay that fits, and whether all before it are known not to. Each
+// stay's days are among those of the one before, so once one fits, so do the rest.
+fn earliest(planner: Planner, stays: [Stay]) -> (Offer?, Bool) {
+  var low = 0, high = stays.size, best_plan: Plan? = none, is_complete = true
+  while low < high {
+    // The shortest stay goes first, since one search then settles it if none fits.
+    at = if best_plan is none { high - 1 } else { (low + high) / 2 }
+    var trial = copy planner
+    trial.add(stays[at].as_child(planner.forecast.center.id))
+    match trial.search(planner.forecast.weeks.size) {
+      :found(plan) => (high, best_plan) = (at, plan)
+      :impossible => (low, is_complete) = (at + 1, true)
+      :gave_up => (low, is_complete) = (at + 1, false)
+    }
+  }
+
+  (best_plan.map(plan => Offer(planner.forecast, stays[high], plan)), is_complete)
+}
+
+// Returns the Monday of the first week that's known to be beyond any plan.
+fn first_overbooked_week(planner: Planner) -> Date {
+  var low = 0, high = planner.forecast.weeks.size - 1
+  while low < high {
+    week = (low + high) / 2
+    if planner.search(week + 1) is :impossible { high = week } else { low = week + 1 }
+  }
+
+  planner.forecast.weeks[high].monday
+}

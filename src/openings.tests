@@ -1,0 +1,95 @@
+import ./centers { Center, Staffing }
+import ./children { Booking, Child }
+import ./samples { booking, date, elm, enrolled, promised, room }
+
+fn request_for(born: Str, days: [Weekday]) -> Request {
+  Request { born: date(born), days, from: date("2027-03-01") }
+}
+
+fn outlook_at(
+  center: Center,
+  children: [Child],
+  request: Request,
+  max_dead_ends: Size = 1_000,
+) -> Outlook {
+  outlook(Forecast(center, children, date("2027-03-01"), request.born), request, max_dead_ends)
+}
+
+fn start_at(center: Center, children: [Child], request: Request) -> Text {
+  :searched(openings) = outlook_at(center, children, request) else panic("the center is searched")
+  expect openings.is_complete
+  openings.asked.map(offer => "{offer.stay.first_day}") else "never"
+}
+
+test "an empty center offers the first of the asked days on which the child is old enough" {
+  var center = elm([room("babies", 3, 24, 1)])
+  expect start_at(center, [], request_for("2026-06-01", [:wed, :fri])) == "2027-03-03"
+  expect start_at(center, [], request_for("2027-04-08", [:wed, :fri])) == "2027-07-09"
+  expect start_at(center, [], Request {
+    ..request_for("2026-06-01", [:mon]),
+    from: date("2027-05-04"),
+  }) == "2027-05-10"
+
+  center.closed = [date("2027-03-03")]
+  expect start_at(center, [], request_for("2026-06-01", [:wed, :fri])) == "2027-03-05"
+}
+
+test "a place that's free today isn't offered if a baby needs it in spring" {
+  center = elm([room("babies", 0, 12, 1), room("toddlers", 12, 24, 1), room("big", 24, 36, 5)])
+  baby = enrolled("baby", "2026-05-01", "babies")
+  request = request_for("2025-11-01", [:mon, :tue, :wed])
+  expect start_at(center, [], request) == "2027-03-01"
+  expect start_at(center, [baby], request) == "2027-11-01"
+
+  // It's fine for a family that will have gone by then.
+  expect start_at(center, [baby], Request { ..request, until: date("2027-04-30") }) == "2027-03-01"
+}
+
+test "leeway opens a place sooner" {
+  rooms = [room("babies", 0, 12, 1), room("toddlers", 12, 24, 2)]
+  children = [enrolled("a", "2026-05-03", "babies")]
+  request = request_for("2026-12-01", [:mon])
+  expect start_at(elm(rooms), children, request) == "2027-05-03"
+  expect start_at(elm(rooms, early_weeks: 3), children, request) == "2027-04-12"
+}
+
+test "a cut in staffing, however late, is part of the forecast" {
+  var center = elm([room("all", 0, 60, 5)])
+  center.rooms[0].staffing.push(Staffing { from: date("2030-01-01"), adults: [1, 1, 1, 1, 0] })
+  expect start_at(center, [], request_for("2026-12-01", [:thu])) == "2027-03-04"
+  expect start_at(center, [], request_for("2026-12-01", [:thu, :fri])) == "never"
+}
+
+test "a transfer frees a place on the day that it happens" {
+  var leaver = enrolled("a", "2026-05-03", "all")
+  leaver.bookings.push(Booking { ..booking("oak", [:mon], "2027-04-07"), transfer_from: "elm" })
+  expect start_at(elm([room("all", 0, 60, 1)]), [leaver], request_for("2026-12-01", [:tue, :thu]))
+    == "2027-04-08"
+}
+
+test "a child of the wrong age has no suitable days" {
+  request = request_for(each("2025-03-01", "2025-03-03"), [:mon, :fri])
+  expect outlook_at(elm([room("all", 0, 24, 1)]), [], request) is :no_suitable_days
+}
+
+test "an overbooked center offers nothing, and says when the trouble comes" {
+  center =
+    elm([room("babies", 0, 12, 2), room("toddlers", 12, 24, 1), room("big", 24, 60, 9)], 0, 1)
+  children = [enrolled("a", "2026-05-03", "babies"), promised("b", "2026-06-07", "2027-04-01")]
+  expect outlook_at(center, children, request_for("2024-06-01", [:mon])) is :overbooked(monday)
+    and monday == date("2027-06-14")
+}
+
+test "a search that gives up says so, and doesn't call the center full" {
+  center = elm([room("a", 0, 24, 1), room("b", 0, 24, 1)])
+  children = [
+    promised("x", "2026-09-01", "2027-03-01", [:mon, :tue]),
+    promised("y", "2026-09-01", "2027-03-01", [:tue, :wed]),
+    promised("z", "2026-09-01", "2027-03-01", [:wed, :mon]),
+  ]
+  request = request_for("2026-12-01", [:mon, :wed])
+  expect outlook_at(center, children, request, max_dead_ends: 0) is :undecided
+  expect outlook_at(center, children[..2], request, max_dead_ends: 0) is :searched(openings)
+    and not openings.is_complete
+  expect start_at(center, children[..2], request) == "2028-08-30"
+}
