@@ -1,10 +1,11 @@
 // Finds a family's earliest lasting start at one center.
 import time { Date }
-import ./calendar { Weekday, age_in_months, falls_on }
+import ./calendar { Weekday, age_in_months, falls_on, weekday_choices }
 import ./forecast { Forecast, Plan }
 import ./offers { Offer, Stay }
 import ./planner { Planner }
 
+// No weekday is in `days` twice.
 pub data Request { born: Date, days: List<Weekday>, from: Date, until: Date? = none }
 
 pub type Outlook =
@@ -14,8 +15,9 @@ pub type Outlook =
   | undecided  // The search gave up before it knew whether they can.
 
 pub data Openings {
-  asked: Offer? = none,
-  is_complete: Bool = true,  // If it's false, the search gave up on a sooner start.
+  asked: Offer?,
+  sooner: List<Offer>,  // On as many other weekdays, the soonest first.
+  is_complete: Bool,    // If it's false, the search gave up on a sooner start.
 }
 
 // Scheduling is hard in general, so each search gives up after `max_dead_ends`. Any answer that
@@ -32,7 +34,30 @@ pub fn outlook(forecast: Forecast, request: Request, max_dead_ends: Size) -> Out
   }
 
   (asked, is_complete) = earliest(planner, stays)
-  :searched(Openings { asked, is_complete })
+  var openings = Openings { asked, sooner: [], is_complete }
+  openings.add_alternatives(planner, request)
+  :searched(openings)
+}
+
+// An alternative has to begin in an earlier week. Otherwise a family that asked for Fridays would
+// always be told that Mondays open sooner.
+fn Openings.add_alternatives(edit self, planner: Planner, request: Request) {
+  asked_week = @asked.map(offer => offer.stay.first_day.monday())
+  for days in weekday_choices(request.days.size) {
+    if changed_days(request, days) == 0 { continue }
+
+    var stays = possible_stays(planner.forecast, request, days)
+    if asked_week is some(monday) { stays.retain(stay => stay.first_day < monday) }
+    (found, is_complete) = earliest(planner, stays)
+    if found is some(offer) { @sooner.push(offer) }
+    if not is_complete { @is_complete = false }
+  }
+
+  @sooner.sort_by(offer => (offer.stay.first_day.monday(), changed_days(request, offer.stay.days)))
+}
+
+fn changed_days(request: Request, days: [Weekday]) -> Int {
+  days.count(weekday => not request.days.has(weekday))
 }
 
 // Lists the stays that the family could take on these weekdays if there were room, earliest first.

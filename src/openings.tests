@@ -93,3 +93,39 @@ test "a search that gives up says so, and doesn't call the center full" {
     and not openings.is_complete
   expect start_at(center, children[..2], request) == "2028-08-30"
 }
+
+fn alternatives(center: Center, children: [Child], request: Request) -> List<Text> {
+  :searched(openings) = outlook_at(center, children, request) else panic("the center is searched")
+  openings.sooner.map(offer => {
+    "{offer.stay.days.map(weekday => weekday.name).join(",")} {offer.stay.first_day}"
+  })
+}
+
+test "other weekdays are listed by their week, and then by how few days change" {
+  var short = enrolled("short", "2026-05-03", "all", [:mon])
+  short.bookings[0].last_day = date("2027-03-31")
+  children = [enrolled("long", "2026-05-03", "all", [:tue]), short]
+  expect alternatives(elm([room("all", 0, 60, 1)]), children, request_for("2026-12-01", [
+    :tue,
+    :fri,
+  ]))
+    == [
+      "wed,fri 2027-03-03",
+      "thu,fri 2027-03-04",
+      "wed,thu 2027-03-03",
+      "mon,fri 2027-04-02",
+      "mon,wed 2027-03-31",
+      "mon,thu 2027-04-01",
+    ]
+}
+
+test "an earlier day of the same week isn't sooner" {
+  expect alternatives(elm([room("all", 0, 60, 1)]), [], request_for("2026-12-01", [:fri]))
+    .is_empty()
+}
+
+test "if the asked days never open, any that do are listed" {
+  var center = elm([room("all", 0, 60, 1)])
+  center.rooms[0].staffing[0].adults = [0, 1, 0, 0, 0]
+  expect alternatives(center, [], request_for("2026-12-01", [:fri])) == ["tue 2027-03-02"]
+}
