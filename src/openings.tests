@@ -1,4 +1,7 @@
-import ./centers { Center, Staffing }
+import random
+import ./calendar { days_after }
+import ./centers { Center, Headcount, Months, Staffing }
+import ./model
 import ./children { Booking, Child }
 import ./samples { booking, date, elm, enrolled, promised, room }
 
@@ -128,4 +131,122 @@ test "if the asked days never open, any that do are listed" {
   var center = elm([room("all", 0, 60, 1)])
   center.rooms[0].staffing[0].adults = [0, 1, 0, 0, 0]
   expect alternatives(center, [], request_for("2026-12-01", [:fri])) == ["tue 2027-03-02"]
+}
+
+// ## Against the model
+// The centers are tiny and their children grow up in a few months, so that the model can cope.
+
+fn some_date(edit rng: random.Rng, low: Int, high: Int) -> Date {
+  days_after(date("2027-03-01"), rng.between(low, high))
+}
+
+fn some_days(edit rng: random.Rng) -> List<Weekday> {
+  rng.sample(Weekday.all, rng.between(1, 5)).sorted_by(weekday => Int(weekday))
+}
+
+fn some_center(edit rng: random.Rng) -> Center {
+  layouts: List<List<(Months, Months)>> = [
+    [(0, 2), (2, 4)],
+    [(3, 5), (1, 2), (2, 3)],
+    [(0, 3), (2, 5)],
+    [(0, 2), (2, 4), (2, 4)],
+    [(0, 2), (0, 2), (2, 3), (2, 4)],
+  ]
+  var center = elm([], rng.between(0, 5), rng.between(0, 5))
+  for at, (from_months, under_months) in layouts[rng.below(layouts.size)] {
+    var made = room("room {at}", from_months, under_months, rng.between(1, 3))
+    made.children_per_adult = rng.between(1, 2)
+    made.staffing[0].adults = [2; 5]
+    if rng.chance(0.4) {
+      var adults: [Headcount; 5] = [1; 5]
+      adults[rng.below(5)] = rng.between(0, 2)
+      made.staffing.insert(0, Staffing { from: some_date(edit rng, 0, 90), adults })
+    }
+
+    center.rooms.push(made)
+  }
+
+  center.closed = List.filled_by(rng.below(3), _ => some_date(edit rng, 0, 60))
+  center
+}
+
+fn some_child(edit rng: random.Rng, id: Int, center: Center) -> Child {
+  var first = Booking {
+    center: "elm",
+    days: some_days(edit rng),
+    first_day: some_date(edit rng, -40, 40),
+  }
+
+  if first.first_day < date("2027-03-01") {
+    first.room = center.rooms[rng.below(center.rooms.size)].id
+  }
+
+  if rng.chance(0.3) { first.last_day = some_date(edit rng, 41, 120) }
+
+  var child = Child { id: "c{id}", born: some_date(edit rng, -110, 20), bookings: [first] }
+  if rng.chance(0.3) {
+    child.bookings.push(Booking {
+      center: if rng.chance(0.5) { "oak" } else { "elm" },
+      days: some_days(edit rng),
+      first_day: some_date(edit rng, 41, 80),
+      transfer_from: if rng.chance(0.7) { "elm" } else { none },
+    })
+  }
+
+  child
+}
+
+// Returns which kind of case it was.
+fn compare_with_model(seed: Int) -> Text {
+  var rng = random.new(seed)
+  center = some_center(edit rng)
+  children = List.filled_by(rng.between(2, 5), id => some_child(edit rng, id, center))
+  today = some_date(edit rng, -6, 0)
+  request = Request {
+    born: some_date(edit rng, -70, 20),
+    days: some_days(edit rng),
+    from: some_date(edit rng, -10, 20),
+    until: if rng.chance(0.2) { some_date(edit rng, 21, 90) } else { none },
+  }
+
+  Request { born, days, from, until } = request
+  world = model.world(center, children, today, born)
+  actual = outlook(Forecast(center, children, today, born), request, 100_000)
+  if world.starts(born, days, from, until).is_empty() {
+    expect actual is :no_suitable_days
+    return "unsuitable"
+  }
+
+  if world.first_bad_week() is some(monday) {
+    expect actual is :overbooked(reported) and reported == monday
+    return "overbooked"
+  }
+
+  :searched(openings) = actual else panic("the model finds nothing wrong with seed {seed}")
+  asked = world.earliest(born, days, from, until)
+  expect openings.is_complete
+  expect openings.asked.map(offer => (offer.stay.first_day, offer.stay.last_day)) == asked
+
+  var sooner = Map<List<Weekday>, (Date, Date)>()
+  for bits in 0..32 {
+    other = Weekday.all.filter(weekday => (bits >> Int(weekday)) % 2 == 1)
+    if other.size != days.size { continue }
+    stay = world.earliest(born, other, from, until) else continue
+    if asked is some((first_day, _)) and stay.0.monday() >= first_day.monday() { continue }
+    sooner[other] = stay
+  }
+
+  expect openings.sooner.size == sooner.size
+  expect Map.of(
+    openings.sooner,
+    offer => (offer.stay.days, (offer.stay.first_day, offer.stay.last_day)),
+  ) == sooner
+  if not sooner.is_empty() { "sooner" } else if asked is none { "full" } else { "open" }
+}
+
+test "every answer matches the model's" {
+  set_time_limit(120s)
+  var kinds = Map<Text, Int>()
+  for seed in 0..1_500 { kinds.increment(compare_with_model(seed)) }
+  expect ["overbooked", "sooner", "full", "open"].all(kind => (kinds.get(kind) else 0) >= 30)
 }

@@ -1,0 +1,165 @@
+// A slow, plain model of the rules, written from SPEC.md and README.md. It uses the program's
+// records, but none of its functions. It follows every permitted arrangement of the children from
+// week to week, so it only suits tiny centers.
+import time { Date }
+import ./calendar { Weekday }
+import ./centers { Center, Room }
+import ./children { Booking, Child }
+
+pub data World { center: Center, children: List<Child>, today: Date, end: Date }
+
+fn plus(date: Date, days: Int) -> Date { date.plus_days(days) else panic("it's a modern date") }
+
+// The first day on which the child is that many months old.
+fn turns(born: Date, months: Int) -> Date {
+  date = born.plus_months(months) else panic("it's a modern date")
+  if date.day == born.day { date } else { plus(date, 1) }
+}
+
+fn World.youngest_age(self) -> Int {
+  @center.rooms.map(room => room.ages.from_months).min() else 0
+}
+
+fn World.oldest_age(self) -> Int {
+  @center.rooms.map(room => room.ages.under_months).max() else 0
+}
+
+fn rank(room: Room) -> Int { room.ages.from_months * 1_000 + room.ages.under_months }
+
+fn World.first_monday(self) -> Date {
+  var date = @today
+  while date.weekday() != 1 { date = plus(date, 1) }
+  date
+}
+
+fn World.is_open(self, date: Date) -> Bool { date.weekday() <= 5 and not @center.closed.has(date) }
+
+fn World.is_here(self, child: Child, date: Date) -> Bool {
+  // Play the bookings in the order that they begin.
+  var held = List<Booking>()
+  for booking in child.bookings.sorted_by(booking => booking.first_day) {
+    if booking.first_day > date { break }
+    held.retain(earlier => booking.transfer_from != earlier.center)
+    held.push(booking)
+  }
+
+  booking = held.last_where(booking => {
+    booking.days.any(day => Int(day) + 1 == date.weekday()) and date <= (booking.last_day else date)
+  }) else return false
+
+  leaves = turns(child.born, @oldest_age())
+  has_left = booking.last_day is none and @today < leaves <= date and booking.first_day < leaves
+  booking.center == @center.id and not has_left
+}
+
+// The generated children name a room only in their first booking, which hasn't ended.
+fn World.room_today(self, child: Child) -> Size? {
+  @center.rooms.find_where(room => child.bookings[0].room == room.id)
+}
+
+fn World.may_go(self, child: Child, from: Size?, to: Size, monday: Date) -> Bool {
+  room = @center.rooms[to]
+  if from is some(before) and before != to and rank(@center.rooms[before]) >= rank(room) {
+    return false
+  }
+
+  opens = plus(turns(child.born, room.ages.from_months), -7 * @center.leeway.early_weeks)
+  shuts = plus(turns(child.born, room.ages.under_months), 7 * @center.leeway.late_weeks)
+  ranks = @center.rooms.map(other => rank(other))
+  (opens <= monday or ranks.min() == rank(room) or @room_today(child) == to)
+    and (monday < shuts or ranks.max() == rank(room))
+}
+
+fn fits(room: Room, date: Date, children: Int) -> Bool {
+  var adults = 0
+  for entry in room.staffing.sorted_by(entry => entry.from) {
+    if entry.from <= date { adults = entry.adults[date.weekday() - 1] }
+  }
+
+  children <= room.capacity and children <= adults * room.children_per_adult
+}
+
+// Returns the Monday of the first week that no arrangement survives, or none if one lasts.
+pub fn World.first_bad_week(self) -> Date? {
+  var arrangements: List<List<Size?>> = [@children.map(child => @room_today(child))]
+  var monday = @first_monday()
+  while monday < @end {
+    for at, child in @children {
+      var moved = Set<List<Size?>>()
+      for arrangement in arrangements {
+        for room in 0..@center.rooms.size {
+          if not @may_go(child, arrangement[at], room, monday) { continue }
+          var next = copy arrangement
+          next[at] = room
+          moved.add(next)
+        }
+      }
+
+      arrangements = moved.keys()
+    }
+
+    for date in monday.through(plus(monday, 4)).filter(date => @is_open(date)) {
+      is_here = @children.map(child => @is_here(child, date))
+      arrangements.retain(arrangement => every at, room in @center.rooms {
+        var children = 0
+        for child, place in arrangement {
+          if is_here[child] and place == at { children += 1 }
+        }
+
+        fits(room, date, children)
+      })
+    }
+
+    if arrangements.is_empty() { return monday }
+    monday = plus(monday, 7)
+  }
+
+  none
+}
+
+// The forecast ends with the week in which the youngest child outgrows the center.
+pub fn world(center: Center, children: [Child], today: Date, newcomer_born: Date) -> World {
+  var made = World { center, children, today, end: today }
+  youngest = (children.map(child => child.born) + [newcomer_born]).max() else newcomer_born
+  made.end = turns(youngest, made.oldest_age())
+  made
+}
+
+// Returns each day on which the child could start if there were room, with their last day.
+pub fn World.starts(
+  self,
+  born: Date,
+  days: [Weekday],
+  from: Date,
+  until: Date?,
+) -> List<(Date, Date)> {
+  dates = @first_monday().through(@end).filter(date => {
+    @is_open(date)
+      and days.any(day => Int(day) + 1 == date.weekday())
+      and from <= date <= (until else date)
+      and turns(born, @youngest_age()) <= date < turns(born, @oldest_age())
+  })
+
+  last_day = dates.last() else return []
+  dates
+    .filter(
+      start => Set.of(dates.filter(date => date >= start).map(date => date.weekday())).size
+        == days.size
+    )
+    .map(start => (start, last_day))
+}
+
+// Tries each start in turn.
+pub fn World.earliest(
+  self,
+  born: Date,
+  days: [Weekday],
+  from: Date,
+  until: Date?,
+) -> (Date, Date)? {
+  @starts(born, days, from, until).first_where(((first_day, last_day)) => {
+    booking = Booking { center: @center.id, days, first_day, last_day }
+    newcomer = Child { id: "new", born, bookings: [booking] }
+    World { ..self, children: @children + [newcomer] }.first_bad_week() is none
+  })
+}
