@@ -2,13 +2,21 @@
 import json { Json }
 import time { Date }
 import ./calendar { Weekday, age_in_months, days_after, weekday_of }
+import ./places { Location }
 
 // These ranges are far beyond any real daycare's, and only keep nonsense out of the arithmetic.
 pub type Headcount = Int where 0 <= it <= 10_000
 pub type Months = Int where 0 <= it <= 216
 pub type LeewayWeeks = Int where 0 <= it <= 104
 
-pub data Center { id: Text, name: Text, leeway: Leeway, closed: List<Date> = [], rooms: List<Room> }
+pub data Center {
+  id: Text,
+  name: Text,
+  location: Location,
+  leeway: Leeway,
+  closed: List<Date> = [],
+  rooms: List<Room>,
+}
 
 // How long before or after reaching an age limit a child may change rooms.
 pub data Leeway { early_weeks: LeewayWeeks, late_weeks: LeewayWeeks }
@@ -97,4 +105,11 @@ pub fn Center.defect(self) -> Text? {
   }
 
   none
+}
+
+// Returns the centers within that distance of home, nearest first.
+pub fn nearby(centers: [Center], home: Location, within_km: F64) -> List<Center> {
+  centers
+    .filter(center => home.km_to(center.location) <= within_km)
+    .sorted_by(center => home.km_to(center.location))
 }

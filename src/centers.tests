@@ -43,3 +43,11 @@ test "rooms that don't form a ladder are a defect" {
   expect elm([Room { ..babies, staffing: babies.staffing + babies.staffing }]).defect()
     == "room a has two staffing entries from the same day"
 }
+
+test "nearby centers come nearest first" {
+  centers = [("far", 45.1), ("mid", 44.95), ("near", 45.01)].map(((id, latitude)) => {
+    Center { ..elm([]), id, location: Location { latitude, longitude: -93.0 } }
+  })
+
+  expect nearby(centers, elm([]).location, 10.0).map(center => center.id) == ["near", "mid"]
+}

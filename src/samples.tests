@@ -2,6 +2,7 @@
 import time { Date }
 import ./calendar { Weekday }
 import ./children { Booking, Child }
+import ./places { Location }
 import ./centers { Ages, Center, Headcount, Leeway, LeewayWeeks, Months, Room, Staffing }
 
 pub fn date(text: Str) -> Date { Date.parse(text) else panic("a test's date is valid") }
@@ -18,7 +19,13 @@ pub fn room(id: Str, from_months: Months, under_months: Months, capacity: Headco
 }
 
 pub fn elm(rooms: [Room], early_weeks: LeewayWeeks = 0, late_weeks: LeewayWeeks = 0) -> Center {
-  Center { id: "elm", name: "Elm Street", leeway: Leeway { early_weeks, late_weeks }, rooms }
+  Center {
+    id: "elm",
+    name: "Elm Street",
+    location: Location { latitude: 45.0, longitude: -93.0 },
+    leeway: Leeway { early_weeks, late_weeks },
+    rooms,
+  }
 }
 
 pub fn booking(center: Str, days: [Weekday], first_day: Str) -> Booking {
