@@ -31,6 +31,11 @@ pub fn Forecast.new(
       fail Defect { reason: "child {child.id} is in room {id}, which it doesn't have" }
     }
 
+    // If the servers spelled a center's id differently, a full center would look empty.
+    if not child.bookings.any(booking => booking.center == center.id) {
+      fail Defect { reason: "child {child.id} is listed here, but has no booking here" }
+    }
+
     ids.add(child.id)
     if child.born > youngest { youngest = child.born }
   }

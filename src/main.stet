@@ -1,4 +1,100 @@
-// place-opens: finds the earliest lasting start for a new child at each nearby daycare center.
+// place-opens --born DATE --days DAYS --near LAT,LON
+//
+// Finds the earliest lasting start for a new child at each nearby center of a daycare chain.
+// ROOMS_URL and ENROLLMENTS_URL say where the chain's two servers are.
+import cli
+import cores
 import io
+import system
+import tasks
+import time { Date }
+import zone
+import ./centers { Center }
+import ./children { Child }
+import ./forecast { Forecast }
+import ./openings { Request }
+import ./options { Options }
+import ./report { Section }
+import ./servers
 
-fn main() -> u8 { io.report(2, "place-opens: the search isn't written yet") }
+const max_dead_ends = 20_000
+const max_calls_at_once = 8
+
+table Exit   | code: u8 {
+  offered    | 0
+  no_place   | 1
+  bad_usage  | 2
+  incomplete | 3
+}
+
+data Stop { exit: Exit, message: LogLine }
+
+// What the enrollment server said about a center, or why it didn't.
+type Roll = read(List<Child>) | unread(Text)
+
+fn section_for(
+  center: Center,
+  roll: Roll,
+  today: Date,
+  request: Request,
+  lists_moves: Bool,
+) -> Section {
+  children = match roll {
+    :read(children) => children
+    :unread(reason) => return report.unknown("can't read its enrollments: {reason}")
+  }
+
+  forecast = Forecast(center, children, today, request.born) catch defect {
+    return report.unknown(defect.reason)
+  }
+
+  report.section(openings.outlook(forecast, request, max_dead_ends), request.days, lists_moves)
+}
+
+fn local_date() -> Date {
+  here = zone.local(system.time_zone()) catch e { fail Stop { exit: :bad_usage, message: "{e}" } }
+  here.to_local(Clock.now()).date
+}
+
+fn run(options: Options) -> Exit {
+  today: Date = options.today else local_date()
+  (home, request) = (options.home(), options.request(today)) catch e {
+    fail Stop { exit: :bad_usage, message: e.message }
+  }
+
+  chain = servers.from_settings() catch e { fail Stop { exit: :bad_usage, message: "{e}" } }
+
+  all_centers = chain.centers() catch e {
+    fail Stop { exit: :incomplete, message: "can't read the centers: {e}" }
+  }
+
+  nearby = centers.nearby(all_centers, home, options.within)
+  if nearby.is_empty() {
+    fail Stop { exit: :no_place, message: "no center is within {options.within} km" }
+  }
+
+  // One center's trouble doesn't hide the others' places.
+  rolls = tasks.map(nearby, max_tasks: max_calls_at_once, center => {
+    (center, Roll.read(chain.children(center.id)) catch e { Roll.unread(e.operator_message()) })
+  })
+
+  sections =
+    cores.map(rolls, ((center, roll)) => section_for(center, roll, today, request, options.moves))
+
+  for at, section in sections {
+    if at > 0 { Console.print("") }
+    Console.print(section.text(nearby[at], home))
+  }
+
+  if not sections.all(section => section.is_complete) { return :incomplete }
+  if sections.any(section => section.has_offer) { :offered } else { :no_place }
+}
+
+fn main() -> u8 {
+  options = cli.read<Options>("place-opens") catch e { return cli.report(e) }
+  exit = run(options) catch stop {
+    return io.report(stop.exit.code, "place-opens: {stop.message}")
+  }
+
+  exit.code
+}

@@ -1,6 +1,6 @@
 // A place for a new child. An Offer can only be made here, from a plan that passes the check.
 import time { Date }
-import ./calendar { Weekday }
+import ./calendar { Week, Weekday }
 import ./children { Booking, Child }
 import ./forecast { Forecast, Plan }
 
@@ -21,4 +21,40 @@ pub fn Offer.new(booked: Forecast, stay: Stay, plan: Plan) -> Offer {
   forecast = Forecast { ..booked, children: booked.children + [stay.as_child(booked.center.id)] }
   if not forecast.is_workable(plan) { panic("the search found a plan that breaks a rule") }
   Offer { stay, forecast, plan }
+}
+
+// Returns the id of the room that the new child starts in.
+pub fn Offer.first_room(self) -> Text {
+  placement =
+    @placements_of(@forecast.children.size - 1).first() else panic("the new child attends")
+  placement.room
+}
+
+// From the week of `monday`, the child is in this room.
+pub data Placement { monday: Date, child: Text, previous_room: Text?, room: Text }
+
+// Lists, by week, every start and move that the offer counts on.
+pub fn Offer.placements(self) -> List<Placement> {
+  var placements = List<Placement>()
+  for child in 0..@forecast.children.size { placements.append(@placements_of(child)) }
+  placements.sorted_by(placement => placement.monday)
+}
+
+// The plan also has rooms for the weeks when a child doesn't come, which mean nothing to the staff.
+fn Offer.placements_of(self, at: Size) -> List<Placement> {
+  child = @forecast.children[at]
+  var placements = List<Placement>()
+  var previous_room = child.present_room(@forecast.center.id, @forecast.today)
+  for week, room_at in @plan.rooms[at] {
+    room = @forecast.center.rooms[room_at].id
+    Week { monday, open_days } = @forecast.weeks[week]
+    if previous_room == room or not open_days.any(date => @forecast.attends(child, date)) {
+      continue
+    }
+
+    placements.push(Placement { monday, child: child.id, previous_room, room })
+    previous_room = room
+  }
+
+  placements
 }

@@ -1,0 +1,225 @@
+// These tests run the real main against two fake servers. Each begins on Monday 2027-03-01.
+import server/scenarios {
+  Behavior, CommandResult, FakeResponse, PeerRequest, Peers, checkpoint, peer_address, run_command,
+  set_peer, set_peer_behavior,
+}
+
+with scenarios
+
+// ## The fake servers
+
+fn center_json(id: Str, name: Str, latitude: F64) -> Text {
+  """
+    \{"id": "{id}", "name": "{name}", "location": \{"latitude": {latitude}, "longitude": -93},
+      "leeway": \{"early_weeks": 2, "late_weeks": 2}, "rooms": [
+      \{"id": "babies", "ages": \{"from_months": 0, "under_months": 12}, "capacity": 1,
+        "children_per_adult": 4, "staffing": [\{"from": "2027-01-01", "adults": [1, 1, 1, 1, 1]}]},
+      \{"id": "toddlers", "ages": \{"from_months": 12, "under_months": 24}, "capacity": 4,
+        "children_per_adult": 2, "staffing": [\{"from": "2027-01-01", "adults": [1, 1, 1, 1, 1]}]}]}
+    """
+}
+
+const baby = `
+  {"id": "baby", "born": "2026-05-03", "bookings": [
+    {"center": "elm", "room": "babies", "days": ["mon", "tue"], "first_day": "2026-11-02"}]}
+  `
+
+// Both centers list this child, who leaves Elm for Oak in April.
+const mover = `
+  {"id": "mover", "born": "2026-10-01", "bookings": [
+    {"center": "elm", "room": "babies", "days": ["wed"], "first_day": "2027-01-04"},
+    {"center": "oak", "days": ["wed"], "first_day": "2027-04-05", "transfer_from": "elm"}]}
+  `
+
+shared type Chain {}
+
+Chain is Peers {
+  fn respond(edit self, request: PeerRequest) -> FakeResponse {
+    list = [
+      center_json("oak", "Oak Park", 45.05),
+      center_json("far", "Far Away", 46.0),
+      center_json("elm", "Elm Street", 45.01),
+    ]
+    match request.route {
+      ["GET", "centers"] if request.peer == "rooms" => FakeResponse {
+        body: "\{\"centers\": [{list.join(",")}]}",
+      }
+      ["GET", "centers", "elm", "children"] => FakeResponse { body: children_json([baby, mover]) }
+      ["GET", "centers", "oak", "children"] => FakeResponse { body: children_json([mover]) }
+      else => FakeResponse { status: 404 }
+    }
+  }
+}
+
+fn children_json(children: [Str]) -> Text { "\{\"children\": [{children.join(",")}]}" }
+
+with Peers = Chain {}
+
+fn with_chain(scene: fn()) {
+  settings: [Str] = [
+    "ROOMS_URL={peer_address("rooms")}",
+    "ENROLLMENTS_URL={peer_address("enrollments")}",
+    "ENROLLMENTS_TOKEN=placeholder-token",
+  ]
+  scenarios.run(main, autostart: false, settings: settings, scene)
+}
+
+const family = "--born 2026-12-01 --days mon,wed,fri --near 45,-93"
+
+const elm_section = """
+  Elm Street (1.1 km)
+    Mon Wed Fri  from Wed 2027-04-14 to 2028-11-29, starting in babies
+    Sooner on other days:
+      Wed Thu Fri  from Thu 2027-04-01 to 2028-11-30, starting in babies
+  """
+
+const oak_section = """
+  Oak Park (5.6 km)
+    Mon Wed Fri  from Fri 2027-09-17 to 2028-11-29, starting in babies
+    Sooner on other days:
+      Mon Tue Fri  from Mon 2027-03-01 to 2028-11-28, starting in babies
+      Mon Thu Fri  from Mon 2027-03-01 to 2028-11-30, starting in babies
+      Mon Tue Thu  from Mon 2027-03-01 to 2028-11-30, starting in babies
+      Tue Thu Fri  from Tue 2027-03-02 to 2028-11-30, starting in babies
+  """
+
+// ## Tests
+
+test "it prints each nearby center's earliest start, and the weekdays that open sooner" {
+  with_chain(() => {
+    expect run_command(family) == CommandResult { stdout: "{elm_section}\n\n{oak_section}\n" }
+  })
+}
+
+test "--moves lists what the staff have to do for the offer to last" {
+  with_chain(() => {
+    expect run_command("{family} --within 2 --moves").stdout.trim_end() == """
+      Elm Street (1.1 km)
+        Mon Wed Fri  from Wed 2027-04-14 to 2028-11-29, starting in babies
+          week of 2027-04-12: the new child starts in babies
+          week of 2027-04-19: baby moves from babies to toddlers
+          week of 2027-12-06: the new child moves from babies to toddlers
+        Sooner on other days:
+          Wed Thu Fri  from Thu 2027-04-01 to 2028-11-30, starting in babies
+      """
+  })
+}
+
+test "it only reads, tells the servers nothing of the family, and sends a token to its own server" {
+  with_chain(() => {
+    since = checkpoint()
+    _ = run_command(family)
+    calls = since.outgoing_calls("GET")
+    expect calls.size == 3 and since.outgoing_calls("POST").is_empty()
+    expect not calls.any(call => call.contains("2026-12-01") or call.contains("-93"))
+    expect calls.all(call => call.contains("placeholder-token") == call.contains("/children"))
+  })
+}
+
+test "it exits with 1 if there's no place, or no center" {
+  with_chain(() => {
+    expect run_command(
+      "--born 2026-12-01 --days mon,tue,wed,thu,fri --near 45,-93 --within 2 --until 2027-04-09"
+    )
+      == CommandResult {
+        exit_code: 1,
+        stdout: "Elm Street (1.1 km)\n  Mon Tue Wed Thu Fri  no lasting start\n",
+      }
+
+    expect run_command("--born 2020-01-01 --days mon --near 45,-93 --within 2") == CommandResult {
+      exit_code: 1,
+      stdout: "Elm Street (1.1 km)\n  No place: it isn't open to a child of that age on the dates asked for.\n",
+    }
+
+    expect run_command("{family} --within 1")
+      == CommandResult { exit_code: 1, stderr: "place-opens: no center is within 1 km\n" }
+  })
+}
+
+test "a bad command line is refused before any call" {
+  arguments = each(
+    "--days mon --near 45,-93",
+    "--born 2026-12-01 --days sat --near 45,-93",
+    "--born 2026-12-01 --days mon --near 95,-93",
+    "--born 2029-01-01 --days mon --near 45,-93",
+    "{family} --within -1",
+    "{family} --until 2027-02-01",
+    "{family} --from 2027-06-01 --until 2027-05-01",
+    "{family} --today 9999-12-31",
+  )
+  with_chain(() => {
+    since = checkpoint()
+    run = run_command(arguments)
+    expect run.exit_code == 2 and run.stdout == "" and since.outgoing_calls("GET").is_empty()
+  })
+}
+
+test "a missing setting is named" {
+  scenarios.run(main, autostart: false, () => {
+    run = run_command(family)
+    expect run.exit_code == 2 and run.stderr.contains("ROOMS_URL isn't set")
+  })
+}
+
+test "without the rooms there's no answer" {
+  with_chain(() => {
+    set_peer("rooms", :status(503))
+    since = checkpoint()
+    run = run_command(family)
+    expect run.exit_code == 3 and run.stdout == "" and since.outgoing_calls("GET").size == 3
+  })
+}
+
+test "a center that's listed twice is refused" {
+  with_chain(() => {
+    elm = center_json("elm", "Elm Street", 45.01)
+    set_peer_behavior("rooms", Behavior { body: "\{\"centers\": [{elm}, {elm}]}" })
+    run = run_command(family)
+    expect run.exit_code == 3 and run.stderr.contains("two centers have the same id")
+  })
+}
+
+test "a center whose enrollments can't be used is never taken for empty, and hides no other" {
+  path = "/centers/oak/children"
+  behavior = each(
+    Behavior { path, response: :status(404) },
+    Behavior { path, body: "\{}" },
+    Behavior { path, body: children_json([mover.replace("wed", "sun")]) },
+    Behavior { path, body: children_json([mover, mover]) },
+    Behavior { path, body: children_json([baby]) },
+  )
+  with_chain(() => {
+    set_peer_behavior("enrollments", behavior)
+    run = run_command(family)
+    expect run.exit_code == 3 and run.stdout.lines().size == 7
+    expect run.stdout.starts_with("{elm_section}\n\nOak Park (5.6 km)\n  Unknown: ")
+  })
+}
+
+test "a server's text can't control the terminal" {
+  with_chain(() => {
+    elm = center_json("elm", `Elm\u001b[2J\nStreet`, 45.01)
+    set_peer_behavior("rooms", Behavior { body: "\{\"centers\": [{elm}]}" })
+    expect run_command(family).stdout.starts_with("Elm�[2J�Street (1.1 km)\n")
+  })
+}
+
+test "whatever fails, a center's answer is right or is marked unknown" {
+  with_chain(() => {
+    run = simulate(() => run_command(family))
+
+    // The disk can fail too, and then the program doesn't guess today's date.
+    if run.stderr.contains("the time zone's file can't be read") {
+      expect run.exit_code == 2 and run.stdout == ""
+      return
+    }
+
+    sections = run.stdout.trim_end().split_text("\n\n").filter(text => text != "")
+    known = sections.filter(text => not text.contains("Unknown: can't read its enrollments"))
+    expect known.all(text => text == elm_section or text == oak_section)
+
+    // A run that the simulation kills doesn't choose its exit code.
+    if run.exit_code == 137 { return }
+    expect run.exit_code == if known.size == 2 { 0 } else { 3 }
+  })
+}

@@ -1,0 +1,72 @@
+// Puts a center's outlook into words.
+import printf
+import time { Date }
+import ./calendar { Weekday, weekday_of }
+import ./centers { Center }
+import ./offers { Offer, Placement }
+import ./openings { Openings, Outlook }
+import ./places { Location }
+
+// What's printed about one center, below its name.
+pub data Section { lines: List<Text>, has_offer: Bool = false, is_complete: Bool = true }
+
+pub fn unknown(reason: Str) -> Section {
+  Section { lines: ["Unknown: {reason}"], is_complete: false }
+}
+
+pub fn section(outlook: Outlook, asked_days: [Weekday], lists_moves: Bool) -> Section {
+  match outlook {
+    :searched(openings) => openings_section(openings, asked_days, lists_moves)
+    :no_suitable_days => Section {
+      lines: ["No place: it isn't open to a child of that age on the dates asked for."],
+    }
+    :overbooked(monday) => Section {
+      lines: ["No place: it's already overbooked by the week of {monday}."],
+    }
+    :undecided => unknown("the search gave up on fitting the children who are already booked")
+  }
+}
+
+fn openings_section(openings: Openings, asked_days: [Weekday], lists_moves: Bool) -> Section {
+  var lines: List<Text> = [
+    openings.asked.map(offer => offer_line(offer)) else "{days_text(asked_days)}  no lasting start",
+  ]
+  if lists_moves and openings.asked is some(offer) {
+    lines.extend(offer.placements().map(placement => "  {placement_line(placement)}"))
+  }
+
+  if not openings.sooner.is_empty() { lines.push("Sooner on other days:") }
+  for offer in openings.sooner { lines.push("  {offer_line(offer)}") }
+  if not openings.is_complete {
+    lines.push("The search gave up on some dates, so a sooner start may be possible.")
+  }
+
+  Section {
+    lines,
+    has_offer: openings.asked is not none or not openings.sooner.is_empty(),
+    is_complete: openings.is_complete,
+  }
+}
+
+fn offer_line(offer: Offer) -> Text {
+  stay = offer.stay
+  "{days_text(stay.days)}  from {date_text(stay.first_day)} to {stay.last_day}, starting in {offer.first_room()}"
+}
+
+fn placement_line(placement: Placement) -> Text {
+  change = if placement.previous_room is some(room) { "moves from {room} to" } else { "starts in" }
+  "week of {placement.monday}: {placement.child} {change} {placement.room}"
+}
+
+fn days_text(days: [Weekday]) -> Text { days.map(weekday => weekday.title).join(" ") }
+
+fn date_text(date: Date) -> Text {
+  weekday = weekday_of(date) else panic("a stay begins on a weekday")
+  "{weekday.title} {date}"
+}
+
+// The names and ids come from the servers, so they're made safe for a terminal here.
+pub fn Section.text(self, center: Center, home: Location) -> Text {
+  heading = "{center.name} ({home.km_to(center.location).to_fixed(1)} km)"
+  ([heading] + @lines).map(line => printf.replace_control_chars(line)).join("\n  ")
+}
