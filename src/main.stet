@@ -17,7 +17,6 @@ import ./options { Options }
 import ./report { Section }
 import ./servers
 
-const max_dead_ends = 20_000
 const max_calls_at_once = 8
 
 table Exit   | code: u8 {
@@ -37,7 +36,7 @@ fn section_for(
   roll: Roll,
   today: Date,
   request: Request,
-  lists_moves: Bool,
+  options: Options,
 ) -> Section {
   children = match roll {
     :read(children) => children
@@ -48,7 +47,7 @@ fn section_for(
     return report.unknown(defect.reason)
   }
 
-  report.section(openings.outlook(forecast, request, max_dead_ends), request.days, lists_moves)
+  report.section(openings.outlook(forecast, request, options.effort), request.days, options.moves)
 }
 
 fn local_date() -> Date {
@@ -79,7 +78,7 @@ fn run(options: Options) -> Exit {
   })
 
   sections =
-    cores.map(rolls, ((center, roll)) => section_for(center, roll, today, request, options.moves))
+    cores.map(rolls, ((center, roll)) => section_for(center, roll, today, request, options))
 
   for at, section in sections {
     if at > 0 { Console.print("") }

@@ -136,6 +136,23 @@ test "it exits with 1 if there's no place, or no center" {
   })
 }
 
+test "a search that gives up says so, and exits with 3" {
+  // With two rooms for babies, the family's days can't be ruled out just by counting.
+  twins = center_json("elm", "Elm Street", 45.01)
+    .replace(`"from_months": 12`, `"from_months": 0`)
+    .replace(`"under_months": 12`, `"under_months": 24`)
+    .replace(`"capacity": 4`, `"capacity": 1`)
+  promised = baby.replace(`"room": "babies",`, "")
+  children = children_json([promised, promised.replace("baby", "twin").replace("mon", "wed")])
+  with_chain(() => {
+    set_peer_behavior("rooms", Behavior { body: "\{\"centers\": [{twins}]}" })
+    set_peer_behavior("enrollments", Behavior { body: children })
+    run = run_command("{family} --effort 0")
+    expect run.exit_code == 3 and run.stdout.contains("The search gave up on some dates")
+    expect run_command(family).exit_code == 0
+  })
+}
+
 test "a bad command line is refused before any call" {
   arguments = each(
     "--days mon --near 45,-93",

@@ -15,6 +15,8 @@ pub data Options {
   from: Date?,  // the first day that the child could start
   until: Date?,  // the last day that care is needed, if it's before the child outgrows the center
   moves: Bool,  // list the room moves that each offer of the wanted weekdays counts on
+  // how many dead ends the search for one start may meet before it gives up
+  effort: Size = 100_000,
   today: Today?,  // forecast as if this were today's date
 }
 

@@ -23,7 +23,8 @@ pub fn section(outlook: Outlook, asked_days: [Weekday], lists_moves: Bool) -> Se
     :overbooked(monday) => Section {
       lines: ["No place: it's already overbooked by the week of {monday}."],
     }
-    :undecided => unknown("the search gave up on fitting the children who are already booked")
+    :undecided =>
+      unknown("the search gave up on the children who are already booked, so try a higher --effort")
   }
 }
 
@@ -38,7 +39,7 @@ fn openings_section(openings: Openings, asked_days: [Weekday], lists_moves: Bool
   if not openings.sooner.is_empty() { lines.push("Sooner on other days:") }
   for offer in openings.sooner { lines.push("  {offer_line(offer)}") }
   if not openings.is_complete {
-    lines.push("The search gave up on some dates, so a sooner start may be possible.")
+    lines.push("The search gave up on some dates, so a higher --effort may find a sooner start.")
   }
 
   Section {

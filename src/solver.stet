@@ -42,7 +42,8 @@ pub type Solver {
   open_below: Size = 0,  // No open choice has this rank or a higher one.
 }
 
-const dead_ends_per_restart = 100
+// On packed centers with several rooms for each age, this did better than 15 or 100.
+const dead_ends_per_restart = 1_000
 
 pub fn Solver.new() -> Solver {
   var solver = Solver {}
