@@ -37,6 +37,21 @@ fn Child.is_booked(self, booking: Booking, date: Date) -> Bool {
 // Returns the one booking that the child uses on that day. Where bookings overlap, as they do while
 // a family gives notice, it's the one that began last.
 pub fn Child.booking_on(self, date: Date) -> read Booking? {
+  // A day that's booked anywhere is never dropped.
+  claim (result is not none) == @bookings.any(booking => @is_booked(booking, date))
+  claim if result is some(used) {
+    @bookings.has(used) and @is_booked(used, date) and every other in @bookings {
+      if @is_booked(other, date) { other.first_day <= used.first_day }
+    }
+  }
+
+  // From the day of a transfer, the place that the child gave up isn't held for them.
+  claim if result is some(used) {
+    every other in @bookings {
+      not (other.transfer_from == used.center and used.first_day < other.first_day <= date)
+    }
+  }
+
   var latest: Size? = none
   for at, booking in @bookings {
     if not @is_booked(booking, date) { continue }

@@ -50,6 +50,21 @@ pub fn Forecast.attends(self, child: Child, date: Date) -> Bool {
   booking.center == @center.id and not @has_aged_out(child, booking, date)
 }
 
+// No two centers count the same child on the same day.
+pub proof fn never_at_two_centers(one: Forecast, other: Forecast, child: Child, date: Date) {
+  require one.center.id != other.center.id
+
+  claim not (one.attends(child, date) and other.attends(child, date))
+}
+
+// The center whose booking the child uses does count them, unless they're too old for it.
+pub proof fn counted_where_booked(forecast: Forecast, child: Child, date: Date) {
+  claim if child.booking_on(date) is some(booking) and booking.center == forecast.center.id {
+    forecast.attends(child, date)
+      or (booking.last_day is none and forecast.center.is_outgrown(child.born, date))
+  }
+}
+
 // A booking with no last day ends when the child outgrows the center. If it was kept or made past
 // that age, nothing says when the child will go, so the place stays theirs.
 fn Forecast.has_aged_out(self, child: Child, booking: Booking, date: Date) -> Bool {
