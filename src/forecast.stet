@@ -3,6 +3,7 @@ import time { Date }
 import ./calendar { Week, weeks_from }
 import ./centers { Center, Room }
 import ./children { Booking, Child }
+import ./guarantees { headcount, is_fair_path, keeps_every_rule, leaves_nobody_out }
 
 pub data Forecast { center: Center, today: Date, weeks: List<Week>, children: List<Child> }
 
@@ -81,7 +82,7 @@ pub fn Forecast.present_room(self, child: Child) -> Size? {
 // Whether the room's age limits, with the leeway, let the child be in it in the week of `monday`.
 // A child who has been booked is never too young for the youngest room or the one they're already
 // in, and never too old for the oldest.
-fn Forecast.admits(self, room: Room, child: Child, monday: Date) -> Bool {
+pub fn Forecast.admits(self, room: Room, child: Child, monday: Date) -> Bool {
   is_old_enough = @center.leeway.is_old_enough(room.ages, child.born, monday)
     or not @center.rooms.any(other => other.is_below(room))
     or child.present_room(@center.id, @today) == room.id
@@ -92,6 +93,11 @@ fn Forecast.admits(self, room: Room, child: Child, monday: Date) -> Bool {
 
 // Whether `path` gives the child a room that admits them in every week, and only moves them up.
 fn Forecast.is_permitted(self, child: Child, path: [Size]) -> Bool {
+  claim result
+    == (path.size == @weeks.size
+      and (every room in path { room < @center.rooms.size })
+      and is_fair_path(self, child, path))
+
   if path.size != @weeks.size { return false }
 
   var previous = @present_room(child)
@@ -109,8 +115,17 @@ fn Forecast.is_permitted(self, child: Child, path: [Size]) -> Bool {
 }
 
 fn Forecast.is_within_limits(self, plan: Plan, week: Size, date: Date) -> Bool {
+  proved require leaves_nobody_out(self, plan) and week < @weeks.size
+  claim result == every at, room in @center.rooms {
+    headcount(self, plan, at, week, date, @children.size) <= room.places_on(date)
+  }
+
   var headcounts = List.filled(@center.rooms.size, 0)
   for at, child in @children {
+    invariant every room, count in headcounts {
+      count == headcount(self, plan, room, week, date, at)
+    }
+
     if @attends(child, date) { headcounts[plan.rooms[at][week]] += 1 }
   }
 
@@ -119,6 +134,8 @@ fn Forecast.is_within_limits(self, plan: Plan, week: Size, date: Date) -> Bool {
 
 // Checks a plan against the servers' records, and takes nothing from the search on trust.
 pub fn Forecast.is_workable(self, plan: Plan) -> Bool {
+  claim result == keeps_every_rule(self, plan)
+
   if plan.rooms.size != @children.size { return false }
   for at, child in @children {
     if not @is_permitted(child, plan.rooms[at]) { return false }

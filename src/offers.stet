@@ -3,6 +3,7 @@ import time { Date }
 import ./calendar { Week, Weekday }
 import ./children { Booking, Child }
 import ./forecast { Forecast, Plan }
+import ./guarantees { keeps_every_rule }
 
 pub data Stay { born: Date, days: List<Weekday>, first_day: Date, last_day: Date }
 
@@ -11,6 +12,7 @@ pub type Offer {
   pub readonly forecast: Forecast,  // The new child is its last.
   pub readonly plan: Plan,
 }
+  claim keeps_every_rule(@forecast, @plan)
 
 pub fn Stay.as_child(self, center: Str) -> Child {
   booking = Booking { center, days: @days, first_day: @first_day, last_day: @last_day }
