@@ -19,7 +19,17 @@ pub fn Stay.as_child(self, center: Str) -> Child {
   Child { id: "the new child", born: @born, bookings: [booking] }
 }
 
+// Whether the offer's plan is for this very forecast, with all of its children and the new one.
+pub spec fn Offer.builds_on(self, booked: Forecast) -> Bool {
+  identical(@forecast.center, booked.center)
+    and @forecast.today == booked.today
+    and @forecast.weeks == booked.weeks
+    and @forecast.children == booked.children + [@stay.as_child(booked.center.id)]
+}
+
 pub fn Offer.new(booked: Forecast, stay: Stay, plan: Plan) -> Offer {
+  claim result.builds_on(booked) and result.stay == stay
+
   forecast = Forecast { ..booked, children: booked.children + [stay.as_child(booked.center.id)] }
   if not forecast.is_workable(plan) { panic("the search found a plan that breaks a rule") }
   Offer { stay, forecast, plan }

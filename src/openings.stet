@@ -23,6 +23,12 @@ pub data Openings {
 // Scheduling is hard in general, so each search gives up after `max_dead_ends`. Any answer that
 // this leaves in doubt says so.
 pub fn outlook(forecast: Forecast, request: Request, max_dead_ends: Size) -> Outlook {
+  // No offer is made by leaving out a child who's booked, or a week of the forecast.
+  claim if result is :searched(found) {
+    (if found.asked is some(offer) { offer.builds_on(forecast) })
+      and every offer in found.sooner { offer.builds_on(forecast) }
+  }
+
   stays = possible_stays(forecast, request, request.days)
   if stays.is_empty() { return :no_suitable_days }
 
@@ -42,6 +48,9 @@ pub fn outlook(forecast: Forecast, request: Request, max_dead_ends: Size) -> Out
 // An alternative has to begin in an earlier week. Otherwise a family that asked for Fridays would
 // always be told that Mondays open sooner.
 fn Openings.add_alternatives(edit self, planner: Planner, request: Request) {
+  proved require every offer in @sooner { offer.builds_on(planner.forecast) }
+  claim every offer in @sooner { offer.builds_on(planner.forecast) }
+
   asked_week = @asked.map(offer => offer.stay.first_day.monday())
   for days in weekday_choices(request.days.size) {
     if changed_days(request, days) == 0 { continue }
@@ -88,6 +97,8 @@ fn wants_care(forecast: Forecast, request: Request, date: Date) -> Bool {
 // Returns an offer of the first stay that fits, and whether all before it are known not to. Each
 // stay's days are among those of the one before, so once one fits, so do the rest.
 fn earliest(planner: Planner, stays: [Stay]) -> (Offer?, Bool) {
+  claim if result.0 is some(offer) { offer.builds_on(planner.forecast) }
+
   var low = 0, high = stays.size, best_plan: Plan? = none, is_complete = true
   while low < high {
     // The shortest stay goes first, since one search then settles it if none fits.
