@@ -12,3 +12,20 @@
 4. A child is only moved up, and only within the leeway that the center permits.
 5. An offered place lasts: the new child has it on each of their days until they leave.
 6. A start that's called the earliest is the earliest. A family isn't kept waiting when some permitted set of moves would let them in.
+
+## Other rules
+- The forecast begins on the Monday on or after today, by the local date. Centers are open Monday to Friday.
+- Children change rooms on Mondays, and their age on Monday counts for the whole week. A new child may start on any of their weekdays.
+- Age is in whole months, so a child born on January 31 is a month old on March 1.
+- A move is always to a room for older children, and never between two rooms for the same ages.
+- The leeway also applies to the room that a child starts in. It doesn't apply to the ages at which a new child can join the center or has to leave it.
+- A booked child is never too young for the youngest room or the one they're already in, and never too old for the oldest. One who's overdue to move up moves on the first Monday.
+- A child with no last day who's already too old for the center, today or at their start, keeps their place for the whole forecast.
+- If two of a child's bookings cover a day, the one that began later is used. Without `transfer_from`, the earlier one keeps its other days.
+- A room has no adults before its first staffing entry, and its last entry holds for good.
+- An offer includes each of its weekdays at least once.
+- An alternative has as many days as were asked for, and begins in an earlier week than they do. Alternatives are listed by week, and then by how few days change.
+- `--moves` shows one plan that works, which may use more leeway than it has to.
+- Centers are listed nearest first, by distance in a straight line.
+- A center is reported as unknown if its rooms leave a gap in ages or have ages strictly inside another's, or if a room, a child or a room's staffing date is listed twice.
+- It's also unknown if one of its children has no booking there, is in a room that it doesn't have, is due over a year from now, has a booking that ends before it begins, or starts at two centers on the same date for the same weekday.

@@ -1,0 +1,17 @@
+#!/bin/sh
+# Checks that the example in README.md prints what it says.
+set -e
+project=$(dirname "$0")/..
+
+timeout 60 python3 -m http.server "$PORT" --bind 127.0.0.1 -d "$project/demo" > server.log 2>&1 &
+server=$!
+trap 'kill "$server"' EXIT
+until python3 -c "import socket; socket.create_connection(('127.0.0.1', $PORT))" 2> /dev/null; do
+  kill -0 "$server"
+  sleep 0.1
+done
+
+arguments=$(sed -n 's|^    tmp/main ||p' "$project/README.md")
+ROOMS_URL=$URL/rooms ENROLLMENTS_URL=$URL/enrollments "$PROGRAM" $arguments > printed
+sed -n '/^It prints:/,/^[A-Z]/s/^    //p' "$project/README.md" > expected
+grep . printed | diff expected -
