@@ -70,6 +70,6 @@ NOTES.md has the finer rules.
 - Children are only moved up, and only to rooms that admit them.
 
 **Only tested**
-- What that check is fed: the forecast's days, the adults on duty each day, and which rooms admit a child, given their age and the leeway.
+- What that check is fed: the forecast's days, the adults on duty each day, the order of the rooms, the room that a child is in now, and which rooms admit a child, given their age and the leeway.
 - That a start is the earliest, that it runs to the child's last day, and that no sooner weekdays are missed. On 1,500 small centers, the answers match a model that tries every arrangement of the children.
 - Distances, the calls to the servers and their failures, and the printed text. A script replays the printed moves for a chain of about 3,000 children.
