@@ -4,6 +4,8 @@
 - **What do the two servers send?** SPEC.md names no API, so this program defines one, which README.md gives.
 - **May a center that's already overbooked make an offer?** SPEC.md says that no room is over its limit on any day. So such a center offers nothing, even if the trouble is in another room, or is over before the family would start.
 - **How long is the forecast?** SPEC.md doesn't say. With a fixed length, any start in its last week would look lasting, so it runs until the youngest child, old or new, has outgrown the center.
+- **What if two centers' lists disagree about a child?** Each list is read in its own call, and nothing says which is the newer. So both centers are reported as unknown, and asking again settles it if a booking had just changed. Only the lists of the nearby centers are read and compared.
+- **Is a child's id the same across the chain?** It has to be for a child with bookings at two centers. Two records with one id, of which neither names the other's center, are taken for two children.
 
 ## Rules that must always hold
 1. An offer never costs an enrolled or promised child a day, at any point in the forecast.
@@ -29,3 +31,4 @@
 - Centers are listed nearest first, by distance in a straight line.
 - A center is reported as unknown if its rooms leave a gap in ages or have ages strictly inside another's, or if a room, a child or a room's staffing date is listed twice.
 - It's also unknown if one of its children has no booking there, is in a room that it doesn't have, is due over a year from now, has a booking that ends before it begins, or starts at two centers on the same date for the same weekday.
+- Two lists disagree if one has a child with a booking at the other's center, and the other has different bookings or another date of birth for that id, or lacks the child though they haven't left or outgrown it. Rooms and order don't count. A list with a child who has no booking there doesn't put another center in doubt by what it lacks.

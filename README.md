@@ -31,7 +31,7 @@ Elm Street has a place on those days in January, but a baby who moves up in spri
 
 Each line is an offer on its own, so ask again once one has been promised. `--moves` lists the room moves that the offer counts on, `--within` sets the distance (10 km by default), and `--from` and `--until` say when care is needed. `--help` has the rest.
 
-The exit code is 0 if there's an offer, 1 if there's none, and 2 for a bad option or setting. It's 3 if any part of the answer is missing, because a server failed, a center's records don't fit together or the search gave up. The offers that are printed still hold.
+The exit code is 0 if there's an offer, 1 if there's none, and 2 for a bad option or setting. It's 3 if any part of the answer is missing, because a server failed, a center's records don't fit together, two centers' lists disagree about a child or the search gave up. The offers that are printed still hold.
 
 The search can give up at a packed center that has several rooms for the same ages. It then says so, and a higher `--effort` may settle it.
 
@@ -49,7 +49,7 @@ Both send JSON, as in demo/, with each list in one reply. `ROOMS_TOKEN` and `ENR
 | a room's `ages` | `from_months` and `under_months`, up to 216. Rooms may share or overlap ages. |
 | a room's `staffing` | Entries with a date `from` and five numbers of `adults`, Monday to Friday. Each holds until the next. |
 
-**`GET $ENROLLMENTS_URL/centers/ID/children`** gives `{"children": [...]}`, with every child who's enrolled or promised a start there. A child has an anonymous `id`, the date they're `born` or due, and all their `bookings`, including those at other centers.
+**`GET $ENROLLMENTS_URL/centers/ID/children`** gives `{"children": [...]}`, with every child who's enrolled or promised a start there. A child has an anonymous `id`, the date they're `born` or due, and all their `bookings`, including those at other centers. Each of those centers has to list the child under the same `id`, with the same bookings, until they've left it.
 
 | A booking's | Is |
 |-|-|

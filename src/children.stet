@@ -21,11 +21,34 @@ pub Child is Json
 // A child can be promised a start before the birth, but not long before.
 pub fn is_plausible_birth(born: Date, today: Date) -> Bool { age_in_months(born, today) >= -12 }
 
+pub fn Child.has_booking_at(self, center: Str) -> Bool {
+  @bookings.any(booking => booking.center == center)
+}
+
+// Whether two records put a child at the same center on every day. The order of the bookings and
+// of their weekdays doesn't matter, and nor do the rooms.
+pub fn Child.agrees_with(self, other: Child) -> Bool {
+  @born == other.born and @has_bookings_of(other) and other.has_bookings_of(self)
+}
+
+fn Child.has_bookings_of(self, other: Child) -> Bool {
+  other.bookings.all(theirs => @bookings.any(own => own.has_terms_of(theirs)))
+}
+
+fn Booking.has_terms_of(self, other: Booking) -> Bool {
+  @center == other.center
+    and @first_day == other.first_day
+    and @last_day == other.last_day
+    and @transfer_from == other.transfer_from
+    and @days.all(weekday => other.days.has(weekday))
+    and other.days.all(weekday => @days.has(weekday))
+}
+
 fn Booking.replaces(self, earlier: Booking) -> Bool {
   @transfer_from == earlier.center and earlier.first_day < @first_day
 }
 
-fn Child.has_ended(self, booking: Booking, date: Date) -> Bool {
+pub fn Child.has_ended(self, booking: Booking, date: Date) -> Bool {
   if booking.last_day is some(last_day) and last_day < date { return true }
   @bookings.any(other => other.first_day <= date and other.replaces(booking))
 }

@@ -33,7 +33,7 @@ pub fn Forecast.new(
     }
 
     // If the servers spelled a center's id differently, a full center would look empty.
-    if not child.bookings.any(booking => booking.center == center.id) {
+    if not child.has_booking_at(center.id) {
       fail Defect { reason: "child {child.id} is listed here, but has no booking here" }
     }
 

@@ -9,12 +9,11 @@ import system
 import tasks
 import time { Date }
 import zone
-import ./centers { Center }
-import ./children { Child }
-import ./forecast { Forecast }
+import ./centers
 import ./openings { Request }
 import ./options { Options }
 import ./report { Section }
+import ./rolls { Roll }
 import ./servers
 
 const max_calls_at_once = 8
@@ -29,21 +28,21 @@ table Exit   | code: u8 {
 data Stop { exit: Exit, message: LogLine }
 
 // What the enrollment server said about a center, or why it didn't.
-type Roll = read(List<Child>) | unread(Text)
+type Reply = read(Roll) | unread(Text)
 
 fn section_for(
-  center: Center,
-  roll: Roll,
+  reply: Reply,
+  rolls: [Roll],
   today: Date,
   request: Request,
   options: Options,
 ) -> Section {
-  children = match roll {
-    :read(children) => children
+  roll = match reply {
+    :read(roll) => roll
     :unread(reason) => return report.unknown("can't read its enrollments: {reason}")
   }
 
-  forecast = Forecast(center, children, today, request.born) catch defect {
+  forecast = roll.forecast(rolls, today, request.born) catch defect {
     return report.unknown(defect.reason)
   }
 
@@ -73,12 +72,12 @@ fn run(options: Options) -> Exit {
   }
 
   // One center's trouble doesn't hide the others' places.
-  rolls = tasks.map(nearby, max_tasks: max_calls_at_once, center => {
-    (center, Roll.read(chain.children(center.id)) catch e { Roll.unread(e.operator_message()) })
+  replies = tasks.map(nearby, max_tasks: max_calls_at_once, center => {
+    Reply.read(chain.roll(center)) catch e { Reply.unread(e.operator_message()) }
   })
 
-  sections =
-    cores.map(rolls, ((center, roll)) => section_for(center, roll, today, request, options))
+  rolls = replies.filter_map(reply => if reply is :read(roll) { roll } else { none })
+  sections = cores.map(replies, reply => section_for(reply, rolls, today, request, options))
 
   for at, section in sections {
     if at > 0 { Console.print("") }

@@ -213,6 +213,31 @@ test "a center whose enrollments can't be used is never taken for empty, and hid
   })
 }
 
+// The same child, before the transfer is booked.
+const staying = `
+  {"id": "mover", "born": "2026-10-01", "bookings": [
+    {"center": "elm", "room": "babies", "days": ["wed"], "first_day": "2027-01-04"}]}
+  `
+
+const disputed_sections = """
+  Elm Street (1.1 km)
+    Unknown: its list and Oak Park's disagree about child mover
+
+  Oak Park (5.6 km)
+    Unknown: its list and Elm Street's disagree about child mover
+  """
+
+test "a transfer that's booked or called off between two calls leaves both centers unknown" {
+  behavior = each(
+    Behavior { path: "/centers/oak/children", body: children_json([]) },
+    Behavior { path: "/centers/elm/children", body: children_json([baby, staying]) },
+  )
+  with_chain(() => {
+    set_peer_behavior("enrollments", behavior)
+    expect run_command(family) == CommandResult { exit_code: 3, stdout: "{disputed_sections}\n" }
+  })
+}
+
 test "a server's text can't control the terminal" {
   with_chain(() => {
     elm = center_json("elm", `Elm\u001b[2J\nStreet`, 45.01)

@@ -5,6 +5,7 @@ import settings
 import web
 import ./centers { Center }
 import ./children { Child }
+import ./rolls { Roll }
 
 pub type Servers { rooms: web.Client, enrollments: web.Client }
 
@@ -43,6 +44,7 @@ ChildList is Json
 
 // Enrollments and promised starts come in one reply. If they came in two, a promise that became an
 // enrollment between the calls could be in neither. A 404 is a failure, and not an empty center.
-pub fn Servers.children(self, center: Str) -> List<Child> {
-  @enrollments.get_json<ChildList>("/centers/{center}/children").children
+pub fn Servers.roll(self, center: Center) -> Roll {
+  list = @enrollments.get_json<ChildList>("/centers/{center.id}/children")
+  Roll { center, children: list.children }
 }

@@ -1,0 +1,83 @@
+import ./samples { booking, date, elm, enrolled, room }
+
+fn roll(id: Str, children: [Child]) -> Roll {
+  Roll { center: Center { ..elm([room("all", 0, 24, 5)]), id, name: id }, children }
+}
+
+// Says why each of the two centers can't be projected, or "ok" if it can.
+fn verdicts(at_elm: [Child], at_oak: [Child]) -> List<Text> {
+  rolls = [roll("elm", at_elm), roll("oak", at_oak)]
+  rolls.map(roll => {
+    _ = roll.forecast(rolls, date("2027-03-01"), date("2026-12-01")) catch defect {
+      return defect.reason
+    }
+
+    "ok"
+  })
+}
+
+const disputed: List<Text> = [
+  "its list and oak's disagree about child a",
+  "its list and elm's disagree about child a",
+]
+
+fn staying() -> Child { enrolled("a", "2026-06-02", "all") }
+
+fn moving(first_day: Str = "2027-04-06") -> Child {
+  transfer = Booking { ..booking("oak", [:tue, :fri], first_day), transfer_from: "elm" }
+  Child { ..staying(), bookings: staying().bookings + [transfer] }
+}
+
+test "a transfer has to be in both lists" {
+  expect verdicts([moving()], [moving()]) == ["ok", "ok"]
+  expect verdicts([moving()], []) == disputed
+  expect verdicts([], [moving()]) == disputed
+  expect verdicts([staying()], [moving()]) == disputed
+}
+
+test "two records differ if anything that places the child does" {
+  var changed = moving()
+  match each(0..7) {
+    0 => changed.born = date("2026-06-03")
+    1 => changed.bookings[1].first_day = date("2027-04-13")
+    2 => changed.bookings[1].last_day = date("2027-06-01")
+    3 => changed.bookings[1].transfer_from = none
+    4 => changed.bookings[1].days = [:tue]
+    5 => changed.bookings[0].center = "ash"
+    else => changed.bookings.push(booking("ash", [:tue], "2027-09-07"))
+  }
+
+  expect verdicts([moving()], [changed]) == disputed
+}
+
+test "the order of the bookings and their weekdays doesn't matter, and nor do the rooms" {
+  var reordered = moving()
+  reordered.bookings[0].room = none
+  reordered.bookings[1].days.reverse()
+  reordered.bookings.reverse()
+  expect verdicts([moving()], [reordered]) == ["ok", "ok"]
+}
+
+test "a center needn't list a child who has left, but mustn't still hold their place" {
+  expect verdicts([], [moving("2027-03-01")]) == ["ok", "ok"]
+  expect verdicts([], [moving("2027-03-02")]) == disputed
+  expect verdicts([staying()], [moving("2027-03-01")]) == disputed
+}
+
+test "a center needn't list a child who has outgrown it, unless they're booked past that age" {
+  var child = Child { ..moving(), born: date("2025-03-01") }
+  expect verdicts([], [child]) == ["ok", "ok"]
+  expect verdicts([child], []) == disputed
+
+  child.bookings[0].last_day = date("2027-03-31")
+  expect verdicts([], [child]) == disputed
+}
+
+test "two centers may use one id for children who have nothing to do with the other" {
+  namesake = Child { ..staying(), bookings: [booking("oak", [:mon], "2027-04-05")] }
+  expect verdicts([staying()], [namesake]) == ["ok", "ok"]
+}
+
+test "a list that can't be used still shows what another one lacks" {
+  expect verdicts([moving(), moving()], []) == ["child a is listed twice", disputed[1]]
+}
