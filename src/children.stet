@@ -53,7 +53,7 @@ pub fn Child.has_ended(self, booking: Booking, date: Date) -> Bool {
   @bookings.any(other => other.first_day <= date and other.replaces(booking))
 }
 
-fn Child.is_booked(self, booking: Booking, date: Date) -> Bool {
+pub fn Child.is_booked(self, booking: Booking, date: Date) -> Bool {
   booking.first_day <= date and falls_on(date, booking.days) and not @has_ended(booking, date)
 }
 
@@ -85,15 +85,14 @@ pub fn Child.booking_on(self, date: Date) -> read Booking? {
   @bookings[try latest]
 }
 
-// Returns the room that the child is in today at that center, or else is going to start in.
+// Returns the room that the child is in today at that center, or else is going to start in. A room
+// that's only named for later on says nothing about where they are until then.
 pub fn Child.present_room(self, center: Str, today: Date) -> Text? {
-  named = @bookings.filter(booking => {
-    booking.center == center and booking.room is not none and not @has_ended(booking, today)
-  })
-
-  begun = named.filter(booking => booking.first_day <= today)
-  if begun.max_by(booking => booking.first_day) is some(booking) { return booking.room }
-  named.min_by(booking => booking.first_day)?.room
+  held = @bookings.filter(booking => booking.center == center and not @has_ended(booking, today))
+  first = try held.min_by(booking => booking.first_day)
+  date = if first.first_day > today { first.first_day } else { today }
+  named = held.filter(booking => booking.first_day <= date and booking.room is not none)
+  named.max_by(booking => booking.first_day)?.room
 }
 
 // Returns why it's unclear where the child will be, or none if it's clear.

@@ -47,8 +47,11 @@ pub fn Forecast.new(
 
 // Whether the child needs a place at this center on that day.
 pub fn Forecast.attends(self, child: Child, date: Date) -> Bool {
-  booking = child.booking_on(date) else return false
-  booking.center == @center.id and not @has_aged_out(child, booking, date)
+  used = child.booking_on(date) else return false
+  if used.center != @center.id { return false }
+  not @center.is_outgrown(child.born, date) or child.bookings.any(booking => {
+    @runs_past_age(child, booking) and child.is_booked(booking, date)
+  })
 }
 
 // No two centers count the same child on the same day.
@@ -68,11 +71,11 @@ pub proof fn counted_where_booked(forecast: Forecast, child: Child, date: Date) 
 
 // A booking with no last day ends when the child outgrows the center. If it was kept or made past
 // that age, nothing says when the child will go, so the place stays theirs.
-fn Forecast.has_aged_out(self, child: Child, booking: Booking, date: Date) -> Bool {
-  booking.last_day is none
-    and @center.is_outgrown(child.born, date)
-    and not @center.is_outgrown(child.born, @today)
-    and not @center.is_outgrown(child.born, booking.first_day)
+fn Forecast.runs_past_age(self, child: Child, booking: Booking) -> Bool {
+  booking.center == @center.id
+    and (booking.last_day is not none
+      or @center.is_outgrown(child.born, @today)
+      or @center.is_outgrown(child.born, booking.first_day))
 }
 
 pub fn Forecast.present_room(self, child: Child) -> Size? {

@@ -1,5 +1,5 @@
 import ./centers { Staffing }
-import ./samples { date, elm, enrolled, promised, room }
+import ./samples { booking, date, elm, enrolled, promised, room }
 
 fn from_march(center: Center, children: [Child]) -> Forecast {
   Forecast(center, children, date("2027-03-01"), date("2026-01-01"))
@@ -33,6 +33,17 @@ test "a child leaves on outgrowing the center, unless they're booked past that" 
   expect forecast.attends(child, date("2027-08-31"))
   expect forecast.attends(enrolled("b", "2025-01-01", "toddlers"), date("2027-12-01"))
   expect forecast.attends(promised("c", "2025-03-10", "2027-04-05"), date("2027-12-01"))
+}
+
+test "a booking that's outgrown doesn't take the days of one that runs past that age" {
+  var child = promised("a", "2025-03-10", "2027-01-04")
+  child.bookings[0].last_day = date("2027-08-31")
+  child.bookings.push(booking("elm", [:mon], each("2027-01-04", "2027-02-01")))
+  if each(true, false) { child.bookings.reverse() }
+
+  forecast = from_march(elm(two_rooms()), [])
+  expect forecast.attends(child, date("2027-08-30"))
+  expect not forecast.attends(child, date("2027-09-06"))
 }
 
 test "a move has to be within the leeway" {

@@ -34,30 +34,46 @@ fn World.first_monday(self) -> Date {
 
 fn World.is_open(self, date: Date) -> Bool { date.weekday() <= 5 and not @center.closed.has(date) }
 
-fn World.is_here(self, child: Child, date: Date) -> Bool {
-  // Play the bookings in the order that they begin.
+// Plays the bookings in the order that they begin, and returns those that the child still holds.
+fn held_on(child: Child, date: Date) -> List<Booking> {
   var held = List<Booking>()
   for booking in child.bookings.sorted_by(booking => booking.first_day) {
     if booking.first_day > date { break }
-    held.retain(earlier => booking.transfer_from != earlier.center)
+    held.retain(earlier => {
+      booking.transfer_from != earlier.center or earlier.first_day == booking.first_day
+    })
+
     held.push(booking)
   }
 
-  booking = held.last_where(booking => {
-    booking.days.any(day => Int(day) + 1 == date.weekday()) and date <= (booking.last_day else date)
-  }) else return false
+  held.filter(booking => date <= (booking.last_day else date))
+}
 
+fn World.is_here(self, child: Child, date: Date) -> Bool {
+  covering =
+    held_on(child, date).filter(booking => booking.days.any(day => Int(day) + 1 == date.weekday()))
   leaves = turns(child.born, @oldest_age())
-  has_left = booking.last_day is none and @today < leaves <= date and booking.first_day < leaves
-  booking.center == @center.id and not has_left
+  covering.last()?.center == @center.id and covering.any(booking => {
+    has_left = booking.last_day is none and @today < leaves <= date and booking.first_day < leaves
+    booking.center == @center.id and not has_left
+  })
 }
 
-// The generated children name a room only in their first booking, which hasn't ended.
+// Looks at the bookings held here today, or else on the first day that there are any.
 fn World.room_today(self, child: Child) -> Size? {
-  @center.rooms.find_where(room => child.bookings[0].room == room.id)
+  starts = child.bookings.map(booking => booking.first_day).filter(date => date > @today).sorted()
+  for date in [@today] + starts {
+    here = held_on(child, date).filter(booking => booking.center == @center.id)
+    if here.is_empty() { continue }
+    named =
+      try here.filter(booking => booking.room is not none).max_by(booking => booking.first_day)
+    return @center.rooms.find_where(room => named.room == room.id)
+  }
+
+  none
 }
 
-fn World.may_go(self, child: Child, from: Size?, to: Size, monday: Date) -> Bool {
+fn World.may_go(self, child: Child, today_in: Size?, from: Size?, to: Size, monday: Date) -> Bool {
   room = @center.rooms[to]
   if from is some(before) and before != to and rank(@center.rooms[before]) >= rank(room) {
     return false
@@ -66,7 +82,7 @@ fn World.may_go(self, child: Child, from: Size?, to: Size, monday: Date) -> Bool
   opens = plus(turns(child.born, room.ages.from_months), -7 * @center.leeway.early_weeks)
   shuts = plus(turns(child.born, room.ages.under_months), 7 * @center.leeway.late_weeks)
   ranks = @center.rooms.map(other => rank(other))
-  (opens <= monday or ranks.min() == rank(room) or @room_today(child) == to)
+  (opens <= monday or ranks.min() == rank(room) or today_in == to)
     and (monday < shuts or ranks.max() == rank(room))
 }
 
@@ -81,14 +97,15 @@ fn fits(room: Room, date: Date, children: Int) -> Bool {
 
 // Returns the Monday of the first week that no arrangement survives, or none if one lasts.
 pub fn World.first_bad_week(self) -> Date? {
-  var arrangements: List<List<Size?>> = [@children.map(child => @room_today(child))]
+  rooms_today = @children.map(child => @room_today(child))
+  var arrangements: List<List<Size?>> = [rooms_today]
   var monday = @first_monday()
   while monday < @end {
     for at, child in @children {
       var moved = Set<List<Size?>>()
       for arrangement in arrangements {
         for room in 0..@center.rooms.size {
-          if not @may_go(child, arrangement[at], room, monday) { continue }
+          if not @may_go(child, rooms_today[at], arrangement[at], room, monday) { continue }
           var next = copy arrangement
           next[at] = room
           moved.add(next)

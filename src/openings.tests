@@ -70,6 +70,13 @@ test "a transfer frees a place on the day that it happens" {
     == "2027-04-08"
 }
 
+test "a room that's named for a later booking doesn't free the one that the child needs before" {
+  center = elm([room("babies", 0, 12, 1), room("toddlers", 12, 24, 5)])
+  var baby = promised("a", "2026-11-01", each("2027-02-01", "2027-03-08"))
+  baby.bookings.push(Booking { ..booking("elm", [:mon], "2028-01-03"), room: "toddlers" })
+  expect start_at(center, [baby], request_for("2026-12-01", [:mon])) == "2027-11-01"
+}
+
 test "a child of the wrong age has no suitable days" {
   request = request_for(each("2025-03-01", "2025-03-03"), [:mon, :fri])
   expect outlook_at(elm([room("all", 0, 24, 1)]), [], request) is :no_suitable_days
@@ -170,30 +177,35 @@ fn some_center(edit rng: random.Rng) -> Center {
   center
 }
 
+// A child has up to four bookings at up to three centers, listed in any order. Any of them may be a
+// transfer, name a room or be over already. Two begin on the same day only at the same center,
+// since the program refuses a tie between centers.
 fn some_child(edit rng: random.Rng, id: Int, center: Center) -> Child {
-  var first = Booking {
-    center: "elm",
-    days: some_days(edit rng),
-    first_day: some_date(edit rng, -40, 40),
+  var bookings = List<Booking>(), first_day = some_date(edit rng, -50, 30)
+  count = [1, 1, 2, 2, 3, 4][rng.below(6)]
+  at_elm = rng.below(count)
+  for at in 0..count {
+    place: Text = if at == at_elm { "elm" } else { ["elm", "oak", "ash"][rng.below(3)] }
+    var made = Booking { center: place, days: some_days(edit rng), first_day }
+    if bookings.last() is some(previous) {
+      if previous.center != place or rng.chance(0.8) {
+        made.first_day = days_after(first_day, rng.between(1, 45))
+      }
+
+      if rng.chance(0.6) { made.transfer_from = bookings[rng.below(at)].center }
+    }
+
+    first_day = made.first_day
+    if rng.chance(0.3) { made.last_day = days_after(first_day, rng.between(0, 150)) }
+    if rng.chance(if first_day < date("2027-03-01") { 0.9 } else { 0.4 }) {
+      made.room = center.rooms[rng.below(center.rooms.size)].id
+    }
+
+    bookings.push(made)
   }
 
-  if first.first_day < date("2027-03-01") {
-    first.room = center.rooms[rng.below(center.rooms.size)].id
-  }
-
-  if rng.chance(0.3) { first.last_day = some_date(edit rng, 41, 120) }
-
-  var child = Child { id: "c{id}", born: some_date(edit rng, -110, 20), bookings: [first] }
-  if rng.chance(0.3) {
-    child.bookings.push(Booking {
-      center: if rng.chance(0.5) { "oak" } else { "elm" },
-      days: some_days(edit rng),
-      first_day: some_date(edit rng, 41, 80),
-      transfer_from: if rng.chance(0.7) { "elm" } else { none },
-    })
-  }
-
-  child
+  rng.shuffle(edit bookings)
+  Child { id: "c{id}", born: some_date(edit rng, -110, 20), bookings }
 }
 
 // Returns which kind of case it was.
