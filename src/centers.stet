@@ -2,6 +2,7 @@
 import json { Json }
 import time { Date }
 import ./calendar { Weekday, age_in_months, days_after, weekday_of }
+import ./guarantees { may_have }
 import ./places { Location }
 
 // These ranges are far beyond any real daycare's, and only keep nonsense out of the arithmetic.
@@ -47,6 +48,8 @@ pub fn Room.adults_on(self, date: Date) -> Headcount {
 
 // Returns the most children that the room may have on that day.
 pub fn Room.places_on(self, date: Date) -> Int {
+  claim every children: Int { (children <= result) == may_have(self, children, date) }
+
   min(@capacity, @adults_on(date) * @children_per_adult)
 }
 

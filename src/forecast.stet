@@ -3,7 +3,9 @@ import time { Date }
 import ./calendar { Week, weeks_from }
 import ./centers { Center, Room }
 import ./children { Booking, Child }
-import ./guarantees { headcount, is_fair_path, keeps_every_rule, leaves_nobody_out }
+import ./guarantees {
+  headcount, is_fair_path, is_within_leeway, may_have, keeps_every_rule, leaves_nobody_out,
+}
 
 pub data Forecast { center: Center, today: Date, weeks: List<Week>, children: List<Child> }
 
@@ -86,6 +88,8 @@ pub fn Forecast.present_room(self, child: Child) -> Size? {
 // A child who has been booked is never too young for the youngest room or the one they're already
 // in, and never too old for the oldest.
 pub fn Forecast.admits(self, room: Room, child: Child, monday: Date) -> Bool {
+  claim result == is_within_leeway(self, room, child, monday)
+
   is_old_enough = @center.leeway.is_old_enough(room.ages, child.born, monday)
     or not @center.rooms.any(other => other.is_below(room))
     or child.present_room(@center.id, @today) == room.id
@@ -120,7 +124,7 @@ fn Forecast.is_permitted(self, child: Child, path: [Size]) -> Bool {
 fn Forecast.is_within_limits(self, plan: Plan, week: Size, date: Date) -> Bool {
   proved require leaves_nobody_out(self, plan) and week < @weeks.size
   claim result == every at, room in @center.rooms {
-    headcount(self, plan, at, week, date, @children.size) <= room.places_on(date)
+    may_have(room, headcount(self, plan, at, week, date, @children.size), date)
   }
 
   var headcounts = List.filled(@center.rooms.size, 0)
