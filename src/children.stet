@@ -2,6 +2,7 @@
 import json { Json }
 import time { Date }
 import ./calendar { Weekday, age_in_months, falls_on }
+import ./guarantees { covers, is_in_use, is_over, names_room_now }
 
 // The bookings are the child's at every center of the chain.
 pub data Child { id: Text, born: Date, bookings: List<Booking> }
@@ -49,11 +50,15 @@ fn Booking.replaces(self, earlier: Booking) -> Bool {
 }
 
 pub fn Child.has_ended(self, booking: Booking, date: Date) -> Bool {
+  claim result == is_over(self, booking, date)
+
   if booking.last_day is some(last_day) and last_day < date { return true }
   @bookings.any(other => other.first_day <= date and other.replaces(booking))
 }
 
 pub fn Child.is_booked(self, booking: Booking, date: Date) -> Bool {
+  claim result == covers(self, booking, date)
+
   booking.first_day <= date and falls_on(date, booking.days) and not @has_ended(booking, date)
 }
 
@@ -68,6 +73,10 @@ pub fn Child.booking_on(self, date: Date) -> read Booking? {
     }
   }
 
+  claim if result is some(used) {
+    any at, booking in @bookings { booking == used and is_in_use(self, at, date) }
+  }
+
   // From the day of a transfer, the place that the child gave up isn't held for them.
   claim if result is some(used) {
     every other in @bookings {
@@ -77,17 +86,38 @@ pub fn Child.booking_on(self, date: Date) -> read Booking? {
 
   var latest: Size? = none
   for at, booking in @bookings {
+    invariant if latest is some(best) {
+      best < at and every earlier in 0..best {
+        if covers(self, @bookings[earlier], date) {
+          @bookings[earlier].first_day < @bookings[best].first_day
+        }
+      }
+    }
+
     if not @is_booked(booking, date) { continue }
     if latest is some(best) and booking.first_day <= @bookings[best].first_day { continue }
     latest = at
   }
 
+  prove if latest is some(best) { is_in_use(self, best, date) }
   @bookings[try latest]
 }
 
 // Returns the room that the child is in today at that center, or else is going to start in. A room
 // that's only named for later on says nothing about where they are until then.
 pub fn Child.present_room(self, center: Str, today: Date) -> Text? {
+  claim (result is not none)
+    == any booking in @bookings { names_room_now(self, booking, center, today) }
+  claim if result is some(room) {
+    any booking in @bookings {
+      booking.room == room
+        and names_room_now(self, booking, center, today)
+        and every other in @bookings {
+          if names_room_now(self, other, center, today) { other.first_day <= booking.first_day }
+        }
+    }
+  }
+
   held = @bookings.filter(booking => booking.center == center and not @has_ended(booking, today))
   first = try held.min_by(booking => booking.first_day)
   date = if first.first_day > today { first.first_day } else { today }

@@ -4,7 +4,8 @@ import ./calendar { Week, weeks_from }
 import ./centers { Center, Room }
 import ./children { Booking, Child }
 import ./guarantees {
-  headcount, is_fair_path, is_within_leeway, may_have, keeps_every_rule, leaves_nobody_out,
+  headcount, is_fair_path, is_owed_a_place, is_within_leeway, may_have, keeps_every_rule,
+  leaves_nobody_out,
 }
 
 pub data Forecast { center: Center, today: Date, weeks: List<Week>, children: List<Child> }
@@ -49,6 +50,8 @@ pub fn Forecast.new(
 
 // Whether the child needs a place at this center on that day.
 pub fn Forecast.attends(self, child: Child, date: Date) -> Bool {
+  claim result == is_owed_a_place(self, child, date)
+
   used = child.booking_on(date) else return false
   if used.center != @center.id { return false }
   not @center.is_outgrown(child.born, date) or child.bookings.any(booking => {
@@ -81,6 +84,10 @@ fn Forecast.runs_past_age(self, child: Child, booking: Booking) -> Bool {
 }
 
 pub fn Forecast.present_room(self, child: Child) -> Size? {
+  spec named = child.present_room(@center.id, @today)
+  claim (result is not none) == @center.rooms.any(room => named == room.id)
+  claim if result is some(at) { at < @center.rooms.size and named == @center.rooms[at].id }
+
   @center.find_room(try child.present_room(@center.id, @today))
 }
 

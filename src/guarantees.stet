@@ -1,7 +1,8 @@
 // What every offer guarantees, stated for the prover and apart from the code that checks a plan.
 import time { Date, date_of_epoch_day, epoch_day }
+import ./calendar { Weekday }
 import ./centers { Center, Room }
-import ./children { Child }
+import ./children { Booking, Child }
 import ./forecast { Forecast, Plan }
 
 // ## Ages, leeway and staffing
@@ -11,6 +12,10 @@ pub spec fn has_turned(born: Date, months: Int, date: Date) -> Bool {
   due = born.year * 12 + born.month + months
   month = date.year * 12 + date.month
   due < month or (due == month and born.day <= date.day)
+}
+
+pub spec fn is_too_old_for(center: Center, born: Date, date: Date) -> Bool {
+  every room in center.rooms { has_turned(born, room.ages.under_months, date) }
 }
 
 pub spec fn is_for_older(room: Room, than: Room) -> Bool {
@@ -56,6 +61,62 @@ pub spec fn may_have(room: Room, children: Int, date: Date) -> Bool {
     })
 }
 
+// ## Bookings
+
+pub spec fn is_one_of(days: [Weekday], date: Date) -> Bool {
+  any weekday in days { Int(weekday) + 1 == time.weekday_of(date) }
+}
+
+// A booking is over after its last day, and from the day that a later one transfers from its
+// center.
+pub spec fn is_over(child: Child, booking: Booking, date: Date) -> Bool {
+  (booking.last_day is some(last_day) and date > last_day) or any later in child.bookings {
+    later.transfer_from == booking.center and booking.first_day < later.first_day <= date
+  }
+}
+
+pub spec fn covers(child: Child, booking: Booking, date: Date) -> Bool {
+  date >= booking.first_day and is_one_of(booking.days, date) and not is_over(child, booking, date)
+}
+
+// Of the bookings that cover a day, the child uses the latest to begin, or the first of several.
+pub spec fn is_in_use(child: Child, at: Int, date: Date) -> Bool {
+  used = child.bookings[at]
+  covers(child, used, date) and every other_at, other in child.bookings {
+    if covers(child, other, date) {
+      other.first_day < used.first_day or (other.first_day == used.first_day and at <= other_at)
+    }
+  }
+}
+
+// Whether the child has a right to a place at this center on that day.
+pub spec fn is_owed_a_place(forecast: Forecast, child: Child, date: Date) -> Bool {
+  Forecast { center, today, .. } = forecast
+  is_used_here = any at, booking in child.bookings {
+    booking.center == center.id and is_in_use(child, at, date)
+  }
+
+  is_used_here and any booking in child.bookings {
+    has_aged_out = booking.last_day is none
+      and is_too_old_for(center, child.born, date)
+      and not is_too_old_for(center, child.born, today)
+      and not is_too_old_for(center, child.born, booking.first_day)
+    booking.center == center.id and covers(child, booking, date) and not has_aged_out
+  }
+}
+
+// Whether the booking names a room at that center, and is running today or is the first that will.
+pub spec fn names_room_now(child: Child, booking: Booking, center: Str, today: Date) -> Bool {
+  booking.center == center
+    and booking.room is not none
+    and not is_over(child, booking, today)
+    and (booking.first_day <= today or every other in child.bookings {
+      if other.center == center and not is_over(child, other, today) {
+        booking.first_day <= other.first_day
+      }
+    })
+}
+
 // ## Plans
 
 // Every child has one of the center's rooms in every week.
@@ -75,7 +136,7 @@ pub spec fn headcount(
   children: Int,
 ) -> Int {
   range_list(0, children).count(child => {
-    plan.rooms[child][week] == room and forecast.attends(forecast.children[child], date)
+    plan.rooms[child][week] == room and is_owed_a_place(forecast, forecast.children[child], date)
   })
 }
 
