@@ -1,6 +1,7 @@
 // Weekdays, weeks and ages.
 import json { Json }
-import time { Date }
+import time { Date, date_of_epoch_day, epoch_day }
+import ./guarantees { is_week_from, monday_of_week, skips_no_day }
 
 // The days on which a center can be open.
 pub table Weekday | title: Str {
@@ -32,6 +33,8 @@ pub fn weekday_choices(count: Int) -> List<List<Weekday>> {
 }
 
 pub fn days_after(date: Date, days: Int) -> Date {
+  claim epoch_day(result) == epoch_day(date) + days
+
   date.plus_days(days) else panic("a forecast stays far from the ends of the calendar")
 }
 
@@ -47,12 +50,39 @@ pub data Week { monday: Date, open_days: List<Date> }
 // Lists the weeks from the first Monday on or after `today`, up to the last one that `goes_on`
 // accepts.
 pub fn weeks_from(today: Date, closed: [Date], goes_on: fn(Date) -> Bool) -> List<Week> {
+  claim skips_no_day(result, today, closed)
+  claim not goes_on(date_of_epoch_day(monday_of_week(today, result.size)))
+
   var weeks = List<Week>(), monday = days_after(today, 6).monday()
   while goes_on(monday) {
-    weekdays = List.filled_by(Weekday.all.size, offset => days_after(monday, offset))
-    weeks.push(Week { monday, open_days: weekdays.filter(date => not closed.has(date)) })
+    invariant epoch_day(monday) == monday_of_week(today, weeks.size)
+    invariant skips_no_day(weeks, today, closed)
+
+    weeks.push(week_from(monday, closed))
     monday = days_after(monday, 7)
   }
 
+  proof time.epoch_day_round_trip(monday)
   weeks
+}
+
+fn week_from(monday: Date, closed: [Date]) -> Week {
+  claim is_week_from(result, epoch_day(monday), closed)
+
+  weekdays = List.filled_by(Weekday.all.size, offset => days_after(monday, offset))
+  Week { monday, open_days: weekdays.filter(date => not closed.has(date)) }
+}
+
+pub proof fn some_week_has(weeks: [Week], today: Date, closed: [Date], date: Date) {
+  require skips_no_day(weeks, today, closed)
+  require monday_of_week(today, 0) <= epoch_day(date) < monday_of_week(today, weeks.size)
+  require time.weekday_of(date) <= 5 and not closed.has(date)
+
+  claim any week in weeks { week.open_days.has(date) }
+
+  spec at = (epoch_day(date) - monday_of_week(today, 0)) / 7
+  prove 0 <= at < weeks.size
+  prove monday_of_week(today, at) <= epoch_day(date) < monday_of_week(today, at) + 5
+  prove is_week_from(weeks[at], monday_of_week(today, at), closed)
+  prove weeks[at].open_days.has(date)
 }

@@ -2,7 +2,7 @@
 import json { Json }
 import time { Date }
 import ./calendar { Weekday, age_in_months, days_after, weekday_of }
-import ./guarantees { may_have }
+import ./guarantees { is_too_old_for, may_have }
 import ./places { Location }
 
 // These ranges are far beyond any real daycare's, and only keep nonsense out of the arithmetic.
@@ -62,6 +62,8 @@ pub fn Center.find_room(self, id: Str) -> Size? { @rooms.find_where(room => room
 
 // Whether a child is too old for every room on that day. Leeway doesn't apply to leaving.
 pub fn Center.is_outgrown(self, born: Date, date: Date) -> Bool {
+  claim result == is_too_old_for(self, born, date)
+
   age = age_in_months(born, date)
   @rooms.all(room => age >= room.ages.under_months)
 }

@@ -1,10 +1,11 @@
 // One center's coming weeks, and the rules that a plan for them has to keep.
-import time { Date }
+import time { Date, date_of_epoch_day, epoch_day }
 import ./calendar { Week, weeks_from }
 import ./centers { Center, Room }
 import ./children { Booking, Child }
 import ./guarantees {
-  headcount, is_fair_path, is_owed_a_place, is_within_leeway, may_have, keeps_every_rule,
+  headcount, is_fair_path, is_owed_a_place, is_within_leeway, may_have, skips_no_day, outlasts,
+  is_open_day, is_too_old_for, monday_of_week, sees_everyone_out, keeps_every_rule,
   leaves_nobody_out,
 }
 
@@ -25,10 +26,19 @@ pub fn Forecast.new(
   today: Date,
   newcomer_born: Date,
 ) -> Forecast {
+  // It has every child that it's given, and every open day until they've all grown up.
+  claim if succeeds {
+    identical(result.center, center) and result.today == today and result.children == children
+  }
+
+  claim if succeeds { sees_everyone_out(result, newcomer_born) }
+
   if center.defect() is some(reason) { fail Defect { reason } }
 
   var ids = Set<Text>(), youngest = newcomer_born
-  for child in children {
+  for at, child in children {
+    invariant newcomer_born <= youngest and every other in children[..at] { other.born <= youngest }
+
     if child.defect(today) is some(reason) { fail Defect { reason } }
     if ids.has(child.id) { fail Defect { reason: "child {child.id} is listed twice" } }
     if child.present_room(center.id, today) is some(id) and center.find_room(id) is none {
@@ -46,6 +56,21 @@ pub fn Forecast.new(
 
   weeks = weeks_from(today, center.closed, monday => not center.is_outgrown(youngest, monday))
   Forecast { center, today, weeks, children }
+}
+
+// No day on which a child could come goes unchecked, as long as they're of an age for the center.
+pub proof fn no_day_is_missed(forecast: Forecast, born: Date, date: Date) {
+  require skips_no_day(forecast.weeks, forecast.today, forecast.center.closed)
+  require outlasts(forecast, born)
+  require is_open_day(forecast, date) and not is_too_old_for(forecast.center, born, date)
+
+  claim any week in forecast.weeks { week.open_days.has(date) }
+
+  spec end = monday_of_week(forecast.today, forecast.weeks.size)
+  time.date_round_trip_from_day(end)
+  time.epoch_day_is_monotonic(date, date_of_epoch_day(end))
+  prove epoch_day(date) < end
+  calendar.some_week_has(forecast.weeks, forecast.today, forecast.center.closed, date)
 }
 
 // Whether the child needs a place at this center on that day.

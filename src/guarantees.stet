@@ -1,6 +1,6 @@
 // What every offer guarantees, stated for the prover and apart from the code that checks a plan.
 import time { Date, date_of_epoch_day, epoch_day }
-import ./calendar { Weekday }
+import ./calendar { Week, Weekday }
 import ./centers { Center, Room }
 import ./children { Booking, Child }
 import ./forecast { Forecast, Plan }
@@ -115,6 +115,49 @@ pub spec fn names_room_now(child: Child, booking: Booking, center: Str, today: D
         booking.first_day <= other.first_day
       }
     })
+}
+
+// ## The forecast's days
+
+// Returns the day number of the Monday that begins that week of a forecast.
+pub spec fn monday_of_week(today: Date, week: Int) -> Int {
+  epoch_day(today) + (8 - time.weekday_of(today)) % 7 + 7 * week
+}
+
+// Whether the week begins on that day number, and has just its open weekdays, in order.
+pub spec fn is_week_from(week: Week, monday: Int, closed: [Date]) -> Bool {
+  days = week.open_days
+  epoch_day(week.monday) == monday
+    and (every date: Date {
+      days.has(date) == (monday <= epoch_day(date) < monday + 5 and not closed.has(date))
+    })
+    and every at in 0..days.size {
+      every later in at + 1..days.size { epoch_day(days[at]) < epoch_day(days[later]) }
+    }
+}
+
+pub spec fn skips_no_day(weeks: [Week], today: Date, closed: [Date]) -> Bool {
+  every at, week in weeks { is_week_from(week, monday_of_week(today, at), closed) }
+}
+
+// Whether a child with that date of birth is too old for the center once the forecast has ended.
+pub spec fn outlasts(forecast: Forecast, born: Date) -> Bool {
+  end = monday_of_week(forecast.today, forecast.weeks.size)
+  is_too_old_for(forecast.center, born, date_of_epoch_day(end))
+}
+
+// Whether the forecast has every open day until its children, and a new one, have all grown up.
+pub spec fn sees_everyone_out(forecast: Forecast, newcomer_born: Date) -> Bool {
+  skips_no_day(forecast.weeks, forecast.today, forecast.center.closed)
+    and outlasts(forecast, newcomer_born)
+    and every child in forecast.children { outlasts(forecast, child.born) }
+}
+
+// Whether the center is open on that day, and it isn't before the forecast's first Monday.
+pub spec fn is_open_day(forecast: Forecast, date: Date) -> Bool {
+  epoch_day(date) >= monday_of_week(forecast.today, 0)
+    and time.weekday_of(date) <= 5
+    and not forecast.center.closed.has(date)
 }
 
 // ## Plans
