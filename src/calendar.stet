@@ -1,7 +1,7 @@
 // Weekdays, weeks and ages.
 import json { Json }
 import time { Date, date_of_epoch_day, epoch_day }
-import ./guarantees { is_week_from, monday_of_week, skips_no_day }
+import ./guarantees { is_one_of, is_week_from, monday_of_week, skips_no_day }
 
 // The days on which a center can be open.
 pub table Weekday | title: Str {
@@ -18,6 +18,8 @@ pub Weekday is Json
 pub fn weekday_of(date: Date) -> Weekday? { Weekday.all.get(date.weekday() - 1) }
 
 pub fn falls_on(date: Date, days: [Weekday]) -> Bool {
+  claim result == is_one_of(days, date)
+
   weekday_of(date) is some(weekday) and days.has(weekday)
 }
 

@@ -66,11 +66,18 @@ pub proof fn no_day_is_missed(forecast: Forecast, born: Date, date: Date) {
 
   claim any week in forecast.weeks { week.open_days.has(date) }
 
+  ends_after(forecast, born, date)
+  calendar.some_week_has(forecast.weeks, forecast.today, forecast.center.closed, date)
+}
+
+pub proof fn ends_after(forecast: Forecast, born: Date, date: Date) {
+  require outlasts(forecast, born)
+
   spec end = monday_of_week(forecast.today, forecast.weeks.size)
+  claim is_too_old_for(forecast.center, born, date) or epoch_day(date) < end
+
   time.date_round_trip_from_day(end)
   time.epoch_day_is_monotonic(date, date_of_epoch_day(end))
-  prove epoch_day(date) < end
-  calendar.some_week_has(forecast.weeks, forecast.today, forecast.center.closed, date)
 }
 
 // Whether the child needs a place at this center on that day.

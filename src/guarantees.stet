@@ -4,6 +4,8 @@ import ./calendar { Week, Weekday }
 import ./centers { Center, Room }
 import ./children { Booking, Child }
 import ./forecast { Forecast, Plan }
+import ./offers { Stay }
+import ./openings { Request }
 
 // ## Ages, leeway and staffing
 
@@ -124,6 +126,12 @@ pub spec fn monday_of_week(today: Date, week: Int) -> Int {
   epoch_day(today) + (8 - time.weekday_of(today)) % 7 + 7 * week
 }
 
+pub spec fn is_in_order(dates: [Date]) -> Bool {
+  every later in 0..dates.size {
+    every at in 0..later { epoch_day(dates[at]) < epoch_day(dates[later]) }
+  }
+}
+
 // Whether the week begins on that day number, and has just its open weekdays, in order.
 pub spec fn is_week_from(week: Week, monday: Int, closed: [Date]) -> Bool {
   days = week.open_days
@@ -131,9 +139,7 @@ pub spec fn is_week_from(week: Week, monday: Int, closed: [Date]) -> Bool {
     and (every date: Date {
       days.has(date) == (monday <= epoch_day(date) < monday + 5 and not closed.has(date))
     })
-    and every at in 0..days.size {
-      every later in at + 1..days.size { epoch_day(days[at]) < epoch_day(days[later]) }
-    }
+    and is_in_order(days)
 }
 
 pub spec fn skips_no_day(weeks: [Week], today: Date, closed: [Date]) -> Bool {
@@ -208,4 +214,39 @@ pub spec fn keeps_every_rule(forecast: Forecast, plan: Plan) -> Bool {
   leaves_nobody_out(forecast, plan)
     and crowds_no_room(forecast, plan)
     and every at, child in forecast.children { is_fair_path(forecast, child, plan.rooms[at]) }
+}
+
+// ## What the family asked for
+
+// Whether the family wants care on that date, if they come on these weekdays, and the center is
+// open to a child of that age.
+pub spec fn is_wanted(forecast: Forecast, request: Request, days: [Weekday], date: Date) -> Bool {
+  Request { born, from, until, .. } = request
+  is_open_day(forecast, date)
+    and is_one_of(days, date)
+    and from <= date
+    and (if until is some(last_day) { date <= last_day })
+    and any room in forecast.center.rooms {
+      has_turned(born, room.ages.from_months, date)
+        and not has_turned(born, room.ages.under_months, date)
+    }
+}
+
+// Whether the stay is for the family's child, begins on a day that's wanted, ends on the very last
+// one, and has each of its weekdays at least once.
+pub spec fn is_full_stay(forecast: Forecast, request: Request, stay: Stay) -> Bool {
+  Stay { born, days, first_day, last_day } = stay
+  born == request.born
+    and is_wanted(forecast, request, days, first_day)
+    and is_wanted(forecast, request, days, last_day)
+    and (every date: Date {
+      if is_wanted(forecast, request, days, date) { date <= last_day }
+    })
+    and every weekday in days {
+      any date: Date {
+        first_day <= date
+          and is_one_of([weekday], date)
+          and is_wanted(forecast, request, days, date)
+      }
+    }
 }

@@ -91,6 +91,15 @@ test "it prints each nearby center's earliest start, and the weekdays that open 
   })
 }
 
+test "an offer keeps within --from and --until" {
+  with_chain(() => {
+    run = run_command("{family} --within 2 --from 2027-06-01 --until 2027-08-31")
+    expect run == CommandResult {
+      stdout: "Elm Street (1.1 km)\n  Mon Wed Fri  from Wed 2027-06-02 to 2027-08-30, starting in babies\n",
+    }
+  })
+}
+
 test "--moves lists what the staff have to do for the offer to last" {
   with_chain(() => {
     expect run_command("{family} --within 2 --moves").stdout.trim_end() == """

@@ -2,8 +2,11 @@
 import time { Date }
 import ./calendar { Week, Weekday }
 import ./children { Booking, Child }
-import ./forecast { Forecast, Plan }
-import ./guarantees { keeps_every_rule }
+import ./forecast { Forecast, Plan, no_day_is_missed }
+import ./guarantees {
+  is_full_stay, is_owed_a_place, is_wanted, keeps_every_rule, sees_everyone_out,
+}
+import ./openings { Request }
 
 pub data Stay { born: Date, days: List<Weekday>, first_day: Date, last_day: Date }
 
@@ -33,6 +36,22 @@ pub fn Offer.new(booked: Forecast, stay: Stay, plan: Plan) -> Offer {
   forecast = Forecast { ..booked, children: booked.children + [stay.as_child(booked.center.id)] }
   if not forecast.is_workable(plan) { panic("the search found a plan that breaks a rule") }
   Offer { stay, forecast, plan }
+}
+
+// Once the family has started, no day comes on which they need care and the plan hasn't counted on
+// their child. Nor is the child taken for older, or given a head start in some room.
+pub proof fn place_lasts(offer: Offer, booked: Forecast, request: Request, date: Date) {
+  require sees_everyone_out(booked, request.born) and offer.builds_on(booked)
+  require is_full_stay(booked, request, offer.stay)
+  require offer.stay.first_day <= date and is_wanted(booked, request, offer.stay.days, date)
+
+  spec newcomer = offer.forecast.children[booked.children.size]
+  claim any week in offer.forecast.weeks { week.open_days.has(date) }
+  claim is_owed_a_place(offer.forecast, newcomer, date)
+  claim newcomer.born == request.born
+    and every booking in newcomer.bookings { booking.room is none }
+
+  no_day_is_missed(booked, request.born, date)
 }
 
 // Returns the id of the room that the new child starts in.

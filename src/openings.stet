@@ -1,7 +1,11 @@
 // Finds a family's earliest lasting start at one center.
-import time { Date }
+import time { Date, epoch_day }
 import ./calendar { Weekday, age_in_months, falls_on, weekday_choices }
-import ./forecast { Forecast, Plan }
+import ./forecast { Forecast, Plan, ends_after }
+import ./guarantees {
+  is_full_stay, is_in_order, is_open_day, is_too_old_for, is_week_from, is_one_of, is_wanted,
+  monday_of_week, outlasts, sees_everyone_out, skips_no_day,
+}
 import ./offers { Offer, Stay }
 import ./planner { Planner }
 
@@ -23,10 +27,22 @@ pub data Openings {
 // Scheduling is hard in general, so each search gives up after `max_dead_ends`. Any answer that
 // this leaves in doubt says so.
 pub fn outlook(forecast: Forecast, request: Request, max_dead_ends: Size) -> Outlook {
+  proved require sees_everyone_out(forecast, request.born)
+
   // No offer is made by leaving out a child who's booked, or a week of the forecast.
   claim if result is :searched(found) {
     (if found.asked is some(offer) { offer.builds_on(forecast) })
       and every offer in found.sooner { offer.builds_on(forecast) }
+  }
+
+  // Each offer is for the family's child and dates, on the weekdays asked for or as many others.
+  claim if result is :searched(found) {
+    (if found.asked is some(offer) {
+      offer.stay.days == request.days and is_full_stay(forecast, request, offer.stay)
+    })
+      and every offer in found.sooner {
+        offer.stay.days.size == request.days.size and is_full_stay(forecast, request, offer.stay)
+      }
   }
 
   stays = possible_stays(forecast, request, request.days)
@@ -48,8 +64,13 @@ pub fn outlook(forecast: Forecast, request: Request, max_dead_ends: Size) -> Out
 // An alternative has to begin in an earlier week. Otherwise a family that asked for Fridays would
 // always be told that Mondays open sooner.
 fn Openings.add_alternatives(edit self, planner: Planner, request: Request) {
-  proved require every offer in @sooner { offer.builds_on(planner.forecast) }
+  proved require sees_everyone_out(planner.forecast, request.born)
+  proved require @sooner.is_empty()
   claim every offer in @sooner { offer.builds_on(planner.forecast) }
+  claim every offer in @sooner {
+    offer.stay.days.size == request.days.size
+      and is_full_stay(planner.forecast, request, offer.stay)
+  }
 
   asked_week = @asked.map(offer => offer.stay.first_day.monday())
   for days in weekday_choices(request.days.size) {
@@ -72,19 +93,70 @@ fn changed_days(request: Request, days: [Weekday]) -> Int {
 // Lists the stays that the family could take on these weekdays if there were room, earliest first.
 // They all end on the same day, and each has every one of the weekdays at least once.
 fn possible_stays(forecast: Forecast, request: Request, days: [Weekday]) -> List<Stay> {
-  dates = forecast.weeks.flat_map(week => {
-    week.open_days.filter(date => falls_on(date, days) and wants_care(forecast, request, date))
-  })
+  proved require sees_everyone_out(forecast, request.born)
+  claim every stay in result { stay.days == days and is_full_stay(forecast, request, stay) }
 
+  dates = wanted_dates(forecast, request, days)
   last_day = dates.last() else return []
 
   var stays = List<Stay>()
   for at, first_day in dates {
+    invariant every stay in stays { stay.days == days and is_full_stay(forecast, request, stay) }
+
     if not days.all(weekday => dates[at..].any(date => falls_on(date, [weekday]))) { break }
+    prove every date in dates[at..] {
+      first_day <= date and is_wanted(forecast, request, days, date)
+    }
+
     stays.push(Stay { born: request.born, days, first_day, last_day })
   }
 
   stays
+}
+
+fn wanted_dates(forecast: Forecast, request: Request, days: [Weekday]) -> List<Date> {
+  proved require sees_everyone_out(forecast, request.born)
+  claim every date: Date { result.has(date) == is_wanted(forecast, request, days, date) }
+  claim is_in_order(result)
+
+  var dates = List<Date>()
+  for at in 0..forecast.weeks.size {
+    invariant is_in_order(dates)
+    invariant every date: Date {
+      dates.has(date)
+        == (is_wanted(forecast, request, days, date)
+          and epoch_day(date) < monday_of_week(forecast.today, at))
+    }
+
+    dates.append(wanted_in_week(forecast, request, days, at))
+  }
+
+  prove every date: Date {
+    if is_wanted(forecast, request, days, date) {
+      epoch_day(date) < monday_of_week(forecast.today, forecast.weeks.size)
+    }
+  } by {
+    ends_after(forecast, request.born, date)
+  }
+
+  dates
+}
+
+fn wanted_in_week(forecast: Forecast, request: Request, days: [Weekday], at: Size) -> List<Date> {
+  proved require at < forecast.weeks.size
+    and skips_no_day(forecast.weeks, forecast.today, forecast.center.closed)
+  claim is_in_order(result)
+  claim every date: Date {
+    result.has(date)
+      == (is_wanted(forecast, request, days, date)
+        and monday_of_week(forecast.today, at)
+          <= epoch_day(date)
+          < monday_of_week(forecast.today, at + 1))
+  }
+
+  week = forecast.weeks[at]
+  prove is_week_from(week, monday_of_week(forecast.today, at), forecast.center.closed)
+  week.open_days.filter(date => falls_on(date, days) and wants_care(forecast, request, date))
 }
 
 // Whether the family wants care on that date, and the center takes a child of that age.
@@ -97,7 +169,7 @@ fn wants_care(forecast: Forecast, request: Request, date: Date) -> Bool {
 // Returns an offer of the first stay that fits, and whether all before it are known not to. Each
 // stay's days are among those of the one before, so once one fits, so do the rest.
 fn earliest(planner: Planner, stays: [Stay]) -> (Offer?, Bool) {
-  claim if result.0 is some(offer) { offer.builds_on(planner.forecast) }
+  claim if result.0 is some(offer) { offer.builds_on(planner.forecast) and stays.has(offer.stay) }
 
   var low = 0, high = stays.size, best_plan: Plan? = none, is_complete = true
   while low < high {

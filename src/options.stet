@@ -36,6 +36,13 @@ pub fn Options.home(self) -> Location {
 }
 
 pub fn Options.request(self, today: Date) -> Request {
+  claim if succeeds {
+    result.born == @born
+      and result.from == (@from else today)
+      and result.until == @until
+      and parse_days(@days) == result.days
+  }
+
   days = parse_days(@days) else fail BadOption {
     message: "--days must be different weekdays from mon to fri, such as mon,wed,fri",
   }

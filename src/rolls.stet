@@ -4,6 +4,7 @@ import time { Date }
 import ./centers { Center }
 import ./children { Booking, Child }
 import ./forecast { Defect, Forecast }
+import ./guarantees { sees_everyone_out }
 
 // The children that the enrollment server lists for a center.
 pub data Roll { center: Center, children: List<Child> }
@@ -11,6 +12,13 @@ pub data Roll { center: Center, children: List<Child> }
 // Projects this center, unless its list disagrees with one of the others that were read. Nothing
 // says which of the two is out of date, and a guess could give away the child's place.
 pub fn Roll.forecast(self, rolls: [Roll], today: Date, newcomer_born: Date) -> Forecast {
+  claim if succeeds {
+    identical(result.center, @center)
+      and result.today == today
+      and result.children == @children
+      and sees_everyone_out(result, newcomer_born)
+  }
+
   forecast = Forecast(@center, @children, today, newcomer_born)
   for other in rolls {
     if other.center.id == @center.id { continue }
