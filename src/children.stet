@@ -2,7 +2,7 @@
 import json { Json }
 import time { Date }
 import ./calendar { Weekday, age_in_months, falls_on }
-import ./guarantees { covers, is_in_use, is_over, names_room_now }
+import ./guarantees { covers, has_no_tie, is_in_use, is_over, names_room_now }
 
 // The bookings are the child's at every center of the chain.
 pub data Child { id: Text, born: Date, bookings: List<Booking> }
@@ -127,6 +127,8 @@ pub fn Child.present_room(self, center: Str, today: Date) -> Text? {
 
 // Returns why it's unclear where the child will be, or none if it's clear.
 pub fn Child.defect(self, today: Date) -> Text? {
+  claim if result is none { has_no_tie(self, today) }
+
   if not is_plausible_birth(@born, today) { return "child {@id} is born over a year from now" }
   for booking in @bookings {
     if booking.last_day is some(last_day) and last_day < booking.first_day {

@@ -4,9 +4,9 @@ import ./calendar { Week, weeks_from }
 import ./centers { Center, Room }
 import ./children { Booking, Child }
 import ./guarantees {
-  headcount, is_fair_path, is_owed_a_place, is_within_leeway, may_have, skips_no_day, outlasts,
-  is_open_day, is_too_old_for, monday_of_week, sees_everyone_out, keeps_every_rule,
-  leaves_nobody_out,
+  headcount, is_fair_path, is_owed_a_place, is_within_leeway, may_have, has_no_tie,
+  has_each_child_once, skips_no_day, outlasts, is_open_day, is_too_old_for, monday_of_week,
+  sees_everyone_out, keeps_every_rule, leaves_nobody_out,
 }
 
 pub data Forecast { center: Center, today: Date, weeks: List<Week>, children: List<Child> }
@@ -32,12 +32,18 @@ pub fn Forecast.new(
   }
 
   claim if succeeds { sees_everyone_out(result, newcomer_born) }
+  claim if succeeds {
+    has_each_child_once(children) and every child in children { has_no_tie(child, today) }
+  }
 
   if center.defect() is some(reason) { fail Defect { reason } }
 
   var ids = Set<Text>(), youngest = newcomer_born
   for at, child in children {
     invariant newcomer_born <= youngest and every other in children[..at] { other.born <= youngest }
+
+    invariant has_each_child_once(children[..at])
+      and every other in children[..at] { ids.has(other.id) and has_no_tie(other, today) }
 
     if child.defect(today) is some(reason) { fail Defect { reason } }
     if ids.has(child.id) { fail Defect { reason: "child {child.id} is listed twice" } }

@@ -119,6 +119,41 @@ pub spec fn names_room_now(child: Child, booking: Booking, center: Str, today: D
     })
 }
 
+// ## One child in several lists
+
+// From today on, no two centers have an equal claim on the child.
+pub spec fn has_no_tie(child: Child, today: Date) -> Bool {
+  every date: Date {
+    every one in child.bookings {
+      every other in child.bookings {
+        if today <= date and covers(child, one, date) and covers(child, other, date) {
+          one.center == other.center or one.first_day != other.first_day
+        }
+      }
+    }
+  }
+}
+
+pub spec fn has_each_child_once(children: [Child]) -> Bool {
+  every later in 0..children.size {
+    every at in 0..later { children[at].id != children[later].id }
+  }
+}
+
+// Whether the forecast holds a place for the child on just the days that another center's record
+// of them calls for. It may lack a child who's already too old for it.
+pub spec fn honors(forecast: Forecast, record: Child, date: Date) -> Bool {
+  is_owed = is_owed_a_place(forecast, record, date)
+  is_booked_here = any booking in record.bookings { booking.center == forecast.center.id }
+  is_listed = any own in forecast.children { own.id == record.id }
+  (if is_owed {
+    is_listed or is_too_old_for(forecast.center, record.born, forecast.today)
+  })
+    and every own in forecast.children {
+      if is_booked_here and own.id == record.id { is_owed_a_place(forecast, own, date) == is_owed }
+    }
+}
+
 // ## The forecast's days
 
 // Returns the day number of the Monday that begins that week of a forecast.

@@ -13,7 +13,7 @@ import ./centers
 import ./openings { Request }
 import ./options { Options }
 import ./report { Section }
-import ./rolls { Roll }
+import ./rolls { Roll, honors_all }
 import ./servers
 
 const max_calls_at_once = 8
@@ -37,6 +37,16 @@ fn section_for(
   request: Request,
   options: Options,
 ) -> Section {
+  // What's searched is this center's whole list, checked against the others, for this family.
+  claim before openings.outlook(searched, asked, _) {
+    asked == request
+      and searched.today == today
+      and honors_all(searched, rolls)
+      and reply is :read(listed)
+      and identical(searched.center, listed.center)
+      and searched.children == listed.children
+  }
+
   roll = match reply {
     :read(roll) => roll
     :unread(reason) => return report.unknown("can't read its enrollments: {reason}")
