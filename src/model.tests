@@ -5,6 +5,7 @@ import time { Date }
 import ./calendar { Weekday }
 import ./centers { Center, Room }
 import ./children { Booking, Child }
+import ./offers { Placement, Stay }
 
 pub data World { center: Center, children: List<Child>, today: Date, end: Date }
 
@@ -179,4 +180,43 @@ pub fn World.earliest(
     newcomer = Child { id: "new", born, bookings: [booking] }
     World { ..self, children: @children + [newcomer] }.first_bad_week() is none
   })
+}
+
+// Does as the staff would with an offer's list of moves, and expects every rule to hold.
+pub fn World.follow(self, stay: Stay, first_room: Str, placements: [Placement]) {
+  Stay { born, days, first_day, last_day } = stay
+  booking = Booking { center: @center.id, days, first_day, last_day }
+  children = @children + [Child { id: "the new child", born, bookings: [booking] }]
+  rooms_today = children.map(child => @room_today(child))
+  var rooms = copy rooms_today, monday = @first_monday(), next = 0
+  while monday < @end {
+    while placements.get(next) is some(placement) and placement.monday == monday {
+      at = children.find_where(child => child.id == placement.child) else panic("it's a child here")
+      to = @center.rooms.find_where(room => room.id == placement.room)
+        else panic("it's a room here")
+      expect placement.previous_room == rooms[at].map(from => @center.rooms[from].id)
+      expect rooms[at] != to and @may_go(children[at], rooms_today[at], rooms[at], to, monday)
+      rooms[at] = to
+      next += 1
+    }
+
+    for date in monday.through(plus(monday, 4)).filter(date => @is_open(date)) {
+      var headcounts = List.filled(@center.rooms.size, 0)
+      for at, child in children {
+        if not @is_here(child, date) { continue }
+        room = rooms[at] else panic("a child who comes has been given a room")
+        expect @may_go(child, rooms_today[at], room, room, monday)
+        headcounts[room] += 1
+      }
+
+      expect every at, room in @center.rooms { fits(room, date, headcounts[at]) }
+      if date == first_day {
+        expect rooms[@children.size] == @center.rooms.find_where(room => room.id == first_room)
+      }
+    }
+
+    monday = plus(monday, 7)
+  }
+
+  expect next == placements.size
 }

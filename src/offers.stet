@@ -4,7 +4,7 @@ import ./calendar { Week, Weekday }
 import ./children { Booking, Child }
 import ./forecast { Forecast, Plan, no_day_is_missed }
 import ./guarantees {
-  is_full_stay, is_owed_a_place, is_wanted, keeps_every_rule, sees_everyone_out,
+  is_full_stay, is_owed_a_place, is_wanted, keeps_every_rule, sees_everyone_out, skips_no_day,
 }
 import ./openings { Request }
 
@@ -16,6 +16,7 @@ pub type Offer {
   pub readonly plan: Plan,
 }
   claim keeps_every_rule(@forecast, @plan)
+  claim skips_no_day(@forecast.weeks, @forecast.today, @forecast.center.closed)
 
 pub fn Stay.as_child(self, center: Str) -> Child {
   booking = Booking { center, days: @days, first_day: @first_day, last_day: @last_day }
@@ -31,6 +32,7 @@ pub spec fn Offer.builds_on(self, booked: Forecast) -> Bool {
 }
 
 pub fn Offer.new(booked: Forecast, stay: Stay, plan: Plan) -> Offer {
+  proved require skips_no_day(booked.weeks, booked.today, booked.center.closed)
   claim result.builds_on(booked) and result.stay == stay
 
   forecast = Forecast { ..booked, children: booked.children + [stay.as_child(booked.center.id)] }
@@ -66,17 +68,64 @@ pub data Placement { monday: Date, child: Text, previous_room: Text?, room: Text
 
 // Lists, by week, every start and move that the offer counts on.
 pub fn Offer.placements(self) -> List<Placement> {
+  claim every child in 0..@forecast.children.size {
+    every placement in @placements_of(child) { result.has(placement) }
+  }
+
+  claim every placement in result {
+    any child in 0..@forecast.children.size { @placements_of(child).has(placement) }
+  }
+
   var placements = List<Placement>()
   for child in 0..@forecast.children.size { placements.append(@placements_of(child)) }
   placements.sorted_by(placement => placement.monday)
 }
 
+// Returns the room that staff who follow these placements have the child in, in the week of
+// `monday`.
+spec fn room_by(placements: [Placement], first_room: Text?, monday: Date) -> Text? {
+  last = placements.last() else return first_room
+  if last.monday <= monday {
+    last.room
+  } else {
+    room_by(placements[..placements.size - 1], first_room, monday)
+  }
+}
+
+spec fn Offer.comes_in(self, child: Child, week: Int) -> Bool {
+  any date in @forecast.weeks[week].open_days { is_owed_a_place(@forecast, child, date) }
+}
+
 // The plan also has rooms for the weeks when a child doesn't come, which mean nothing to the staff.
 fn Offer.placements_of(self, at: Size) -> List<Placement> {
+  proved require at < @forecast.children.size
+  spec today_in = @forecast.children[at].present_room(@forecast.center.id, @forecast.today)
+  claim every placement in result { placement.child == @forecast.children[at].id }
+
+  // Staff who follow these have the child where the plan does, in every week that they come.
+  claim every week in 0..@forecast.weeks.size {
+    if @comes_in(@forecast.children[at], week) {
+      room_by(result, today_in, @forecast.weeks[week].monday)
+        == @forecast.center.rooms[@plan.rooms[at][week]].id
+    }
+  }
+
   child = @forecast.children[at]
   var placements = List<Placement>()
   var previous_room = child.present_room(@forecast.center.id, @forecast.today)
   for week, room_at in @plan.rooms[at] {
+    invariant previous_room == if placements.last() is some(last) { last.room } else { today_in }
+    invariant every placement in placements {
+      any done in 0..week { placement.monday == @forecast.weeks[done].monday }
+    }
+
+    invariant every done in 0..week {
+      if @comes_in(child, done) {
+        room_by(placements, today_in, @forecast.weeks[done].monday)
+          == @forecast.center.rooms[@plan.rooms[at][done]].id
+      }
+    }
+
     room = @forecast.center.rooms[room_at].id
     Week { monday, open_days } = @forecast.weeks[week]
     if previous_room == room or not open_days.any(date => @forecast.attends(child, date)) {

@@ -169,6 +169,8 @@ fn wants_care(forecast: Forecast, request: Request, date: Date) -> Bool {
 // Returns an offer of the first stay that fits, and whether all before it are known not to. Each
 // stay's days are among those of the one before, so once one fits, so do the rest.
 fn earliest(planner: Planner, stays: [Stay]) -> (Offer?, Bool) {
+  spec booked = planner.forecast
+  proved require skips_no_day(booked.weeks, booked.today, booked.center.closed)
   claim if result.0 is some(offer) { offer.builds_on(planner.forecast) and stays.has(offer.stay) }
 
   var low = 0, high = stays.size, best_plan: Plan? = none, is_complete = true

@@ -253,6 +253,11 @@ fn compare_with_model(seed: Int) -> Text {
     openings.sooner,
     offer => (offer.stay.days, (offer.stay.first_day, offer.stay.last_day)),
   ) == sooner
+
+  for offer in [openings.asked, openings.sooner.first()].filter_map(offer => offer) {
+    world.follow(offer.stay, offer.first_room(), offer.placements())
+  }
+
   if not sooner.is_empty() { "sooner" } else if asked is none { "full" } else { "open" }
 }
 
