@@ -1,5 +1,6 @@
 #!/usr/bin/env python3
 # Runs the built program over real sockets, on a chain of large centers that are close to full.
+# They have closed days and changes in staffing, and children transfer between them.
 # Then it replays the moves that were printed, and counts the children in every room on every day.
 import collections
 import datetime
@@ -16,10 +17,15 @@ import time
 TODAY = datetime.date(2027, 3, 1)
 BORN = datetime.date(2026, 12, 1)
 WEEKDAYS = ["mon", "tue", "wed", "thu", "fri"]
+WANTED = [0, 2, 4]
 WEEKS = 320
 AGES = [(0, 12), (12, 24), (24, 36), (36, 60)]
 CAPACITIES = [12, 12, 14, 26]
 RATIOS = [4, 4, 7, 10]
+
+
+# A child comes to the center on these weekdays, from the day numbered `first` until before `end`.
+Spell = collections.namedtuple("Spell", "center weekdays first end")
 
 
 def day(number):
@@ -33,8 +39,28 @@ def turns(born, months):
     return (datetime.date(year, month + 1, born.day) - TODAY).days
 
 
-def places(room, weekday):
-    return min(room["capacity"], room["staffing"][0]["adults"][weekday] * room["children_per_adult"])
+def day_number(text):
+    return (datetime.date.fromisoformat(text) - TODAY).days
+
+
+def visits(spell):
+    return (n for n in range(max(spell.first, 0), spell.end) if n % 7 in spell.weekdays and n not in closed[spell.center])
+
+
+@functools.cache
+def places(center, room_id, n):
+    [room] = (room for room in centers[center]["rooms"] if room["id"] == room_id)
+    entry = max((entry for entry in room["staffing"] if day_number(entry["from"]) <= n), key=lambda entry: entry["from"])
+    return min(room["capacity"], entry["adults"][n % 7] * room["children_per_adult"])
+
+
+def make_staffing():
+    """An adult is missing on some weekday for a while, and later Fridays get one more."""
+    short = [3, 3, 3, 3, 2]
+    short[rng.randrange(4)] = 2
+    cut = rng.randrange(20, 500)
+    entries = [(-59, [3, 3, 3, 3, 2]), (cut, short), (cut + rng.randrange(10, 120), [3, 3, 3, 3, 3])]
+    return [{"from": str(day(n)), "adults": adults} for n, adults in rng.sample(entries, 3)]
 
 
 def make_center(number, rooms_per_stage, leeway):
@@ -44,7 +70,7 @@ def make_center(number, rooms_per_stage, leeway):
             "ages": {"from_months": low, "under_months": high},
             "capacity": CAPACITIES[stage],
             "children_per_adult": RATIOS[stage],
-            "staffing": [{"from": "2027-01-01", "adults": [3, 3, 3, 3, 2]}],
+            "staffing": make_staffing(),
         }
         for stage, (low, high) in enumerate(AGES)
         for twin in range(rooms_per_stage)
@@ -54,65 +80,109 @@ def make_center(number, rooms_per_stage, leeway):
         "name": f"center{number}",
         "location": {"latitude": 45 + number / 1000, "longitude": -93},
         "leeway": {"early_weeks": leeway, "late_weeks": leeway},
+        "closed": [str(day(n)) for n in closed[number]],
         "rooms": rooms,
     }
 
 
-def fill(center, rng):
-    """Books random children on random permitted paths while they fit, so that some plan exists."""
-    leeway = center["leeway"]["early_weeks"]
-    taken, children = collections.Counter(), []
-    for attempt in range(250 * len(center["rooms"])):
+def random_path(center, born):
+    """Returns a permitted room for each week, as a function."""
+    leeway = centers[center]["leeway"]["early_weeks"]
+    path = [
+        (
+            -(-turns(born, low) // 7) + rng.randint(-leeway, leeway) if low else -WEEKS * 2,
+            rng.choice([room["id"] for room in centers[center]["rooms"] if room["ages"]["from_months"] == low]),
+        )
+        for low, _ in AGES
+    ]
+    return lambda week: next(room for since, room in reversed(path) if since <= week)
+
+
+def reserve(born, spells):
+    """Takes places along random permitted paths and returns the paths, unless they don't fit."""
+    paths = {spell.center: random_path(spell.center, born) for spell in spells}
+
+    def seats():
+        return ((spell.center, paths[spell.center](n // 7), n) for spell in spells for n in visits(spell))
+
+    if all(reserved[seat] < places(*seat) for seat in seats()):
+        reserved.update(seats())
+        return paths
+
+
+def random_spells(home, born):
+    """Some children transfer to another center, and some of those come back."""
+    first, leaves = max(turns(born, 3), rng.choice([-30, -30, rng.randrange(300)])), turns(born, 60)
+    away = (home + rng.randrange(1, len(centers))) % len(centers)
+    spells = []
+    for center in rng.choice([[home]] * 4 + [[home, away], [home, away, home]]):
+        if first >= leaves:
+            break
+        if spells:
+            spells[-1] = spells[-1]._replace(end=first)
+        spells.append(Spell(center, sorted(rng.sample(range(5), rng.choice([2, 3, 3, 4, 5, 5, 5]))), first, leaves))
+        first += rng.randrange(10, 400)
+    return spells
+
+
+def fill():
+    """Books random children while they fit, so that some plan exists."""
+    homes = [number for number, center in enumerate(centers) for _ in range(250 * len(center["rooms"]))]
+    rng.shuffle(homes)
+    for attempt, home in enumerate(homes):
         born = day(rng.randrange(-1780, 200))
         born = born.replace(day=min(born.day, 28))
-        first = max(turns(born, 3), rng.choice([-30, -30, rng.randrange(300)]))
-        days = sorted(rng.sample(range(5), rng.choice([2, 3, 3, 4, 5, 5, 5])))
-        path = [
-            (
-                -(-turns(born, low) // 7) + rng.randint(-leeway, leeway) if low else -WEEKS * 2,
-                rng.choice([room for room in center["rooms"] if room["ages"]["from_months"] == low]),
-            )
-            for low, _ in AGES
-        ]
+        spells = random_spells(home, born)
+        if not (paths := reserve(born, spells)):
+            continue
 
-        def room_in(week):
-            return next(room for since, room in reversed(path) if since <= week)
+        bookings = []
+        for center, weekdays, first, end in spells:
+            booking = {"center": f"center{center}", "days": [WEEKDAYS[n] for n in weekdays], "first_day": str(day(first))}
+            if first < 0 < end:
+                booking["room"] = paths[center](-1)
+            if bookings:
+                booking["transfer_from"] = bookings[-1]["center"]
+            bookings.append(booking)
 
-        def visits():
-            return ((room_in(n // 7), n) for n in range(max(first, 0), turns(born, 60)) if n % 7 in days)
-
-        if first < turns(born, 60) and all(taken[room["id"], n] < places(room, n % 7) for room, n in visits()):
-            taken.update((room["id"], n) for room, n in visits())
-            booking = {"center": center["id"], "days": [WEEKDAYS[n] for n in days], "first_day": str(day(first))}
-            if first < 0:
-                booking["room"] = room_in(-1)["id"]
-            children.append({"id": f"child{attempt}", "born": str(born), "bookings": [booking]})
-    return children
+        for center in paths:
+            record = {"id": f"child{attempt}", "born": str(born), "bookings": rng.sample(bookings, len(bookings))}
+            rolls[f"center{center}"].append(record)
+            room = paths[center](-1) if any(s.center == center and s.first < 0 < s.end for s in spells) else None
+            expected[center].append((record["id"], born, room, [s for s in spells if s.center == center]))
 
 
-def replay(center, children, section):
+def replay(center, section):
     """Checks the offer in one center's part of the output."""
-    first_day, last_day = re.search(r"Mon Wed Fri  from \w+ (\S+) to (\S+),", section).groups()
-    stay = {"days": ["mon", "wed", "fri"], "first_day": first_day, "last_day": last_day}
-    moves = collections.defaultdict(dict)
-    for monday, child, room in re.findall(r"week of (\S+): (.+) (?:starts in|moves from \S+ to) (\S+)", section):
-        moves[child][monday] = room
+    offer = re.search(r"^  Mon Wed Fri  from \w+ (\S+) to (\S+), starting in (\S+)", section, re.MULTILINE)
+    stay = Spell(center, WANTED, day_number(offer[1]), day_number(offer[2]) + 1)
+    assert stay.first == next(visits(stay)) <= next(visits(kept_free[center])), "a sooner start would have fit"
+    assert stay.end - 1 == max(visits(kept_free[center])), "the place doesn't last"
 
-    rooms = {room["id"]: room for room in center["rooms"]}
-    leeway, taken = 7 * center["leeway"]["early_weeks"], collections.Counter()
-    for child in children + [{"id": "the new child", "born": str(BORN), "bookings": [stay]}]:
-        born, [booking] = datetime.date.fromisoformat(child["born"]), child["bookings"]
-        room = booking.get("room")
-        for n in range(turns(born, 60)):
-            date = str(day(n))
-            room = moves[child["id"]].get(date, room)
-            is_booked = booking["first_day"] <= date <= booking.get("last_day", date)
-            if is_booked and n % 7 < 5 and WEEKDAYS[n % 7] in booking["days"]:
-                ages, monday = rooms[room]["ages"], n - n % 7
-                assert ages["from_months"] == 0 or turns(born, ages["from_months"]) - leeway <= monday, child
-                assert monday < turns(born, ages["under_months"]) + leeway, child
-                taken[room, n] += 1
-                assert taken[room, n] <= places(rooms[room], n % 7), (room, date)
+    moves = collections.defaultdict(list)
+    for monday, child, old, new in re.findall(r"week of (\S+): (.+) (?:starts in|moves from (\S+) to) (\S+)", section):
+        moves[child].append((day_number(monday), old or None, new))
+    assert moves["the new child"][0] == (stay.first - stay.first % 7, None, offer[3])
+
+    ages = {room["id"]: room["ages"] for room in centers[center]["rooms"]}
+    leeway, taken = 7 * centers[center]["leeway"]["early_weeks"], collections.Counter()
+    for child, born, room, spells in expected[center] + [("the new child", BORN, None, [stay])]:
+        pending = moves.pop(child, [])
+        for n in (n for spell in spells for n in visits(spell)):
+            monday = n - n % 7
+            if pending and pending[0][0] == monday:
+                _, old, new = pending.pop(0)
+                assert old == room, (child, "isn't in", old)
+                assert old is None or ages[old]["from_months"] < ages[new]["from_months"], (child, "isn't moved up")
+                room = new
+
+            low, high = ages[room]["from_months"], ages[room]["under_months"]
+            assert low == 0 or turns(born, low) - leeway <= monday, (child, "is moved too early")
+            assert monday < turns(born, high) + leeway, (child, "is moved too late")
+            taken[room, n] += 1
+            assert taken[room, n] <= places(center, room, n), (room, day(n))
+        assert not pending, (child, "is moved in a week when they don't come")
+    assert not moves, "some moves are for children who aren't here"
 
 
 class Servers(http.server.BaseHTTPRequestHandler):
@@ -129,8 +199,22 @@ class Servers(http.server.BaseHTTPRequestHandler):
 
 
 shapes = [(rooms_per_stage, leeway) for rooms_per_stage in (1, 2, 3) for leeway in (0, 2, 4, 8, 13)]
+rng = random.Random(1)
+
+# Each center has some holidays, and closes for one whole week.
+closed = [{*rng.sample(range(7 * WEEKS), 40), *range(70 + 7 * number, 75 + 7 * number)} for number in range(len(shapes))]
 centers = [make_center(number, *shape) for number, shape in enumerate(shapes)]
-rolls = {center["id"]: fill(center, random.Random(number)) for number, center in enumerate(centers)}
+reserved = collections.Counter()
+
+# A place is kept free at each center from some day on, so its earliest start is no later than that.
+kept_free = [Spell(number, WANTED, rng.randrange(30, 600), turns(BORN, 60)) for number in range(len(centers))]
+assert all(reserve(BORN, [spell]) for spell in kept_free)
+
+# What the server sends for each center, and when each of those children really comes.
+rolls, expected = collections.defaultdict(list), collections.defaultdict(list)
+fill()
+transfers = sum(len(child["bookings"]) > 1 for roll in rolls.values() for child in roll)
+assert transfers >= 300 and sum(map(len, rolls.values())) >= 2_900
 
 server = http.server.ThreadingHTTPServer(("127.0.0.1", int(os.environ["PORT"])), Servers)
 threading.Thread(target=server.serve_forever, daemon=True).start()
@@ -143,7 +227,7 @@ run = subprocess.run(
     capture_output=True,
     text=True,
 )
-print(f"{sum(map(len, rolls.values()))} children at {len(centers)} centers took {time.monotonic() - began:.1f} s")
+print(f"{sum(map(len, rolls.values()))} records, {transfers} with transfers, took {time.monotonic() - began:.1f} s")
 assert run.returncode == 0, run.stderr + re.sub(r" +week of.*\n", "", run.stdout)
-for center, section in zip(centers, run.stdout.split("\n\n"), strict=True):
-    replay(center, rolls[center["id"]], section)
+for center, section in zip(range(len(centers)), run.stdout.split("\n\n"), strict=True):
+    replay(center, section)
