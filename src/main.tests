@@ -159,6 +159,38 @@ test "a search that gives up says so, and exits with 3" {
     run = run_command("{family} --effort 0")
     expect run.exit_code == 3 and run.stdout.contains("The search gave up on some dates")
     expect run_command(family).exit_code == 0
+
+    // Each pair of these three shares a day, which also takes a search to see.
+    triplet = promised.replace("baby", "triplet").replace("tue", "wed")
+    set_peer_behavior("enrollments", Behavior {
+      body: children.replace(`"children": [`, `"children": [` + triplet + ","),
+    })
+
+    expect run_command("{family} --effort 0") == CommandResult {
+      exit_code: 3,
+      stdout: "Elm Street (1.1 km)\n  Unknown: the search gave up on the children who are already booked, so try a higher --effort\n",
+    }
+  })
+}
+
+test "an overbooked center names the week, and --today moves the forecast past it" {
+  with_chain(() => {
+    set_peer_behavior("enrollments", Behavior {
+      body: children_json([baby, baby.replace(`"baby"`, `"twin"`)]),
+    })
+
+    expect run_command("{family} --within 2") == CommandResult {
+      exit_code: 1,
+      stdout: "Elm Street (1.1 km)\n  No place: it's already overbooked by the week of 2027-03-01.\n",
+    }
+
+    // By then the twins are toddlers, and they fill that room on Mondays until they turn two.
+    expect run_command("{family} --within 2 --today 2027-05-01").stdout.trim_end() == """
+      Elm Street (1.1 km)
+        Mon Wed Fri  from Wed 2028-05-03 to 2028-11-29, starting in toddlers
+        Sooner on other days:
+          Wed Thu Fri  from Wed 2027-05-05 to 2028-11-30, starting in babies
+      """
   })
 }
 
