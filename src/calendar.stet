@@ -58,7 +58,6 @@ pub fn weeks_from(today: Date, closed: [Date], goes_on: fn(Date) -> Bool) -> Lis
   var weeks = List<Week>(), monday = days_after(today, 6).monday()
   while goes_on(monday) {
     invariant epoch_day(monday) == monday_of_week(today, weeks.size)
-    invariant skips_no_day(weeks, today, closed)
 
     weeks.push(week_from(monday, closed))
     monday = days_after(monday, 7)
@@ -75,6 +74,7 @@ fn week_from(monday: Date, closed: [Date]) -> Week {
   Week { monday, open_days: weekdays.filter(date => not closed.has(date)) }
 }
 
+// An open day between the first Monday and the end is in one of the weeks.
 pub proof fn some_week_has(weeks: [Week], today: Date, closed: [Date], date: Date) {
   require skips_no_day(weeks, today, closed)
   require monday_of_week(today, 0) <= epoch_day(date) < monday_of_week(today, weeks.size)

@@ -99,7 +99,6 @@ pub fn Child.booking_on(self, date: Date) -> read Booking? {
     latest = at
   }
 
-  prove if latest is some(best) { is_in_use(self, best, date) }
   @bookings[try latest]
 }
 

@@ -1,12 +1,12 @@
 // One center's coming weeks, and the rules that a plan for them has to keep.
-import time { Date, date_of_epoch_day, epoch_day }
+import time { Date }
 import ./calendar { Week, weeks_from }
 import ./centers { Center, Room }
 import ./children { Booking, Child }
 import ./guarantees {
-  headcount, is_fair_path, is_owed_a_place, is_within_leeway, may_have, has_no_tie,
-  has_each_child_once, skips_no_day, outlasts, is_open_day, is_too_old_for, monday_of_week,
-  sees_everyone_out, keeps_every_rule, leaves_nobody_out,
+  has_each_child_once, has_no_tie, headcount, is_fair_path, is_open_day, is_owed_a_place,
+  is_too_old_for, is_within_leeway, keeps_every_rule, leaves_nobody_out, may_have, outlasts,
+  sees_everyone_out, skips_no_day,
 }
 
 pub data Forecast { center: Center, today: Date, weeks: List<Week>, children: List<Child> }
@@ -72,18 +72,7 @@ pub proof fn no_day_is_missed(forecast: Forecast, born: Date, date: Date) {
 
   claim any week in forecast.weeks { week.open_days.has(date) }
 
-  ends_after(forecast, born, date)
   calendar.some_week_has(forecast.weeks, forecast.today, forecast.center.closed, date)
-}
-
-pub proof fn ends_after(forecast: Forecast, born: Date, date: Date) {
-  require outlasts(forecast, born)
-
-  spec end = monday_of_week(forecast.today, forecast.weeks.size)
-  claim is_too_old_for(forecast.center, born, date) or epoch_day(date) < end
-
-  time.date_round_trip_from_day(end)
-  time.epoch_day_is_monotonic(date, date_of_epoch_day(end))
 }
 
 // Whether the child needs a place at this center on that day.

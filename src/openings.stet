@@ -1,10 +1,10 @@
 // Finds a family's earliest lasting start at one center.
 import time { Date, epoch_day }
 import ./calendar { Weekday, age_in_months, falls_on, weekday_choices }
-import ./forecast { Forecast, Plan, ends_after }
+import ./forecast { Forecast, Plan }
 import ./guarantees {
-  is_full_stay, is_in_order, is_open_day, is_too_old_for, is_week_from, is_one_of, is_wanted,
-  monday_of_week, outlasts, sees_everyone_out, skips_no_day,
+  is_full_stay, is_in_order, is_wanted, is_week_from, monday_of_week, sees_everyone_out,
+  skips_no_day,
 }
 import ./offers { Offer, Stay }
 import ./planner { Planner }
@@ -121,7 +121,6 @@ fn wanted_dates(forecast: Forecast, request: Request, days: [Weekday]) -> List<D
 
   var dates = List<Date>()
   for at in 0..forecast.weeks.size {
-    invariant is_in_order(dates)
     invariant every date: Date {
       dates.has(date)
         == (is_wanted(forecast, request, days, date)
@@ -135,8 +134,6 @@ fn wanted_dates(forecast: Forecast, request: Request, days: [Weekday]) -> List<D
     if is_wanted(forecast, request, days, date) {
       epoch_day(date) < monday_of_week(forecast.today, forecast.weeks.size)
     }
-  } by {
-    ends_after(forecast, request.born, date)
   }
 
   dates

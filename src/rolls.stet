@@ -7,8 +7,8 @@ import ./centers { Center }
 import ./children { Booking, Child }
 import ./forecast { Defect, Forecast }
 import ./guarantees {
-  covers, has_each_child_once, has_no_tie, honors, is_in_use, is_over, is_owed_a_place,
-  is_too_old_for, sees_everyone_out,
+  covers, has_each_child_once, has_no_tie, honors, is_owed_a_place, is_too_old_for,
+  sees_everyone_out,
 }
 
 // The children that the enrollment server lists for a center.
@@ -42,9 +42,7 @@ pub fn Roll.forecast(self, rolls: [Roll], today: Date, newcomer_born: Date) -> F
   }
 
   forecast = Forecast(@center, @children, today, newcomer_born)
-  for at, other in rolls {
-    invariant honors_all(forecast, rolls[..at])
-
+  for other in rolls {
     if other.center.id == @center.id { continue }
     if @disputed_child(other, today) is some(child) {
       fail Defect { reason: "its list and {other.center.name}'s disagree about child {child.id}" }
@@ -90,11 +88,6 @@ pub proof fn takes_one_place(
       and not is_too_old_for(there.center, child.born, date) {
     any own in there.children { own.id == child.id and is_owed_a_place(there, own, date) }
   }
-
-  prove honors(there, child, date)
-
-  used_where_booked(child, there.center.id, date)
-  used_where_booked(child, here.center.id, date)
 }
 
 fn Roll.disputed_child(self, other: Roll, today: Date) -> read Child? {

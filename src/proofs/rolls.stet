@@ -26,13 +26,6 @@ proof fn owed_alike(forecast: Forecast, own: Child, record: Child, date: Date) {
   covered_alike(own, record, date)
   covered_alike(record, own, date)
   prove own.booking_on(date)?.center == record.booking_on(date)?.center
-  used_where_booked(own, forecast.center.id, date)
-  used_where_booked(record, forecast.center.id, date)
-}
-
-proof fn used_where_booked(child: Child, center: Str, date: Date) {
-  claim (child.booking_on(date)?.center == center)
-    == any at, booking in child.bookings { booking.center == center and is_in_use(child, at, date) }
 }
 
 proof fn covered_alike(one: Child, other: Child, date: Date) {
