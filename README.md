@@ -61,15 +61,26 @@ Both send JSON, as in demo/, with each list in one reply. `ROOMS_TOKEN` and `ENR
 NOTES.md has the finer rules.
 
 ## What's proved, checked and tested
+src/guarantees.stet states the rules for the prover, with its own account of ages, leeway, staffing and bookings.
+
 **Proved**
-- No two centers count the same child on the same day, given the same record of the child. A child with a booking in force that day is counted at exactly one center, unless they've outgrown it. From the day of a transfer, the booking that it replaces isn't counted. Reading a booking's dates and weekdays is only tested.
+- A center's forecast has every child on its list, and every open day from the first Monday until they and the new child are all too old for it. A child is counted on just the days that their bookings call for.
+- An offer is for the family's date of birth, on their weekdays or, for an alternative, as many others. It keeps within `--from` and `--until`, and has each weekday at least once. The new child is counted on every one of those days that the center is open, from the start until `--until` or until they outgrow it.
+- Take a child on one list with a booking at another center, where both lists were read. If that center makes an offer, it counts the child on the days that this record sends them there, unless they've outgrown it, and the two centers never count them on the same day. From the day of a transfer, the booking that it replaces isn't counted.
+- Following a child's listed moves puts them in the room that the plan has for them, in every week that they come.
 
 **Checked on every offer, before it's printed.** The program stops if the check fails. It's proved that no offer skips the check, that the check covers all of the forecast's children and weeks, and that it passes exactly the plans in which:
 - Every booked child, and the new one, has a room in every week.
-- No room has more children than its capacity, or than its adults may look after, on any open day.
-- Children are only moved up, and only to rooms that admit them.
+- No room has more children than its capacity, or than the adults on duty may look after, on any open day.
+- Children are only moved up, and only within the leeway, with the exceptions in NOTES.md for booked children.
+
+**Where the proofs stop**
+- They begin with the records and the options as they were read, and end before anything is put into words.
+- They say that an offer is sound, and not that one is made.
+- A list that failed, or belongs to a center that isn't nearby, isn't compared, so a transfer that only it has goes unseen. So does any booking that's made after the lists were read.
 
 **Only tested**
-- What that check is fed: the forecast's days, the adults on duty each day, the order of the rooms, the room that a child is in now, and which rooms admit a child, given their age and the leeway.
-- That a start is the earliest, that it runs to the child's last day, and that no sooner weekdays are missed. On 1,500 small centers, the answers match a model that tries every arrangement of the children.
-- Distances, the calls to the servers and their failures, and the printed text. A script replays the printed moves for a chain of about 3,000 children.
+- That a start is the earliest, that no sooner weekdays are missed, and that a center is only called full or overbooked when it is. On 1,500 small centers, whose children transfer in, out and back, the answers match a model that tries every arrangement of the children. At 15 large ones, the start is no later than one that was kept free.
+- The printed text, including the starting room, the room that a move is from and the order of the moves. The model follows the moves at the small centers. A script replays the printed ones for a chain of about 3,000 children, with transfers, closed days and changes in staffing.
+- That records which fit together are accepted, that a faulty set of rooms is refused, and that an alternative's days are distinct and begin in an earlier week.
+- Reading the options and the JSON, handing them and every list that was read to each center's search, distances, and the calls to the servers and their failures.
