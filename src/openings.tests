@@ -140,6 +140,14 @@ test "if the asked days never open, any that do are listed" {
   expect alternatives(center, [], request_for("2026-12-01", [:fri])) == ["tue 2027-03-02"]
 }
 
+test "if the center is closed on the asked days, the other weekdays are still listed" {
+  var center = elm([room("all", 0, 60, 1)])
+  center.closed = [date("2027-03-01"), date("2027-03-08")]
+  request = Request { ..request_for("2026-12-01", [:mon]), until: date("2027-03-12") }
+  expect alternatives(center, [], request)
+    == ["tue 2027-03-02", "wed 2027-03-03", "thu 2027-03-04", "fri 2027-03-05"]
+}
+
 // ## Against the model
 // The centers are tiny and their children grow up in a few months, so that the model can cope.
 
