@@ -232,7 +232,10 @@ fn compare_with_model(seed: Int) -> Text {
   Request { born, days, from, until } = request
   world = model.world(center, children, today, born)
   actual = outlook(Forecast(center, children, today, born), request, 100_000)
-  if world.starts(born, days, from, until).is_empty() {
+  choices = List
+    .filled_by(32, bits => Weekday.all.filter(weekday => (bits >> Int(weekday)) % 2 == 1))
+    .filter(other => other.size == days.size)
+  if choices.all(other => world.starts(born, other, from, until).is_empty()) {
     expect actual is :no_suitable_days
     return "unsuitable"
   }
@@ -248,9 +251,7 @@ fn compare_with_model(seed: Int) -> Text {
   expect openings.asked.map(offer => (offer.stay.first_day, offer.stay.last_day)) == asked
 
   var sooner = Map<List<Weekday>, (Date, Date)>()
-  for bits in 0..32 {
-    other = Weekday.all.filter(weekday => (bits >> Int(weekday)) % 2 == 1)
-    if other.size != days.size { continue }
+  for other in choices {
     stay = world.earliest(born, other, from, until) else continue
     if asked is some((first_day, _)) and stay.0.monday() >= first_day.monday() { continue }
     sooner[other] = stay
