@@ -45,8 +45,10 @@ pub fn outlook(forecast: Forecast, request: Request, max_dead_ends: Size) -> Out
       }
   }
 
-  stays = possible_stays(forecast, request, request.days)
-  if stays.is_empty() { return :no_suitable_days }
+  choices = weekday_choices(request.days.size)
+  if choices.all(days => possible_stays(forecast, request, days).is_empty()) {
+    return :no_suitable_days
+  }
 
   var planner = Planner(forecast, max_dead_ends)
   match planner.search(forecast.weeks.size) {
@@ -55,7 +57,7 @@ pub fn outlook(forecast: Forecast, request: Request, max_dead_ends: Size) -> Out
     :gave_up => return :undecided
   }
 
-  (asked, is_complete) = earliest(planner, stays)
+  (asked, is_complete) = earliest(planner, possible_stays(forecast, request, request.days))
   var openings = Openings { asked, sooner: [], is_complete }
   openings.add_alternatives(planner, request)
   :searched(openings)

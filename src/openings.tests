@@ -78,8 +78,14 @@ test "a room that's named for a later booking doesn't free the one that the chil
 }
 
 test "a child of the wrong age has no suitable days" {
-  request = request_for(each("2025-03-01", "2025-03-03"), [:mon, :fri])
-  expect outlook_at(elm([room("all", 0, 24, 1)]), [], request) is :no_suitable_days
+  center = elm([room("all", 0, 24, 1)])
+  request = request_for(each("2025-03-01", "2025-03-02"), [:mon, :fri])
+  expect outlook_at(center, [], request) is :no_suitable_days
+
+  // This one is young enough until Tuesday, so only other weekdays are left.
+  nearly_two = request_for("2025-03-03", [:mon, :fri])
+  expect start_at(center, [], nearly_two) == "never"
+  expect alternatives(center, [], nearly_two) == ["mon,tue 2027-03-01"]
 }
 
 test "an overbooked center offers nothing, and says when the trouble comes" {
