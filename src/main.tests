@@ -145,16 +145,19 @@ test "it exits with 1 if there's no place, or no center" {
   })
 }
 
-test "a search that gives up says so, and exits with 3" {
-  // With two rooms for babies, the family's days can't be ruled out just by counting.
-  twins = center_json("elm", "Elm Street", 45.01)
+// With two rooms for babies, the family's days can't be ruled out just by counting.
+fn twin_rooms() -> Text {
+  center_json("elm", "Elm Street", 45.01)
     .replace(`"from_months": 12`, `"from_months": 0`)
     .replace(`"under_months": 12`, `"under_months": 24`)
     .replace(`"capacity": 4`, `"capacity": 1`)
+}
+
+test "a search that gives up says so, and exits with 3" {
   promised = baby.replace(`"room": "babies",`, "")
   children = children_json([promised, promised.replace("baby", "twin").replace("mon", "wed")])
   with_chain(() => {
-    set_peer_behavior("rooms", Behavior { body: "\{\"centers\": [{twins}]}" })
+    set_peer_behavior("rooms", Behavior { body: "\{\"centers\": [{twin_rooms()}]}" })
     set_peer_behavior("enrollments", Behavior { body: children })
     run = run_command("{family} --effort 0")
     expect run.exit_code == 3 and run.stdout.contains("The search gave up on some dates")
@@ -170,6 +173,18 @@ test "a search that gives up says so, and exits with 3" {
       exit_code: 3,
       stdout: "Elm Street (1.1 km)\n  Unknown: the search gave up on the children who are already booked, so try a higher --effort\n",
     }
+  })
+}
+
+test "weekdays that the search gave up on aren't called full" {
+  promised = baby.replace(`"room": "babies",`, "")
+  children = children_json([promised, promised.replace("baby", "twin").replace("mon", "wed")])
+  with_chain(() => {
+    set_peer_behavior("rooms", Behavior { body: "\{\"centers\": [{twin_rooms()}]}" })
+    set_peer_behavior("enrollments", Behavior { body: children })
+    arguments = "{family} --until 2027-08-31"
+    expect run_command(arguments).stdout.lines()[1] == "  Mon Wed Fri  no lasting start"
+    expect run_command("{arguments} --effort 0").stdout.lines()[1] == "  Mon Wed Fri  unknown"
   })
 }
 
