@@ -2,6 +2,7 @@ import random
 import ./calendar { days_after }
 import ./centers { Center, Headcount, Months, Staffing }
 import ./model
+import ./report
 import ./children { Booking, Child }
 import ./samples { booking, date, elm, enrolled, promised, room }
 
@@ -237,7 +238,8 @@ fn compare_with_model(seed: Int) -> Text {
 
   Request { born, days, from, until } = request
   world = model.world(center, children, today, born)
-  actual = outlook(Forecast(center, children, today, born), request, 100_000)
+  forecast = Forecast(center, children, today, born)
+  actual = outlook(forecast, request, 100_000)
   choices = List
     .filled_by(32, bits => Weekday.all.filter(weekday => (bits >> Int(weekday)) % 2 == 1))
     .filter(other => other.size == days.size)
@@ -255,6 +257,15 @@ fn compare_with_model(seed: Int) -> Text {
   asked = world.earliest(born, days, from, until)
   expect openings.is_complete
   expect openings.asked.map(offer => (offer.stay.first_day, offer.stay.last_day)) == asked
+
+  // A search that gives up may miss a start, but what it prints is still true.
+  hasty = report.section(outlook(forecast, request, 0), days, lists_moves: false)
+  if hasty.is_complete {
+    expect hasty == report.section(actual, days, lists_moves: false)
+  } else {
+    expect not hasty.lines[0].starts_with("No place")
+    expect asked is none or not hasty.lines[0].ends_with("no lasting start")
+  }
 
   var sooner = Map<List<Weekday>, (Date, Date)>()
   for other in choices {
