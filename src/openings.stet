@@ -20,6 +20,7 @@ pub type Outlook =
 
 pub data Openings {
   asked: Offer?,
+  is_full: Bool,        // The weekdays that were asked for are known to have no start.
   sooner: List<Offer>,  // On as many other weekdays, the soonest first.
   is_complete: Bool,    // If it's false, the search gave up on a sooner start.
 }
@@ -58,7 +59,7 @@ pub fn outlook(forecast: Forecast, request: Request, max_dead_ends: Size) -> Out
   }
 
   (asked, is_complete) = earliest(planner, possible_stays(forecast, request, request.days))
-  var openings = Openings { asked, sooner: [], is_complete }
+  var openings = Openings { asked, is_full: asked is none and is_complete, sooner: [], is_complete }
   openings.add_alternatives(planner, request)
   :searched(openings)
 }

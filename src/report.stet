@@ -29,8 +29,9 @@ pub fn section(outlook: Outlook, asked_days: [Weekday], lists_moves: Bool) -> Se
 }
 
 fn openings_section(openings: Openings, asked_days: [Weekday], lists_moves: Bool) -> Section {
+  verdict = if openings.is_full { "no lasting start" } else { "unknown" }
   var lines: List<Text> = [
-    openings.asked.map(offer => offer_line(offer)) else "{days_text(asked_days)}  no lasting start",
+    openings.asked.map(offer => offer_line(offer)) else "{days_text(asked_days)}  {verdict}",
   ]
   if lists_moves and openings.asked is some(offer) {
     lines.extend(offer.placements().map(placement => "  {placement_line(placement)}"))
