@@ -78,6 +78,15 @@ test "a room that's named for a later booking doesn't free the one that the chil
   expect start_at(center, [baby], request_for("2026-12-01", [:mon])) == "2027-11-01"
 }
 
+test "a child whose booking has been renewed isn't put back among the babies" {
+  center = elm([room("babies", 0, 12, 1), room("toddlers", 12, 24, 1)], 8, 8)
+  var toddler = enrolled("a", "2026-03-20", "toddlers")
+  toddler.bookings[0].last_day = date("2027-02-26")
+  toddler.bookings.push(booking("elm", Weekday.all, each("2027-03-01", "2027-03-03")))
+  request = Request { ..request_for("2025-10-01", [:wed]), until: date("2027-04-30") }
+  expect start_at(center, [toddler], request) == "never"
+}
+
 test "a child of the wrong age has no suitable days" {
   center = elm([room("all", 0, 24, 1)])
   request = request_for(each("2025-03-01", "2025-03-02"), [:mon, :fri])
