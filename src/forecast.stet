@@ -4,7 +4,7 @@ import ./calendar { Week, weeks_from }
 import ./centers { Center, Room }
 import ./children { Booking, Child }
 import ./guarantees {
-  has_each_child_once, has_no_tie, headcount, is_fair_path, is_open_day, is_owed_a_place,
+  has_each_child_once, has_no_tie, headcount, is_fair_path, is_open_day, is_over, is_owed_a_place,
   is_too_old_for, is_within_leeway, keeps_every_rule, leaves_nobody_out, may_have, outlasts,
   sees_everyone_out, skips_no_day,
 }
@@ -114,6 +114,17 @@ pub fn Forecast.present_room(self, child: Child) -> Size? {
   spec named = child.present_room(@center.id, @today)
   claim (result is not none) == @center.rooms.any(room => named == room.id)
   claim if result is some(at) { at < @center.rooms.size and named == @center.rooms[at].id }
+
+  // A child who's still to come doesn't lose their room when the booking that named it ends.
+  spec is_to_come = any booking in child.bookings {
+    booking.center == @center.id and not is_over(child, booking, @today)
+  }
+
+  claim every booking in child.bookings {
+    if is_to_come and booking.center == @center.id and booking.first_day <= @today {
+      named is not none or not @center.rooms.any(room => booking.room == room.id)
+    }
+  }
 
   @center.find_room(try child.present_room(@center.id, @today))
 }
