@@ -25,7 +25,7 @@
 - A booked child is never too young for the youngest room or the one they're already in, and never too old for the oldest. One who's overdue to move up moves on the first Monday.
 - A child with no last day who's already too old for the center, today or at their start, keeps their place for the whole forecast.
 - If two of a child's bookings cover a day, the one that began later is used. Without `transfer_from`, the earlier one keeps its other days. A child who has outgrown the center still comes while any of their bookings there runs past that age.
-- A child's room today is named by the latest of their running bookings at the center that names one. If none is running, it's named by the first to begin, or by none. A room that's named for a later booking isn't kept to, and `--moves` says where the child goes.
+- A child's room today is named by the latest of their running bookings at the center that names one. If none is running, it's named by the first to begin. Failing that, a child who's still to come is in the last room that an ended booking names, if the center still has it. A room that's named for a later booking isn't kept to, and `--moves` says where the child goes.
 - A room has no adults before its first staffing entry, and its last entry holds for good.
 - An offer includes each of its weekdays at least once.
 - An alternative has as many days as were asked for, and begins in an earlier week than they do. Alternatives are listed by week, and then by how few days change.

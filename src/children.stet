@@ -2,7 +2,8 @@
 import json { Json }
 import time { Date }
 import ./calendar { Weekday, age_in_months, falls_on }
-import ./guarantees { covers, has_no_tie, is_in_use, is_over, names_room_now }
+import ./centers { Center }
+import ./guarantees { covers, has_no_tie, is_in_use, is_over, names_former_room, names_room_now }
 
 // The bookings are the child's at every center of the chain.
 pub data Child { id: Text, born: Date, bookings: List<Booking> }
@@ -102,9 +103,17 @@ pub fn Child.booking_on(self, date: Date) -> read Booking? {
   @bookings[try latest]
 }
 
-// Returns the room that the child is in today at that center, or else is going to start in. A room
-// that's only named for later on says nothing about where they are until then.
-pub fn Child.present_room(self, center: Str, today: Date) -> Text? {
+// Returns the room that the child is in today at that center, or is going to start in, or else was
+// last in.
+pub fn Child.present_room(self, center: Center, today: Date) -> Text? {
+  spec named = @named_room(center.id, today)
+  claim if named is none { result == @former_room(center, today) } else { result == named }
+
+  @named_room(center.id, today) else @former_room(center, today)
+}
+
+// A room that's only named for later on says nothing about where the child is until then.
+fn Child.named_room(self, center: Str, today: Date) -> Text? {
   claim (result is not none)
     == any booking in @bookings { names_room_now(self, booking, center, today) }
   claim if result is some(room) {
@@ -122,6 +131,29 @@ pub fn Child.present_room(self, center: Str, today: Date) -> Text? {
   date = if first.first_day > today { first.first_day } else { today }
   named = held.filter(booking => booking.first_day <= date and booking.room is not none)
   named.max_by(booking => booking.first_day)?.room
+}
+
+// A renewal or a return needn't name a room, and mustn't send the child back to a younger one.
+fn Child.former_room(self, center: Center, today: Date) -> Text? {
+  claim (result is not none)
+    == any booking in @bookings { names_former_room(self, booking, center, today) }
+  claim if result is some(room) {
+    any booking in @bookings {
+      booking.room == room
+        and names_former_room(self, booking, center, today)
+        and every other in @bookings {
+          if names_former_room(self, other, center, today) { other.first_day <= booking.first_day }
+        }
+    }
+  }
+
+  here = @bookings.filter(booking => booking.center == center.id)
+  if here.all(booking => @has_ended(booking, today)) { return none }
+  ended = here.filter(booking => {
+    @has_ended(booking, today) and center.rooms.any(room => booking.room == room.id)
+  })
+
+  ended.max_by(booking => booking.first_day)?.room
 }
 
 // Returns why it's unclear where the child will be, or none if it's clear.

@@ -1,5 +1,5 @@
 import ./calendar { days_after }
-import ./samples { booking, date }
+import ./samples { booking, date, elm, room }
 
 fn child_with(bookings: [Booking]) -> Child {
   Child { id: "c1", born: date("2026-01-01"), bookings }
@@ -50,15 +50,30 @@ test "a child can transfer away and back" {
 }
 
 test "the present room is the latest that has begun, or else the next to begin" {
+  center = elm([])
   child = child_with([
     Booking { ..booking("elm", [:mon], "2027-06-01"), room: "c" },
     Booking { ..booking("elm", [:mon], "2026-09-01"), room: "a" },
     Booking { ..booking("elm", [:mon], "2027-01-01"), room: "b", last_day: date("2027-03-31") },
   ])
-  expect child.present_room("elm", date("2026-08-01")) == "a"
-  expect child.present_room("elm", date("2027-03-01")) == "b"
-  expect child.present_room("elm", date("2027-06-01")) == "c"
-  expect child.present_room("oak", date("2027-03-01")) is none
+  expect child.present_room(center, date("2026-08-01")) == "a"
+  expect child.present_room(center, date("2027-03-01")) == "b"
+  expect child.present_room(center, date("2027-06-01")) == "c"
+  expect child.present_room(Center { ..center, id: "oak" }, date("2027-03-01")) is none
+}
+
+test "a child who's coming back keeps their last room, if the center still has it" {
+  (today, ended) = (date("2027-03-01"), date("2027-02-26"))
+  past = [
+    Booking { ..booking("elm", [:mon], "2027-01-01"), room: "b", last_day: ended },
+    Booking { ..booking("elm", [:mon], "2026-09-01"), room: "a", last_day: ended },
+  ]
+  center = elm([room("a", 0, 12, 1), room("b", 12, 24, 1)])
+  renewal = booking("elm", [:mon], each("2027-03-01", "2027-06-01"))
+  expect child_with(past + [renewal]).present_room(center, today) == "b"
+  expect child_with(past + [Booking { ..renewal, room: "a" }]).present_room(center, today) == "a"
+  expect child_with(past + [renewal]).present_room(elm([]), today) is none
+  expect child_with(past).present_room(center, today) is none
 }
 
 test "records that leave it unclear where a child will be are defects" {

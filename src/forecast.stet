@@ -47,7 +47,7 @@ pub fn Forecast.new(
 
     if child.defect(today) is some(reason) { fail Defect { reason } }
     if ids.has(child.id) { fail Defect { reason: "child {child.id} is listed twice" } }
-    if child.present_room(center.id, today) is some(id) and center.find_room(id) is none {
+    if child.present_room(center, today) is some(id) and center.find_room(id) is none {
       fail Defect { reason: "child {child.id} is in room {id}, which it doesn't have" }
     }
 
@@ -111,7 +111,7 @@ fn Forecast.runs_past_age(self, child: Child, booking: Booking) -> Bool {
 }
 
 pub fn Forecast.present_room(self, child: Child) -> Size? {
-  spec named = child.present_room(@center.id, @today)
+  spec named = child.present_room(@center, @today)
   claim (result is not none) == @center.rooms.any(room => named == room.id)
   claim if result is some(at) { at < @center.rooms.size and named == @center.rooms[at].id }
 
@@ -126,7 +126,7 @@ pub fn Forecast.present_room(self, child: Child) -> Size? {
     }
   }
 
-  @center.find_room(try child.present_room(@center.id, @today))
+  @center.find_room(try child.present_room(@center, @today))
 }
 
 // Whether the room's age limits, with the leeway, let the child be in it in the week of `monday`.
@@ -137,7 +137,7 @@ pub fn Forecast.admits(self, room: Room, child: Child, monday: Date) -> Bool {
 
   is_old_enough = @center.leeway.is_old_enough(room.ages, child.born, monday)
     or not @center.rooms.any(other => other.is_below(room))
-    or child.present_room(@center.id, @today) == room.id
+    or child.present_room(@center, @today) == room.id
   is_young_enough = not @center.leeway.is_too_old(room.ages, child.born, monday)
     or not @center.rooms.any(other => room.is_below(other))
   is_old_enough and is_young_enough

@@ -28,12 +28,12 @@ pub spec fn is_for_older(room: Room, than: Room) -> Bool {
 
 // Whether the center permits the child to be in that room in the week of `monday`.
 pub spec fn is_within_leeway(forecast: Forecast, room: Room, child: Child, monday: Date) -> Bool {
-  Center { id, leeway, rooms, .. } = forecast.center
+  Center { leeway, rooms, .. } = forecast.center
   ahead = date_of_epoch_day(epoch_day(monday) + 7 * leeway.early_weeks)
   behind = date_of_epoch_day(epoch_day(monday) - 7 * leeway.late_weeks)
   is_early = not has_turned(child.born, room.ages.from_months, ahead)
   is_late = has_turned(child.born, room.ages.under_months, behind)
-  is_there_already = child.present_room(id, forecast.today) == room.id
+  is_there_already = child.present_room(forecast.center, forecast.today) == room.id
   (if is_early and not is_there_already {
     every other in rooms { not is_for_older(room, other) }
   })
@@ -117,6 +117,17 @@ pub spec fn names_room_now(child: Child, booking: Booking, center: Str, today: D
         booking.first_day <= other.first_day
       }
     })
+}
+
+// Whether the booking is over and names a room that the center still has, and the child has another
+// there that isn't over.
+pub spec fn names_former_room(child: Child, booking: Booking, center: Center, today: Date) -> Bool {
+  booking.center == center.id
+    and is_over(child, booking, today)
+    and (any room in center.rooms { booking.room == room.id })
+    and any other in child.bookings {
+      other.center == center.id and not is_over(child, other, today)
+    }
 }
 
 // ## One child in several lists

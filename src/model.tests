@@ -60,14 +60,20 @@ fn World.is_here(self, child: Child, date: Date) -> Bool {
   })
 }
 
-// Looks at the bookings held here today, or else on the first day that there are any.
+fn latest_with_room(bookings: [Booking]) -> Booking? {
+  bookings.filter(booking => booking.room is not none).max_by(booking => booking.first_day)
+}
+
+// Looks at the bookings held here today, or else on the first day that there are any. If they name
+// no room, the child is where an earlier booking left them.
 fn World.room_today(self, child: Child) -> Size? {
   starts = child.bookings.map(booking => booking.first_day).filter(date => date > @today).sorted()
   for date in [@today] + starts {
     here = held_on(child, date).filter(booking => booking.center == @center.id)
     if here.is_empty() { continue }
-    named =
-      try here.filter(booking => booking.room is not none).max_by(booking => booking.first_day)
+    earlier =
+      child.bookings.filter(booking => booking.center == @center.id and booking.first_day <= @today)
+    named = try (latest_with_room(here) else latest_with_room(earlier))
     return @center.rooms.find_where(room => named.room == room.id)
   }
 

@@ -99,7 +99,7 @@ spec fn Offer.comes_in(self, child: Child, week: Int) -> Bool {
 // The plan also has rooms for the weeks when a child doesn't come, which mean nothing to the staff.
 fn Offer.placements_of(self, at: Size) -> List<Placement> {
   proved require at < @forecast.children.size
-  spec today_in = @forecast.children[at].present_room(@forecast.center.id, @forecast.today)
+  spec today_in = @forecast.children[at].present_room(@forecast.center, @forecast.today)
   claim every placement in result { placement.child == @forecast.children[at].id }
 
   // Staff who follow these have the child where the plan does, in every week that they come.
@@ -112,7 +112,7 @@ fn Offer.placements_of(self, at: Size) -> List<Placement> {
 
   child = @forecast.children[at]
   var placements = List<Placement>()
-  var previous_room = child.present_room(@forecast.center.id, @forecast.today)
+  var previous_room = child.present_room(@forecast.center, @forecast.today)
   for week, room_at in @plan.rooms[at] {
     invariant previous_room == if placements.last() is some(last) { last.room } else { today_in }
     invariant every placement in placements {
