@@ -294,6 +294,24 @@ test "a transfer that's booked or called off between two calls leaves both cente
   })
 }
 
+test "a child who outgrows one center has those days back at the other" {
+  // Oak Park takes only babies, and has this child's Wednesdays until their first birthday.
+  sharer = `
+    {"id": "sharer", "born": "2026-06-02", "bookings": [
+      {"center": "elm", "room": "babies", "days": ["mon", "wed"], "first_day": "2026-12-07"},
+      {"center": "oak", "days": ["wed"], "first_day": "2027-01-06"}]}
+    `
+  elm = center_json("elm", "Elm Street", 45.01).replace(`"capacity": 4`, `"capacity": 1`)
+  oak = center_json("oak", "Oak Park", 45.05)
+    .replace(`"from_months": 12, "under_months": 24`, `"from_months": 6, "under_months": 12`)
+  with_chain(() => {
+    set_peer_behavior("rooms", Behavior { body: "\{\"centers\": [{elm}, {oak}]}" })
+    set_peer_behavior("enrollments", Behavior { body: children_json([sharer]) })
+    run = run_command("--born 2026-08-01 --days wed --near 45,-93")
+    expect run.stdout.lines()[1] == "  Wed  from Wed 2028-06-07 to 2028-07-26, starting in toddlers"
+  })
+}
+
 test "a server's text can't control the terminal" {
   with_chain(() => {
     elm = center_json("elm", `Elm\u001b[2J\nStreet`, 45.01)
