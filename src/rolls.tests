@@ -1,3 +1,6 @@
+import random
+import ./calendar { Weekday, days_after }
+import ./centers { Months }
 import ./samples { booking, date, elm, enrolled, room }
 
 fn roll(id: Str, children: [Child]) -> Roll {
@@ -80,4 +83,59 @@ test "two centers may use one id for children who have nothing to do with the ot
 
 test "a list that can't be used still shows what another one lacks" {
   expect verdicts([moving(), moving()], []) == ["child a is listed twice", disputed[1]]
+}
+
+// ## Across a chain
+// Its centers are outgrown at different ages, and all within a few months.
+
+const leaving_ages: List<(Text, Months)> = [("elm", 6), ("oak", 2), ("ash", 4)]
+
+fn some_child(edit rng: random.Rng, today: Date) -> Child {
+  var bookings = List<Booking>(), first_day = days_after(today, -90)
+  for _ in 0..rng.between(2, 4) {
+    first_day = days_after(first_day, rng.between(1, 50))
+    days = rng.sample(Weekday.all, rng.between(1, 5))
+    var made = Booking { center: leaving_ages[rng.below(3)].0, days, first_day }
+    if rng.chance(0.2) { made.transfer_from = leaving_ages[rng.below(3)].0 }
+    if rng.chance(0.2) { made.last_day = days_after(first_day, rng.between(0, 150)) }
+    bookings.push(made)
+  }
+
+  Child { id: "a", born: days_after(today, rng.between(-140, -10)), bookings }
+}
+
+test "a child who's booked at a center that they're young enough for has exactly one place" {
+  today = date("2027-03-01")
+  places = leaving_ages.map(((id, months)) => Center { ..elm([room("all", 0, months, 1)]), id })
+  var rng = random.new(1), answered = 0
+  for _ in 0..1_000 {
+    child = some_child(edit rng, today)
+    rolls = places.map(center => {
+      // A center may still list a child who has outgrown it.
+      var listed = Roll { center, children: [] }
+      is_due = child.bookings.any(booking => listed.should_list(child, booking, today))
+      if is_due or (child.has_booking_at(center.id) and rng.chance(0.5)) {
+        listed.children.push(child)
+      }
+
+      listed
+    })
+
+    forecasts = rolls.filter_map(roll => roll.forecast(rolls, today, today) catch _ { none })
+    is_answered = forecasts.size == rolls.size
+    if is_answered { answered += 1 }
+    for day in today.through(days_after(today, 180)) {
+      counted = forecasts.count(made => made.children.any(own => made.attends(own, day)))
+      is_expected = any center in places {
+        not center.is_outgrown(child.born, day) and any booking in child.bookings {
+          booking.center == center.id and child.is_booked(booking, day)
+        }
+      }
+
+      expect counted <= 1
+      if is_answered and is_expected { expect counted == 1 }
+    }
+  }
+
+  expect answered >= 900
 }
