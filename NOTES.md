@@ -6,7 +6,6 @@
 - **How long is the forecast?** SPEC.md doesn't say. With a fixed length, any start in its last week would look lasting, so it runs until the youngest child, old or new, has outgrown the center.
 - **What if two centers' lists disagree about a child?** Each list is read in its own call, and nothing says which is the newer. So both centers are reported as unknown, and asking again settles it if a booking had just changed. Only the lists of the nearby centers are read and compared.
 - **Is a child's id the same across the chain?** It has to be for a child with bookings at two centers. Two records with one id, of which neither names the other's center, are taken for two children.
-- **Does a child who outgrows one center get their days back at another?** Say that a booking with no last day and no `transfer_from` takes Wednesdays to a center for babies, while the child's other days stay where they were. When the child outgrows that center, neither holds their Wednesdays. Giving that booking a `last_day` hands them back to the earlier one.
 
 ## Rules that must always hold
 1. An offer never costs an enrolled or promised child a day, at any point in the forecast.
@@ -24,7 +23,7 @@
 - The leeway also applies to the room that a child starts in. It doesn't apply to the ages at which a new child can join the center or has to leave it.
 - A booked child is never too young for the youngest room or the one they're already in, and never too old for the oldest. One who's overdue to move up moves on the first Monday.
 - A child with no last day who's already too old for the center, today or at their start, keeps their place for the whole forecast.
-- If two of a child's bookings cover a day, the one that began later is used. Without `transfer_from`, the earlier one keeps its other days. A child who has outgrown the center still comes while any of their bookings there runs past that age.
+- If two of a child's bookings cover a day, the one that began later is used. Without `transfer_from`, the earlier one keeps its other days, and has them all back once the later one ends or the child outgrows its center.
 - A child's room today is named by the latest of their running bookings at the center that names one. If none is running, it's named by the first to begin. Failing that, a child who's still to come is in the last room that an ended booking names, if the center still has it. A room that's named for a later booking isn't kept to, and `--moves` says where the child goes.
 - A room has no adults before its first staffing entry, and its last entry holds for good.
 - An offer includes each of its weekdays at least once.
@@ -33,4 +32,5 @@
 - Centers are listed nearest first, by distance in a straight line.
 - A center is reported as unknown if its rooms leave a gap in ages or have ages strictly inside another's, or if a room, a child or a room's staffing date is listed twice.
 - It's also unknown if one of its children has no booking there, is in a room that it doesn't have, is due over a year from now, has a booking that ends before it begins, or starts at two centers on the same date for the same weekday.
+- It's also unknown if it still lists a child who has outgrown it with no last day, while another center lists them with an earlier booking for one of the same weekdays. That other center holds the day.
 - Two lists disagree if one has a child with a booking at the other's center, and the other has different bookings or another date of birth for that id, or lacks the child though they haven't left or outgrown it. Rooms and order don't count. A list with a child who has no booking there doesn't put another center in doubt by what it lacks.

@@ -112,6 +112,13 @@ pub fn Center.defect(self) -> Text? {
   none
 }
 
+// Every center that the rooms server lists, near or not. Each forecast shares it.
+pub data Chain { centers: Frozen<Map<Text, Center>> }
+
+pub fn Chain.new(centers: [Center]) -> Chain {
+  Chain { centers: Frozen.of(Map.of(centers, center => (center.id, center))) }
+}
+
 // Returns the centers within that distance of home, nearest first.
 pub fn nearby(centers: [Center], home: Location, within_km: F64) -> List<Center> {
   centers

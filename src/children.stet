@@ -2,8 +2,10 @@
 import json { Json }
 import time { Date }
 import ./calendar { Weekday, age_in_months, falls_on }
-import ./centers { Center }
-import ./guarantees { covers, has_no_tie, is_in_use, is_over, names_former_room, names_room_now }
+import ./centers { Center, Chain }
+import ./guarantees {
+  covers, has_aged_out, has_no_tie, is_in_use, is_live, is_over, names_former_room, names_room_now,
+}
 
 // The bookings are the child's at every center of the chain.
 pub data Child { id: Text, born: Date, bookings: List<Booking> }
@@ -46,6 +48,10 @@ fn Booking.has_terms_of(self, other: Booking) -> Bool {
     and other.days.all(weekday => @days.has(weekday))
 }
 
+pub fn Booking.shares_a_day_with(self, other: Booking) -> Bool {
+  @days.any(weekday => other.days.has(weekday))
+}
+
 fn Booking.replaces(self, earlier: Booking) -> Bool {
   @transfer_from == earlier.center and earlier.first_day < @first_day
 }
@@ -63,19 +69,37 @@ pub fn Child.is_booked(self, booking: Booking, date: Date) -> Bool {
   booking.first_day <= date and falls_on(date, booking.days) and not @has_ended(booking, date)
 }
 
+// A booking with no last day runs out when the child outgrows its center, unless it began past that
+// age.
+pub fn Child.has_outgrown(self, booking: Booking, center: Center, date: Date) -> Bool {
+  claim result == has_aged_out(self, booking, center, date)
+
+  booking.last_day is none
+    and center.is_outgrown(@born, date)
+    and not center.is_outgrown(@born, booking.first_day)
+}
+
+fn Child.holds(self, chain: Chain, booking: Booking, date: Date) -> Bool {
+  claim result == is_live(chain, self, booking, date)
+
+  @is_booked(booking, date)
+    and not (chain.centers.get(booking.center) is some(center)
+      and @has_outgrown(booking, center, date))
+}
+
 // Returns the one booking that the child uses on that day. Where bookings overlap, as they do while
 // a family gives notice, it's the one that began last.
-pub fn Child.booking_on(self, date: Date) -> read Booking? {
-  // A day that's booked anywhere is never dropped.
-  claim (result is not none) == @bookings.any(booking => @is_booked(booking, date))
+pub fn Child.booking_on(self, chain: Chain, date: Date) -> read Booking? {
+  // A day that the child holds anywhere is never dropped.
+  claim (result is not none) == @bookings.any(booking => @holds(chain, booking, date))
   claim if result is some(used) {
-    @bookings.has(used) and @is_booked(used, date) and every other in @bookings {
-      if @is_booked(other, date) { other.first_day <= used.first_day }
+    @bookings.has(used) and @holds(chain, used, date) and every other in @bookings {
+      if @holds(chain, other, date) { other.first_day <= used.first_day }
     }
   }
 
   claim if result is some(used) {
-    any at, booking in @bookings { booking == used and is_in_use(self, at, date) }
+    any at, booking in @bookings { booking == used and is_in_use(chain, self, at, date) }
   }
 
   // From the day of a transfer, the place that the child gave up isn't held for them.
@@ -89,13 +113,13 @@ pub fn Child.booking_on(self, date: Date) -> read Booking? {
   for at, booking in @bookings {
     invariant if latest is some(best) {
       best < at and every earlier in 0..best {
-        if covers(self, @bookings[earlier], date) {
+        if is_live(chain, self, @bookings[earlier], date) {
           @bookings[earlier].first_day < @bookings[best].first_day
         }
       }
     }
 
-    if not @is_booked(booking, date) { continue }
+    if not @holds(chain, booking, date) { continue }
     if latest is some(best) and booking.first_day <= @bookings[best].first_day { continue }
     latest = at
   }
@@ -178,7 +202,7 @@ pub fn Child.defect(self, today: Date) -> Text? {
 fn Child.is_tie(self, one: Booking, other: Booking, today: Date) -> Bool {
   one.center != other.center
     and one.first_day == other.first_day
-    and one.days.any(weekday => other.days.has(weekday))
+    and one.shares_a_day_with(other)
     and not @has_ended(one, today)
     and not @has_ended(other, today)
 }

@@ -1,5 +1,5 @@
 import ./calendar { days_after }
-import ./samples { booking, date, elm, room }
+import ./samples { booking, chain_with, date, elm, room }
 
 fn child_with(bookings: [Booking]) -> Child {
   Child { id: "c1", born: date("2026-01-01"), bookings }
@@ -7,9 +7,10 @@ fn child_with(bookings: [Booking]) -> Child {
 
 // Shows where the child is from Monday to Friday.
 fn week_of(child: Child, monday: Str) -> Text {
+  chain = chain_with(elm([room("all", 0, 24, 1)]))
   List
     .filled_by(5, offset => {
-      Text(child.booking_on(days_after(date(monday), offset))?.center else "-")
+      Text(child.booking_on(chain, days_after(date(monday), offset))?.center else "-")
     })
     .join(" ")
 }

@@ -1,15 +1,21 @@
 // One center's coming weeks, and the rules that a plan for them has to keep.
 import time { Date }
 import ./calendar { Week, weeks_from }
-import ./centers { Center, Room }
-import ./children { Booking, Child }
+import ./centers { Center, Chain, Room }
+import ./children { Child }
 import ./guarantees {
   has_each_child_once, has_no_tie, headcount, is_fair_path, is_open_day, is_over, is_owed_a_place,
-  is_too_old_for, is_within_leeway, keeps_every_rule, leaves_nobody_out, may_have, outlasts,
-  sees_everyone_out, skips_no_day,
+  is_too_old_for, is_within_leeway, keeps_every_rule, keeps_from, leaves_nobody_out, may_have,
+  outlasts, sees_everyone_out, skips_no_day,
 }
 
-pub data Forecast { center: Center, today: Date, weeks: List<Week>, children: List<Child> }
+pub data Forecast {
+  chain: Chain,
+  center: Center,
+  today: Date,
+  weeks: List<Week>,
+  children: List<Child>,
+}
 
 // `rooms[child][week]` is a room of the center, and all three are positions in the forecast's
 // lists. So children change rooms on Mondays, and are never in two rooms at once.
@@ -21,6 +27,7 @@ pub data Defect { reason: Text }
 // The forecast runs until the center has been outgrown by all of these children, and by a new one
 // with that date of birth.
 pub fn Forecast.new(
+  chain: Chain,
   center: Center,
   children: [Child],
   today: Date,
@@ -28,7 +35,10 @@ pub fn Forecast.new(
 ) -> Forecast {
   // It has every child that it's given, and every open day until they've all grown up.
   claim if succeeds {
-    identical(result.center, center) and result.today == today and result.children == children
+    identical(result.chain, chain)
+      and identical(result.center, center)
+      and result.today == today
+      and result.children == children
   }
 
   claim if succeeds { sees_everyone_out(result, newcomer_born) }
@@ -61,7 +71,7 @@ pub fn Forecast.new(
   }
 
   weeks = weeks_from(today, center.closed, monday => not center.is_outgrown(youngest, monday))
-  Forecast { center, today, weeks, children }
+  Forecast { chain, center, today, weeks, children }
 }
 
 // No day on which a child could come goes unchecked, as long as they're of an age for the center.
@@ -79,35 +89,33 @@ pub proof fn no_day_is_missed(forecast: Forecast, born: Date, date: Date) {
 pub fn Forecast.attends(self, child: Child, date: Date) -> Bool {
   claim result == is_owed_a_place(self, child, date)
 
-  used = child.booking_on(date) else return false
-  if used.center != @center.id { return false }
-  not @center.is_outgrown(child.born, date) or child.bookings.any(booking => {
-    @runs_past_age(child, booking) and child.is_booked(booking, date)
+  used = child.booking_on(@chain, date)
+  if used?.center == @center.id { return true }
+
+  // If the child is still listed though they've outgrown the center, nothing says when they'll go.
+  child.bookings.any(kept => {
+    kept.center == @center.id
+      and child.is_booked(kept, date)
+      and child.has_outgrown(kept, @center, @today)
+      and not (used is some(other) and kept.first_day < other.first_day)
   })
 }
 
-// No two centers count the same child on the same day.
+// No two centers count the same child on the same day, unless one keeps them on past its age.
 pub proof fn never_at_two_centers(one: Forecast, other: Forecast, child: Child, date: Date) {
-  require one.center.id != other.center.id
+  require one.center.id != other.center.id and identical(one.chain, other.chain)
+  require has_no_tie(child, date)
 
-  claim not (one.attends(child, date) and other.attends(child, date))
-}
-
-// The center whose booking the child uses does count them, unless they're too old for it.
-pub proof fn counted_where_booked(forecast: Forecast, child: Child, date: Date) {
-  claim if child.booking_on(date) is some(booking) and booking.center == forecast.center.id {
-    forecast.attends(child, date)
-      or (booking.last_day is none and forecast.center.is_outgrown(child.born, date))
+  claim if is_owed_a_place(one, child, date) and is_owed_a_place(other, child, date) {
+    keeps_from(one, child, other.center.id, date) or keeps_from(other, child, one.center.id, date)
   }
 }
 
-// A booking with no last day ends when the child outgrows the center. If it was kept or made past
-// that age, nothing says when the child will go, so the place stays theirs.
-fn Forecast.runs_past_age(self, child: Child, booking: Booking) -> Bool {
-  booking.center == @center.id
-    and (booking.last_day is not none
-      or @center.is_outgrown(child.born, @today)
-      or @center.is_outgrown(child.born, booking.first_day))
+// The center whose booking the child uses does count them.
+pub proof fn counted_where_booked(forecast: Forecast, child: Child, date: Date) {
+  claim if child.booking_on(forecast.chain, date)?.center == forecast.center.id {
+    forecast.attends(child, date)
+  }
 }
 
 pub fn Forecast.present_room(self, child: Child) -> Size? {

@@ -1,8 +1,8 @@
 import ./centers { Staffing }
-import ./samples { booking, date, elm, enrolled, promised, room }
+import ./samples { booking, chain_with, date, elm, enrolled, promised, room }
 
 fn from_march(center: Center, children: [Child]) -> Forecast {
-  Forecast(center, children, date("2027-03-01"), date("2026-01-01"))
+  Forecast(chain_with(center), center, children, date("2027-03-01"), date("2026-01-01"))
 }
 
 // Whether these paths, which have a digit for each week's room, work for the weeks that they cover.

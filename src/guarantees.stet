@@ -1,7 +1,7 @@
 // What every offer guarantees, stated for the prover and apart from the code that checks a plan.
 import time { Date, date_of_epoch_day, epoch_day }
 import ./calendar { Week, Weekday }
-import ./centers { Center, Room }
+import ./centers { Center, Chain, Room }
 import ./children { Booking, Child }
 import ./forecast { Forecast, Plan }
 import ./offers { Stay }
@@ -81,29 +81,48 @@ pub spec fn covers(child: Child, booking: Booking, date: Date) -> Bool {
   date >= booking.first_day and is_one_of(booking.days, date) and not is_over(child, booking, date)
 }
 
-// Of the bookings that cover a day, the child uses the latest to begin, or the first of several.
-pub spec fn is_in_use(child: Child, at: Int, date: Date) -> Bool {
+// Whether the child has grown too old for that center since beginning a booking with no last day.
+pub spec fn has_aged_out(child: Child, booking: Booking, center: Center, date: Date) -> Bool {
+  booking.last_day is none
+    and is_too_old_for(center, child.born, date)
+    and not is_too_old_for(center, child.born, booking.first_day)
+}
+
+pub spec fn is_live(chain: Chain, child: Child, booking: Booking, date: Date) -> Bool {
+  covers(child, booking, date)
+    and if chain.centers.get(booking.center) is some(center) {
+      not has_aged_out(child, booking, center, date)
+    }
+}
+
+// Of the bookings that are live on a day, the child uses the latest to begin, or the first of
+// several.
+pub spec fn is_in_use(chain: Chain, child: Child, at: Int, date: Date) -> Bool {
   used = child.bookings[at]
-  covers(child, used, date) and every other_at, other in child.bookings {
-    if covers(child, other, date) {
+  is_live(chain, child, used, date) and every other_at, other in child.bookings {
+    if is_live(chain, child, other, date) {
       other.first_day < used.first_day or (other.first_day == used.first_day and at <= other_at)
     }
   }
 }
 
+// Whether this booking has the child at the center on that day, though they've already outgrown it.
+pub spec fn is_kept_on(forecast: Forecast, child: Child, booking: Booking, date: Date) -> Bool {
+  booking.center == forecast.center.id
+    and covers(child, booking, date)
+    and has_aged_out(child, booking, forecast.center, forecast.today)
+}
+
 // Whether the child has a right to a place at this center on that day.
 pub spec fn is_owed_a_place(forecast: Forecast, child: Child, date: Date) -> Bool {
-  Forecast { center, today, .. } = forecast
   is_used_here = any at, booking in child.bookings {
-    booking.center == center.id and is_in_use(child, at, date)
+    booking.center == forecast.center.id and is_in_use(forecast.chain, child, at, date)
   }
 
-  is_used_here and any booking in child.bookings {
-    has_aged_out = booking.last_day is none
-      and is_too_old_for(center, child.born, date)
-      and not is_too_old_for(center, child.born, today)
-      and not is_too_old_for(center, child.born, booking.first_day)
-    booking.center == center.id and covers(child, booking, date) and not has_aged_out
+  is_used_here or any kept in child.bookings {
+    is_kept_on(forecast, child, kept, date) and every other in child.bookings {
+      if is_live(forecast.chain, child, other, date) { other.first_day <= kept.first_day }
+    }
   }
 }
 
@@ -163,6 +182,18 @@ pub spec fn honors(forecast: Forecast, record: Child, date: Date) -> Bool {
     and every own in forecast.children {
       if is_booked_here and own.id == record.id { is_owed_a_place(forecast, own, date) == is_owed }
     }
+}
+
+// Whether the forecast keeps the child on past its age, on a day that's gone back to an earlier
+// booking at that other center.
+pub spec fn keeps_from(forecast: Forecast, child: Child, center: Str, date: Date) -> Bool {
+  any kept in child.bookings {
+    is_kept_on(forecast, child, kept, date) and any earlier in child.bookings {
+      earlier.center == center
+        and earlier.first_day < kept.first_day
+        and covers(child, earlier, date)
+    }
+  }
 }
 
 // ## The forecast's days

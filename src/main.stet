@@ -31,6 +31,7 @@ data Stop { exit: Exit, message: LogLine }
 type Reply = read(Roll) | unread(Text)
 
 fn section_for(
+  chain: centers.Chain,
   reply: Reply,
   rolls: [Roll],
   today: Date,
@@ -40,6 +41,7 @@ fn section_for(
   // What's searched is this center's whole list, checked against the others, for this family.
   claim before openings.outlook(searched, asked, _) {
     asked == request
+      and identical(searched.chain, chain)
       and searched.today == today
       and honors_all(searched, rolls)
       and reply is :read(listed)
@@ -52,7 +54,7 @@ fn section_for(
     :unread(reason) => return report.unknown("can't read its enrollments: {reason}")
   }
 
-  forecast = roll.forecast(rolls, today, request.born) catch defect {
+  forecast = roll.forecast(chain, rolls, today, request.born) catch defect {
     return report.unknown(defect.reason)
   }
 
@@ -70,9 +72,9 @@ fn run(options: Options) -> Exit {
     fail Stop { exit: :bad_usage, message: e.message }
   }
 
-  chain = servers.from_settings() catch e { fail Stop { exit: :bad_usage, message: "{e}" } }
+  sources = servers.from_settings() catch e { fail Stop { exit: :bad_usage, message: "{e}" } }
 
-  all_centers = chain.centers() catch e {
+  all_centers = sources.centers() catch e {
     fail Stop { exit: :incomplete, message: "can't read the centers: {e}" }
   }
 
@@ -83,11 +85,12 @@ fn run(options: Options) -> Exit {
 
   // One center's trouble doesn't hide the others' places.
   replies = tasks.map(nearby, max_tasks: max_calls_at_once, center => {
-    Reply.read(chain.roll(center)) catch e { Reply.unread(e.operator_message()) }
+    Reply.read(sources.roll(center)) catch e { Reply.unread(e.operator_message()) }
   })
 
   rolls = replies.filter_map(reply => if reply is :read(roll) { roll } else { none })
-  sections = cores.map(replies, reply => section_for(reply, rolls, today, request, options))
+  chain = centers.Chain(all_centers)
+  sections = cores.map(replies, reply => section_for(chain, reply, rolls, today, request, options))
 
   for at, section in sections {
     if at > 0 { Console.print("") }

@@ -7,7 +7,13 @@ import ./centers { Center, Room }
 import ./children { Booking, Child }
 import ./offers { Placement, Stay }
 
-pub data World { center: Center, children: List<Child>, today: Date, end: Date }
+pub data World {
+  center: Center,
+  others: List<Center>,
+  children: List<Child>,
+  today: Date,
+  end: Date,
+}
 
 fn plus(date: Date, days: Int) -> Date { date.plus_days(days) else panic("it's a modern date") }
 
@@ -50,14 +56,21 @@ fn held_on(child: Child, date: Date) -> List<Booking> {
   held.filter(booking => date <= (booking.last_day else date))
 }
 
+// A booking with no last day ends when the child outgrows its center, unless it began after that or
+// they're still on this center's list.
+fn World.has_left(self, child: Child, booking: Booking, date: Date) -> Bool {
+  center = @others.first_where(other => other.id == booking.center) else @center
+  leaves = turns(child.born, center.rooms.map(room => room.ages.under_months).max() else 0)
+  is_kept_on = center.id == @center.id and leaves <= @today
+  booking.last_day is none and booking.first_day < leaves <= date and not is_kept_on
+}
+
 fn World.is_here(self, child: Child, date: Date) -> Bool {
-  covering =
-    held_on(child, date).filter(booking => booking.days.any(day => Int(day) + 1 == date.weekday()))
-  leaves = turns(child.born, @oldest_age())
-  covering.last()?.center == @center.id and covering.any(booking => {
-    has_left = booking.last_day is none and @today < leaves <= date and booking.first_day < leaves
-    booking.center == @center.id and not has_left
+  covering = held_on(child, date).filter(booking => {
+    booking.days.any(day => Int(day) + 1 == date.weekday()) and not @has_left(child, booking, date)
   })
+
+  covering.last()?.center == @center.id
 }
 
 fn latest_with_room(bookings: [Booking]) -> Booking? {
@@ -142,8 +155,14 @@ pub fn World.first_bad_week(self) -> Date? {
 }
 
 // The forecast ends with the week in which the youngest child outgrows the center.
-pub fn world(center: Center, children: [Child], today: Date, newcomer_born: Date) -> World {
-  var made = World { center, children, today, end: today }
+pub fn world(
+  center: Center,
+  others: [Center],
+  children: [Child],
+  today: Date,
+  newcomer_born: Date,
+) -> World {
+  var made = World { center, others, children, today, end: today }
   youngest = (children.map(child => child.born) + [newcomer_born]).max() else newcomer_born
   made.end = turns(youngest, made.oldest_age())
   made

@@ -25,7 +25,8 @@ pub fn Stay.as_child(self, center: Str) -> Child {
 
 // Whether the offer's plan is for this very forecast, with all of its children and the new one.
 pub spec fn Offer.builds_on(self, booked: Forecast) -> Bool {
-  identical(@forecast.center, booked.center)
+  identical(@forecast.chain, booked.chain)
+    and identical(@forecast.center, booked.center)
     and @forecast.today == booked.today
     and @forecast.weeks == booked.weeks
     and @forecast.children == booked.children + [@stay.as_child(booked.center.id)]

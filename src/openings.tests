@@ -1,10 +1,10 @@
 import random
 import ./calendar { days_after }
-import ./centers { Center, Headcount, Months, Staffing }
+import ./centers { Center, Chain, Headcount, Months, Staffing }
 import ./model
 import ./report
 import ./children { Booking, Child }
-import ./samples { booking, date, elm, enrolled, promised, room }
+import ./samples { booking, chain_with, date, elm, enrolled, promised, room }
 
 fn request_for(born: Str, days: [Weekday]) -> Request {
   Request { born: date(born), days, from: date("2027-03-01") }
@@ -16,7 +16,11 @@ fn outlook_at(
   request: Request,
   max_dead_ends: Size = 1_000,
 ) -> Outlook {
-  outlook(Forecast(center, children, date("2027-03-01"), request.born), request, max_dead_ends)
+  outlook(
+    Forecast(chain_with(center), center, children, date("2027-03-01"), request.born),
+    request,
+    max_dead_ends,
+  )
 }
 
 fn start_at(center: Center, children: [Child], request: Request) -> Text {
@@ -246,8 +250,9 @@ fn compare_with_model(seed: Int) -> Text {
   }
 
   Request { born, days, from, until } = request
-  world = model.world(center, children, today, born)
-  forecast = Forecast(center, children, today, born)
+  others = ["oak", "ash"].map(id => Center { ..elm([room("all", 0, rng.between(1, 6), 1)]), id })
+  world = model.world(center, others, children, today, born)
+  forecast = Forecast(Chain([center] + others), center, children, today, born)
   actual = outlook(forecast, request, 100_000)
   choices = List
     .filled_by(32, bits => Weekday.all.filter(weekday => (bits >> Int(weekday)) % 2 == 1))

@@ -1,8 +1,8 @@
-import ./samples { date, elm, enrolled, promised, room }
+import ./samples { chain_with, date, elm, enrolled, promised, room }
 import ./centers { Center }
 
 fn plan_for(center: Center, children: [Child]) -> Plan? {
-  forecast = Forecast(center, children, date("2027-03-01"), date("2026-01-01"))
+  forecast = Forecast(chain_with(center), center, children, date("2027-03-01"), date("2026-01-01"))
   match Planner(forecast, 1_000).search(forecast.weeks.size) {
     :found(plan) => {
       expect forecast.is_workable(plan)

@@ -3,11 +3,11 @@
 part proofs/rolls
 
 import time { Date }
-import ./centers { Center }
+import ./centers { Center, Chain }
 import ./children { Booking, Child }
-import ./forecast { Defect, Forecast }
+import ./forecast { Defect, Forecast, never_at_two_centers }
 import ./guarantees {
-  covers, has_each_child_once, has_no_tie, honors, is_owed_a_place, is_too_old_for,
+  covers, has_each_child_once, has_no_tie, honors, is_owed_a_place, is_too_old_for, keeps_from,
   sees_everyone_out,
 }
 
@@ -20,74 +20,125 @@ pub spec fn honors_all(forecast: Forecast, rolls: [Roll]) -> Bool {
     if roll.center.id != forecast.center.id {
       every record in roll.children {
         every date: Date {
-          if forecast.today <= date { honors(forecast, record, date) }
+          if forecast.today <= date {
+            honors(forecast, record, date)
+              and shares_cleanly(forecast, roll.center.id, record, date)
+          }
         }
       }
     }
   }
 }
 
+// If the forecast has that center's child too, it has the same record and keeps no day from there.
+spec fn shares_cleanly(forecast: Forecast, center: Str, record: Child, date: Date) -> Bool {
+  every own in forecast.children {
+    if own.id == record.id {
+      (if record.has_booking_at(forecast.center.id) { own.agrees_with(record) })
+        and not keeps_from(forecast, record, center, date)
+    }
+  }
+}
+
+// Whether the forecast has the children on its center's list, and honors the other lists.
+pub spec fn is_projected(forecast: Forecast, rolls: [Roll]) -> Bool {
+  honors_all(forecast, rolls)
+    and (every child in forecast.children { has_no_tie(child, forecast.today) })
+    and any roll in rolls {
+      roll.center.id == forecast.center.id and roll.children == forecast.children
+    }
+}
+
 // Projects this center, unless its list disagrees with one of the others that were read. Nothing
 // says which of the two is out of date, and a guess could give away the child's place.
-pub fn Roll.forecast(self, rolls: [Roll], today: Date, newcomer_born: Date) -> Forecast {
+pub fn Roll.forecast(
+  self,
+  chain: Chain,
+  rolls: [Roll],
+  today: Date,
+  newcomer_born: Date,
+) -> Forecast {
   claim if succeeds {
-    identical(result.center, @center)
+    identical(result.chain, chain)
+      and identical(result.center, @center)
       and result.today == today
       and result.children == @children
       and sees_everyone_out(result, newcomer_born)
   }
 
   claim if succeeds {
-    has_each_child_once(result.children) and honors_all(result, rolls)
+    has_each_child_once(result.children)
+      and honors_all(result, rolls)
+      and every child in result.children { has_no_tie(child, today) }
   }
 
-  forecast = Forecast(@center, @children, today, newcomer_born)
+  forecast = Forecast(chain, @center, @children, today, newcomer_born)
   for other in rolls {
     if other.center.id == @center.id { continue }
     if @disputed_child(other, today) is some(child) {
       fail Defect { reason: "its list and {other.center.name}'s disagree about child {child.id}" }
     }
 
+    if other.children.first_where(child => @keeps_from(other.center, child, today)) is some(child) {
+      fail Defect {
+        reason: "child {child.id} has outgrown it with no last day, and has the same weekday at {other.center.name}",
+      }
+    }
+
     prove every record in other.children {
       every date: Date {
-        if today <= date { honors(forecast, record, date) }
+        if today <= date {
+          honors(forecast, record, date) and shares_cleanly(forecast, other.center.id, record, date)
+        }
       }
     } by {
       honors_unless_contradicted(self, forecast, record, date)
+      shares_unless_kept(self, forecast, other.center, record, date)
     }
   }
 
   forecast
 }
 
-// On each day, a child on one center's list who also has a booking at another has a single place.
-pub proof fn takes_one_place(
+// On a day that a child on one center's list goes to another, that one counts them, unless they're
+// too old for it.
+pub proof fn has_a_place(there: Forecast, rolls: [Roll], child: Child, date: Date) {
+  require honors_all(there, rolls) and there.today <= date
+  require any roll in rolls {
+    roll.center.id != there.center.id and roll.children.has(child)
+  }
+
+  claim if child.booking_on(there.chain, date)?.center == there.center.id
+      and not is_too_old_for(there.center, child.born, date) {
+    any own in there.children { own.id == child.id and is_owed_a_place(there, own, date) }
+  }
+}
+
+// A child with a booking at another center is never counted at both, whatever that center's own
+// record says.
+pub proof fn has_no_second_place(
   here: Forecast,
   there: Forecast,
   rolls: [Roll],
   child: Child,
+  own: Child,
   date: Date,
 ) {
-  require here.center.id != there.center.id and there.today <= date
-  require any roll in rolls {
-    roll.center.id == here.center.id and roll.children.has(child)
-  }
+  require here.center.id != there.center.id and identical(here.chain, there.chain)
+  require here.today == there.today and there.today <= date
+  require is_projected(here, rolls) and is_projected(there, rolls)
+  require here.children.has(child) and child.has_booking_at(there.center.id)
+  require there.children.has(own) and own.id == child.id
 
-  require honors_all(there, rolls)
-  require any booking in child.bookings { booking.center == there.center.id }
+  claim not (is_owed_a_place(here, child, date) and is_owed_a_place(there, own, date))
 
-  // They're never counted at both, whatever the other center's own record says.
-  claim every own in there.children {
-    not (own.id == child.id
-      and is_owed_a_place(here, child, date)
-      and is_owed_a_place(there, own, date))
-  }
+  prove honors(there, child, date) and shares_cleanly(there, here.center.id, child, date)
+  prove shares_cleanly(here, there.center.id, own, date)
+  prove own.agrees_with(child)
 
-  // On a day that they go to the other center, it counts them, unless they're too old for it.
-  claim if child.booking_on(date)?.center == there.center.id
-      and not is_too_old_for(there.center, child.born, date) {
-    any own in there.children { own.id == child.id and is_owed_a_place(there, own, date) }
-  }
+  covered_alike(child, own, date)
+  prove not keeps_from(here, child, there.center.id, date)
+  never_at_two_centers(here, there, child, date)
 }
 
 fn Roll.disputed_child(self, other: Roll, today: Date) -> read Child? {
@@ -114,8 +165,23 @@ fn Roll.contradicts(self, child: Child, today: Date) -> Bool {
 
 // A center needn't list a child who has left it, or who has outgrown it since they started.
 fn Roll.should_list(self, child: Child, booking: Booking, today: Date) -> Bool {
-  has_aged_out = booking.last_day is none
-    and @center.is_outgrown(child.born, today)
-    and not @center.is_outgrown(child.born, booking.first_day)
-  booking.center == @center.id and not child.has_ended(booking, today) and not has_aged_out
+  booking.center == @center.id
+    and not child.has_ended(booking, today)
+    and not child.has_outgrown(booking, @center, today)
+}
+
+// Whether this list still has a child who has outgrown the center, on a weekday that has gone back
+// to the other one. Nothing says at which of the two they'll turn up.
+fn Roll.keeps_from(self, other: Center, child: Child, today: Date) -> Bool {
+  child.bookings.any(kept => {
+    kept.center == @center.id
+      and not child.has_ended(kept, today)
+      and child.has_outgrown(kept, @center, today)
+      and child.bookings.any(earlier => {
+        earlier.center == other.id
+          and earlier.first_day < kept.first_day
+          and earlier.shares_a_day_with(kept)
+          and not child.has_ended(earlier, today)
+      })
+  }) and @children.any(own => own.id == child.id)
 }

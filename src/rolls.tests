@@ -10,8 +10,9 @@ fn roll(id: Str, children: [Child]) -> Roll {
 // Says why each of the two centers can't be projected, or "ok" if it can.
 fn verdicts(at_elm: [Child], at_oak: [Child]) -> List<Text> {
   rolls = [roll("elm", at_elm), roll("oak", at_oak)]
+  chain = Chain(rolls.map(roll => roll.center))
   rolls.map(roll => {
-    _ = roll.forecast(rolls, date("2027-03-01"), date("2026-12-01")) catch defect {
+    _ = roll.forecast(chain, rolls, date("2027-03-01"), date("2026-12-01")) catch defect {
       return defect.reason
     }
 
@@ -76,6 +77,18 @@ test "a center needn't list a child who has outgrown it, unless they're booked p
   expect verdicts([], [child]) == disputed
 }
 
+test "a center that keeps a child past its age can't share their weekday with another" {
+  var child = Child { ..staying(), born: date("2025-02-20") }
+  child.bookings[0].last_day = date("2027-08-31")
+  child.bookings.push(booking("oak", [:wed], "2027-02-03"))
+  expect verdicts([child], []) == ["ok", "ok"]
+  expect verdicts([child], [child])
+    == ["ok", "child a has outgrown it with no last day, and has the same weekday at elm"]
+
+  child.bookings[0].days = [:mon]
+  expect verdicts([child], [child]) == ["ok", "ok"]
+}
+
 test "two centers may use one id for children who have nothing to do with the other" {
   namesake = Child { ..staying(), bookings: [booking("oak", [:mon], "2027-04-05")] }
   expect verdicts([staying()], [namesake]) == ["ok", "ok"]
@@ -121,7 +134,8 @@ test "a child who's booked at a center that they're young enough for has exactly
       listed
     })
 
-    forecasts = rolls.filter_map(roll => roll.forecast(rolls, today, today) catch _ { none })
+    forecasts =
+      rolls.filter_map(roll => roll.forecast(Chain(places), rolls, today, today) catch _ { none })
     is_answered = forecasts.size == rolls.size
     if is_answered { answered += 1 }
     for day in today.through(days_after(today, 180)) {

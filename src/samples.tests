@@ -3,7 +3,7 @@ import time { Date }
 import ./calendar { Weekday }
 import ./children { Booking, Child }
 import ./places { Location }
-import ./centers { Ages, Center, Headcount, Leeway, LeewayWeeks, Months, Room, Staffing }
+import ./centers { Ages, Center, Chain, Headcount, Leeway, LeewayWeeks, Months, Room, Staffing }
 
 pub fn date(text: Str) -> Date { Date.parse(text) else panic("a test's date is valid") }
 
@@ -26,6 +26,11 @@ pub fn elm(rooms: [Room], early_weeks: LeewayWeeks = 0, late_weeks: LeewayWeeks 
     leeway: Leeway { early_weeks, late_weeks },
     rooms,
   }
+}
+
+// The chain's other center takes children of any age.
+pub fn chain_with(center: Center) -> Chain {
+  Chain([center, Center { ..elm([room("all", 0, 216, 1)]), id: "oak" }])
 }
 
 pub fn booking(center: Str, days: [Weekday], first_day: Str) -> Booking {

@@ -18,6 +18,35 @@ proof fn honors_unless_contradicted(roll: Roll, forecast: Forecast, record: Chil
   }
 }
 
+proof fn shares_unless_kept(
+  roll: Roll,
+  forecast: Forecast,
+  other: Center,
+  record: Child,
+  date: Date,
+) {
+  require identical(forecast.center, roll.center) and forecast.children == roll.children
+  require has_each_child_once(roll.children)
+  require not roll.contradicts(record, forecast.today)
+  require not roll.keeps_from(other, record, forecast.today)
+
+  claim if forecast.today <= date { shares_cleanly(forecast, other.id, record, date) }
+
+  prove every one in record.bookings {
+    every another in record.bookings {
+      if covers(record, one, date) and covers(record, another, date) {
+        one.shares_a_day_with(another)
+      }
+    }
+  }
+
+  prove every booking in record.bookings {
+    if forecast.today <= date and covers(record, booking, date) {
+      not record.has_ended(booking, forecast.today)
+    }
+  }
+}
+
 proof fn owed_alike(forecast: Forecast, own: Child, record: Child, date: Date) {
   require own.agrees_with(record) and has_no_tie(own, forecast.today) and forecast.today <= date
 
@@ -25,7 +54,8 @@ proof fn owed_alike(forecast: Forecast, own: Child, record: Child, date: Date) {
 
   covered_alike(own, record, date)
   covered_alike(record, own, date)
-  prove own.booking_on(date)?.center == record.booking_on(date)?.center
+  prove own.booking_on(forecast.chain, date)?.center
+    == record.booking_on(forecast.chain, date)?.center
 }
 
 proof fn covered_alike(one: Child, other: Child, date: Date) {
