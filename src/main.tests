@@ -312,6 +312,25 @@ test "a child who outgrows one center has those days back at the other" {
   })
 }
 
+test "a booking at a center that the chain doesn't have frees no place" {
+  misspelled = mover.replace(`"center": "oak"`, `"center": "Elm"`)
+  with_chain(() => {
+    set_peer_behavior("enrollments", Behavior {
+      path: "/centers/elm/children",
+      body: children_json([baby, misspelled]),
+    })
+
+    set_peer_behavior("rooms", Behavior {
+      body: "\{\"centers\": [{center_json("elm", "Elm Street", 45.01)}]}",
+    })
+
+    expect run_command(family) == CommandResult {
+      exit_code: 3,
+      stdout: "Elm Street (1.1 km)\n  Unknown: child mover is booked at center Elm, which the chain doesn't have\n",
+    }
+  })
+}
+
 test "a server's text can't control the terminal" {
   with_chain(() => {
     elm = center_json("elm", `Elm\u001b[2J\nStreet`, 45.01)
