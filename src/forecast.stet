@@ -6,7 +6,7 @@ import ./children { Child }
 import ./guarantees {
   has_each_child_once, has_no_tie, headcount, is_fair_path, is_open_day, is_over, is_owed_a_place,
   is_too_old_for, is_within_leeway, keeps_every_rule, keeps_from, leaves_nobody_out, may_have,
-  outlasts, sees_everyone_out, skips_no_day,
+  outlasts, sees_everyone_out, skips_no_day, stays_in_chain,
 }
 
 pub data Forecast {
@@ -44,6 +44,11 @@ pub fn Forecast.new(
   claim if succeeds { sees_everyone_out(result, newcomer_born) }
   claim if succeeds {
     has_each_child_once(children) and every child in children { has_no_tie(child, today) }
+  }
+
+  // Wherever one of its children goes from today on, it's to a center of the chain.
+  claim if succeeds {
+    every child in children { stays_in_chain(chain, child, today) }
   }
 
   if center.defect() is some(reason) { fail Defect { reason } }

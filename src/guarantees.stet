@@ -164,6 +164,14 @@ pub spec fn has_no_tie(child: Child, today: Date) -> Bool {
   }
 }
 
+pub spec fn stays_in_chain(chain: Chain, child: Child, today: Date) -> Bool {
+  every date: Date {
+    every booking in child.bookings {
+      if today <= date and covers(child, booking, date) { chain.centers.has(booking.center) }
+    }
+  }
+}
+
 pub spec fn has_each_child_once(children: [Child]) -> Bool {
   every later in 0..children.size {
     every at in 0..later { children[at].id != children[later].id }
