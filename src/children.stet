@@ -5,6 +5,7 @@ import ./calendar { Weekday, age_in_months, falls_on }
 import ./centers { Center, Chain }
 import ./guarantees {
   covers, has_aged_out, has_no_tie, is_in_use, is_live, is_over, names_former_room, names_room_now,
+  stays_in_chain,
 }
 
 // The bookings are the child's at every center of the chain.
@@ -178,6 +179,15 @@ fn Child.former_room(self, center: Center, today: Date) -> Text? {
   })
 
   ended.max_by(booking => booking.first_day)?.room
+}
+
+// A center that the child has left for good may have closed since.
+pub fn Child.unknown_center(self, chain: Chain, today: Date) -> Text? {
+  claim if result is none { stays_in_chain(chain, self, today) }
+
+  @bookings.first_where(
+    booking => not chain.centers.has(booking.center) and not @has_ended(booking, today)
+  )?.center
 }
 
 // Returns why it's unclear where the child will be, or none if it's clear.

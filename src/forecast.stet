@@ -60,6 +60,8 @@ pub fn Forecast.new(
     invariant has_each_child_once(children[..at])
       and every other in children[..at] { ids.has(other.id) and has_no_tie(other, today) }
 
+    invariant every other in children[..at] { stays_in_chain(chain, other, today) }
+
     if child.defect(today) is some(reason) { fail Defect { reason } }
     if ids.has(child.id) { fail Defect { reason: "child {child.id} is listed twice" } }
     if child.present_room(center, today) is some(id) and center.find_room(id) is none {
@@ -69,6 +71,12 @@ pub fn Forecast.new(
     // If the servers spelled a center's id differently, a full center would look empty.
     if not child.has_booking_at(center.id) {
       fail Defect { reason: "child {child.id} is listed here, but has no booking here" }
+    }
+
+    if child.unknown_center(chain, today) is some(id) {
+      fail Defect {
+        reason: "child {child.id} is booked at center {id}, which the chain doesn't have",
+      }
     }
 
     ids.add(child.id)

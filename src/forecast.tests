@@ -1,4 +1,5 @@
 import ./centers { Staffing }
+import ./children { Booking }
 import ./samples { booking, chain_with, date, elm, enrolled, promised, room }
 
 fn from_march(center: Center, children: [Child]) -> Forecast {
@@ -82,6 +83,21 @@ test "a plan has to give every child a real room in every week" {
   expect works(elm(two_rooms()), children, ["00", "11"])
   expect not works(elm(two_rooms()), children, ["00"])
   expect not works(elm(two_rooms()), children, ["00", each("1", "12")])
+}
+
+test "a center that the chain doesn't have may only be in a child's past" {
+  var child = enrolled("a", "2026-09-01", "babies")
+  child.bookings.push(Booking {
+    ..booking("gone", [:mon], "2026-12-07"),
+    last_day: date("2027-03-01"),
+  })
+
+  expect from_march(elm(two_rooms()), [child]) fails Defect {
+    reason: "child a is booked at center gone, which the chain doesn't have",
+  }
+
+  child.bookings[1].last_day = date("2027-02-28")
+  expect from_march(elm(two_rooms()), [child]).children == [child]
 }
 
 test "records that don't fit together are refused" {

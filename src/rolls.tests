@@ -10,7 +10,7 @@ fn roll(id: Str, children: [Child]) -> Roll {
 // Says why each of the two centers can't be projected, or "ok" if it can.
 fn verdicts(at_elm: [Child], at_oak: [Child]) -> List<Text> {
   rolls = [roll("elm", at_elm), roll("oak", at_oak)]
-  chain = Chain(rolls.map(roll => roll.center))
+  chain = Chain([rolls[0].center, rolls[1].center, roll("ash", []).center])
   rolls.map(roll => {
     _ = roll.forecast(chain, rolls, date("2027-03-01"), date("2026-12-01")) catch defect {
       return defect.reason
