@@ -294,6 +294,21 @@ test "a transfer that's booked or called off between two calls leaves both cente
   })
 }
 
+test "a place isn't offered if it's promised in the list of a center that isn't nearby" {
+  with_chain(() => {
+    set_peer_behavior("enrollments", Behavior {
+      path: "/centers/oak/children",
+      body: children_json([]),
+    })
+
+    expect run_command("--born 2026-12-01 --days wed --near 45.05,-93 --within 1")
+      == CommandResult {
+        exit_code: 3,
+        stdout: "Oak Park (0.0 km)\n  Unknown: its list and Elm Street's disagree about child mover\n",
+      }
+  })
+}
+
 test "a child who outgrows one center has those days back at the other" {
   // Oak Park takes only babies, and has this child's Wednesdays until their first birthday.
   sharer = `
