@@ -309,6 +309,19 @@ test "a place isn't offered if it's promised in the list of a center that isn't 
   })
 }
 
+test "what's said of a center doesn't depend on which others are nearby" {
+  records: List<List<Text>> = [[], [mover], [staying], [mover.replace("04-05", "05-03")]]
+  center = each("elm", "oak")
+  body = children_json(records[each(0..records.size)].map(record => record[..]))
+  near = each("45.01,-93", "45.05,-93")
+  with_chain(() => {
+    set_peer_behavior("enrollments", Behavior { path: "/centers/{center}/children", body })
+    alone = run_command("--born 2026-12-01 --days wed --near {near} --within 1").stdout
+    among_all = run_command("--born 2026-12-01 --days wed --near {near} --within 500").stdout
+    expect alone != "" and among_all.starts_with("{alone}\n")
+  })
+}
+
 test "a child who outgrows one center has those days back at the other" {
   // Oak Park takes only babies, and has this child's Wednesdays until their first birthday.
   sharer = `
