@@ -4,7 +4,7 @@
 - **What do the two servers send?** SPEC.md names no API, so this program defines one, which README.md gives.
 - **May a center that's already overbooked make an offer?** SPEC.md says that no room is over its limit on any day. So such a center offers nothing, even if the trouble is in another room, or is over before the family would start.
 - **How long is the forecast?** SPEC.md doesn't say. With a fixed length, any start in its last week would look lasting, so it runs until the youngest child, old or new, has outgrown the center.
-- **What if two centers' lists disagree about a child?** Each list is read in its own call, and nothing says which is the newer. So both centers are reported as unknown, and asking again settles it if a booking had just changed. Only the lists of the nearby centers are read and compared.
+- **What if two centers' lists disagree about a child?** Each list is read in its own call, and nothing says which is the newer. So both centers are reported as unknown, and asking again settles it if a booking had just changed.
 - **Is a child's id the same across the chain?** It has to be for a child with bookings at two centers. Two records with one id, of which neither names the other's center, are taken for two children.
 
 ## Rules that must always hold
@@ -29,6 +29,7 @@
 - An offer includes each of its weekdays at least once.
 - An alternative has as many days as were asked for, and begins in an earlier week than they do. Alternatives are listed by week, and then by how few days change.
 - `--moves` shows one plan that works, which may use more leeway than it has to.
+- The distant centers' lists are read after the nearby ones, and only if one of those could be read. One that fails is named on standard error, and the exit code is 3.
 - Centers are listed nearest first, by distance in a straight line.
 - A center is reported as unknown if its rooms leave a gap in ages or have ages strictly inside another's, or if a room, a child or a room's staffing date is listed twice.
 - It's also unknown if one of its children has no booking there, is in a room that it doesn't have, has a booking that isn't over at a center that the chain doesn't have, is due over a year from now, has a booking that ends before it begins, or starts at two centers on the same date for the same weekday.

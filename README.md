@@ -1,6 +1,6 @@
 # When a Place Opens
 
-A command that finds the earliest lasting start for a new child at each nearby center of a daycare chain, and the other weekdays that open sooner. It reads rooms and staffing from one server, and enrollments and promised starts from another. It then projects each center week by week, moving children up a little early or late where the center permits that. It books nothing, and tells the servers nothing about the family.
+A command that finds the earliest lasting start for a new child at each nearby center of a daycare chain, and the other weekdays that open sooner. It reads rooms and staffing from one server, and enrollments and promised starts from another. It then projects each center week by week, moving children up a little early or late where the center permits that. It books nothing, and sends the servers none of the family's details, though the order of its calls shows which centers are nearest.
 
 ## Running it
 Build it with `stet build`. The folder demo/ has a small chain, which can stand in for both servers:
@@ -31,7 +31,7 @@ Elm Street has a place on those days in January, but a baby who moves up in spri
 
 Each line is an offer on its own, so ask again once one has been promised. `--moves` lists the room moves that the offer counts on, `--within` sets the distance (10 km by default), and `--from` and `--until` say when care is needed. `--help` has the rest.
 
-The exit code is 0 if there's an offer, 1 if there's none, and 2 for a bad option or setting. It's 3 if any part of the answer is missing, because a server failed, a center's records don't fit together, two centers' lists disagree about a child or the search gave up. The offers that are printed still hold.
+The exit code is 0 if there's an offer, 1 if there's none, and 2 for a bad option or setting. It's 3 if any part of the answer is missing, because a server failed, a center's records don't fit together, two centers' lists disagree about a child or the search gave up. The offers that are printed still fit their own center's list.
 
 The search can give up at a packed center that has several rooms for the same ages. It then says so, and a higher `--effort` may settle it.
 
@@ -49,7 +49,7 @@ Both send JSON, as in demo/, with each list in one reply. `ROOMS_TOKEN` and `ENR
 | a room's `ages` | `from_months` and `under_months`, up to 216. Rooms may share or overlap ages. |
 | a room's `staffing` | Entries with a date `from` and five numbers of `adults`, Monday to Friday. Each holds until the next. |
 
-**`GET $ENROLLMENTS_URL/centers/ID/children`** gives `{"children": [...]}`, with every child who's enrolled or promised a start there. A child has an anonymous `id`, the date they're `born` or due, and all their `bookings`, including those at other centers. Each of those centers has to list the child under the same `id`, with the same bookings, until they've left it.
+**`GET $ENROLLMENTS_URL/centers/ID/children`** gives `{"children": [...]}`, with every child who's enrolled or promised a start there. It's called for every center of the chain, since a distant one's list may have a transfer that a nearby one's lacks. A child has an anonymous `id`, the date they're `born` or due, and all their `bookings`, including those at other centers. Each of those centers has to list the child under the same `id`, with the same bookings, until they've left it.
 
 | A booking's | Is |
 |-|-|
@@ -78,7 +78,7 @@ src/guarantees.stet states the rules for the prover, with its own account of age
 **Where the proofs stop**
 - They begin with the records and the options as they were read, and end before anything is put into words.
 - They say that an offer is sound, and not that one is made.
-- A list that failed, or belongs to a center that isn't nearby, isn't compared, so a transfer that only it has goes unseen. So does any booking that's made after the lists were read.
+- A list that failed isn't compared, so a transfer that only it has goes unseen. So does any booking that's made after the lists were read.
 
 **Only tested**
 - That a start is the earliest, that no sooner weekdays are missed, and that a center is only called full or overbooked when it is. On 1,500 small centers, whose children transfer in, out and back, the answers match a model that tries every arrangement of the children. At 15 large ones, the start is no later than one that was kept free.

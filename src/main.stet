@@ -9,12 +9,12 @@ import system
 import tasks
 import time { Date }
 import zone
-import ./centers
+import ./centers { Center }
 import ./openings { Request }
 import ./options { Options }
 import ./report { Section }
 import ./rolls { Roll, honors_all }
-import ./servers
+import ./servers { Servers }
 
 const max_calls_at_once = 8
 
@@ -29,6 +29,13 @@ data Stop { exit: Exit, message: LogLine }
 
 // What the enrollment server said about a center, or why it didn't.
 type Reply = read(Roll) | unread(Text)
+
+// One center's trouble doesn't hide the others' places.
+fn read_lists(sources: Servers, wanted: [Center]) -> List<Reply> {
+  tasks.map(wanted, max_tasks: max_calls_at_once, center => {
+    Reply.read(sources.roll(center)) catch e { Reply.unread(e.operator_message()) }
+  })
+}
 
 fn section_for(
   chain: centers.Chain,
@@ -83,12 +90,16 @@ fn run(options: Options) -> Exit {
     fail Stop { exit: :no_place, message: "no center is within {options.within} km" }
   }
 
-  // One center's trouble doesn't hide the others' places.
-  replies = tasks.map(nearby, max_tasks: max_calls_at_once, center => {
-    Reply.read(sources.roll(center)) catch e { Reply.unread(e.operator_message()) }
-  })
+  // A distant center's list may be the only one to have a transfer to or from a nearby one.
+  replies = read_lists(sources, nearby)
+  var distant = List<Center>()
+  if replies.any(reply => reply is :read(_)) {
+    distant = all_centers.filter(center => not nearby.any(near => near.id == center.id))
+  }
 
-  rolls = replies.filter_map(reply => if reply is :read(roll) { roll } else { none })
+  distant_replies = read_lists(sources, distant)
+  rolls =
+    (replies + distant_replies).filter_map(reply => if reply is :read(roll) { roll } else { none })
   chain = centers.Chain(all_centers)
   sections = cores.map(replies, reply => section_for(chain, reply, rolls, today, request, options))
 
@@ -97,7 +108,14 @@ fn run(options: Options) -> Exit {
     Console.print(section.text(nearby[at], home))
   }
 
-  if not sections.all(section => section.is_complete) { return :incomplete }
+  var is_complete = sections.all(section => section.is_complete)
+  for at, reply in distant_replies {
+    :unread(reason) = reply else continue
+    Log.line("place-opens: not checked against the list of {distant[at].name}: {reason}")
+    is_complete = false
+  }
+
+  if not is_complete { return :incomplete }
   if sections.any(section => section.has_offer) { :offered } else { :no_place }
 }
 

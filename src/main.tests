@@ -46,6 +46,7 @@ Chain is Peers {
       }
       ["GET", "centers", "elm", "children"] => FakeResponse { body: children_json([baby, mover]) }
       ["GET", "centers", "oak", "children"] => FakeResponse { body: children_json([mover]) }
+      ["GET", "centers", "far", "children"] => FakeResponse { body: children_json([]) }
       else => FakeResponse { status: 404 }
     }
   }
@@ -119,7 +120,7 @@ test "it only reads, tells the servers nothing of the family, and sends a token 
     since = checkpoint()
     _ = run_command(family)
     calls = since.outgoing_calls("GET")
-    expect calls.size == 3 and since.outgoing_calls("POST").is_empty()
+    expect calls.size == 4 and since.outgoing_calls("POST").is_empty()
     expect not calls.any(call => call.contains("2026-12-01") or call.contains("-93"))
     expect calls.all(call => call.contains("placeholder-token") == call.contains("/children"))
   })
@@ -269,6 +270,30 @@ test "a center whose enrollments can't be used is never taken for empty, and hid
   })
 }
 
+test "a distant list that can't be read is named, and hides no center" {
+  with_chain(() => {
+    set_peer_behavior("enrollments", Behavior {
+      path: "/centers/far/children",
+      response: :status(404),
+    })
+
+    expect run_command(family) == CommandResult {
+      exit_code: 3,
+      stdout: "{elm_section}\n\n{oak_section}\n",
+      stderr: `place-opens: not checked against the list of "Far Away": "the peer refused it: 404"`
+        + "\n",
+    }
+  })
+}
+
+test "the distant lists aren't waited for if no nearby one can be read" {
+  with_chain(() => {
+    set_peer("enrollments", :status(404))
+    since = checkpoint()
+    expect run_command(family).exit_code == 3 and since.outgoing_calls("GET").size == 3
+  })
+}
+
 // The same child, before the transfer is booked.
 const staying = `
   {"id": "mover", "born": "2026-10-01", "bookings": [
@@ -383,6 +408,7 @@ test "whatever fails, a center's answer is right or is marked unknown" {
 
     // A run that the simulation kills doesn't choose its exit code.
     if run.exit_code == 137 { return }
-    expect run.exit_code == if known.size == 2 { 0 } else { 3 }
+    is_checked = not run.stderr.contains("not checked against")
+    expect run.exit_code == if known.size == 2 and is_checked { 0 } else { 3 }
   })
 }
