@@ -39,6 +39,12 @@ test "a transfer has to be in both lists" {
   expect verdicts([staying()], [moving()]) == disputed
 }
 
+test "a record that has only the new booking still says where the child transfers from" {
+  arriving = Child { ..moving(), bookings: [moving().bookings[1]] }
+  expect verdicts([staying()], [arriving]) == disputed
+  expect verdicts([], [arriving]) == ["ok", "ok"]
+}
+
 test "two records differ if anything that places the child does" {
   var changed = moving()
   match each(0..7) {
