@@ -30,6 +30,10 @@ pub fn Child.has_booking_at(self, center: Str) -> Bool {
   @bookings.any(booking => booking.center == center)
 }
 
+pub fn Child.names_center(self, center: Str) -> Bool {
+  @bookings.any(booking => booking.center == center or booking.transfer_from == center)
+}
+
 // Whether two records put a child at the same center on every day. The order of the bookings and
 // of their weekdays doesn't matter, and nor do the rooms.
 pub fn Child.agrees_with(self, other: Child) -> Bool {

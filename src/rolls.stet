@@ -34,7 +34,7 @@ pub spec fn honors_all(forecast: Forecast, rolls: [Roll]) -> Bool {
 spec fn shares_cleanly(forecast: Forecast, center: Str, record: Child, date: Date) -> Bool {
   every own in forecast.children {
     if own.id == record.id {
-      (if record.has_booking_at(forecast.center.id) { own.agrees_with(record) })
+      (if record.names_center(forecast.center.id) { own.agrees_with(record) })
         and not keeps_from(forecast, record, center, date)
     }
   }
@@ -114,8 +114,8 @@ pub proof fn has_a_place(there: Forecast, rolls: [Roll], child: Child, date: Dat
   }
 }
 
-// A child with a booking at another center is never counted at both, whatever that center's own
-// record says.
+// A child with a booking at another center, or a transfer from it, is never counted at both,
+// whatever that center's own record says.
 pub proof fn has_no_second_place(
   here: Forecast,
   there: Forecast,
@@ -127,7 +127,7 @@ pub proof fn has_no_second_place(
   require here.center.id != there.center.id and identical(here.chain, there.chain)
   require here.today == there.today and there.today <= date
   require is_projected(here, rolls) and is_projected(there, rolls)
-  require here.children.has(child) and child.has_booking_at(there.center.id)
+  require here.children.has(child) and child.names_center(there.center.id)
   require there.children.has(own) and own.id == child.id
 
   claim not (is_owed_a_place(here, child, date) and is_owed_a_place(there, own, date))
