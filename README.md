@@ -66,7 +66,7 @@ src/guarantees.stet states the rules for the prover, with its own account of age
 **Proved**
 - A center's forecast has every child on its list, and every open day from the first Monday until they and the new child are all too old for it. A child is counted on just the days that their bookings call for.
 - An offer is for the family's date of birth, on their weekdays or, for an alternative, as many others. It keeps within `--from` and `--until`, and has each weekday at least once. The new child is counted on every one of those days that the center is open, from the start until `--until` or until they outgrow it.
-- Take a child on one list with a booking at another center, where both lists were read. If that center makes an offer, it counts the child on the days that this record sends them there, unless they've outgrown it. If both make offers, they never count the child on the same day. From the day of a transfer, the booking that it replaces isn't counted.
+- Take a child on one list with a booking at another center or a transfer from it, where both lists were read. If that center makes an offer, it counts the child on the days that this record sends them there, unless they've outgrown it. If both make offers, they never count the child on the same day. From the day of a transfer, the booking that it replaces isn't counted.
 - A booking that a child has outgrown takes no day from one at another center.
 - Following a child's listed moves puts them in the room that the plan has for them, in every week that they come.
 

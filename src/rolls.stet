@@ -155,7 +155,7 @@ fn Roll.disputed_child(self, other: Roll, today: Date) -> read Child? {
 
 // Whether this list is at odds with another center's record of a child.
 fn Roll.contradicts(self, child: Child, today: Date) -> Bool {
-  if not child.has_booking_at(@center.id) { return false }
+  if not child.names_center(@center.id) { return false }
   if @children.first_where(own => own.id == child.id) is some(own) {
     return not own.agrees_with(child)
   }
