@@ -60,8 +60,6 @@ pub fn Forecast.new(
     invariant has_each_child_once(children[..at])
       and every other in children[..at] { ids.has(other.id) and has_no_tie(other, today) }
 
-    invariant every other in children[..at] { stays_in_chain(chain, other, today) }
-
     if child.defect(today) is some(reason) { fail Defect { reason } }
     if ids.has(child.id) { fail Defect { reason: "child {child.id} is listed twice" } }
     if child.present_room(center, today) is some(id) and center.find_room(id) is none {

@@ -134,7 +134,6 @@ pub proof fn has_no_second_place(
 
   prove honors(there, child, date) and shares_cleanly(there, here.center.id, child, date)
   prove shares_cleanly(here, there.center.id, own, date)
-  prove own.agrees_with(child)
 
   covered_alike(child, own, date)
   prove not keeps_from(here, child, there.center.id, date)

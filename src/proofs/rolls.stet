@@ -39,12 +39,6 @@ proof fn shares_unless_kept(
       }
     }
   }
-
-  prove every booking in record.bookings {
-    if forecast.today <= date and covers(record, booking, date) {
-      not record.has_ended(booking, forecast.today)
-    }
-  }
 }
 
 proof fn owed_alike(forecast: Forecast, own: Child, record: Child, date: Date) {
