@@ -116,6 +116,13 @@ pub fn Center.defect(self) -> Text? {
 pub data Chain { centers: Frozen<Map<Text, Center>> }
 
 pub fn Chain.new(centers: [Center]) -> Chain {
+  claim every id: Text {
+    match result.centers.get(id) {
+      some(found) => found.id == id and any center in centers { identical(center, found) }
+      none => every center in centers { center.id != id }
+    }
+  }
+
   Chain { centers: Frozen.of(Map.of(centers, center => (center.id, center))) }
 }
 

@@ -127,8 +127,10 @@ pub proof fn has_no_second_place(
   require here.center.id != there.center.id and identical(here.chain, there.chain)
   require here.today == there.today and there.today <= date
   require is_projected(here, rolls) and is_projected(there, rolls)
-  require here.children.has(child) and child.names_center(there.center.id)
-  require there.children.has(own) and own.id == child.id
+  require here.children.has(child) and there.children.has(own) and own.id == child.id
+  require any booking in child.bookings {
+    booking.center == there.center.id or booking.transfer_from == there.center.id
+  }
 
   claim not (is_owed_a_place(here, child, date) and is_owed_a_place(there, own, date))
 
