@@ -3,8 +3,11 @@
 ## Open questions
 - **What do the two servers send?** SPEC.md names no API, so this program defines one, which README.md gives.
 - **May a center that's already overbooked make an offer?** SPEC.md says that no room is over its limit on any day. So such a center offers nothing, even if the trouble is in another room, or is over before the family would start.
-- **How long is the forecast?** SPEC.md doesn't say. With a fixed length, any start in its last week would look lasting, so it runs until the youngest child, old or new, has outgrown the center.
+- **How long is the forecast?** SPEC.md doesn't say. With a fixed length, any start in its last week would look lasting, so it runs until the youngest child, old or new, has outgrown the center. A child whose `last_day` is later than that isn't followed to the end, so an offer can put them in a room that loses its staff afterward.
 - **What if two centers' lists disagree about a child?** Each list is read in its own call, and nothing says which is the newer. So both centers are reported as unknown, and asking again settles it if a booking had just changed.
+- **Should a list that can't be read stop the other centers' offers?** It doesn't: they're printed with exit code 3, though that list might have had a transfer that theirs lack. Otherwise one failed call would hide the whole chain.
+- **Should an enrolled child have to have a `room`?** If no booking names one, the plan puts the child in any room that their age allows, which may be below the one they're really in. `--moves` says "starts in" for them. The alternative is to report the center as unknown.
+- **May a child start in what's left of this week?** No: the forecast begins on a Monday, so a family that asks on Tuesday isn't offered Wednesday. If they need care only this week, they're told that there's no place.
 - **Is a child's id the same across the chain?** It has to be for a child with bookings at two centers. Two records with one id, of which neither names the other's center, are taken for two children.
 
 ## Rules that must always hold

@@ -29,11 +29,11 @@ It prints:
 
 Elm Street has a place on those days in January, but a baby who moves up in spring will need it on Mondays.
 
-Each line is an offer on its own, so ask again once one has been promised. `--moves` lists the room moves that the offer counts on, `--within` sets the distance (10 km by default), and `--from` and `--until` say when care is needed. `--help` has the rest.
+Each line is an offer on its own, so ask again once one has been promised. `--moves` lists the room moves that the offer counts on, `--within` sets the distance (10 km by default), and `--from` and `--until` say when care is needed. No start is before the Monday on or after today. `--help` has the rest.
 
 The exit code is 0 if there's an offer, 1 if there's none, and 2 for a bad option or setting. It's 3 if any part of the answer is missing, because a server failed, a center's records don't fit together, two centers' lists disagree about a child or the search gave up. The offers that are printed still fit their own center's list.
 
-The search can give up at a packed center that has several rooms for the same ages. It then says so, and a higher `--effort` may settle it.
+The search can give up at a packed center that has several rooms for the same ages. It then says so, with "unknown" for the weekdays asked for if it found them no start, and a higher `--effort` may settle it.
 
 ## The servers
 Both send JSON, as in demo/, with each list in one reply. `ROOMS_TOKEN` and `ENROLLMENTS_TOKEN` are sent as bearer tokens if they're set.
@@ -67,7 +67,8 @@ src/guarantees.stet states the rules for the prover, with its own account of age
 - A center's forecast has every child on its list, and every open day from the first Monday until they and the new child are all too old for it. A child is counted on just the days that their bookings call for.
 - An offer is for the family's date of birth, on their weekdays or, for an alternative, as many others. It keeps within `--from` and `--until`, and has each weekday at least once. The new child is counted on every one of those days that the center is open, from the start until `--until` or until they outgrow it.
 - Take a child on one list with a booking at another center or a transfer from it, where both lists were read. If that center makes an offer, it counts the child on the days that this record sends them there, unless they've outgrown it. If both make offers, they never count the child on the same day. From the day of a transfer, the booking that it replaces isn't counted.
-- A booking that a child has outgrown takes no day from one at another center.
+- Once a child outgrows a booking that has no last day, it takes no day from one at another center. A center makes no offer while one of its children is booked at a center that the chain doesn't have.
+- A child who's still to come doesn't lose their room when the booking that named it ends, if the center still has that room.
 - Following a child's listed moves puts them in the room that the plan has for them, in every week that they come.
 
 **Checked on every offer, before it's printed.** The program stops if the check fails. It's proved that no offer skips the check, that the check covers all of the forecast's children and weeks, and that it passes exactly the plans in which:
@@ -84,4 +85,4 @@ src/guarantees.stet states the rules for the prover, with its own account of age
 - That a start is the earliest, that no sooner weekdays are missed, and that a center is only called full or overbooked when it is. On 1,500 small centers, whose children transfer in, out and back, the answers match a model that tries every arrangement of the children. At 15 large ones, the start is no later than one that was kept free.
 - The printed text, including the starting room, the room that a move is from and the order of the moves. The model follows the moves at the small centers. A script replays the printed ones for a chain of about 3,000 children, with transfers, closed days and changes in staffing.
 - That records which fit together are accepted, that a faulty set of rooms is refused, and that an alternative's days are distinct and begin in an earlier week.
-- Reading the options and the JSON, handing them and every list that was read to each center's search, distances, and the calls to the servers and their failures.
+- Reading the options and the JSON, handing them, the chain's centers and every list that was read to each center's search, distances, and the calls to the servers and their failures.
