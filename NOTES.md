@@ -1,14 +1,7 @@
 # Notes
 
 ## Open questions
-- **What do the two servers send?** SPEC.md names no API, so this program defines one, which README.md gives.
-- **May a center that's already overbooked make an offer?** SPEC.md says that no room is over its limit on any day. So such a center offers nothing, even if the trouble is in another room, or is over before the family would start.
-- **How long is the forecast?** SPEC.md doesn't say. With a fixed length, any start in its last week would look lasting, so it runs until the youngest child, old or new, has outgrown the center. A child whose `last_day` is later than that isn't followed to the end, so an offer can put them in a room that loses its staff afterward.
-- **What if two centers' lists disagree about a child?** Each list is read in its own call, and nothing says which is the newer. So both centers are reported as unknown, and asking again settles it if a booking had just changed.
-- **Should a list that can't be read stop the other centers' offers?** It doesn't: they're printed with exit code 3, though that list might have had a transfer that theirs lack. Otherwise one failed call would hide the whole chain.
-- **Should an enrolled child have to have a `room`?** If no booking names one, the plan puts the child in any room that their age allows, which may be below the one they're really in. `--moves` says "starts in" for them. The alternative is to report the center as unknown.
-- **May a child start in what's left of this week?** No: the forecast begins on a Monday, so a family that asks on Tuesday isn't offered Wednesday. If they need care only this week, they're told that there's no place.
-- **Is a child's id the same across the chain?** It has to be for a child with bookings at two centers. Two records with one id, of which neither names the other's center, are taken for two children.
+- **Does a center count as unknown if only the weekdays asked for are?** The ticket adds no lines to a center that's unknown. That's taken to mean one whose answer is `Unknown:`. If the ordinary search only gave up on some dates, extra adults are still tried, and a start that they find may turn out to need nobody. Its list is then empty, and the exit code is 3.
 
 ## Rules that must always hold
 1. An offer never costs an enrolled or promised child a day, at any point in the forecast.
@@ -17,9 +10,14 @@
 4. A child is only moved up, and only within the leeway that the center permits.
 5. An offered place lasts: the new child has it on each of their days until they leave.
 6. A start that's called the earliest is the earliest. A family isn't kept waiting when some permitted set of moves would let them in.
+7. If the listed extra adults are staffed and the family asks again, that start is an ordinary offer.
+8. No center is asked for more than `--extra-adults` on any day, or for an adult that it could do without. Only a search that says it gave up may leave some to spare.
+9. A start is never denied without knowing that there's none.
 
 ## Other rules
-- The forecast begins on the Monday on or after today, by the local date. Centers are open Monday to Friday.
+- The forecast begins on the Monday on or after today, by the local date, so nobody is offered what's left of this week. Centers are open Monday to Friday.
+- The forecast runs until the youngest child, old or new, has outgrown the center. A child whose `last_day` is later than that isn't followed to the end.
+- A center that's overbooked on any day of the forecast makes no ordinary offer, even if the trouble is in another room, or is over before the family would start.
 - Children change rooms on Mondays, and their age on Monday counts for the whole week. A new child may start on any of their weekdays.
 - Age is in whole months, so a child born on January 31 is a month old on March 1.
 - A move is always to a room for older children, and never between two rooms for the same ages.
@@ -28,13 +26,25 @@
 - A child with no last day who's already too old for the center, today or at their start, keeps their place for the whole forecast.
 - If two of a child's bookings cover a day, the one that began later is used. Without `transfer_from`, the earlier one keeps its other days, and has them all back once the later one ends or the child outgrows its center.
 - A child's room today is named by the latest of their running bookings at the center that names one. If none is running, it's named by the first to begin. Failing that, a child who's still to come is in the last room that an ended booking names, if the center still has it. A room that's named for a later booking isn't kept to, and `--moves` says where the child goes.
+- If no booking names a room, the plan puts the child in any room that their age allows, and `--moves` says "starts in" for them.
 - A room has no adults before its first staffing entry, and its last entry holds for good.
 - An offer includes each of its weekdays at least once.
 - An alternative has as many days as were asked for, and begins in an earlier week than they do. Alternatives are listed by week, and then by how few days change.
 - `--moves` shows one plan that works, which may use more leeway than it has to.
-- The distant centers' lists are read after the nearby ones, and only if one of those could be read. One that fails is named on standard error, and the exit code is 3.
+- The distant centers' lists are read after the nearby ones, and only if one of those could be read. One that fails is named on standard error, and the exit code is 3. A list that can't be read stops no other center's offers.
 - Centers are listed nearest first, by distance in a straight line.
 - A center is reported as unknown if its rooms leave a gap in ages or have ages strictly inside another's, or if a room, a child or a room's staffing date is listed twice.
 - It's also unknown if one of its children has no booking there, is in a room that it doesn't have, has a booking that isn't over at a center that the chain doesn't have, is due over a year from now, has a booking that ends before it begins, or starts at two centers on the same date for the same weekday.
 - It's also unknown if it still lists a child who has outgrown it with no last day, while another center lists them with an earlier booking for one of the same weekdays. That other center holds the day.
-- Two lists disagree if one has a child with a booking at the other's center or a transfer from it, and the other has different bookings or another date of birth for that id, or lacks the child though they haven't left or outgrown it. Rooms and order don't count. A list with a child who has no booking there doesn't put another center in doubt by what it lacks.
+- Two records with one id, of which neither names the other's center, are taken for two children.
+- If two lists disagree about a child, both centers are unknown. They disagree if one has a child with a booking at the other's center or a transfer from it, and the other has different bookings or another date of birth for that id, or lacks the child though they haven't left or outgrown it. Rooms and order don't count. A list with a child who has no booking there doesn't put another center in doubt by what it lacks.
+
+### With `--extra-adults N`
+- N is from 1 to 10,000. Each center has up to N more adults on each open day, shared among its rooms. Each spends the day in one room, even an unstaffed one, at its `children_per_adult`. Capacity and every other rule still hold.
+- The option only adds lines, at the end of a center's answer. It adds none to a center that's unknown, or isn't open to that age.
+- The start is the earliest lasting one on the weekdays asked for, using the adults and the leeway together. It's printed if it's on an earlier date than the ordinary offer, even in the same week, or if there's no ordinary offer. It isn't an offer for the exit code.
+- An overbooked center first gets a list for its booked children alone, and then a start, whose list covers them too.
+- If the adults can't keep the booked children, the center gets only the first week that no plan gets through, and rooms that can't all be kept within their limits through that week, even if the others had no limits and needed no adults. No room is named that this stays true without. The other rooms' ages still hold.
+- A list covers the whole forecast. With one adult fewer on any one day, no permitted moves make it work, but another list may have a smaller total. The same input gives the same list.
+- A room's line begins at the first day not yet covered that needs someone. It carries on over open days while each weekday's number, zero included, stays the same, and ends at the last of them that needs someone. Lines are sorted by first date, and then by the server's order of rooms.
+- If one of these searches gives up, the center's last line says so, and the exit code is 3. What's printed is still enough, but it may start late or have adults or rooms to spare.
