@@ -1,5 +1,6 @@
 // Finds yes-or-no choices that meet constraints of the form "at least n of these conditions hold",
-// or shows that there are none. It knows nothing about daycare.
+// or shows that there are none. A condition may count for more than one. It knows nothing about
+// daycare.
 //
 // The search is conflict-driven clause learning, as in a SAT solver. At each dead end it works out
 // which choices were to blame, and never combines them again. So a crowded week in one year doesn't
@@ -17,14 +18,27 @@ fn Condition.choice(self) -> Size { @code / 2 }
 
 pub type Verdict = solved | impossible | gave_up
 
+// A condition that counts for `weight` when it holds.
+pub data Term { condition: Condition, weight: Size }
+
 // Only the first `needed + 1` conditions are watched, since nothing follows until one of them
 // fails.
 type Constraint { needed: Size, conditions: List<Condition> }
+
+// A constraint with weights isn't watched, and keeps a running total instead.
+type Tally {
+  constraint: Size,
+  weights: List<Size>,  // One for each of the constraint's conditions, which are heaviest first.
+  slack: Int,           // How much more weight may fail.
+}
+
+type Stake { tally: Size, weight: Size }
 
 type Choice {
   guess: Condition,  // What to try first. After the first time, it's what the choice last was.
   rank: Size,  // Its latest position in the solver's `order`.
   level: Size = 0,  // How many guesses were in force when it was made.
+  made_at: Size = 0,  // Its position on the trail.
   reason: Size? = none,  // The constraint that forced it, or none if it was guessed.
   is_blamed: Bool = false,  // This is only true while a dead end is being explained.
 }
@@ -33,7 +47,9 @@ pub type Solver {
   choices: List<Choice> = [],
   is_true: List<Bool> = [],  // By a condition's code. Both sides of an open choice are false.
   watchers: List<List<Size>> = [],  // By a condition's code, the constraints that watch it.
+  stakes: List<List<Stake>> = [],  // By a condition's code, what the tallies lose if it fails.
   constraints: List<Constraint> = [],
+  tallies: List<Tally> = [],
   is_contradictory: Bool = false,
   trail: List<Condition> = [],  // What's true, in the order that it became so.
   propagated: Size = 0,  // How much of the trail has had its consequences drawn.
@@ -58,6 +74,7 @@ pub fn Solver.new_choice(edit self, guess: Bool) -> Condition {
   @choices.push(Choice { guess: if guess { condition } else { condition.negated() }, rank: choice })
   @is_true.grow_by(2, false)
   @watchers.grow_by(2, [])
+  @stakes.grow_by(2, [])
   @order.push(choice)
   @open_below = @order.size
   condition
@@ -90,6 +107,30 @@ pub fn Solver.at_least(edit self, count: Int, conditions: [Condition]) {
 
 pub fn Solver.at_most(edit self, count: Int, conditions: [Condition]) {
   @at_least(conditions.size - count, conditions.map(condition => condition.negated()))
+}
+
+// Like `at_most`, but each of the `bonuses` that holds raises the count by its weight.
+pub fn Solver.at_most_plus(edit self, count: Int, conditions: [Condition], bonuses: [Term]) {
+  if bonuses.is_empty() { return @at_most(count, conditions) }
+
+  var terms =
+    bonuses + conditions.map(condition => Term { condition: condition.negated(), weight: 1 })
+  needed = conditions.size
+    - count
+    - terms.sum(term => if @holds(term.condition) { term.weight } else { 0 })
+  if needed <= 0 { return }
+
+  terms.retain(term => @is_open(term.condition))
+  terms.sort_by(term => -term.weight)
+  tally = @tallies.size
+  for term in terms {
+    @stakes[term.condition.code].push(Stake { tally, weight: term.weight })
+  }
+
+  weights = terms.map(term => term.weight)
+  @tallies.push(Tally { constraint: @constraints.size, weights, slack: weights.sum() - needed })
+  @constraints.push(Constraint { needed, conditions: terms.map(term => term.condition) })
+  if not @force_the_heavy(tally) { @is_contradictory = true }
 }
 
 pub fn Solver.implies(edit self, premise: Condition, conclusion: Condition) {
@@ -143,6 +184,7 @@ fn Solver.assign(edit self, condition: Condition, reason: Size?) {
   edit choice = @choices[condition.choice()]
   choice.guess = condition
   choice.level = @guesses.size
+  choice.made_at = @trail.size
   choice.reason = reason
   @is_true[condition.code] = true
   @trail.push(condition)
@@ -164,6 +206,12 @@ fn Solver.propagate(edit self) -> Size? {
   while @propagated < @trail.size {
     failed = @trail[@propagated].negated()
     @propagated += 1
+    for stake in @stakes[failed.code] { @tallies[stake.tally].slack -= stake.weight }
+    for at in 0..@stakes[failed.code].size {
+      tally = @stakes[failed.code][at].tally
+      if not @force_the_heavy(tally) { return @tallies[tally].constraint }
+    }
+
     for at in reverse 0..@watchers[failed.code].size {
       id = @watchers[failed.code][at]
       if @watch_another(id, failed) {
@@ -208,6 +256,20 @@ fn Solver.force_the_rest(edit self, id: Size, failed: Condition) -> Bool {
   true
 }
 
+// Makes each condition true that the tally can't do without, or returns false if too many have
+// failed.
+fn Solver.force_the_heavy(edit self, tally: Size) -> Bool {
+  (id, slack) = (@tallies[tally].constraint, @tallies[tally].slack)
+  if slack < 0 { return false }
+  for at in 0..@tallies[tally].weights.size {
+    if @tallies[tally].weights[at] <= slack { break }
+    condition = @constraints[id].conditions[at]
+    if @is_open(condition) { @assign(condition, id) }
+  }
+
+  true
+}
+
 // Returns conditions that are all false now, though any solution has one of them. Only the first
 // dates from the latest guess.
 fn Solver.explain(edit self, broken: Size) -> List<Condition> {
@@ -219,6 +281,9 @@ fn Solver.explain(edit self, broken: Size) -> List<Condition> {
       if choice.is_blamed or choice.level == 0 or not @is_true[condition.negated().code] {
         continue
       }
+
+      // A tally's lighter conditions can still fail after it has forced a heavy one.
+      if choice.made_at >= at { continue }
 
       choice.is_blamed = true
       blamed.push(condition.choice())
@@ -260,6 +325,10 @@ fn Solver.learn(edit self, take explanation: List<Condition>) {
 // Takes back all but that many guesses.
 fn Solver.undo_to(edit self, level: Size) {
   kept = @guesses.get(level) else return
+  for condition in @trail[kept..@propagated] {
+    for stake in @stakes[condition.negated().code] { @tallies[stake.tally].slack += stake.weight }
+  }
+
   for condition in @trail[kept..] {
     @is_true[condition.code] = false
     @open_below = max(@open_below, @choices[condition.choice()].rank + 1)

@@ -64,3 +64,65 @@ test "it agrees with trying every assignment" {
 
   expect 200 < solved < 800  // Both answers get plenty of trials.
 }
+
+// At most `count` of the `limited` choices have the value that's beside them, and more for each
+// bonus that does.
+data Limit { count: Int, limited: List<(Int, Bool)>, bonuses: List<(Int, Bool, Size)> }
+
+fn Limit.is_met(self, value: fn(Int) -> Bool) -> Bool {
+  earned =
+    @bonuses.sum(((choice, is_yes, weight)) => if value(choice) == is_yes { weight } else { 0 })
+  @limited.count(((choice, is_yes)) => value(choice) == is_yes) <= @count + earned
+}
+
+fn some_limits(edit rng: random.Rng, count: Size) -> List<Limit> {
+  List.filled_by(count, _ => {
+    named = rng.sample(List.filled_by(10, number => number), rng.between(5, 9))
+    bonuses = rng.between(0, 3)
+    Limit {
+      count: named.size / 2 - bonuses + rng.between(0, 1),
+      limited: named[bonuses..].map(number => (number, rng.chance(0.5))),
+      bonuses: named[..bonuses].map(number => (number, rng.chance(0.5), Size(rng.between(1, 4)))),
+    }
+  })
+}
+
+fn Condition.being(self, is_yes: Bool) -> Condition {
+  if is_yes { self } else { @negated() }
+}
+
+fn Solver.keep(edit self, limit: Limit, choices: [Condition]) {
+  @at_most_plus(
+    limit.count,
+    limit.limited.map(((at, is_yes)) => choices[at].being(is_yes)),
+    limit.bonuses.map(((at, is_yes, weight)) => Term {
+      condition: choices[at].being(is_yes),
+      weight,
+    }),
+  )
+}
+
+fn can_meet(limits: [Limit]) -> Bool {
+  any bits in 0..1 << 10 {
+    limits.all(limit => limit.is_met(at => (bits >> at) % 2 == 1))
+  }
+}
+
+test "with weights too, it agrees with trying every assignment" {
+  var rng = random.new(2), solved = 0
+  for _ in 0..1_000 {
+    limits = some_limits(edit rng, rng.between(15, 45))
+    var solver = Solver()
+    choices = List.filled_by(10, _ => solver.new_choice(guess: rng.chance(0.5)))
+    for limit in limits { solver.keep(limit, choices) }
+    if can_meet(limits) {
+      expect solver.solve(100_000) == :solved
+      expect limits.all(limit => limit.is_met(at => solver.holds(choices[at])))
+      solved += 1
+    } else {
+      expect solver.solve(100_000) == :impossible
+    }
+  }
+
+  expect 200 < solved < 800
+}
