@@ -151,21 +151,36 @@ pub fn Solver.all_of(edit self, conditions: [Condition]) -> Condition {
   all
 }
 
-// Calls after this one may only read the answer.
-pub fn Solver.solve(edit self, max_dead_ends: Size) -> Verdict {
+// Makes the condition hold in every later answer. Unlike a constraint, this may come after `solve`,
+// whose answer can't then be read.
+pub fn Solver.settle(edit self, condition: Condition) {
+  @undo_to(0)
+  @at_least(1, [condition])
+}
+
+// Looks for an answer in which `wanted` holds too. A later call begins from this one's choices and
+// keeps what it learned, but isn't bound by what it wanted.
+pub fn Solver.solve(edit self, max_dead_ends: Size, wanted: Condition = yes) -> Verdict {
   if @is_contradictory { return :impossible }
 
+  @restart()
   var dead_ends = 0
   loop {
     if @propagate() is some(broken) {
-      if @guesses.is_empty() { return :impossible }
+      if @guesses.is_empty() {
+        @is_contradictory = true
+        return :impossible
+      }
+
       if dead_ends == max_dead_ends { return :gave_up }
 
       dead_ends += 1
       @learn(@explain(broken))
       if dead_ends % dead_ends_per_restart == 0 { @restart() }
     } else {
-      guess = @next_guess() else return :solved
+      // It's the first guess, so it can only fail if it fails whatever is guessed.
+      if @is_false(wanted) { return :impossible }
+      guess = (if @is_open(wanted) { wanted } else { @next_guess() }) else return :solved
       @guesses.push(@trail.size)
       @assign(guess, none)
     }

@@ -126,3 +126,31 @@ test "with weights too, it agrees with trying every assignment" {
 
   expect 200 < solved < 800
 }
+
+test "it can be asked again and again, and is only bound by what's been settled" {
+  var rng = random.new(3), verdicts = Map<Verdict, Int>()
+  for _ in 0..200 {
+    var limits = some_limits(edit rng, rng.between(10, 30)), solver = Solver()
+    choices = List.filled_by(10, _ => solver.new_choice(guess: rng.chance(0.5)))
+    for limit in limits { solver.keep(limit, choices) }
+    for _ in 0..8 {
+      (at, is_yes) = (rng.below(10), rng.chance(0.5))
+      with_wanted = limits + [Limit { count: 0, limited: [(at, not is_yes)], bonuses: [] }]
+      max_dead_ends: Size = if rng.chance(0.3) { 0 } else { 100_000 }
+      verdict = solver.solve(max_dead_ends, wanted: choices[at].being(is_yes))
+      match verdict {
+        :solved => expect with_wanted.all(limit => limit.is_met(n => solver.holds(choices[n])))
+        :impossible => expect not can_meet(with_wanted)
+        :gave_up => expect max_dead_ends == 0
+      }
+
+      verdicts.increment(verdict)
+      if rng.chance(0.2) {
+        solver.settle(choices[at].being(is_yes))
+        limits = with_wanted
+      }
+    }
+  }
+
+  expect Verdict.all.all(verdict => (verdicts.get(verdict) else 0) >= 50)
+}
