@@ -2,10 +2,19 @@
 import time { Date }
 import ./calendar { weekday_of }
 import ./centers { Headcount }
+import ./guarantees { adults_sent }
 
 // That many extra adults, Monday to Friday, are in the room on each open day from the first to the
 // last. The room is a position in its center's list.
 pub data Assignment { room: Size, adults: [Headcount; 5], first_day: Date, last_day: Date }
+
+pub fn Assignment.adults_on(self, date: Date) -> Headcount {
+  claim result == adults_sent(self, date)
+
+  if date < @first_day or date > @last_day { return 0 }
+  weekday = weekday_of(date) else return 0
+  @adults[Int(weekday)]
+}
 
 // The extra adults that are needed on one open day, by room.
 pub data Shortage { date: Date, adults: List<Headcount> }

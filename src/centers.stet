@@ -47,10 +47,12 @@ pub fn Room.adults_on(self, date: Date) -> Headcount {
 }
 
 // Returns the most children that the room may have on that day.
-pub fn Room.places_on(self, date: Date) -> Int {
-  claim every children: Int { (children <= result) == may_have(self, children, date) }
+pub fn Room.places_on(self, date: Date, extra_adults: Size = 0) -> Int {
+  claim every children: Int {
+    (children <= result) == may_have(self, extra_adults, children, date)
+  }
 
-  min(@capacity, @adults_on(date) * @children_per_adult)
+  min(@capacity, (@adults_on(date) + extra_adults) * @children_per_adult)
 }
 
 // Whether going from this room to the other is a move up.

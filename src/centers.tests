@@ -16,6 +16,11 @@ test "a room's places follow its capacity and the staffing that's in force" {
   expect babies.places_on(date("2027-03-09")) == 10
   expect babies.places_on(date("2027-03-10")) == 4
   expect babies.places_on(date("2031-03-07")) == 0
+
+  // An extra adult counts even in an unstaffed room, but adds no space.
+  expect babies.places_on(date("2027-02-26"), extra_adults: 1) == 4
+  expect babies.places_on(date("2027-03-10"), extra_adults: 1) == 8
+  expect babies.places_on(date("2027-03-10"), extra_adults: 2) == 10
 }
 
 test "leeway is counted from the day that a child reaches the age limit" {

@@ -1,12 +1,14 @@
 // One center's coming weeks, and the rules that a plan for them has to keep.
 import time { Date }
+import ./adults { Assignment }
 import ./calendar { Week, weeks_from }
-import ./centers { Center, Chain, Room }
+import ./centers { Center, Chain, Headcount, Room }
 import ./children { Child }
 import ./guarantees {
-  has_each_child_once, has_no_tie, headcount, is_fair_path, is_open_day, is_over, is_owed_a_place,
-  is_too_old_for, is_within_leeway, keeps_every_rule, keeps_from, leaves_nobody_out, may_have,
-  outlasts, sees_everyone_out, skips_no_day, stays_in_chain,
+  adults_sent, extra_adults_in, has_each_child_once, has_no_tie, headcount, is_fair_path,
+  is_open_day, is_over, is_owed_a_place, is_too_old_for, is_within_leeway, keeps_every_rule,
+  keeps_from, leaves_nobody_out, may_have, outlasts, sees_everyone_out, skips_no_day,
+  stays_in_chain,
 }
 
 pub data Forecast {
@@ -15,11 +17,12 @@ pub data Forecast {
   today: Date,
   weeks: List<Week>,
   children: List<Child>,
+  max_extra_adults: Headcount = 0,  // How many more the center can find on each open day.
 }
 
 // `rooms[child][week]` is a room of the center, and all three are positions in the forecast's
 // lists. So children change rooms on Mondays, and are never in two rooms at once.
-pub data Plan { rooms: List<List<Size>> }
+pub data Plan { rooms: List<List<Size>>, assignments: List<Assignment> = [] }
 
 // Says why the servers' records for a center can't be projected.
 pub data Defect { reason: Text }
@@ -39,6 +42,7 @@ pub fn Forecast.new(
       and identical(result.center, center)
       and result.today == today
       and result.children == children
+      and result.max_extra_adults == 0
   }
 
   claim if succeeds { sees_everyone_out(result, newcomer_born) }
@@ -188,7 +192,8 @@ fn Forecast.is_permitted(self, child: Child, path: [Size]) -> Bool {
 fn Forecast.is_within_limits(self, plan: Plan, week: Size, date: Date) -> Bool {
   proved require leaves_nobody_out(self, plan) and week < @weeks.size
   claim result == every at, room in @center.rooms {
-    may_have(room, headcount(self, plan, at, week, date, @children.size), date)
+    children = headcount(self, plan, at, week, date, @children.size)
+    may_have(room, extra_adults_in(plan.assignments, at, date), children, date)
   }
 
   var headcounts = List.filled(@center.rooms.size, 0)
@@ -200,7 +205,25 @@ fn Forecast.is_within_limits(self, plan: Plan, week: Size, date: Date) -> Bool {
     if @attends(child, date) { headcounts[plan.rooms[at][week]] += 1 }
   }
 
-  every at, room in @center.rooms { headcounts[at] <= room.places_on(date) }
+  every at, room in @center.rooms {
+    headcounts[at] <= room.places_on(date, plan.adults_in(at, date))
+  }
+}
+
+fn Plan.adults_in(self, room: Size, date: Date) -> Size {
+  claim result == extra_adults_in(@assignments, room, date)
+
+  @assignments.sum(assignment => if assignment.room == room {
+    assignment.adults_on(date)
+  } else {
+    0
+  })
+}
+
+fn Plan.adults_on(self, date: Date) -> Int {
+  claim result == @assignments.sum(assignment => adults_sent(assignment, date))
+
+  @assignments.sum(assignment => assignment.adults_on(date))
 }
 
 // Checks a plan against the servers' records, and takes nothing from the search on trust.
@@ -214,6 +237,7 @@ pub fn Forecast.is_workable(self, plan: Plan) -> Bool {
 
   for at, week in @weeks {
     for date in week.open_days {
+      if plan.adults_on(date) > @max_extra_adults { return false }
       if not @is_within_limits(plan, at, date) { return false }
     }
   }

@@ -78,6 +78,34 @@ test "a day without enough adults breaks a plan, unless the center is closed the
   expect works(center, children, ["00"])
 }
 
+test "a plan's extra adults have to be in the right room, on the right days, and few enough" {
+  var center = elm(two_rooms())
+  center.rooms[0].staffing.push(Staffing { from: date("2027-03-08"), adults: [1, 0, 0, 1, 1] })
+  var forecast = from_march(center, [enrolled("a", "2026-09-01", "babies")])
+  forecast.weeks.truncate(2)
+  needed = Assignment {
+    room: 0,
+    adults: [0, 1, 1, 0, 0],
+    first_day: date("2027-03-09"),
+    last_day: date("2027-03-10"),
+  }
+
+  plan = Plan { rooms: [[0, 0]], assignments: [needed] }
+  expect not forecast.is_workable(plan)
+
+  forecast.max_extra_adults = 1
+  expect forecast.is_workable(plan)
+  assignments: List<List<Assignment>> = [
+    [Assignment { ..needed, room: 1 }],
+    [Assignment { ..needed, first_day: date("2027-03-10") }],
+    [Assignment { ..needed, last_day: date("2027-03-09") }],
+    [Assignment { ..needed, adults: [1, 1, 0, 1, 1] }],
+    [Assignment { ..needed, adults: [0, 2, 1, 0, 0] }],
+    [needed, Assignment { ..needed, room: 1 }],
+  ]
+  expect not assignments.any(wrong => forecast.is_workable(Plan { ..plan, assignments: wrong }))
+}
+
 test "a plan has to give every child a real room in every week" {
   children = [enrolled("a", "2026-09-01", "babies"), enrolled("b", "2026-01-01", "toddlers")]
   expect works(elm(two_rooms()), children, ["00", "11"])

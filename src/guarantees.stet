@@ -1,5 +1,6 @@
 // What every offer guarantees, stated for the prover and apart from the code that checks a plan.
 import time { Date, date_of_epoch_day, epoch_day }
+import ./adults { Assignment }
 import ./calendar { Week, Weekday }
 import ./centers { Center, Chain, Room }
 import ./children { Booking, Child }
@@ -53,14 +54,24 @@ pub spec fn is_in_force(room: Room, at: Int, date: Date) -> Bool {
 }
 
 // Whether the room has the space and the adults for that many children on that day.
-pub spec fn may_have(room: Room, children: Int, date: Date) -> Bool {
+pub spec fn may_have(room: Room, extra_adults: Int, children: Int, date: Date) -> Bool {
   day = time.weekday_of(date)
   children <= room.capacity
-    and (children <= 0 or any at, entry in room.staffing {
+    and (children <= extra_adults * room.children_per_adult or any at, entry in room.staffing {
       is_in_force(room, at, date)
         and day <= 5
-        and children <= entry.adults[day - 1] * room.children_per_adult
+        and children <= (entry.adults[day - 1] + extra_adults) * room.children_per_adult
     })
+}
+
+// Returns how many adults one line of a list asks for on that day.
+pub spec fn adults_sent(assignment: Assignment, date: Date) -> Int {
+  day = time.weekday_of(date)
+  if assignment.first_day <= date <= assignment.last_day and day <= 5 {
+    assignment.adults[day - 1]
+  } else {
+    0
+  }
 }
 
 // ## Bookings
@@ -274,12 +285,30 @@ pub spec fn headcount(
   })
 }
 
+pub spec fn extra_adults_in(assignments: [Assignment], room: Int, date: Date) -> Int {
+  assignments.sum(assignment => if assignment.room == room {
+    adults_sent(assignment, date)
+  } else {
+    0
+  })
+}
+
+// On no open day does the plan ask for more extra adults than the center can find.
+pub spec fn overdraws_no_day(forecast: Forecast, plan: Plan) -> Bool {
+  every week in 0..forecast.weeks.size {
+    every date in forecast.weeks[week].open_days {
+      plan.assignments.sum(assignment => adults_sent(assignment, date)) <= forecast.max_extra_adults
+    }
+  }
+}
+
 // No room has more children than its capacity, or than its adults may look after.
 pub spec fn crowds_no_room(forecast: Forecast, plan: Plan) -> Bool {
   every week in 0..forecast.weeks.size {
     every date in forecast.weeks[week].open_days {
       every at, room in forecast.center.rooms {
-        may_have(room, headcount(forecast, plan, at, week, date, forecast.children.size), date)
+        children = headcount(forecast, plan, at, week, date, forecast.children.size)
+        may_have(room, extra_adults_in(plan.assignments, at, date), children, date)
       }
     }
   }
@@ -298,6 +327,7 @@ pub spec fn is_fair_path(forecast: Forecast, child: Child, path: [Size]) -> Bool
 pub spec fn keeps_every_rule(forecast: Forecast, plan: Plan) -> Bool {
   leaves_nobody_out(forecast, plan)
     and crowds_no_room(forecast, plan)
+    and overdraws_no_day(forecast, plan)
     and every at, child in forecast.children { is_fair_path(forecast, child, plan.rooms[at]) }
 }
 

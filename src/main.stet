@@ -50,6 +50,7 @@ fn section_for(
     asked == request
       and identical(searched.chain, chain)
       and searched.today == today
+      and searched.max_extra_adults == 0
       and honors_all(searched, rolls)
       and reply is :read(listed)
       and identical(searched.center, listed.center)

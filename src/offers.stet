@@ -29,6 +29,7 @@ pub spec fn Offer.builds_on(self, booked: Forecast) -> Bool {
     and identical(@forecast.center, booked.center)
     and @forecast.today == booked.today
     and @forecast.weeks == booked.weeks
+    and @forecast.max_extra_adults == booked.max_extra_adults
     and @forecast.children == booked.children + [@stay.as_child(booked.center.id)]
 }
 

@@ -63,6 +63,7 @@ pub fn Roll.forecast(
       and identical(result.center, @center)
       and result.today == today
       and result.children == @children
+      and result.max_extra_adults == 0
       and sees_everyone_out(result, newcomer_born)
   }
 
