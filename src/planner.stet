@@ -1,12 +1,16 @@
 // Searches for a plan that fits a forecast, by putting its rules to the solver.
 //
-// There are two kinds of choice. One is whether a child has reached a stage, for each week in which
-// the leeway leaves that open. The other is which of a stage's rooms the child uses.
+// There are three kinds of choice. One is whether a child has reached a stage, for each week in
+// which the leeway leaves that open. Another is which of a stage's rooms the child uses. The last,
+// if the forecast allows extra adults, is how many of them each room gets on each day.
+import time { Date }
+import ./adults { Shortage, assignments_for }
 import ./calendar { age_in_months }
-import ./centers { Ages }
+import ./centers { Ages, Headcount }
 import ./children { Child }
 import ./forecast { Forecast, Plan }
-import ./solver { Condition, Solver, no, yes }
+import ./solver { Condition, Solver, Term, no, yes }
+import ./supplies { Demand, Supply }
 
 // This keeps what every search needs, since a center is searched for many different starts.
 pub type Planner {
@@ -46,6 +50,10 @@ pub fn Planner.new(forecast: Forecast, max_dead_ends: Size) -> Planner {
 pub fn Planner.add(edit self, child: Child) {
   @needs.push(@next_need(child))
   @forecast.children.push(child)
+}
+
+pub fn Planner.allow_extra_adults(edit self, max_adults: Headcount) {
+  @forecast.max_extra_adults = max_adults
 }
 
 // Has later searches begin from this plan, which then usually needs only a few changes.
@@ -95,21 +103,93 @@ fn Need.attends(self, week: Size, day: Size) -> Bool { (@attendance[week] >> day
 
 // Looks for a plan that keeps the rooms within their limits for that many weeks.
 pub fn Planner.search(self, week_count: Size) -> Search {
-  var solver = Solver()
-  paths = @needs.map(need => @new_path(edit solver, need))
-  for week in 0..week_count {
-    spans = @needs.map(need => need.span(week))
-    @limit_stages(edit solver, paths, spans, week)
-    for stage in 0..@stages.size {
-      if @stages[stage].rooms.size > 1 { @limit_rooms(edit solver, paths, spans, week, stage) }
-    }
-  }
-
-  match solver.solve(@max_dead_ends) {
-    :solved => :found(Plan { rooms: paths.map(path => @chosen_rooms(solver, path)) })
+  var puzzle = @pose(week_count)
+  match puzzle.solver.solve(@max_dead_ends) {
+    :solved =>
+      :found(@plan_for(puzzle.days, puzzle.paths.map(path => @chosen_rooms(puzzle.solver, path))))
     :impossible => :impossible
     :gave_up => :gave_up
   }
+}
+
+// A forecast as it has been put to the solver.
+type Puzzle { solver: Solver, paths: List<ChildPath>, days: List<Day> }
+
+type Day {
+  date: Date,
+  week: Size,
+  at: Size,                // Its position among the week's open days.
+  supplies: List<Supply>,  // By room.
+}
+
+fn Planner.pose(self, week_count: Size) -> Puzzle {
+  var solver = Solver(), days = List<Day>()
+  paths = @needs.map(need => @new_path(edit solver, need))
+  for week in 0..week_count {
+    spans = @needs.map(need => need.span(week))
+    open_days = List.filled_by(
+      @forecast.weeks[week].open_days.size,
+      at => @new_day(edit solver, spans, week, at),
+    )
+    for day in open_days { @limit_stages(edit solver, paths, spans, day) }
+    for stage in 0..@stages.size {
+      if @stages[stage].rooms.size > 1 {
+        @limit_rooms(edit solver, paths, spans, week, open_days, stage)
+      }
+    }
+
+    days.append(open_days)
+  }
+
+  Puzzle { solver, paths, days }
+}
+
+// Shares the day's extra adults among the rooms.
+fn Planner.new_day(self, edit solver: Solver, spans: [Span], week: Size, at: Size) -> Day {
+  date = @forecast.weeks[week].open_days[at]
+  (rooms, max_adults) = (@forecast.center.rooms, @forecast.max_extra_adults)
+  demands = @demands(spans, week, at)
+  supplies = List.filled_by(
+    rooms.size,
+    room => Supply(edit solver, rooms[room], date, max_adults, demands[room]),
+  )
+  solver.at_most(
+    max_adults,
+    supplies.flat_map(supply => supply.adults.map(adult => adult.condition)),
+  )
+  Day { date, week, at, supplies }
+}
+
+// Only the choices of extra adults depend on these, so an ordinary search doesn't count them.
+fn Planner.demands(self, spans: [Span], week: Size, day: Size) -> List<Demand> {
+  var demands = List.filled(@forecast.center.rooms.size, Demand { most: 0, likely: 0 })
+  if @forecast.max_extra_adults == 0 { return demands }
+
+  for child, need in @needs {
+    if not need.attends(week, day) { continue }
+    demands[need.first_try[week]].likely += 1
+    for stage in @stages[spans[child].lowest..spans[child].highest + 1] {
+      for room in stage.rooms { demands[room].most += 1 }
+    }
+  }
+
+  demands
+}
+
+// The solver may choose adults that nobody needs, so they're worked out again from the rooms.
+fn Planner.plan_for(self, days: [Day], take rooms: List<List<Size>>) -> Plan {
+  if @forecast.max_extra_adults == 0 { return Plan { rooms } }
+  Plan { assignments: assignments_for(days.map(day => @shortage(day, rooms))), rooms }
+}
+
+fn Planner.shortage(self, day: Day, rooms: [List<Size>]) -> Shortage {
+  var headcounts = List.filled(day.supplies.size, 0)
+  for child, need in @needs {
+    if need.attends(day.week, day.at) { headcounts[rooms[child][day.week]] += 1 }
+  }
+
+  adults = List.filled_by(headcounts.size, room => day.supplies[room].adults_for(headcounts[room]))
+  Shortage { date: day.date, adults }
 }
 
 // The lowest and the highest stage that a child can be in, in one week.
@@ -169,30 +249,29 @@ fn Planner.new_path(self, edit solver: Solver, need: Need) -> ChildPath {
 // Limits each stage to the places in its rooms. Each run of neighboring stages is limited too. That
 // follows from the rest, but without it the solver would try every way of shuffling children
 // between two full stages before it saw that they can't fit.
-fn Planner.limit_stages(self, edit solver: Solver, paths: [ChildPath], spans: [Span], week: Size) {
-  for day, date in @forecast.weeks[week].open_days {
-    var spare =
-      @stages.map(stage => stage.rooms.sum(room => @forecast.center.rooms[room].places_on(date)))
-    var movers = List<Size>()
-    for child, span in spans {
-      if not @needs[child].attends(week, day) { continue }
-      if span.lowest == span.highest { spare[span.lowest] -= 1 } else { movers.push(child) }
-    }
+fn Planner.limit_stages(self, edit solver: Solver, paths: [ChildPath], spans: [Span], day: Day) {
+  var spare = @stages.map(stage => stage.rooms.sum(room => day.supplies[room].places))
+  var movers = List<Size>()
+  for child, span in spans {
+    if not @needs[child].attends(day.week, day.at) { continue }
+    if span.lowest == span.highest { spare[span.lowest] -= 1 } else { movers.push(child) }
+  }
 
-    for first in 0..@stages.size {
-      for end in first + 1..=@stages.size {
-        places = spare[first..end].sum()
-        if movers.size <= places { continue }
+  for first in 0..@stages.size {
+    var adults = List<Term>()
+    for end in first + 1..=@stages.size {
+      for room in @stages[end - 1].rooms { adults.extend(day.supplies[room].adults) }
+      places = spare[first..end].sum()
+      if movers.size <= places { continue }
 
-        // A child inside the run meets both of their two conditions, and any other child meets one.
-        var conditions = List<Condition>()
-        for child in movers {
-          conditions.push(paths[child].has_reached(first, week))
-          conditions.push(paths[child].has_reached(end, week).negated())
-        }
-
-        solver.at_most(places + movers.size, conditions)
+      // A child inside the run meets both of their two conditions, and any other child meets one.
+      var conditions = List<Condition>()
+      for child in movers {
+        conditions.push(paths[child].has_reached(first, day.week))
+        conditions.push(paths[child].has_reached(end, day.week).negated())
       }
+
+      solver.at_most_plus(places + movers.size, conditions, adults)
     }
   }
 }
@@ -204,6 +283,7 @@ fn Planner.limit_rooms(
   paths: [ChildPath],
   spans: [Span],
   week: Size,
+  open_days: [Day],
   stage: Size,
 ) {
   var children = List<Size>()
@@ -220,13 +300,13 @@ fn Planner.limit_rooms(
       solver.all_of([path.has_reached(stage, week), has_left.negated(), path.uses_room[room]])
     })
 
-    for day, date in @forecast.weeks[week].open_days {
+    for day in open_days {
       var conditions = List<Condition>()
       for at, child in children {
-        if @needs[child].attends(week, day) { conditions.push(is_in_room[at]) }
+        if @needs[child].attends(week, day.at) { conditions.push(is_in_room[at]) }
       }
 
-      solver.at_most(@forecast.center.rooms[room].places_on(date), conditions)
+      solver.at_most_plus(day.supplies[room].places, conditions, day.supplies[room].adults)
     }
   }
 }

@@ -1,8 +1,11 @@
 import ./samples { chain_with, date, elm, enrolled, promised, room }
+import ./adults { Assignment }
 import ./centers { Center }
 
-fn plan_for(center: Center, children: [Child]) -> Plan? {
-  forecast = Forecast(chain_with(center), center, children, date("2027-03-01"), date("2026-01-01"))
+fn plan_for(center: Center, children: [Child], max_extra_adults: Headcount = 0) -> Plan? {
+  var forecast =
+    Forecast(chain_with(center), center, children, date("2027-03-01"), date("2026-01-01"))
+  forecast.max_extra_adults = max_extra_adults
   match Planner(forecast, 1_000).search(forecast.weeks.size) {
     :found(plan) => {
       expect forecast.is_workable(plan)
@@ -61,4 +64,47 @@ test "two rooms for the same ages aren't one big room" {
 
   // No day has more than two children, but each pair of them needs different rooms.
   expect plan_for(center, children) is none
+}
+
+// Each room has no staff, and needs an adult for every child.
+fn unstaffed(take center: Center) -> Center {
+  for edit each_room in center.rooms {
+    (each_room.staffing, each_room.children_per_adult) = ([], 1)
+  }
+
+  center
+}
+
+test "the extra adults are shared among the rooms, afresh on each day" {
+  center = unstaffed(elm([room("babies", 0, 12, 2), room("toddlers", 12, 24, 2)]))
+  baby = enrolled("a", "2026-09-01", "babies", [:mon, :tue])
+  expect plan_for(center, [baby, enrolled("b", "2026-01-01", "toddlers", [:wed])], 1) is not none
+
+  children = [baby, enrolled("b", "2026-01-01", "toddlers", [:tue])]
+  expect plan_for(center, children, 1) is none
+  expect plan_for(center, children, 2) is not none
+}
+
+test "no number of adults makes up for space, or for a room in which they can have no children" {
+  var center = unstaffed(elm([room("all", 0, 24, 1)]))
+  children = [enrolled("a", "2026-09-01", "all"), enrolled("b", "2026-09-01", "all")]
+  expect plan_for(center, children[..1], 10_000) is not none
+  expect plan_for(center, children, 10_000) is none
+
+  center.rooms[0].children_per_adult = 0
+  expect plan_for(center, children[..1], 10_000) is none
+}
+
+test "children are put together if that lets one adult have them all" {
+  var center = unstaffed(elm([room("a", 0, 24, 2), room("b", 0, 24, 2)]))
+  center.rooms[1].children_per_adult = 2
+  children = [promised("x", "2026-01-01", "2027-03-01"), promised("y", "2026-01-01", "2027-03-01")]
+  expect plan_for(center, children, 1)?.assignments == [
+    Assignment {
+      room: 1,
+      adults: [1; 5],
+      first_day: date("2027-03-01"),
+      last_day: date("2027-12-31"),
+    },
+  ]
 }
