@@ -112,6 +112,44 @@ pub fn Planner.search(self, week_count: Size) -> Search {
   }
 }
 
+// Takes extra adults off a plan that works, one at a time, moving children where that helps. Also
+// returns whether it's known that none are left to spare.
+//
+// One pass is enough. No day ever gets an adult back, so one who was needed stays needed.
+pub fn Planner.trim(take self, plan: Plan) -> (Plan, Bool) {
+  @start_from(plan)
+  var puzzle = @pose(@forecast.weeks.size), rooms = plan.rooms, is_complete = true
+  var shortages = @cap_adults(edit puzzle, rooms)
+  for at in 0..puzzle.days.size {
+    for room in 0..@forecast.center.rooms.size {
+      while shortages[at].adults[room] > 0 {
+        last = puzzle.days[at].supplies[room].adults[shortages[at].adults[room] - 1]
+        verdict = puzzle.solver.solve(@max_dead_ends, wanted: last.condition.negated())
+        if verdict == :gave_up { is_complete = false }
+        if verdict != :solved { break }
+
+        rooms = puzzle.paths.map(path => @chosen_rooms(puzzle.solver, path))
+        shortages = @cap_adults(edit puzzle, rooms)
+      }
+    }
+  }
+
+  (Plan { rooms, assignments: assignments_for(shortages) }, is_complete)
+}
+
+// Returns the adults that these rooms need, and holds later answers to no more than that.
+fn Planner.cap_adults(self, edit puzzle: Puzzle, rooms: [List<Size>]) -> List<Shortage> {
+  shortages = puzzle.days.map(day => @shortage(day, rooms))
+  for at, day in puzzle.days {
+    for room, supply in day.supplies {
+      spare = supply.adults.get(shortages[at].adults[room]) else continue
+      puzzle.solver.settle(spare.condition.negated())
+    }
+  }
+
+  shortages
+}
+
 // A forecast as it has been put to the solver.
 type Puzzle { solver: Solver, paths: List<ChildPath>, days: List<Day> }
 

@@ -108,3 +108,24 @@ test "children are put together if that lets one adult have them all" {
     },
   ]
 }
+
+test "trimming moves a child early if that saves an adult" {
+  var center = elm([room("babies", 0, 12, 2), room("toddlers", 12, 24, 2)], early_weeks: 2)
+  center.rooms[0].children_per_adult = 1
+  children = [enrolled("a", "2026-03-22", "babies", [:tue]), enrolled("b", "2026-09-01", "babies")]
+  forecast = Forecast(chain_with(center), center, children, date("2027-03-01"), date("2026-01-01"))
+  var planner = Planner(forecast, 1_000)
+  planner.allow_extra_adults(1)
+  :found(plan) = planner.search(forecast.weeks.size) else panic("one adult is enough")
+  first = Assignment {
+    room: 0,
+    adults: [0, 1, 0, 0, 0],
+    first_day: date("2027-03-02"),
+    last_day: date("2027-03-02"),
+  }
+
+  expect plan.assignments == [Assignment { ..first, last_day: date("2027-03-16") }]
+
+  (trimmed, is_complete) = planner.trim(plan)
+  expect trimmed.assignments == [first] and is_complete and planner.forecast.is_workable(trimmed)
+}
