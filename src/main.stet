@@ -12,6 +12,7 @@ import zone
 import ./centers { Center }
 import ./openings { Request }
 import ./options { Options }
+import ./prospects
 import ./report { Section }
 import ./rolls { Roll, honors_all }
 import ./servers { Servers }
@@ -57,6 +58,18 @@ fn section_for(
       and searched.children == listed.children
   }
 
+  // Extra adults are tried on that same forecast, and no more of them than the option allows.
+  claim before prospects.prospect(tried, asked, _, max_adults, _) {
+    asked == request
+      and options.extra_adults == max_adults
+      and identical(tried.chain, chain)
+      and tried.today == today
+      and honors_all(tried, rolls)
+      and reply is :read(listed)
+      and identical(tried.center, listed.center)
+      and tried.children == listed.children
+  }
+
   roll = match reply {
     :read(roll) => roll
     :unread(reason) => return report.unknown("can't read its enrollments: {reason}")
@@ -66,7 +79,14 @@ fn section_for(
     return report.unknown(defect.reason)
   }
 
-  report.section(openings.outlook(forecast, request, options.effort), request.days, options.moves)
+  outlook = openings.outlook(forecast, request, options.effort)
+  var section = report.section(outlook, request.days, options.moves)
+  if options.extra_adults is some(max_adults) {
+    prospect = prospects.prospect(forecast, request, outlook, max_adults, options.effort)
+    section.add_prospect(prospect, forecast.center, options.moves)
+  }
+
+  section
 }
 
 fn local_date() -> Date {

@@ -46,7 +46,7 @@ Chain is Peers {
       }
       ["GET", "centers", "elm", "children"] => FakeResponse { body: children_json([baby, mover]) }
       ["GET", "centers", "oak", "children"] => FakeResponse { body: children_json([mover]) }
-      ["GET", "centers", "far", "children"] => FakeResponse { body: children_json([]) }
+      ["GET", "centers", "far" | "pine", "children"] => FakeResponse { body: children_json([]) }
       else => FakeResponse { status: 404 }
     }
   }
@@ -220,6 +220,10 @@ test "a bad command line is refused before any call" {
     "{family} --until 2027-02-01",
     "{family} --from 2027-06-01 --until 2027-05-01",
     "{family} --today 9999-12-31",
+    "{family} --extra-adults 0",
+    "{family} --extra-adults -1",
+    "{family} --extra-adults 1.5",
+    "{family} --extra-adults 10001",
   )
   with_chain(() => {
     since = checkpoint()
@@ -410,5 +414,109 @@ test "whatever fails, a center's answer is right or is marked unknown" {
     if run.exit_code == 137 { return }
     is_checked = not run.stderr.contains("not checked against")
     expect run.exit_code == if known.size == 2 and is_checked { 0 } else { 3 }
+  })
+}
+
+// ## Extra adults
+
+const pine = `
+  {"id": "pine", "name": "Pine", "location": {"latitude": 44.98, "longitude": -93.27},
+   "leeway": {"early_weeks": 0, "late_weeks": 0}, "closed": ["2027-01-18"], "rooms": [
+    {"id": "babies", "capacity": 4, "ages": {"from_months": 3, "under_months": 18},
+     "children_per_adult": 2, "staffing": [{"from": "2026-01-01", "adults": [1, 1, 1, 1, 1]}]},
+    {"id": "toddlers", "capacity": 4, "ages": {"from_months": 18, "under_months": 36},
+     "staffing": [{"from": "2026-01-01", "adults": [1, 1, 1, 1, 1]}], "children_per_adult": 2}]}
+  `
+
+fn pine_baby(id: Str, born: Str = "2026-06-01") -> Text {
+  """
+    \{"id": "{id}", "born": "{born}", "bookings": [\{"center": "pine", "room": "babies",
+      "days": ["mon", "tue", "wed", "thu", "fri"], "first_day": "2026-10-05", "last_day": "2027-02-12"}]}
+    """
+}
+
+fn pine_babies() -> List<Text> { [pine_baby("a"), pine_baby("b")] }
+
+const pine_family = "--born 2026-07-01 --days mon,wed --until 2027-02-26"
+
+fn ask_pine(center: Str, children: [Text], arguments: Str) -> CommandResult {
+  set_peer_behavior("rooms", Behavior { body: "\{\"centers\": [{center}]}" })
+  set_peer_behavior("enrollments", Behavior {
+    body: children_json(children.map(child => child[..])),
+  })
+
+  run_command("--today 2027-01-11 --near 44.98,-93.27 {arguments}")
+}
+
+fn pine_answer(exit_code: Int, section: Str) -> CommandResult {
+  CommandResult { exit_code, stdout: "Pine (0.0 km)\n  {section.lines().join("\n  ")}\n" }
+}
+
+test "extra adults open a sooner start, and a closed day doesn't break their line" {
+  adults = each(1, 10_000)
+  with_chain(() => {
+    expect ask_pine(pine, pine_babies(), "{pine_family} --extra-adults {adults}")
+      == pine_answer(0, """
+        Mon Wed  from Mon 2027-02-15 to 2027-02-24, starting in babies
+        With extra adults:
+          Mon Wed  from Mon 2027-01-11 to 2027-02-24, starting in babies
+            babies: Mon +1 Wed +1 from 2027-01-11 to 2027-02-10
+        """)
+  })
+}
+
+test "extra adults open nothing in a room that has no more space" {
+  small = pine.replace(`"babies", "capacity": 4`, `"babies", "capacity": 2`)
+  with_chain(() => {
+    expect ask_pine(small, pine_babies(), "{pine_family} --extra-adults 5") == pine_answer(0, """
+      Mon Wed  from Mon 2027-02-15 to 2027-02-24, starting in babies
+      Extra adults open no sooner start.
+      """)
+  })
+}
+
+test "no adult is asked for once a child can move up, and --moves says so after the adults" {
+  center = pine.replace(`"early_weeks": 0`, `"early_weeks": 2`)
+  children = [pine_baby("a", born: "2025-08-15"), pine_baby("b")]
+  with_chain(() => {
+    expect ask_pine(center, children, "{pine_family} --extra-adults 1") == pine_answer(0, """
+      Mon Wed  from Mon 2027-02-01 to 2027-02-24, starting in babies
+      With extra adults:
+        Mon Wed  from Mon 2027-01-11 to 2027-02-24, starting in babies
+          babies: Mon +1 Wed +1 from 2027-01-11 to 2027-01-27
+      """)
+
+    expect ask_pine(center, children, "{pine_family} --extra-adults 1 --moves")
+      == pine_answer(0, """
+        Mon Wed  from Mon 2027-02-01 to 2027-02-24, starting in babies
+          week of 2027-02-01: a moves from babies to toddlers
+          week of 2027-02-01: the new child starts in babies
+        With extra adults:
+          Mon Wed  from Mon 2027-01-11 to 2027-02-24, starting in babies
+            babies: Mon +1 Wed +1 from 2027-01-11 to 2027-01-27
+            week of 2027-01-11: the new child starts in babies
+            week of 2027-02-01: a moves from babies to toddlers
+        """)
+  })
+}
+
+test "a start that needs extra adults isn't an offer for the exit code" {
+  arguments = "--born 2026-07-01 --days mon,wed --until 2027-01-29 --extra-adults 1"
+  with_chain(() => {
+    expect ask_pine(pine, pine_babies(), arguments) == pine_answer(1, """
+      Mon Wed  no lasting start
+      With extra adults:
+        Mon Wed  from Mon 2027-01-11 to 2027-01-27, starting in babies
+          babies: Mon +1 Wed +1 from 2027-01-11 to 2027-01-27
+      """)
+  })
+}
+
+test "extra adults add nothing to a center that's unknown, or isn't open to that age" {
+  with_chain(() => {
+    expect ask_pine(pine, [pine_baby("a"), pine_baby("a")], "{pine_family} --extra-adults 1")
+      == pine_answer(3, "Unknown: child a is listed twice")
+    expect ask_pine(pine, pine_babies(), "--born 2020-01-01 --days mon --extra-adults 1")
+      == pine_answer(1, "No place: it isn't open to a child of that age on the dates asked for.")
   })
 }

@@ -95,7 +95,7 @@ fn changed_days(request: Request, days: [Weekday]) -> Int {
 
 // Lists the stays that the family could take on these weekdays if there were room, earliest first.
 // They all end on the same day, and each has every one of the weekdays at least once.
-fn possible_stays(forecast: Forecast, request: Request, days: [Weekday]) -> List<Stay> {
+pub fn possible_stays(forecast: Forecast, request: Request, days: [Weekday]) -> List<Stay> {
   proved require sees_everyone_out(forecast, request.born)
   claim every stay in result { stay.days == days and is_full_stay(forecast, request, stay) }
 
@@ -168,7 +168,7 @@ fn wants_care(forecast: Forecast, request: Request, date: Date) -> Bool {
 
 // Returns an offer of the first stay that fits, and whether all before it are known not to. Each
 // stay's days are among those of the one before, so once one fits, so do the rest.
-fn earliest(planner: Planner, stays: [Stay]) -> (Offer?, Bool) {
+pub fn earliest(planner: Planner, stays: [Stay]) -> (Offer?, Bool) {
   spec booked = planner.forecast
   proved require skips_no_day(booked.weeks, booked.today, booked.center.closed)
   claim if result.0 is some(offer) { offer.builds_on(planner.forecast) and stays.has(offer.stay) }

@@ -15,16 +15,21 @@ pub data Options {
   from: Date?,  // the first day that the child could start
   until: Date?,  // the last day that care is needed, if it's before the child outgrows the center
   moves: Bool,  // list the room moves that each offer of the wanted weekdays counts on
+  extra_adults: ExtraAdults?,  // also say what up to N more adults a day would open at each center
   // how many dead ends the search for one start may meet before it gives up
   effort: Size = 100_000,
   today: Today?,  // forecast as if this were today's date
 }
 
 type Kilometers = F64 where it >= 0.0, "can't be negative"
+type ExtraAdults = Int where 1 <= it <= 10_000
 type Today = Date where 1900 <= it.year <= 2999, "must be in the years 1900 to 2999"
 
 pub Options is cli.Cli {
-  days as "--days DAYS", near as "--near LAT,LON", within as "--within KM"
+  days as "--days DAYS",
+  near as "--near LAT,LON",
+  within as "--within KM",
+  extra_adults as "--extra-adults N"
 }
 
 pub data BadOption { message: LogLine }

@@ -1,11 +1,13 @@
 // Puts a center's outlook into words.
 import printf
 import time { Date }
+import ./adults { Assignment }
 import ./calendar { Weekday, weekday_of }
 import ./centers { Center }
 import ./offers { Offer, Placement }
 import ./openings { Openings, Outlook }
 import ./places { Location }
+import ./prospects { Prospect }
 
 // What's printed about one center, below its name.
 pub data Section { lines: List<Text>, has_offer: Bool = false, is_complete: Bool = true }
@@ -48,6 +50,33 @@ fn openings_section(openings: Openings, asked_days: [Weekday], lists_moves: Bool
     has_offer: openings.asked is not none or not openings.sooner.is_empty(),
     is_complete: openings.is_complete,
   }
+}
+
+// A start that needs extra adults doesn't count as an offer.
+pub fn Section.add_prospect(edit self, prospect: Prospect, center: Center, lists_moves: Bool) {
+  if prospect.sooner is some(offer) {
+    @lines.extend(["With extra adults:", "  {offer_line(offer)}"])
+    for made in offer.plan.assignments { @lines.push("    {assignment_line(made, center)}") }
+    if lists_moves {
+      for placement in offer.placements() { @lines.push("    {placement_line(placement)}") }
+    }
+  }
+
+  if prospect.has_no_sooner_start { @lines.push("Extra adults open no sooner start.") }
+  if not prospect.is_complete {
+    @lines.push(
+      "The search with extra adults gave up, so a higher --effort may find a better answer."
+    )
+    @is_complete = false
+  }
+}
+
+fn assignment_line(assignment: Assignment, center: Center) -> Text {
+  Assignment { room, adults, first_day, last_day } = assignment
+  counts = Weekday.all
+    .filter(weekday => adults[Int(weekday)] > 0)
+    .map(weekday => "{weekday.title} +{adults[Int(weekday)]}")
+  "{center.rooms[room].id}: {counts.join(" ")} from {first_day} to {last_day}"
 }
 
 fn offer_line(offer: Offer) -> Text {
