@@ -520,3 +520,76 @@ test "extra adults add nothing to a center that's unknown, or isn't open to that
       == pine_answer(1, "No place: it isn't open to a child of that age on the dates asked for.")
   })
 }
+
+fn pine_toddler(id: Str, first_day: Str, last_day: Str) -> Text {
+  """
+    \{"id": "{id}", "born": "2025-01-01", "bookings": [\{"center": "pine", "room": "toddlers",
+      "days": ["wed"], "first_day": "{first_day}", "last_day": "{last_day}"}]}
+    """
+}
+
+test "an overbooked center's booked children have the first call on the extra adults" {
+  children = pine_babies() + ["c", "d", "e"].map(id => pine_toddler(id, "2026-10-05", "2027-01-20"))
+  with_chain(() => {
+    expect ask_pine(pine, children, "{pine_family} --extra-adults 1") == pine_answer(1, """
+      No place: it's already overbooked by the week of 2027-01-11.
+      To keep the children already booked:
+        toddlers: Wed +1 from 2027-01-13 to 2027-01-20
+      With extra adults:
+        Mon Wed  from Mon 2027-01-25 to 2027-02-24, starting in babies
+          toddlers: Wed +1 from 2027-01-13 to 2027-01-20
+          babies: Mon +1 Wed +1 from 2027-01-25 to 2027-02-10
+      """)
+
+    expect ask_pine(pine, children, "{pine_family} --extra-adults 2") == pine_answer(1, """
+      No place: it's already overbooked by the week of 2027-01-11.
+      To keep the children already booked:
+        toddlers: Wed +1 from 2027-01-13 to 2027-01-20
+      With extra adults:
+        Mon Wed  from Mon 2027-01-11 to 2027-02-24, starting in babies
+          babies: Mon +1 Wed +1 from 2027-01-11 to 2027-02-10
+          toddlers: Wed +1 from 2027-01-13 to 2027-01-20
+      """)
+  })
+}
+
+test "extra adults cover a week in which a room has no staff" {
+  gap = `, {"from": "2027-01-25", "adults": [0, 0, 0, 0, 0]}, {"from": "2027-02-01", "adults": [1, 1, 1, 1, 1]}`
+  center = pine.replace("]}]},", "]}{gap}]},")
+  with_chain(() => {
+    expect ask_pine(center, pine_babies(), "{pine_family} --extra-adults 2") == pine_answer(1, """
+      No place: it's already overbooked by the week of 2027-01-25.
+      To keep the children already booked:
+        babies: Mon +1 Tue +1 Wed +1 Thu +1 Fri +1 from 2027-01-25 to 2027-01-29
+      With extra adults:
+        Mon Wed  from Mon 2027-01-11 to 2027-02-24, starting in babies
+          babies: Mon +1 Wed +1 from 2027-01-11 to 2027-01-20
+          babies: Mon +2 Tue +1 Wed +2 Thu +1 Fri +1 from 2027-01-25 to 2027-01-29
+          babies: Mon +1 Wed +1 from 2027-02-01 to 2027-02-10
+      """)
+  })
+}
+
+test "a center that extra adults can't mend is told the week and the room" {
+  children = pine_babies()
+    + ["c", "d", "e"].map(id => pine_toddler(id, "2026-10-05", "2027-02-24"))
+    + ["f", "g"].map(id => pine_toddler(id, "2027-02-03", "2027-02-24"))
+  with_chain(() => {
+    expect ask_pine(pine, children, "{pine_family} --extra-adults 5") == pine_answer(1, """
+      No place: it's already overbooked by the week of 2027-01-11.
+      Still overbooked with extra adults by the week of 2027-02-01, in toddlers.
+      """)
+  })
+}
+
+test "two rooms that need the same extra adult are both named" {
+  children = pine_babies()
+    + [pine_baby("f")]
+    + ["c", "d", "e"].map(id => pine_toddler(id, "2027-01-20", "2027-02-24"))
+  with_chain(() => {
+    expect ask_pine(pine, children, "{pine_family} --extra-adults 1") == pine_answer(1, """
+      No place: it's already overbooked by the week of 2027-01-11.
+      Still overbooked with extra adults by the week of 2027-01-18, in babies, toddlers.
+      """)
+  })
+}

@@ -54,7 +54,7 @@ pub fn outlook(forecast: Forecast, request: Request, max_dead_ends: Size) -> Out
   var planner = Planner(forecast, max_dead_ends)
   match planner.search(forecast.weeks.size) {
     :found(plan) => planner.start_from(plan)
-    :impossible => return :overbooked(first_overbooked_week(planner))
+    :impossible => return :overbooked(forecast.weeks[first_overbooked_week(planner).0].monday)
     :gave_up => return :undecided
   }
 
@@ -189,13 +189,18 @@ pub fn earliest(planner: Planner, stays: [Stay]) -> (Offer?, Bool) {
   (best_plan.map(plan => Offer(planner.forecast, stays[high], plan)), is_complete)
 }
 
-// Returns the Monday of the first week that's known to be beyond any plan.
-fn first_overbooked_week(planner: Planner) -> Date {
-  var low = 0, high = planner.forecast.weeks.size - 1
+// Returns the first week that's known to be beyond any plan, and whether the one before it is known
+// not to be.
+pub fn first_overbooked_week(planner: Planner) -> (Size, Bool) {
+  var low = 0, high = planner.forecast.weeks.size - 1, is_complete = true
   while low < high {
     week = (low + high) / 2
-    if planner.search(week + 1) is :impossible { high = week } else { low = week + 1 }
+    match planner.search(week + 1) {
+      :impossible => high = week
+      :found(_) => (low, is_complete) = (week + 1, true)
+      :gave_up => (low, is_complete) = (week + 1, false)
+    }
   }
 
-  planner.forecast.weeks[high].monday
+  (high, is_complete)
 }

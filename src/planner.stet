@@ -18,6 +18,7 @@ pub type Planner {
   stages: List<Stage>,
   needs: List<Need>,  // One for each of the forecast's children.
   max_dead_ends: Size,
+  unlimited_rooms: List<Size> = [],
 }
 
 type Stage { ages: Ages, rooms: List<Size> }
@@ -55,6 +56,9 @@ pub fn Planner.add(edit self, child: Child) {
 pub fn Planner.allow_extra_adults(edit self, max_adults: Headcount) {
   @forecast.max_extra_adults = max_adults
 }
+
+// Has later searches suppose that the room takes any number of children, and needs no adults.
+pub fn Planner.lift_limits(edit self, room: Size) { @unlimited_rooms.push(room) }
 
 // Has later searches begin from this plan, which then usually needs only a few changes.
 pub fn Planner.start_from(edit self, plan: Plan) {
@@ -187,10 +191,11 @@ fn Planner.new_day(self, edit solver: Solver, spans: [Span], week: Size, at: Siz
   date = @forecast.weeks[week].open_days[at]
   (rooms, max_adults) = (@forecast.center.rooms, @forecast.max_extra_adults)
   demands = @demands(spans, week, at)
-  supplies = List.filled_by(
-    rooms.size,
-    room => Supply(edit solver, rooms[room], date, max_adults, demands[room]),
-  )
+  supplies = List.filled_by(rooms.size, room => {
+    if @unlimited_rooms.has(room) { return Supply { places: @needs.size, adults: [] } }
+    Supply(edit solver, rooms[room], date, max_adults, demands[room])
+  })
+
   solver.at_most(
     max_adults,
     supplies.flat_map(supply => supply.adults.map(adult => adult.condition)),

@@ -54,6 +54,16 @@ fn openings_section(openings: Openings, asked_days: [Weekday], lists_moves: Bool
 
 // A start that needs extra adults doesn't count as an offer.
 pub fn Section.add_prospect(edit self, prospect: Prospect, center: Center, lists_moves: Bool) {
+  if prospect.rescue is some(plan) {
+    @lines.push("To keep the children already booked:")
+    for made in plan.assignments { @lines.push("  {assignment_line(made, center)}") }
+  }
+
+  if prospect.impasse is some(impasse) {
+    rooms = impasse.rooms.map(room => center.rooms[room].id).join(", ")
+    @lines.push("Still overbooked with extra adults by the week of {impasse.week_of}, in {rooms}.")
+  }
+
   if prospect.sooner is some(offer) {
     @lines.extend(["With extra adults:", "  {offer_line(offer)}"])
     for made in offer.plan.assignments { @lines.push("    {assignment_line(made, center)}") }
