@@ -71,7 +71,7 @@ fn when_overbooked(take planner: Planner, stays: [Stay]) -> Prospect {
   claim if result.rescue is some(plan) { keeps_every_rule(booked, plan) }
 
   (rescue, is_trimmed) = match planner.search(planner.forecast.weeks.size) {
-    :found(plan) => planner.trim(plan)
+    :found(plan) => (copy planner).trim(plan)
     :impossible => return still_overbooked(planner)
     :gave_up => return Prospect { is_complete: false }
   }
