@@ -165,7 +165,8 @@ type Day {
 }
 
 fn Planner.pose(self, week_count: Size) -> Puzzle {
-  var solver = Solver(), days = List<Day>()
+  var solver = Solver(if @forecast.max_extra_adults == 0 { :clause } else { :sum })
+  var days = List<Day>()
   paths = @needs.map(need => @new_path(edit solver, need))
   for week in 0..week_count {
     spans = @needs.map(need => need.span(week))

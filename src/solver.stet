@@ -5,6 +5,9 @@
 // The search is conflict-driven clause learning, as in a SAT solver. At each dead end it works out
 // which choices were to blame, and never combines them again. So a crowded week in one year doesn't
 // make it retry all the unrelated moves of another.
+part learned_sums
+
+import ./sums { Sum }
 
 // Says that a choice is yes, or that it's no. The code is twice the choice's number, plus 1 for no.
 pub type Condition { code: Size }
@@ -18,18 +21,22 @@ fn Condition.choice(self) -> Size { @code / 2 }
 
 pub type Verdict = solved | impossible | gave_up
 
+// What's learned from a dead end. A sum takes longer, but can spare a great many others.
+pub type Lesson = clause | sum
+
 // A condition that counts for `weight` when it holds.
 pub data Term { condition: Condition, weight: Size }
 
 // Only the first `needed + 1` conditions are watched, since nothing follows until one of them
 // fails.
-type Constraint { needed: Size, conditions: List<Condition> }
+type Constraint { needed: Size, conditions: List<Condition>, tally: Size? = none }
 
 // A constraint with weights isn't watched, and keeps a running total instead.
 type Tally {
   constraint: Size,
   weights: List<Size>,  // One for each of the constraint's conditions, which are heaviest first.
   slack: Int,           // How much more weight may fail.
+  used_at: Size,        // The last dead end that it helped to explain.
 }
 
 type Stake { tally: Size, weight: Size }
@@ -44,12 +51,15 @@ type Choice {
 }
 
 pub type Solver {
+  lesson: Lesson,
+  dead_ends: Size = 0,  // In all of its searches.
   choices: List<Choice> = [],
   is_true: List<Bool> = [],  // By a condition's code. Both sides of an open choice are false.
   watchers: List<List<Size>> = [],  // By a condition's code, the constraints that watch it.
   stakes: List<List<Stake>> = [],  // By a condition's code, what the tallies lose if it fails.
   constraints: List<Constraint> = [],
   tallies: List<Tally> = [],
+  learned: List<Size> = [],  // The tallies that may be dropped, since they follow from the rest.
   is_contradictory: Bool = false,
   trail: List<Condition> = [],  // What's true, in the order that it became so.
   propagated: Size = 0,  // How much of the trail has had its consequences drawn.
@@ -61,8 +71,8 @@ pub type Solver {
 // On packed centers with several rooms for each age, this did better than 15 or 100.
 const dead_ends_per_restart = 1_000
 
-pub fn Solver.new() -> Solver {
-  var solver = Solver {}
+pub fn Solver.new(lesson: Lesson = :clause) -> Solver {
+  var solver = Solver { lesson }
   solver.assign(solver.new_choice(guess: true), none)
   solver
 }
@@ -121,16 +131,8 @@ pub fn Solver.at_most_plus(edit self, count: Int, conditions: [Condition], bonus
   if needed <= 0 { return }
 
   terms.retain(term => @is_open(term.condition))
-  terms.sort_by(term => -term.weight)
-  tally = @tallies.size
-  for term in terms {
-    @stakes[term.condition.code].push(Stake { tally, weight: term.weight })
-  }
-
-  weights = terms.map(term => term.weight)
-  @tallies.push(Tally { constraint: @constraints.size, weights, slack: weights.sum() - needed })
-  @constraints.push(Constraint { needed, conditions: terms.map(term => term.condition) })
-  if not @force_the_heavy(tally) { @is_contradictory = true }
+  for edit term in terms { term.weight = min(term.weight, needed) }
+  @add_tally(needed, terms)
 }
 
 pub fn Solver.implies(edit self, premise: Condition, conclusion: Condition) {
@@ -161,22 +163,19 @@ pub fn Solver.settle(edit self, condition: Condition) {
 // Looks for an answer in which `wanted` holds too. A later call begins from this one's choices and
 // keeps what it learned, but isn't bound by what it wanted.
 pub fn Solver.solve(edit self, max_dead_ends: Size, wanted: Condition = yes) -> Verdict {
-  if @is_contradictory { return :impossible }
+  if @is_false(wanted) and @choices[wanted.choice()].level == 0 { return :impossible }
 
   @restart()
-  var dead_ends = 0
-  loop {
+  dead_ends_before = @dead_ends
+  while not @is_contradictory {
     if @propagate() is some(broken) {
       if @guesses.is_empty() {
         @is_contradictory = true
         return :impossible
       }
 
-      if dead_ends == max_dead_ends { return :gave_up }
-
-      dead_ends += 1
-      @learn(@explain(broken))
-      if dead_ends % dead_ends_per_restart == 0 { @restart() }
+      if @dead_ends - dead_ends_before == max_dead_ends { return :gave_up }
+      @back_out(broken)
     } else {
       // It's the first guess, so it can only fail if it fails whatever is guessed.
       if @is_false(wanted) { return :impossible }
@@ -185,6 +184,41 @@ pub fn Solver.solve(edit self, max_dead_ends: Size, wanted: Condition = yes) -> 
       @assign(guess, none)
     }
   }
+
+  :impossible
+}
+
+fn Solver.back_out(edit self, broken: Size) {
+  @dead_ends += 1
+  match @lesson {
+    :clause => {
+      @learn(@explain(broken))
+      if @dead_ends % dead_ends_per_restart == 0 { @restart() }
+    }
+    :sum => {
+      @learn_sum(broken)
+      if @dead_ends % dead_ends_per_sweep == 0 { @sweep() }
+    }
+  }
+}
+
+// Any of the conditions that have failed must have had their consequences drawn.
+fn Solver.add_tally(edit self, needed: Size, take terms: List<Term>) {
+  terms.sort_by(term => -term.weight)
+  tally = @tallies.size
+  for term in terms {
+    @stakes[term.condition.code].push(Stake { tally, weight: term.weight })
+  }
+
+  @tallies.push(Tally {
+    constraint: @constraints.size,
+    weights: terms.map(term => term.weight),
+    slack: terms.sum(term => if @is_false(term.condition) { 0 } else { term.weight }) - needed,
+    used_at: @dead_ends,
+  })
+
+  @constraints.push(Constraint { needed, conditions: terms.map(term => term.condition), tally })
+  if not @force_the_heavy(tally) { @is_contradictory = true }
 }
 
 fn Solver.watch(edit self, take constraint: Constraint) {
@@ -312,16 +346,21 @@ fn Solver.explain(edit self, broken: Size) -> List<Condition> {
     id = @choices[@trail[at].choice()].reason else panic("only a level's first choice is a guess")
   }
 
+  @bring_forward(blamed)
+  earlier.sort_by(condition => -@choices[condition.choice()].level)
+  earlier.insert(0, @trail[at].negated())
+  earlier
+}
+
+// Has the choices that were blamed for a dead end guessed first, once they're open again.
+fn Solver.bring_forward(edit self, take blamed: List<Size>) {
   blamed.sort_by(choice => @choices[choice].rank)
+  blamed.dedup()
   for choice in blamed {
     @choices[choice].is_blamed = false
     @choices[choice].rank = @order.size
     @order.push(choice)
   }
-
-  earlier.sort_by(condition => -@choices[condition.choice()].level)
-  earlier.insert(0, @trail[at].negated())
-  earlier
 }
 
 // Goes back to the first point at which the explanation forces a choice, and makes that choice.

@@ -1,8 +1,8 @@
 import random
 
 // Every pigeon needs a hole of its own.
-fn pigeons_in_holes(pigeons: Size, holes: Size) -> Solver {
-  var solver = Solver(), sits = List<List<Condition>>()
+fn pigeons_in_holes(pigeons: Size, holes: Size, lesson: Lesson = :clause) -> Solver {
+  var solver = Solver(lesson), sits = List<List<Condition>>()
   for _ in 0..pigeons {
     row = List.filled_by(holes, _ => solver.new_choice(guess: false))
     solver.at_least(1, row)
@@ -17,6 +17,12 @@ test "it solves what it can, refutes what it can't, and says when it gave up" {
   expect pigeons_in_holes(8, 8).solve(100_000) == :solved
   expect pigeons_in_holes(8, 7).solve(100_000) == :impossible
   expect pigeons_in_holes(8, 7).solve(10) == :gave_up
+}
+
+test "sums settle in a few dead ends a count that's beyond clauses" {
+  expect pigeons_in_holes(21, 20, :clause).solve(1_000) == :gave_up
+  expect pigeons_in_holes(21, 20, :sum).solve(1_000) == :impossible
+  expect pigeons_in_holes(20, 20, :sum).solve(1_000) == :solved
 }
 
 test "a free choice keeps its guess" {
@@ -34,6 +40,7 @@ fn Rule.is_met(self, value: fn(Int) -> Bool) -> Bool {
 }
 
 test "it agrees with trying every assignment" {
+  lesson = each(Lesson.all)
   var rng = random.new(1), solved = 0
   numbers = List.filled_by(10, number => number)
   for _ in 0..1_000 {
@@ -43,7 +50,7 @@ test "it agrees with trying every assignment" {
       Rule { count: rng.between(1, size / 2), wanted }
     })
 
-    var solver = Solver()
+    var solver = Solver(lesson)
     choices = numbers.map(_ => solver.new_choice(guess: rng.chance(0.5)))
     for rule in rules {
       solver.at_least(rule.count, rule.wanted.map(((at, is_yes)) => if is_yes {
@@ -75,9 +82,9 @@ fn Limit.is_met(self, value: fn(Int) -> Bool) -> Bool {
   @limited.count(((choice, is_yes)) => value(choice) == is_yes) <= @count + earned
 }
 
-fn some_limits(edit rng: random.Rng, count: Size) -> List<Limit> {
+fn some_limits(edit rng: random.Rng, count: Size, choices: Size = 10) -> List<Limit> {
   List.filled_by(count, _ => {
-    named = rng.sample(List.filled_by(10, number => number), rng.between(5, 9))
+    named = rng.sample(List.filled_by(choices, number => number), rng.between(5, 9))
     bonuses = rng.between(0, 3)
     Limit {
       count: named.size / 2 - bonuses + rng.between(0, 1),
@@ -109,10 +116,11 @@ fn can_meet(limits: [Limit]) -> Bool {
 }
 
 test "with weights too, it agrees with trying every assignment" {
+  lesson = each(Lesson.all)
   var rng = random.new(2), solved = 0
   for _ in 0..1_000 {
     limits = some_limits(edit rng, rng.between(15, 45))
-    var solver = Solver()
+    var solver = Solver(lesson)
     choices = List.filled_by(10, _ => solver.new_choice(guess: rng.chance(0.5)))
     for limit in limits { solver.keep(limit, choices) }
     if can_meet(limits) {
@@ -128,9 +136,10 @@ test "with weights too, it agrees with trying every assignment" {
 }
 
 test "it can be asked again and again, and is only bound by what's been settled" {
+  lesson = each(Lesson.all)
   var rng = random.new(3), verdicts = Map<Verdict, Int>()
   for _ in 0..200 {
-    var limits = some_limits(edit rng, rng.between(10, 30)), solver = Solver()
+    var limits = some_limits(edit rng, rng.between(10, 30)), solver = Solver(lesson)
     choices = List.filled_by(10, _ => solver.new_choice(guess: rng.chance(0.5)))
     for limit in limits { solver.keep(limit, choices) }
     for _ in 0..8 {
@@ -153,4 +162,31 @@ test "it can be asked again and again, and is only bound by what's been settled"
   }
 
   expect Verdict.all.all(verdict => (verdicts.get(verdict) else 0) >= 50)
+}
+
+// These are too large to try every assignment, and take enough dead ends for sums to be forgotten.
+test "sums and clauses agree on long searches" {
+  var rng = random.new(4), verdicts = Set<Verdict>(), longest = 0
+  for _ in 0..8 {
+    limits = some_limits(edit rng, rng.between(100, 160), choices: 60)
+    var answers = List<Verdict>()
+    for lesson in Lesson.all {
+      var solver = Solver(lesson)
+      choices = List.filled_by(60, _ => solver.new_choice(guess: true))
+      for limit in limits { solver.keep(limit, choices) }
+      verdict = solver.solve(100_000)
+      if verdict == :solved {
+        expect limits.all(limit => limit.is_met(at => solver.holds(choices[at])))
+      }
+
+      if lesson == :sum { longest = max(longest, solver.dead_ends) }
+      answers.push(verdict)
+    }
+
+    expect answers[0] == answers[1]
+    verdicts.add(answers[0])
+  }
+
+  expect verdicts == Set.of([Verdict.solved, Verdict.impossible])
+    and longest > 3 * dead_ends_until_forgotten
 }
