@@ -106,7 +106,10 @@ fn Solver.sweep(edit self) {
 
     @tallies[tally].weights = []
     for condition in replace(edit @constraints[@tallies[tally].constraint].conditions, []) {
-      @stakes[condition.code].retain(stake => stake.tally != tally)
+      edit stakes = @stakes[condition.code]
+      at = stakes.find_last_where(stake => stake.tally == tally)
+        else panic("a tally has its stakes")
+      _ = stakes.swap_remove(at)
     }
   }
 }

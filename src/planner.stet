@@ -9,7 +9,7 @@ import ./calendar { age_in_months }
 import ./centers { Ages, Headcount }
 import ./children { Child }
 import ./forecast { Forecast, Plan }
-import ./solver { Condition, Solver, Term, no, yes }
+import ./solver { Condition, Solver, no, yes }
 import ./supplies { Demand, Supply }
 
 // This keeps what every search needs, since a center is searched for many different starts.
@@ -19,6 +19,7 @@ pub type Planner {
   needs: List<Need>,  // One for each of the forecast's children.
   max_dead_ends: Size,
   unlimited_rooms: List<Size> = [],
+  is_trimming: Bool = false,  // No room gets more extra adults than the first try needs there.
 }
 
 type Stage { ages: Ages, rooms: List<Size> }
@@ -122,23 +123,26 @@ pub fn Planner.search(self, week_count: Size) -> Search {
 // One pass is enough. No day ever gets an adult back, so one who was needed stays needed.
 pub fn Planner.trim(take self, plan: Plan) -> (Plan, Bool) {
   @start_from(plan)
-  var puzzle = @pose(@forecast.weeks.size), rooms = plan.rooms, is_complete = true
+  @is_trimming = true
+  var puzzle = @pose(@forecast.weeks.size), rooms = plan.rooms
   var shortages = @cap_adults(edit puzzle, rooms)
   for at in 0..puzzle.days.size {
     for room in 0..@forecast.center.rooms.size {
       while shortages[at].adults[room] > 0 {
         last = puzzle.days[at].supplies[room].adults[shortages[at].adults[room] - 1]
-        verdict = puzzle.solver.solve(@max_dead_ends, wanted: last.condition.negated())
-        if verdict == :gave_up { is_complete = false }
-        if verdict != :solved { break }
+        match puzzle.solver.solve(@max_dead_ends, wanted: last.condition.negated()) {
+          :solved => rooms = puzzle.paths.map(path => @chosen_rooms(puzzle.solver, path))
+          :impossible => break
+          // There may be thousands more to try, and each could take as long.
+          :gave_up => return (Plan { rooms, assignments: assignments_for(shortages) }, false)
+        }
 
-        rooms = puzzle.paths.map(path => @chosen_rooms(puzzle.solver, path))
         shortages = @cap_adults(edit puzzle, rooms)
       }
     }
   }
 
-  (Plan { rooms, assignments: assignments_for(shortages) }, is_complete)
+  (Plan { rooms, assignments: assignments_for(shortages) }, true)
 }
 
 // Returns the adults that these rooms need, and holds later answers to no more than that.
@@ -160,8 +164,21 @@ type Puzzle { solver: Solver, paths: List<ChildPath>, days: List<Day> }
 type Day {
   date: Date,
   week: Size,
-  at: Size,                // Its position among the week's open days.
-  supplies: List<Supply>,  // By room.
+  at: Size,                 // Its position among the week's open days.
+  supplies: List<Supply>,   // By room.
+  are_adults_scarce: Bool,  // The rooms could use more extra adults than there are.
+}
+
+// At most `count` of the conditions hold, and more for each extra adult in these rooms.
+fn Day.limit(self, edit solver: Solver, rooms: [Size], count: Int, conditions: [Condition]) {
+  adults = rooms.flat_map(room => @supplies[room].adults)
+
+  // Where rooms compete for adults, it pays to see at once which of them a room has to have.
+  if @are_adults_scarce and rooms.size == 1 {
+    solver.at_most_in_steps(count, conditions, adults)
+  } else {
+    solver.at_most_plus(count, conditions, adults)
+  }
 }
 
 fn Planner.pose(self, week_count: Size) -> Puzzle {
@@ -197,11 +214,9 @@ fn Planner.new_day(self, edit solver: Solver, spans: [Span], week: Size, at: Siz
     Supply(edit solver, rooms[room], date, max_adults, demands[room])
   })
 
-  solver.at_most(
-    max_adults,
-    supplies.flat_map(supply => supply.adults.map(adult => adult.condition)),
-  )
-  Day { date, week, at, supplies }
+  adults = supplies.flat_map(supply => supply.adults.map(adult => adult.condition))
+  solver.at_most(max_adults, adults)
+  Day { date, week, at, supplies, are_adults_scarce: adults.size > max_adults }
 }
 
 // Only the choices of extra adults depend on these, so an ordinary search doesn't count them.
@@ -215,6 +230,10 @@ fn Planner.demands(self, spans: [Span], week: Size, day: Size) -> List<Demand> {
     for stage in @stages[spans[child].lowest..spans[child].highest + 1] {
       for room in stage.rooms { demands[room].most += 1 }
     }
+  }
+
+  if @is_trimming {
+    for edit demand in demands { demand.most = demand.likely }
   }
 
   demands
@@ -302,9 +321,9 @@ fn Planner.limit_stages(self, edit solver: Solver, paths: [ChildPath], spans: [S
   }
 
   for first in 0..@stages.size {
-    var adults = List<Term>()
+    var rooms = List<Size>()
     for end in first + 1..=@stages.size {
-      for room in @stages[end - 1].rooms { adults.extend(day.supplies[room].adults) }
+      rooms.extend(@stages[end - 1].rooms)
       places = spare[first..end].sum()
       if movers.size <= places { continue }
 
@@ -315,7 +334,7 @@ fn Planner.limit_stages(self, edit solver: Solver, paths: [ChildPath], spans: [S
         conditions.push(paths[child].has_reached(end, day.week).negated())
       }
 
-      solver.at_most_plus(places + movers.size, conditions, adults)
+      day.limit(edit solver, rooms, places + movers.size, conditions)
     }
   }
 }
@@ -350,7 +369,7 @@ fn Planner.limit_rooms(
         if @needs[child].attends(week, day.at) { conditions.push(is_in_room[at]) }
       }
 
-      solver.at_most_plus(day.supplies[room].places, conditions, day.supplies[room].adults)
+      day.limit(edit solver, [room], day.supplies[room].places, conditions)
     }
   }
 }

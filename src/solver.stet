@@ -135,6 +135,19 @@ pub fn Solver.at_most_plus(edit self, count: Int, conditions: [Condition], bonus
   @add_tally(needed, terms)
 }
 
+// Says the same as `at_most_plus`, if each bonus only holds when the one before it does. It takes a
+// constraint for each, but a bonus is then made to hold as soon as it's needed.
+pub fn Solver.at_most_in_steps(edit self, count: Int, conditions: [Condition], bonuses: [Term]) {
+  if bonuses.is_empty() { return @at_most(count, conditions) }
+
+  var reached = count
+  for at, bonus in bonuses {
+    rest = Term { ..bonus, weight: bonuses[at..].sum(later => later.weight) }
+    @at_most_plus(reached, conditions, [rest])
+    reached += bonus.weight
+  }
+}
+
 pub fn Solver.implies(edit self, premise: Condition, conclusion: Condition) {
   @at_least(1, [premise.negated(), conclusion])
 }

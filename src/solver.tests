@@ -164,6 +164,22 @@ test "it can be asked again and again, and is only bound by what's been settled"
   expect Verdict.all.all(verdict => (verdicts.get(verdict) else 0) >= 50)
 }
 
+test "a limit in steps takes a bonus as soon as it's needed, with no dead end" {
+  taken = each(0..=8)
+  var solver = Solver()
+  bonuses = List.filled_by(3, _ => Term { condition: solver.new_choice(guess: false), weight: 2 })
+  for at in 1..3 {
+    solver.implies(bonuses[at].condition, bonuses[at - 1].condition)
+  }
+
+  limited = List.filled_by(8, at => solver.new_choice(guess: at < taken))
+  solver.at_most_in_steps(1, limited, bonuses)
+
+  expect solver.solve(0) == :solved
+  expect limited.count(condition => solver.holds(condition)) == min(taken, 7)
+  expect bonuses.count(bonus => solver.holds(bonus.condition)) == min(taken, 7) / 2
+}
+
 // These are too large to try every assignment, and take enough dead ends for sums to be forgotten.
 test "sums and clauses agree on long searches" {
   var rng = random.new(4), verdicts = Set<Verdict>(), longest = 0
