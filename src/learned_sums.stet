@@ -6,7 +6,7 @@
 part of solver
 
 // These did well on centers of 130 children with two rooms for each age.
-const dead_ends_per_sweep = 100
+const dead_ends_per_sweep = 30
 const dead_ends_until_forgotten = 200
 
 // A sum that needs more than this is divided, so that adding two can't overflow.
@@ -98,8 +98,11 @@ fn Solver.keep_sum(edit self, take sum: Sum, heaviest: Int) {
 // dropped.
 fn Solver.sweep(edit self) {
   @restart()
+
+  // A long search remembers more, or it could go around in circles.
+  memory = dead_ends_until_forgotten + (@dead_ends - @began_at) / 3
   for tally in replace(edit @learned, []) {
-    if @dead_ends - @tallies[tally].used_at <= dead_ends_until_forgotten {
+    if @dead_ends - @tallies[tally].used_at <= memory {
       @learned.push(tally)
       continue
     }

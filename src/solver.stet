@@ -53,6 +53,7 @@ type Choice {
 pub type Solver {
   lesson: Lesson,
   dead_ends: Size = 0,  // In all of its searches.
+  began_at: Size = 0,   // How many it had met when the latest search began.
   choices: List<Choice> = [],
   is_true: List<Bool> = [],  // By a condition's code. Both sides of an open choice are false.
   watchers: List<List<Size>> = [],  // By a condition's code, the constraints that watch it.
@@ -179,7 +180,7 @@ pub fn Solver.solve(edit self, max_dead_ends: Size, wanted: Condition = yes) -> 
   if @is_false(wanted) and @choices[wanted.choice()].level == 0 { return :impossible }
 
   @restart()
-  dead_ends_before = @dead_ends
+  @began_at = @dead_ends
   while not @is_contradictory {
     if @propagate() is some(broken) {
       if @guesses.is_empty() {
@@ -187,7 +188,7 @@ pub fn Solver.solve(edit self, max_dead_ends: Size, wanted: Condition = yes) -> 
         return :impossible
       }
 
-      if @dead_ends - dead_ends_before == max_dead_ends { return :gave_up }
+      if @dead_ends - @began_at == max_dead_ends { return :gave_up }
       @back_out(broken)
     } else {
       // It's the first guess, so it can only fail if it fails whatever is guessed.
