@@ -2,8 +2,9 @@
 // records, but none of its functions. It follows every permitted arrangement of the children from
 // week to week, so it only suits tiny centers.
 import time { Date }
+import ./adults { Assignment }
 import ./calendar { Weekday }
-import ./centers { Center, Room }
+import ./centers { Center, Headcount, Room, Staffing }
 import ./children { Booking, Child }
 import ./offers { Placement, Stay }
 
@@ -13,6 +14,8 @@ pub data World {
   children: List<Child>,
   today: Date,
   end: Date,
+  extra_adults: Int = 0,  // On each day, they go to whichever rooms need them.
+  unlimited_rooms: List<Size> = [],
 }
 
 fn plus(date: Date, days: Int) -> Date { date.plus_days(days) else panic("it's a modern date") }
@@ -106,13 +109,80 @@ fn World.may_go(self, child: Child, today_in: Size?, from: Size?, to: Size, mond
     and (monday < shuts or ranks.max() == rank(room))
 }
 
-fn fits(room: Room, date: Date, children: Int) -> Bool {
+fn staff(room: Room, date: Date) -> Int {
   var adults = 0
   for entry in room.staffing.sorted_by(entry => entry.from) {
     if entry.from <= date { adults = entry.adults[date.weekday() - 1] }
   }
 
-  children <= room.capacity and children <= adults * room.children_per_adult
+  adults
+}
+
+fn fits(room: Room, date: Date, children: Int, extra_adults: Int = 0) -> Bool {
+  children <= room.capacity
+    and children <= (staff(room, date) + extra_adults) * room.children_per_adult
+}
+
+// Hands out the day's extra adults one at a time.
+fn World.has_room(self, date: Date, arrangement: [Size?], is_here: [Bool]) -> Bool {
+  var left = @extra_adults
+  for at, room in @center.rooms {
+    if @unlimited_rooms.has(at) { continue }
+
+    var children = 0, sent = 0
+    for child, place in arrangement {
+      if is_here[child] and place == at { children += 1 }
+    }
+
+    while not fits(room, date, children, sent) {
+      if sent == left { return false }
+      sent += 1
+    }
+
+    left -= sent
+  }
+
+  true
+}
+
+// Puts these adults into the center's own staffing, a day at a time.
+pub fn World.staffed(self, adults: Map<(Size, Date), Int>) -> World {
+  var made = World { ..self, extra_adults: 0 }
+  for at, room in @center.rooms {
+    var entries = List<Staffing>(), monday = @first_monday()
+    while monday < plus(@end, 7) {
+      var week: [Headcount; 5] = [0; 5]
+      for day in 0..5 {
+        week[day] = staff(room, plus(monday, day)) + (adults.get((at, plus(monday, day))) else 0)
+      }
+
+      if entries.last()?.adults != week { entries.push(Staffing { from: monday, adults: week }) }
+      monday = plus(monday, 7)
+    }
+
+    made.center.rooms[at].staffing = entries
+  }
+
+  made
+}
+
+// Reads a list as the director would, and gives its adults by room and day.
+pub fn World.adults_in(self, assignments: [Assignment]) -> Map<(Size, Date), Int> {
+  var adults = Map<(Size, Date), Int>()
+  for line in assignments {
+    for date in line.first_day.through(line.last_day).filter(date => @is_open(date)) {
+      count = line.adults[date.weekday() - 1]
+      if count > 0 { adults.get_or_insert((line.room, date), 0) += count }
+    }
+  }
+
+  adults
+}
+
+pub fn World.with_newcomer(self, stay: Stay) -> World {
+  Stay { born, days, first_day, last_day } = stay
+  booking = Booking { center: @center.id, days, first_day, last_day }
+  World { ..self, children: @children + [Child { id: "new", born, bookings: [booking] }] }
 }
 
 // Returns the Monday of the first week that no arrangement survives, or none if one lasts.
@@ -137,14 +207,7 @@ pub fn World.first_bad_week(self) -> Date? {
 
     for date in monday.through(plus(monday, 4)).filter(date => @is_open(date)) {
       is_here = @children.map(child => @is_here(child, date))
-      arrangements.retain(arrangement => every at, room in @center.rooms {
-        var children = 0
-        for child, place in arrangement {
-          if is_here[child] and place == at { children += 1 }
-        }
-
-        fits(room, date, children)
-      })
+      arrangements.retain(arrangement => @has_room(date, arrangement, is_here))
     }
 
     if arrangements.is_empty() { return monday }
@@ -201,9 +264,7 @@ pub fn World.earliest(
   until: Date?,
 ) -> (Date, Date)? {
   @starts(born, days, from, until).first_where(((first_day, last_day)) => {
-    booking = Booking { center: @center.id, days, first_day, last_day }
-    newcomer = Child { id: "new", born, bookings: [booking] }
-    World { ..self, children: @children + [newcomer] }.first_bad_week() is none
+    @with_newcomer(Stay { born, days, first_day, last_day }).first_bad_week() is none
   })
 }
 
