@@ -244,3 +244,23 @@ pub fn Forecast.is_workable(self, plan: Plan) -> Bool {
 
   true
 }
+
+// Unless the forecast allows extra adults, a plan that passes makes do with each room's own staff.
+pub proof fn needs_nobody_extra(
+  forecast: Forecast,
+  plan: Plan,
+  room: Size,
+  week: Size,
+  date: Date,
+) {
+  require keeps_every_rule(forecast, plan) and forecast.max_extra_adults == 0
+  require room < forecast.center.rooms.size and week < forecast.weeks.size
+  require forecast.weeks[week].open_days.has(date)
+
+  spec children = headcount(forecast, plan, room, week, date, forecast.children.size)
+  claim may_have(forecast.center.rooms[room], 0, children, date)
+
+  prove plan.assignments.sum(assignment => adults_sent(assignment, date)) <= 0
+  prove every assignment in plan.assignments { adults_sent(assignment, date) == 0 }
+  prove extra_adults_in(plan.assignments, room, date) == 0
+}
