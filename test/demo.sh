@@ -15,3 +15,14 @@ arguments=$(sed -n 's|^    tmp/main ||p' "$project/README.md")
 ROOMS_URL=$URL/rooms ENROLLMENTS_URL=$URL/enrollments "$PROGRAM" $arguments > printed
 sed -n '/^It prints:/,/^[A-Z]/s/^    //p' "$project/README.md" > expected
 grep . printed | diff expected -
+
+# With extra adults, each center's answer is the same but for some lines at its end.
+ROOMS_URL=$URL/rooms ENROLLMENTS_URL=$URL/enrollments "$PROGRAM" $arguments --extra-adults 1 > aided
+{
+  sed '/^$/,$d' printed
+  echo '  Extra adults open no sooner start.'
+  sed -n '/^$/,$p' printed
+  echo '  With extra adults:'
+  echo '    Mon Wed Fri  from Mon 2027-01-11 to 2030-09-30, starting in little'
+  echo '      little: Fri +1 from 2027-06-11 to 2027-08-27'
+} | diff - aided
