@@ -1,6 +1,7 @@
 # Notes
 
 ## Open questions
+- **May the ordinary search try harder where it used to give up?** The ticket says that nothing changes without the option, and also that staffing the listed adults has to make the start an ordinary offer. The two clash at a large center with several rooms for the same ages: with nobody to spare, the ordinary search gave up. So if it gives up on the booked children or on the weekdays asked for, at the default `--effort` or above, it now tries once more by the method that found the list. No answer changes that was complete before. The second try can give up too, and then says so.
 - **Does a center count as unknown if only the weekdays asked for are?** The ticket adds no lines to a center that's unknown. That's taken to mean one whose answer is `Unknown:`. If the ordinary search only gave up on some dates, extra adults are still tried, and a start that they find may turn out to need nobody. Its list is then empty, and the exit code is 3.
 
 ## Rules that must always hold

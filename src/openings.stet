@@ -52,13 +52,20 @@ pub fn outlook(forecast: Forecast, request: Request, max_dead_ends: Size) -> Out
   }
 
   var planner = Planner(forecast, max_dead_ends)
-  match planner.search(forecast.weeks.size) {
+  var search = planner.search(forecast.weeks.size)
+  if search is :gave_up and planner.try_harder() { search = planner.search(forecast.weeks.size) }
+  match search {
     :found(plan) => planner.start_from(plan)
     :impossible => return :overbooked(forecast.weeks[first_overbooked_week(planner).0].monday)
     :gave_up => return :undecided
   }
 
-  (asked, is_complete) = earliest(planner, possible_stays(forecast, request, request.days))
+  stays = possible_stays(forecast, request, request.days)
+  var (asked, is_complete) = earliest(planner, stays)
+  if not is_complete and planner.try_harder() and earliest(planner, stays) is (found, true) {
+    (asked, is_complete) = (found, true)
+  }
+
   var openings = Openings { asked, is_full: asked is none and is_complete, sooner: [], is_complete }
   openings.add_alternatives(planner, request)
   :searched(openings)

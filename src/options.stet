@@ -5,6 +5,7 @@ import ./calendar { Weekday }
 import ./children { is_plausible_birth }
 import ./openings { Request }
 import ./places { Location }
+import ./planner { usual_max_dead_ends }
 
 // Finds the earliest lasting start for a new child at each nearby daycare center.
 pub data Options {
@@ -17,7 +18,7 @@ pub data Options {
   moves: Bool,  // list the room moves that each offer of the wanted weekdays counts on
   extra_adults: ExtraAdults?,  // also say what up to N more adults a day would open at each center
   // how many dead ends the search for one start may meet before it gives up
-  effort: Size = 100_000,
+  effort: Size = usual_max_dead_ends,
   today: Today?,  // forecast as if this were today's date
 }
 

@@ -9,7 +9,7 @@ import ./calendar { age_in_months }
 import ./centers { Ages, Headcount }
 import ./children { Child }
 import ./forecast { Forecast, Plan }
-import ./solver { Condition, Solver, no, yes }
+import ./solver { Condition, Lesson, Solver, no, yes }
 import ./supplies { Demand, Supply }
 
 // This keeps what every search needs, since a center is searched for many different starts.
@@ -18,6 +18,7 @@ pub type Planner {
   stages: List<Stage>,
   needs: List<Need>,  // One for each of the forecast's children.
   max_dead_ends: Size,
+  lesson: Lesson,
   unlimited_rooms: List<Size> = [],
   is_trimming: Bool = false,  // No room gets more extra adults than the first try needs there.
 }
@@ -36,7 +37,9 @@ type Window { earliest: Size, latest: Size }
 
 pub type Search = found(Plan) | impossible | gave_up
 
-pub fn Planner.new(forecast: Forecast, max_dead_ends: Size) -> Planner {
+pub const usual_max_dead_ends = 100_000
+
+pub fn Planner.new(forecast: Forecast, max_dead_ends: Size, lesson: Lesson = :clause) -> Planner {
   var stages = forecast.center.stages().map(ages => Stage { ages, rooms: [] })
   for edit stage in stages {
     for at, room in forecast.center.rooms {
@@ -44,7 +47,7 @@ pub fn Planner.new(forecast: Forecast, max_dead_ends: Size) -> Planner {
     }
   }
 
-  var planner = Planner { forecast, stages, needs: [], max_dead_ends }
+  var planner = Planner { forecast, stages, needs: [], max_dead_ends, lesson }
   for child in forecast.children { planner.needs.push(planner.next_need(child)) }
   planner
 }
@@ -56,6 +59,17 @@ pub fn Planner.add(edit self, child: Child) {
 
 pub fn Planner.allow_extra_adults(edit self, max_adults: Headcount) {
   @forecast.max_extra_adults = max_adults
+}
+
+// Has later searches learn sums, and returns whether that's worth a second try. A center that has
+// staffed a trimmed list has nobody to spare, and clauses often can't find the plan that the list
+// was made for. Someone who has lowered the effort wants a quick answer, and gets no second try.
+pub fn Planner.try_harder(edit self) -> Bool {
+  if @lesson == :sum or @max_dead_ends < usual_max_dead_ends { return false }
+
+  @lesson = :sum
+  @max_dead_ends /= 5  // Each takes longer.
+  true
 }
 
 // Has later searches suppose that the room takes any number of children, and needs no adults.
@@ -182,8 +196,7 @@ fn Day.limit(self, edit solver: Solver, rooms: [Size], count: Int, conditions: [
 }
 
 fn Planner.pose(self, week_count: Size) -> Puzzle {
-  var solver = Solver(if @forecast.max_extra_adults == 0 { :clause } else { :sum })
-  var days = List<Day>()
+  var solver = Solver(@lesson), days = List<Day>()
   paths = @needs.map(need => @new_path(edit solver, need))
   for week in 0..week_count {
     spans = @needs.map(need => need.span(week))

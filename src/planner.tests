@@ -6,7 +6,7 @@ fn plan_for(center: Center, children: [Child], max_extra_adults: Headcount = 0) 
   var forecast =
     Forecast(chain_with(center), center, children, date("2027-03-01"), date("2026-01-01"))
   forecast.max_extra_adults = max_extra_adults
-  match Planner(forecast, 1_000).search(forecast.weeks.size) {
+  match Planner(forecast, 1_000, each(Lesson.all)).search(forecast.weeks.size) {
     :found(plan) => {
       expect forecast.is_workable(plan)
       plan
@@ -114,7 +114,7 @@ test "trimming moves a child early if that saves an adult" {
   center.rooms[0].children_per_adult = 1
   children = [enrolled("a", "2026-03-22", "babies", [:tue]), enrolled("b", "2026-09-01", "babies")]
   forecast = Forecast(chain_with(center), center, children, date("2027-03-01"), date("2026-01-01"))
-  var planner = Planner(forecast, 1_000)
+  var planner = Planner(forecast, 1_000, :sum)
   planner.allow_extra_adults(1)
   :found(plan) = planner.search(forecast.weeks.size) else panic("one adult is enough")
   first = Assignment {
@@ -128,4 +128,12 @@ test "trimming moves a child early if that saves an adult" {
 
   (trimmed, is_complete) = planner.trim(plan)
   expect trimmed.assignments == [first] and is_complete and planner.forecast.is_workable(trimmed)
+}
+
+test "there's one second try, and none if the effort has been lowered" {
+  center = elm([room("all", 0, 24, 1)])
+  forecast = Forecast(chain_with(center), center, [], date("2027-03-01"), date("2026-01-01"))
+  var usual = Planner(forecast, 100_000), hasty = Planner(forecast, 99_999)
+  expect usual.try_harder() and usual.lesson == :sum
+  expect not usual.try_harder() and not hasty.try_harder() and hasty.lesson == :clause
 }

@@ -43,7 +43,7 @@ pub fn prospect(
 
   claim if result.rescue is some(plan) { keeps_every_rule(allowed, plan) }
 
-  var planner = Planner(forecast, max_dead_ends)
+  var planner = Planner(forecast, max_dead_ends, :sum)
   var stays = possible_stays(forecast, request, request.days)
   match ordinary {
     :no_suitable_days | :undecided => Prospect {}
