@@ -593,3 +593,48 @@ test "two rooms that need the same extra adult are both named" {
       """)
   })
 }
+
+// Each pair of these children shares a day, and it takes a search to see that they need three
+// rooms.
+fn triplets(first_day: Str) -> List<Text> {
+  [("x", "mon", "tue"), ("y", "tue", "wed"), ("z", "wed", "mon")].map(((id, one, other)) => """
+    \{"id": "{id}", "born": "2026-06-01", "bookings": [
+      \{"center": "pine", "days": ["{one}", "{other}"], "first_day": "{first_day}", "last_day": "2027-02-26"}]}
+    """)
+}
+
+// Both rooms are for babies, and have space for one.
+fn twin_pine() -> Text {
+  pine
+    .replace(`"from_months": 18, "under_months": 36`, `"from_months": 3, "under_months": 18`)
+    .replace(`"capacity": 4`, `"capacity": 1`)
+}
+
+const gave_up =
+  "The search with extra adults gave up, so a higher --effort may find a better answer."
+
+test "a search with extra adults that gives up says so last, denies no start, and exits with 3" {
+  arguments = "{pine_family} --extra-adults 1"
+  unstaffed = twin_pine().replace("[1, 1, 1, 1, 1]", "[0, 0, 0, 0, 0]")
+  with_chain(() => {
+    run = ask_pine(twin_pine(), triplets("2027-01-11")[..2], "{arguments} --effort 0")
+    expect run.exit_code == 3 and run.stdout.ends_with("a sooner start.\n  {gave_up}\n")
+
+    expect ask_pine(unstaffed, triplets("2027-02-01"), "{pine_family} --extra-adults 2 --effort 0")
+      == pine_answer(3, """
+        No place: it's already overbooked by the week of 2027-02-01.
+        {gave_up}
+        """)
+    expect ask_pine(unstaffed, triplets("2027-02-01"), "{pine_family} --extra-adults 2")
+      == pine_answer(1, """
+        No place: it's already overbooked by the week of 2027-02-01.
+        Still overbooked with extra adults by the week of 2027-02-01, in babies, toddlers.
+        """)
+
+    // If the ordinary search gave up on the booked children, the center is unknown.
+    expect ask_pine(twin_pine(), triplets("2027-01-11"), "{arguments} --effort 0") == pine_answer(
+      3,
+      "Unknown: the search gave up on the children who are already booked, so try a higher --effort",
+    )
+  })
+}
