@@ -269,12 +269,7 @@ fn Solver.propagate(edit self) -> Size? {
   while @propagated < @trail.size {
     failed = @trail[@propagated].negated()
     @propagated += 1
-    for stake in @stakes[failed.code] { @tallies[stake.tally].slack -= stake.weight }
-    for at in 0..@stakes[failed.code].size {
-      tally = @stakes[failed.code][at].tally
-      if not @force_the_heavy(tally) { return @tallies[tally].constraint }
-    }
-
+    if not @tallies.is_empty() and @update_tallies(failed) is some(broken) { return broken }
     for at in reverse 0..@watchers[failed.code].size {
       id = @watchers[failed.code][at]
       if @watch_another(id, failed) {
@@ -283,6 +278,17 @@ fn Solver.propagate(edit self) -> Size? {
         return id
       }
     }
+  }
+
+  none
+}
+
+// Returns a constraint that can no longer be met, if there is one.
+fn Solver.update_tallies(edit self, failed: Condition) -> Size? {
+  for stake in @stakes[failed.code] { @tallies[stake.tally].slack -= stake.weight }
+  for at in 0..@stakes[failed.code].size {
+    tally = @stakes[failed.code][at].tally
+    if not @force_the_heavy(tally) { return @tallies[tally].constraint }
   }
 
   none
@@ -393,8 +399,10 @@ fn Solver.learn(edit self, take explanation: List<Condition>) {
 // Takes back all but that many guesses.
 fn Solver.undo_to(edit self, level: Size) {
   kept = @guesses.get(level) else return
-  for condition in @trail[kept..@propagated] {
-    for stake in @stakes[condition.negated().code] { @tallies[stake.tally].slack += stake.weight }
+  if not @tallies.is_empty() {
+    for condition in @trail[kept..@propagated] {
+      for stake in @stakes[condition.negated().code] { @tallies[stake.tally].slack += stake.weight }
+    }
   }
 
   for condition in @trail[kept..] {
