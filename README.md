@@ -35,6 +35,21 @@ The exit code is 0 if there's an offer, 1 if there's none, and 2 for a bad optio
 
 The search can give up at a packed center that has several rooms for the same ages. It then says so, with "unknown" for the weekdays asked for if it found them no start, and a higher `--effort` may settle it.
 
+## What extra adults would open
+With `--extra-adults N`, from 1 to 10,000, each center can find up to N more adults on each open day, shared among its rooms. Adding `--extra-adults 1` to the command above adds `Extra adults open no sooner start.` to Elm Street, whose toddlers' room has no more space, and this to Oak Park:
+
+      With extra adults:
+        Mon Wed Fri  from Mon 2027-01-11 to 2030-09-30, starting in little
+          little: Fri +1 from 2027-06-11 to 2027-08-27
+
+That's the earliest lasting start on the weekdays asked for, and the adults that it needs: one more in that room on each open Friday between those dates, both included. Staff them and ask again, and it's an ordinary offer. Until then it doesn't count as one for the exit code. `--moves` lists its moves after its adults. The list covers the whole forecast and has nobody to spare, though a different list might have a smaller total.
+
+An overbooked center first gets `To keep the children already booked:`, with a list for that alone. The list for a start covers those children too. If N adults aren't enough, it gets only `Still overbooked with extra adults by the week of DATE, in ROOMS.` Those rooms can't all be kept within their limits through that week, whatever the others could take.
+
+If one of these searches gives up, the center's last line says so, and the exit code is 3. What's printed is still enough, but it may start late or have adults or rooms to spare.
+
+A center of 130 children in six rooms usually takes a few seconds. It can take many minutes if the center is short of staff for years, and has three rooms for the same ages or half a year of leeway or more. A lower `--effort` gives up sooner. At a center with several rooms for the same ages and nobody to spare, asking again can take a minute or more, and can give up too.
+
 ## The servers
 Both send JSON, as in demo/, with each list in one reply. `ROOMS_TOKEN` and `ENROLLMENTS_TOKEN` are sent as bearer tokens if they're set.
 
@@ -66,14 +81,16 @@ src/guarantees.stet states the rules for the prover, with its own account of age
 **Proved**
 - A center's forecast has every child on its list, and every open day from the first Monday until they and the new child are all too old for it. A child is counted on just the days that their bookings call for.
 - An offer is for the family's date of birth, on their weekdays or, for an alternative, as many others. It keeps within `--from` and `--until`, and has each weekday at least once. The new child is counted on every one of those days that the center is open, from the start until `--until` or until they outgrow it.
+- A start with extra adults is on the weekdays asked for, and the line above holds for it too. It's on an earlier date than the ordinary offer for those weekdays.
 - Take a child on one list with a booking at another center or a transfer from it, where both lists were read. If that center makes an offer, it counts the child on the days that this record sends them there, unless they've outgrown it. If both make offers, they never count the child on the same day. From the day of a transfer, the booking that it replaces isn't counted.
 - Once a child outgrows a booking that has no last day, it takes no day from one at another center. A center makes no offer while one of its children is booked at a center that the chain doesn't have.
 - A child who's still to come doesn't lose their room when the booking that named it ends, if the center still has that room.
 - Following a child's listed moves puts them in the room that the plan has for them, in every week that they come.
 
-**Checked on every offer, before it's printed.** The program stops if the check fails. It's proved that no offer skips the check, that the check covers all of the forecast's children and weeks, and that it passes exactly the plans in which:
+**Checked on every offer and every list of extra adults, before it's printed.** The program stops if the check fails. It's proved that none skips the check, that the check covers all of the forecast's children and weeks, and that it passes exactly the plans in which:
 - Every booked child, and the new one, has a room in every week.
-- No room has more children than its capacity, or than the adults on duty may look after, on any open day.
+- No room has more children than its capacity, or than the adults on duty may look after, on any open day. Extra adults only count in the room and on the days that their line names.
+- The lines add up to no more than `--extra-adults` on any open day of the forecast. An ordinary offer counts on none.
 - Children are only moved up, and only within the leeway, with the exceptions in NOTES.md for booked children.
 
 **Where the proofs stop**
@@ -83,6 +100,8 @@ src/guarantees.stet states the rules for the prover, with its own account of age
 
 **Only tested**
 - That a start is the earliest, that no sooner weekdays are missed, and that a center is only called full or overbooked when it is. On 1,500 small centers, whose children transfer in, out and back, the answers match a model that tries every arrangement of the children. At 15 large ones, the start is no later than one that was kept free.
+- That a start with extra adults is the earliest and is only denied when there's none, that a list has nobody to spare, that staffing it makes the start an ordinary offer, and the week and the rooms of a center that's still overbooked. These match the model on 300 small centers, and on 300 more, what's said with `--effort 0` is true. At three centers of 130 children, a script staffs the printed lists and asks again, and at two of them it also takes off a few adults, one at a time. slow/ask_again.py asks again at two harder centers.
+- Where a list's lines begin and end, and their order.
 - The printed text, including the starting room, the room that a move is from and the order of the moves. The model follows the moves at the small centers. A script replays the printed ones for a chain of about 3,000 children, with transfers, closed days and changes in staffing.
 - That records which fit together are accepted, that a faulty set of rooms is refused, and that an alternative's days are distinct and begin in an earlier week.
-- Reading the options and the JSON, handing them, the chain's centers and every list that was read to each center's search, distances, and the calls to the servers and their failures.
+- Reading the options and the JSON, handing them, the chain's centers and every list that was read to each center's search, handing the ordinary answer to the search with extra adults, distances, and the calls to the servers and their failures.
