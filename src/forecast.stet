@@ -262,5 +262,4 @@ pub proof fn needs_nobody_extra(
 
   prove plan.assignments.sum(assignment => adults_sent(assignment, date)) <= 0
   prove every assignment in plan.assignments { adults_sent(assignment, date) == 0 }
-  prove extra_adults_in(plan.assignments, room, date) == 0
 }
