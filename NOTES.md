@@ -1,12 +1,11 @@
 # Notes
 
 ## Open questions
-- **May the ordinary search try harder where it used to give up?** The ticket says that nothing changes without the option, and also that staffing the listed adults has to make the start an ordinary offer. The two clash at a large center with several rooms for the same ages: with nobody to spare, the ordinary search gave up. So if it gives up on the booked children or on the weekdays asked for, at the default `--effort` or above, it now tries once more by the method that found the list. No answer changes that was complete before. The second try can give up too, and then says so.
-- **Does a center count as unknown if only the weekdays asked for are?** The ticket adds no lines to a center that's unknown. That's taken to mean one whose answer is `Unknown:`. If the ordinary search only gave up on some dates, extra adults are still tried, and a start that they find may turn out to need nobody. Its list is then empty, and the exit code is 3.
+- **May a child visit a room that's full that day?** The ticket takes the latest open days, and says nothing of places. But a visitor spends the day in the room without a parent, so on a full or unstaffed day they'd break rule 2. That rule is kept: such a day is passed over like a closed one, and an earlier one is taken if there is any. All of the ticket's cases come out as written. It does mean that a family who's waiting for a place to come free often gets fewer visits than they asked for, or none. If visitors needn't be counted, or extra adults could cover them, that's for the owner to say.
 
 ## Rules that must always hold
 1. An offer never costs an enrolled or promised child a day, at any point in the forecast.
-2. No room has more children than its capacity, or than its adults may look after, on any day.
+2. No room has more children than its capacity, or than its adults may look after, on any day. A child who's there for a visit counts.
 3. A child who transfers between centers takes exactly one place on each day that they attend.
 4. A child is only moved up, and only within the leeway that the center permits.
 5. An offered place lasts: the new child has it on each of their days until they leave.
@@ -14,6 +13,8 @@
 7. If the listed extra adults are staffed and the family asks again, that start is an ordinary offer.
 8. No center is asked for more than `--extra-adults` on any day, or for an adult that it could do without. Only a search that says it gave up may leave some to spare.
 9. A start is never denied without knowing that there's none.
+10. Asking for visits never changes an offer, its moves or the exit code.
+11. Every visit is before the start, on a day that the center is open.
 
 ## Other rules
 - The forecast begins on the Monday on or after today, by the local date, so nobody is offered what's left of this week. Centers are open Monday to Friday.
@@ -32,6 +33,7 @@
 - An offer includes each of its weekdays at least once.
 - An alternative has as many days as were asked for, and begins in an earlier week than they do. Alternatives are listed by week, and then by how few days change.
 - `--moves` shows one plan that works, which may use more leeway than it has to.
+- If the search gives up on the booked children or on the weekdays asked for, at the default `--effort` or above, it tries once more by a stronger method. That can give up too, and then says so.
 - The distant centers' lists are read after the nearby ones, and only if one of those could be read. One that fails is named on standard error, and the exit code is 3. A list that can't be read stops no other center's offers.
 - Centers are listed nearest first, by distance in a straight line.
 - A center is reported as unknown if its rooms leave a gap in ages or have ages strictly inside another's, or if a room, a child or a room's staffing date is listed twice.
@@ -42,10 +44,18 @@
 
 ### With `--extra-adults N`
 - N is from 1 to 10,000. Each center has up to N more adults on each open day, shared among its rooms. Each spends the day in one room, even an unstaffed one, at its `children_per_adult`. Capacity and every other rule still hold.
-- The option only adds lines, at the end of a center's answer. It adds none to a center that's unknown, or isn't open to that age.
+- The option only adds lines, at the end of a center's answer. It adds none to a center whose answer is `Unknown:`, or that isn't open to that age.
+- If the ordinary search only gave up on some dates, extra adults are still tried. A start that they find may turn out to need nobody. Its list is then empty, and the exit code is 3.
 - The start is the earliest lasting one on the weekdays asked for, using the adults and the leeway together. It's printed if it's on an earlier date than the ordinary offer, even in the same week, or if there's no ordinary offer. It isn't an offer for the exit code.
 - An overbooked center first gets a list for its booked children alone, and then a start, whose list covers them too.
 - If the adults can't keep the booked children, the center gets only the first week that no plan gets through, and rooms that can't all be kept within their limits through that week, even if the others had no limits and needed no adults. No room is named that this stays true without. The other rooms' ages still hold.
 - A list covers the whole forecast. With one adult fewer on any one day, no permitted moves make it work, but another list may have a smaller total. The same input gives the same list.
 - A room's line begins at the first day not yet covered that needs someone. It carries on over open days while each weekday's number, zero included, stays the same, and ends at the last of them that needs someone. Lines are sorted by first date, and then by the server's order of rooms.
 - If one of these searches gives up, the center's last line says so, and the exit code is 3. What's printed is still enough, but it may start late or have adults or rooms to spare.
+
+### With `--visits N`
+- N is from 1 to 10. The ordinary offer on the weekdays asked for gets one more line, straight under it and before any moves. Alternatives and starts with extra adults get none.
+- A visit is a whole day in the room that the child starts in. It's on any open weekday in the 14 days before the start, even before `--from`, but never before the Monday on or after today.
+- The child has to be old enough to start in that room on that day. So they've reached the center's youngest age on the day itself, with no leeway. For any room but the youngest, their age on that week's Monday counts too, with the leeway.
+- The room has to have a place to spare that day, with its own staff and with the other children where the offer's moves put them. Nobody is moved to make room for a visit, even if the leeway would allow it.
+- The latest N such days are listed, earliest first, or all of them if there are fewer. With none, the line is `No days for visits.`, and the offer stands.
