@@ -62,6 +62,12 @@ pub fn Room.is_below(self, other: Room) -> Bool {
 
 pub fn Center.find_room(self, id: Str) -> Size? { @rooms.find_where(room => room.id == id) }
 
+// Whether a new child is of an age for the center on that day. Leeway doesn't apply to joining.
+pub fn Center.takes(self, born: Date, date: Date) -> Bool {
+  age = age_in_months(born, date)
+  @rooms.any(room => room.ages.from_months <= age < room.ages.under_months)
+}
+
 // Whether a child is too old for every room on that day. Leeway doesn't apply to leaving.
 pub fn Center.is_outgrown(self, born: Date, date: Date) -> Bool {
   claim result == is_too_old_for(self, born, date)

@@ -100,6 +100,12 @@ pub proof fn no_day_is_missed(forecast: Forecast, born: Date, date: Date) {
   calendar.some_week_has(forecast.weeks, forecast.today, forecast.center.closed, date)
 }
 
+// Returns the position of that day's week, or none if the center is closed then or the day is
+// outside the forecast.
+pub fn Forecast.week_open_on(self, date: Date) -> Size? {
+  @weeks.find_where(week => week.open_days.has(date))
+}
+
 // Whether the child needs a place at this center on that day.
 pub fn Forecast.attends(self, child: Child, date: Date) -> Bool {
   claim result == is_owed_a_place(self, child, date)
@@ -196,6 +202,20 @@ fn Forecast.is_within_limits(self, plan: Plan, week: Size, date: Date) -> Bool {
     may_have(room, extra_adults_in(plan.assignments, at, date), children, date)
   }
 
+  headcounts = @headcounts(plan, week, date)
+  every at, room in @center.rooms {
+    headcounts[at] <= room.places_on(date, plan.adults_in(at, date))
+  }
+}
+
+// Returns how many children the plan has in each room, on a day of that week.
+pub fn Forecast.headcounts(self, plan: Plan, week: Size, date: Date) -> List<Int> {
+  proved require leaves_nobody_out(self, plan) and week < @weeks.size
+  claim result.size == @center.rooms.size
+  claim every room, count in result {
+    count == headcount(self, plan, room, week, date, @children.size)
+  }
+
   var headcounts = List.filled(@center.rooms.size, 0)
   for at, child in @children {
     invariant every room, count in headcounts {
@@ -205,9 +225,7 @@ fn Forecast.is_within_limits(self, plan: Plan, week: Size, date: Date) -> Bool {
     if @attends(child, date) { headcounts[plan.rooms[at][week]] += 1 }
   }
 
-  every at, room in @center.rooms {
-    headcounts[at] <= room.places_on(date, plan.adults_in(at, date))
-  }
+  headcounts
 }
 
 fn Plan.adults_in(self, room: Size, date: Date) -> Size {

@@ -1,6 +1,6 @@
 // Finds a family's earliest lasting start at one center.
 import time { Date, epoch_day }
-import ./calendar { Weekday, age_in_months, falls_on, weekday_choices }
+import ./calendar { Weekday, falls_on, weekday_choices }
 import ./forecast { Forecast, Plan }
 import ./guarantees {
   is_full_stay, is_in_order, is_wanted, is_week_from, monday_of_week, sees_everyone_out,
@@ -169,8 +169,7 @@ fn wanted_in_week(forecast: Forecast, request: Request, days: [Weekday], at: Siz
 // Whether the family wants care on that date, and the center takes a child of that age.
 fn wants_care(forecast: Forecast, request: Request, date: Date) -> Bool {
   if date < request.from or (request.until is some(until) and date > until) { return false }
-  age = age_in_months(request.born, date)
-  forecast.center.rooms.any(room => room.ages.from_months <= age < room.ages.under_months)
+  forecast.center.takes(request.born, date)
 }
 
 // Returns an offer of the first stay that fits, and whether all before it are known not to. Each
