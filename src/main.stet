@@ -80,7 +80,7 @@ fn section_for(
   }
 
   outlook = openings.outlook(forecast, request, options.effort)
-  var section = report.section(outlook, request.days, options.moves)
+  var section = report.section(outlook, request.days, options.moves, options.visits)
   if options.extra_adults is some(max_adults) {
     prospect = prospects.prospect(forecast, request, outlook, max_adults, options.effort)
     section.add_prospect(prospect, forecast.center, options.moves)

@@ -224,6 +224,10 @@ test "a bad command line is refused before any call" {
     "{family} --extra-adults -1",
     "{family} --extra-adults 1.5",
     "{family} --extra-adults 10001",
+    "{family} --visits 0",
+    "{family} --visits -1",
+    "{family} --visits 1.5",
+    "{family} --visits 11",
   )
   with_chain(() => {
     since = checkpoint()
@@ -636,5 +640,125 @@ test "a search with extra adults that gives up says so last, denies no start, an
       3,
       "Unknown: the search gave up on the children who are already booked, so try a higher --effort",
     )
+  })
+}
+
+// ## Visits
+
+test "visits pass over a closed day, and may be on any weekday and before --from" {
+  with_chain(() => {
+    expect ask_pine(pine, [], "{pine_family} --from 2027-01-20 --visits 3") == pine_answer(0, """
+      Mon Wed  from Wed 2027-01-20 to 2027-02-24, starting in babies
+        Visits: Thu 2027-01-14, Fri 2027-01-15, Tue 2027-01-19
+      """)
+  })
+}
+
+test "no visit is before the first Monday, and the offer stands without any" {
+  with_chain(() => {
+    expect ask_pine(pine, [], "{pine_family} --visits 5") == pine_answer(0, """
+      Mon Wed  from Mon 2027-01-11 to 2027-02-24, starting in babies
+        No days for visits.
+      """)
+
+    expect ask_pine(pine, [], "{pine_family} --visits 5 --from 2027-01-13") == pine_answer(0, """
+      Mon Wed  from Wed 2027-01-13 to 2027-02-24, starting in babies
+        Visits: Mon 2027-01-11, Tue 2027-01-12
+      """)
+  })
+}
+
+const pine_days = "--days mon,wed --until 2027-02-26"
+
+test "visits begin on the day that the child is old enough for the center" {
+  with_chain(() => {
+    expect ask_pine(pine, [], "{pine_days} --born 2026-10-21 --from 2027-01-25 --visits 5")
+      == pine_answer(0, """
+        Mon Wed  from Mon 2027-01-25 to 2027-02-24, starting in babies
+          Visits: Thu 2027-01-21, Fri 2027-01-22
+        """)
+  })
+}
+
+test "visits to an older room begin when the child could start in it, leeway included" {
+  arguments = "{pine_days} --born 2025-08-04 --from 2027-02-10 --visits 4"
+  with_chain(() => {
+    expect ask_pine(pine, [], arguments) == pine_answer(0, """
+      Mon Wed  from Wed 2027-02-10 to 2027-02-24, starting in toddlers
+        Visits: Mon 2027-02-08, Tue 2027-02-09
+      """)
+
+    expect ask_pine(pine.replace(`"early_weeks": 0`, `"early_weeks": 1`), [], arguments)
+      == pine_answer(0, """
+        Mon Wed  from Wed 2027-02-10 to 2027-02-24, starting in toddlers
+          Visits: Thu 2027-02-04, Fri 2027-02-05, Mon 2027-02-08, Tue 2027-02-09
+        """)
+  })
+}
+
+test "no visit is more than 14 days before the start" {
+  closed = List.filled_by(11, at => "\"2027-02-{(at + 2).zero_pad(2)}\", ").join("")
+  center = pine.replace(`"closed": [`, `"closed": [` + closed)
+  with_chain(() => {
+    expect ask_pine(center, [], "{pine_family} --from 2027-02-15 --visits 10")
+      == pine_answer(0, """
+        Mon Wed  from Mon 2027-02-15 to 2027-02-24, starting in babies
+          Visits: Mon 2027-02-01
+        """)
+  })
+}
+
+// These two need the babies' one adult until Monday 2027-02-08, so asking for more visits adds
+// none.
+test "visits come before the moves, and don't count on extra adults or get listed for them" {
+  children = pine_babies().map(child => child.replace("2027-02-12", "2027-02-08"))
+  visits = each(1, 10)
+  with_chain(() => {
+    expect ask_pine(pine, children, "{pine_family} --visits {visits} --moves --extra-adults 1")
+      == pine_answer(0, """
+        Mon Wed  from Wed 2027-02-10 to 2027-02-24, starting in babies
+          Visits: Tue 2027-02-09
+          week of 2027-02-08: the new child starts in babies
+        With extra adults:
+          Mon Wed  from Mon 2027-01-11 to 2027-02-24, starting in babies
+            babies: Mon +1 Wed +1 from 2027-01-11 to 2027-02-08
+            week of 2027-01-11: the new child starts in babies
+        """)
+  })
+}
+
+test "a center with no offer on the weekdays asked for gets no line about visits" {
+  mondays = pine_babies()
+    .map(child => child.replace(`"mon", "tue", "wed", "thu", "fri"`, `"mon", "tue", "wed"`))
+  with_chain(() => {
+    expect ask_pine(pine, [], "{pine_days} --born 2023-01-01 --visits 2")
+      == pine_answer(1, "No place: it isn't open to a child of that age on the dates asked for.")
+    expect ask_pine(pine, pine_babies() + [pine_baby("c")], "{pine_family} --visits 2")
+      == pine_answer(1, "No place: it's already overbooked by the week of 2027-01-11.")
+    expect ask_pine(pine, mondays, "--born 2026-07-01 --days mon,wed --until 2027-01-29 --visits 2")
+      == pine_answer(0, """
+        Mon Wed  no lasting start
+        Sooner on other days:
+          Thu Fri  from Thu 2027-01-14 to 2027-01-29, starting in babies
+        """)
+  })
+}
+
+// Each center has one place for a baby. Elm Street's is taken on Mondays and Tuesdays, and Oak
+// Park's on Wednesdays.
+test "each center's offer gets its own visits, and nothing else changes" {
+  more = each("", "--moves", "--moves --extra-adults 1")
+  with_chain(() => {
+    plain = run_command("{family} {more}")
+    run = run_command("{family} {more} --visits 4")
+    lines = run.stdout.lines()
+    expect lines.filter(line => line.contains("Visits")) == [
+      "    Visits: Fri 2027-04-02, Wed 2027-04-07, Thu 2027-04-08, Fri 2027-04-09",
+      "    Visits: Fri 2027-09-10, Mon 2027-09-13, Tue 2027-09-14, Thu 2027-09-16",
+    ]
+    expect CommandResult {
+      ..run,
+      stdout: lines.filter(line => not line.contains("Visits")).join("\n") + "\n",
+    } == plain
   })
 }

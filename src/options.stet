@@ -6,6 +6,7 @@ import ./children { is_plausible_birth }
 import ./openings { Request }
 import ./places { Location }
 import ./planner { usual_max_dead_ends }
+import ./visits { VisitCount }
 
 // Finds the earliest lasting start for a new child at each nearby daycare center.
 pub data Options {
@@ -16,6 +17,7 @@ pub data Options {
   from: Date?,  // the first day that the child could start
   until: Date?,  // the last day that care is needed, if it's before the child outgrows the center
   moves: Bool,  // list the room moves that each offer of the wanted weekdays counts on
+  visits: VisitCount?,  // list up to N days for settling-in visits before each of those offers
   extra_adults: ExtraAdults?,  // also say what up to N more adults a day would open at each center
   // how many dead ends the search for one start may meet before it gives up
   effort: Size = usual_max_dead_ends,
@@ -30,6 +32,7 @@ pub Options is cli.Cli {
   days as "--days DAYS",
   near as "--near LAT,LON",
   within as "--within KM",
+  visits as "--visits N",
   extra_adults as "--extra-adults N"
 }
 

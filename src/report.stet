@@ -8,6 +8,7 @@ import ./offers { Offer, Placement }
 import ./openings { Openings, Outlook }
 import ./places { Location }
 import ./prospects { Prospect }
+import ./visits { VisitCount, visit_days }
 
 // What's printed about one center, below its name.
 pub data Section { lines: List<Text>, has_offer: Bool = false, is_complete: Bool = true }
@@ -16,9 +17,14 @@ pub fn unknown(reason: Str) -> Section {
   Section { lines: ["Unknown: {reason}"], is_complete: false }
 }
 
-pub fn section(outlook: Outlook, asked_days: [Weekday], lists_moves: Bool) -> Section {
+pub fn section(
+  outlook: Outlook,
+  asked_days: [Weekday],
+  lists_moves: Bool,
+  visits: VisitCount? = none,
+) -> Section {
   match outlook {
-    :searched(openings) => openings_section(openings, asked_days, lists_moves)
+    :searched(openings) => openings_section(openings, asked_days, lists_moves, visits)
     :no_suitable_days => Section {
       lines: ["No place: it isn't open to a child of that age on the dates asked for."],
     }
@@ -30,11 +36,20 @@ pub fn section(outlook: Outlook, asked_days: [Weekday], lists_moves: Bool) -> Se
   }
 }
 
-fn openings_section(openings: Openings, asked_days: [Weekday], lists_moves: Bool) -> Section {
+fn openings_section(
+  openings: Openings,
+  asked_days: [Weekday],
+  lists_moves: Bool,
+  visits: VisitCount?,
+) -> Section {
   verdict = if openings.is_full { "no lasting start" } else { "unknown" }
   var lines: List<Text> = [
     openings.asked.map(offer => offer_line(offer)) else "{days_text(asked_days)}  {verdict}",
   ]
+  if visits is some(count) and openings.asked is some(offer) {
+    lines.push("  {visits_line(visit_days(offer, count))}")
+  }
+
   if lists_moves and openings.asked is some(offer) {
     lines.extend(offer.placements().map(placement => "  {placement_line(placement)}"))
   }
@@ -94,6 +109,11 @@ fn offer_line(offer: Offer) -> Text {
   "{days_text(stay.days)}  from {date_text(stay.first_day)} to {stay.last_day}, starting in {offer.first_room()}"
 }
 
+fn visits_line(dates: [Date]) -> Text {
+  if dates.is_empty() { return "No days for visits." }
+  "Visits: {dates.map(date => date_text(date)).join(", ")}"
+}
+
 fn placement_line(placement: Placement) -> Text {
   change = if placement.previous_room is some(room) { "moves from {room} to" } else { "starts in" }
   "week of {placement.monday}: {placement.child} {change} {placement.room}"
@@ -102,7 +122,7 @@ fn placement_line(placement: Placement) -> Text {
 fn days_text(days: [Weekday]) -> Text { days.map(weekday => weekday.title).join(" ") }
 
 fn date_text(date: Date) -> Text {
-  weekday = weekday_of(date) else panic("a stay begins on a weekday")
+  weekday = weekday_of(date) else panic("a center is only open on weekdays")
   "{weekday.title} {date}"
 }
 

@@ -26,3 +26,11 @@ ROOMS_URL=$URL/rooms ENROLLMENTS_URL=$URL/enrollments "$PROGRAM" $arguments --ex
   echo '    Mon Wed Fri  from Mon 2027-01-11 to 2030-09-30, starting in little'
   echo '      little: Fri +1 from 2027-06-11 to 2027-08-27'
 } | diff - aided
+
+# Only the offer on the weekdays asked for gets visits.
+ROOMS_URL=$URL/rooms ENROLLMENTS_URL=$URL/enrollments "$PROGRAM" $arguments --within 2 --visits 1 > visited
+{
+  sed 2q printed
+  echo '    Visits: Tue 2027-11-02'
+  sed '1,2d; /^$/,$d' printed
+} | diff - visited
