@@ -306,3 +306,37 @@ pub fn World.follow(self, stay: Stay, first_room: Str, placements: [Placement]) 
 
   expect next == placements.size
 }
+
+// Returns the room that staff who follow these moves have the child in on that day.
+fn World.room_on(self, child: Child, placements: [Placement], date: Date) -> Text? {
+  moved =
+    placements.last_where(placement => placement.child == child.id and placement.monday <= date)
+  moved.map(placement => placement.room) else @room_today(child).map(at => @center.rooms[at].id)
+}
+
+// Counts back from the start as a director would, with the offer's list of moves in hand. Also
+// returns whether a day was passed over only because the room had no place.
+pub fn World.visits(
+  self,
+  stay: Stay,
+  first_room: Str,
+  placements: [Placement],
+  count: Int,
+) -> (List<Date>, Bool) {
+  at = @center.rooms.find_where(room => room.id == first_room) else panic("it's a room here")
+  visitor = Child { id: "the new child", born: stay.born, bookings: [] }
+  var visits = List<Date>(), was_full = false
+  for days_before in 1..=14 {
+    date = plus(stay.first_day, -days_before)
+    if visits.size == count or date < @first_monday() { break }
+    if date < turns(stay.born, @youngest_age()) { break }
+    if not @is_open(date) or not @may_go(visitor, none, none, at, date.monday()) { continue }
+
+    others = @children.count(
+      child => @is_here(child, date) and @room_on(child, placements, date) == first_room
+    )
+    if fits(@center.rooms[at], date, others + 1) { visits.insert(0, date) } else { was_full = true }
+  }
+
+  (visits, was_full)
+}

@@ -1,7 +1,9 @@
+import ./cases { Case }
 import ./centers { Center, Staffing }
 import ./children { Booking, Child }
 import ./forecast { Forecast }
-import ./openings { Request, outlook }
+import ./openings { Openings, Request, outlook }
+import ./report
 import ./samples { booking, chain_with, date, elm, enrolled, promised, room }
 
 // Today is Monday 2027-03-01. The family starts on Monday 2027-03-15, and wants only Mondays.
@@ -63,4 +65,36 @@ test "a child who's waiting for a place to come free gets no visits" {
   var leaver = enrolled("a", "2026-10-01", "all")
   leaver.bookings[0].last_day = date("2027-03-12")
   expect visits_at(elm([room("all", 0, 24, 1)]), [leaver], "2026-12-01").is_empty()
+}
+
+// ## Against the model
+
+// Returns which kind of case it was.
+fn compare_with_model(seed: Int, max_dead_ends: Size) -> Text {
+  Case { request, world, forecast } = cases.draw(seed, is_short_of_staff: seed % 3 == 0)
+  count: VisitCount = 1 + seed % 10
+  actual = outlook(forecast, request, max_dead_ends)
+  plain = report.section(actual, request.days, lists_moves: true)
+  var section = report.section(actual, request.days, lists_moves: true, visits: count)
+  :searched(Openings { asked: some(offer), .. }) = actual else {
+    expect section == plain
+    return "no offer"
+  }
+
+  line = section.lines.remove(1)
+  expect section == plain
+
+  (visits, was_full) = world.visits(offer.stay, offer.first_room(), offer.placements(), count)
+  expect visit_days(offer, count) == visits
+  expect (line == "  No days for visits.") == visits.is_empty()
+  if was_full { return "full" }
+  if visits.is_empty() { "none" } else if visits.size < count { "fewer" } else { "all" }
+}
+
+test "visits match the model's, and add only their own line, even if the search gives up" {
+  set_time_limit(120s)
+  max_dead_ends: Size = each(0, 100_000)
+  var kinds = Map<Text, Int>()
+  for seed in 0..1_000 { kinds.increment(compare_with_model(seed, max_dead_ends)) }
+  expect ["no offer", "full", "none", "fewer", "all"].all(kind => (kinds.get(kind) else 0) >= 30)
 }
