@@ -103,6 +103,10 @@ pub proof fn no_day_is_missed(forecast: Forecast, born: Date, date: Date) {
 // Returns the position of that day's week, or none if the center is closed then or the day is
 // outside the forecast.
 pub fn Forecast.week_open_on(self, date: Date) -> Size? {
+  proved require skips_no_day(@weeks, @today, @center.closed)
+  claim if result is some(at) { at < @weeks.size and is_open_day(self, date) }
+  claim every at, week in @weeks { week.open_days.has(date) == (result == at) }
+
   @weeks.find_where(week => week.open_days.has(date))
 }
 

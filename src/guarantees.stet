@@ -5,7 +5,7 @@ import ./calendar { Week, Weekday }
 import ./centers { Center, Chain, Room }
 import ./children { Booking, Child }
 import ./forecast { Forecast, Plan }
-import ./offers { Stay }
+import ./offers { Offer, Stay }
 import ./openings { Request }
 
 // ## Ages, leeway and staffing
@@ -364,4 +364,36 @@ pub spec fn is_full_stay(forecast: Forecast, request: Request, stay: Stay) -> Bo
           and is_wanted(forecast, request, days, date)
       }
     }
+}
+
+// ## Visits
+
+// Whether the plan has the new child in that room on their first day.
+pub spec fn starts_in(offer: Offer, room: Int) -> Bool {
+  any at, week in offer.forecast.weeks {
+    week.open_days.has(offer.stay.first_day)
+      and offer.plan.rooms[offer.forecast.children.size - 1][at] == room
+  }
+}
+
+// Whether the new child could spend that day in the room: they're of an age to start in it, and it
+// has a place for them beside everyone whom the plan puts there.
+pub spec fn may_visit(offer: Offer, room: Int, date: Date) -> Bool {
+  Offer { stay, forecast, plan } = offer
+  rooms = forecast.center.rooms
+  is_of_age = any other in rooms {
+    has_turned(stay.born, other.ages.from_months, date)
+      and not has_turned(stay.born, other.ages.under_months, date)
+  }
+
+  is_of_age and any at, week in forecast.weeks {
+    others = headcount(forecast, plan, room, at, date, forecast.children.size)
+    week.open_days.has(date)
+      and is_within_leeway(forecast, rooms[room], stay.as_child(forecast.center.id), week.monday)
+      and may_have(rooms[room], 0, others + 1, date)
+  }
+}
+
+pub spec fn is_visit_day(offer: Offer, room: Int, date: Date) -> Bool {
+  1 <= epoch_day(offer.stay.first_day) - epoch_day(date) <= 14 and may_visit(offer, room, date)
 }
