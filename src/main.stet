@@ -80,7 +80,8 @@ fn section_for(
   }
 
   outlook = openings.outlook(forecast, request, options.effort)
-  var section = report.section(outlook, request.days, options.moves, options.visits)
+  var section = report.section(outlook, request.days, options.moves)
+  if options.visits is some(count) { section.add_visits(outlook, count) }
   if options.extra_adults is some(max_adults) {
     prospect = prospects.prospect(forecast, request, outlook, max_adults, options.effort)
     section.add_prospect(prospect, forecast.center, options.moves)

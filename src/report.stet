@@ -17,14 +17,9 @@ pub fn unknown(reason: Str) -> Section {
   Section { lines: ["Unknown: {reason}"], is_complete: false }
 }
 
-pub fn section(
-  outlook: Outlook,
-  asked_days: [Weekday],
-  lists_moves: Bool,
-  visits: VisitCount? = none,
-) -> Section {
+pub fn section(outlook: Outlook, asked_days: [Weekday], lists_moves: Bool) -> Section {
   match outlook {
-    :searched(openings) => openings_section(openings, asked_days, lists_moves, visits)
+    :searched(openings) => openings_section(openings, asked_days, lists_moves)
     :no_suitable_days => Section {
       lines: ["No place: it isn't open to a child of that age on the dates asked for."],
     }
@@ -36,20 +31,11 @@ pub fn section(
   }
 }
 
-fn openings_section(
-  openings: Openings,
-  asked_days: [Weekday],
-  lists_moves: Bool,
-  visits: VisitCount?,
-) -> Section {
+fn openings_section(openings: Openings, asked_days: [Weekday], lists_moves: Bool) -> Section {
   verdict = if openings.is_full { "no lasting start" } else { "unknown" }
   var lines: List<Text> = [
     openings.asked.map(offer => offer_line(offer)) else "{days_text(asked_days)}  {verdict}",
   ]
-  if visits is some(count) and openings.asked is some(offer) {
-    lines.push("  {visits_line(visit_days(offer, count))}")
-  }
-
   if lists_moves and openings.asked is some(offer) {
     lines.extend(offer.placements().map(placement => "  {placement_line(placement)}"))
   }
@@ -65,6 +51,21 @@ fn openings_section(
     has_offer: openings.asked is not none or not openings.sooner.is_empty(),
     is_complete: openings.is_complete,
   }
+}
+
+// The section is this outlook's, so an offer on the weekdays asked for is its first line.
+pub fn Section.add_visits(edit self, outlook: Outlook, count: VisitCount) {
+  // The offers and the moves stay as they were, and so does all that the exit code depends on.
+  claim @has_offer == old @has_offer and @is_complete == old @is_complete
+  claim old @lines
+    == if outlook is :searched(openings) and openings.asked is not none {
+      @lines[..1] + @lines[2..]
+    } else {
+      @lines
+    }
+
+  :searched(Openings { asked: some(offer), .. }) = outlook else return
+  @lines.insert(1, "  {visits_line(visit_days(offer, count))}")
 }
 
 // A start that needs extra adults doesn't count as an offer.

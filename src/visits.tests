@@ -75,7 +75,8 @@ fn compare_with_model(seed: Int, max_dead_ends: Size) -> Text {
   count: VisitCount = 1 + seed % 10
   actual = outlook(forecast, request, max_dead_ends)
   plain = report.section(actual, request.days, lists_moves: true)
-  var section = report.section(actual, request.days, lists_moves: true, visits: count)
+  var section = copy plain
+  section.add_visits(actual, count)
   :searched(Openings { asked: some(offer), .. }) = actual else {
     expect section == plain
     return "no offer"
