@@ -2,6 +2,7 @@
 # Runs the built program over real sockets, on a chain of large centers that are close to full.
 # They have closed days and changes in staffing, and children transfer between them.
 # Then it replays the moves that were printed, and counts the children in every room on every day.
+# The visits have to be on just the days that this leaves a place.
 import collections
 import datetime
 import functools
@@ -152,11 +153,12 @@ def fill():
             expected[center].append((record["id"], born, room, [s for s in spells if s.center == center]))
 
 
-def replay(center, section):
+def replay(center, section, wanted_from):
     """Checks the offer in one center's part of the output."""
     offer = re.search(r"^  Mon Wed Fri  from \w+ (\S+) to (\S+), starting in (\S+)", section, re.MULTILINE)
     stay = Spell(center, WANTED, day_number(offer[1]), day_number(offer[2]) + 1)
-    assert stay.first == next(visits(stay)) <= next(visits(kept_free[center])), "a sooner start would have fit"
+    free_from = next(n for n in visits(kept_free[center]) if n >= wanted_from)
+    assert wanted_from <= stay.first == next(visits(stay)) <= free_from, "a sooner start would have fit"
     assert stay.end - 1 == max(visits(kept_free[center])), "the place doesn't last"
 
     moves = collections.defaultdict(list)
@@ -183,6 +185,14 @@ def replay(center, section):
             assert taken[room, n] <= places(center, room, n), (room, day(n))
         assert not pending, (child, "is moved in a week when they don't come")
     assert not moves, "some moves are for children who aren't here"
+
+    room = offer[3]
+    visit_days = [
+        f"{day(n):%a %F}"
+        for n in visits(Spell(center, range(5), stay.first - 14, stay.first))
+        if turns(BORN, ages[room]["from_months"]) - leeway <= n - n % 7 and taken[room, n] < places(center, room, n)
+    ]
+    assert section.splitlines()[2] == (f"    Visits: {', '.join(visit_days)}" if visit_days else "    No days for visits.")
 
 
 class Servers(http.server.BaseHTTPRequestHandler):
@@ -220,14 +230,16 @@ server = http.server.ThreadingHTTPServer(("127.0.0.1", int(os.environ["PORT"])),
 threading.Thread(target=server.serve_forever, daemon=True).start()
 url = f"http://127.0.0.1:{server.server_port}"
 
-began = time.monotonic()
-run = subprocess.run(
-    [os.environ["PROGRAM"], *f"--born {BORN} --days mon,wed,fri --near 45,-93 --today {TODAY} --moves".split()],
-    env={**os.environ, "ROOMS_URL": url, "ENROLLMENTS_URL": url},
-    capture_output=True,
-    text=True,
-)
-print(f"{sum(map(len, rolls.values()))} records, {transfers} with transfers, took {time.monotonic() - began:.1f} s")
-assert run.returncode == 0, run.stderr + re.sub(r" +week of.*\n", "", run.stdout)
-for center, section in zip(range(len(centers)), run.stdout.split("\n\n"), strict=True):
-    replay(center, section)
+# Most centers can take the child on the first Monday, so it takes a later start to try the visits.
+for wanted_from in (0, 290):
+    began = time.monotonic()
+    run = subprocess.run(
+        [os.environ["PROGRAM"], *f"--born {BORN} --days mon,wed,fri --near 45,-93 --today {TODAY} --from {day(wanted_from)} --moves --visits 10".split()],
+        env={**os.environ, "ROOMS_URL": url, "ENROLLMENTS_URL": url},
+        capture_output=True,
+        text=True,
+    )
+    print(f"{sum(map(len, rolls.values()))} records, {transfers} with transfers, took {time.monotonic() - began:.1f} s")
+    assert run.returncode == 0, run.stderr + re.sub(r" +week of.*\n", "", run.stdout)
+    for center, section in zip(range(len(centers)), run.stdout.split("\n\n"), strict=True):
+        replay(center, section, wanted_from)
