@@ -35,6 +35,13 @@ The exit code is 0 if there's an offer, 1 if there's none, and 2 for a bad optio
 
 The search can give up at a packed center that has several rooms for the same ages. It then says so, with "unknown" for the weekdays asked for if it found them no start, and a higher `--effort` may settle it.
 
+## Settling-in visits
+`--visits N`, from 1 to 10, lists days on which the child can visit before they start. Adding `--visits 1` to the command above puts this under Elm Street's first offer:
+
+        Visits: Tue 2027-11-02
+
+Those are the latest N open days in the 14 before the start, on any weekday, on which the child is old enough for the room that they'll start in. A visitor needs a place like any other child, so a day is passed over if that room is full or has too few adults, given the offer's moves. There may be fewer than N, or `No days for visits.`, and the offer stands either way. Alternatives and starts with extra adults get no visits.
+
 ## What extra adults would open
 With `--extra-adults N`, from 1 to 10,000, each center can find up to N more adults on each open day, shared among its rooms. Adding `--extra-adults 1` to the command above adds `Extra adults open no sooner start.` to Elm Street, whose toddlers' room has no more space, and this to Oak Park:
 
@@ -86,6 +93,8 @@ src/guarantees.stet states the rules for the prover, with its own account of age
 - Once a child outgrows a booking that has no last day, it takes no day from one at another center. A center makes no offer while one of its children is booked at a center that the chain doesn't have.
 - A child who's still to come doesn't lose their room when the booking that named it ends, if the center still has that room.
 - Following a child's listed moves puts them in the room that the plan has for them, in every week that they come.
+- Every visit is on an open day in the 14 before the start, and not before the first Monday. The child is old enough to start in the room that the plan starts them in, and with them it keeps within its capacity and what its own adults may look after. The visits are the latest N such days, in order, or all of them if there are fewer.
+- Adding visits to a center's answer adds one line if it has an offer on the weekdays asked for, and none otherwise. It changes no other line, nor whether the answer counts as an offer or as complete for the exit code.
 
 **Checked on every offer and every list of extra adults, before it's printed.** The program stops if the check fails. It's proved that none skips the check, that the check covers all of the forecast's children and weeks, and that it passes exactly the plans in which:
 - Every booked child, and the new one, has a room in every week.
@@ -94,13 +103,14 @@ src/guarantees.stet states the rules for the prover, with its own account of age
 - Children are only moved up, and only within the leeway, with the exceptions in NOTES.md for booked children.
 
 **Where the proofs stop**
-- They begin with the records and the options as they were read, and end before anything is put into words.
+- They begin with the records and the options as they were read, and don't cover how anything is put into words.
 - They say that an offer is sound, and not that one is made.
 - A list that failed isn't compared, so a transfer that only it has goes unseen. So does any booking that's made after the lists were read.
 
 **Only tested**
 - That a start is the earliest, that no sooner weekdays are missed, and that a center is only called full or overbooked when it is. On 1,500 small centers, whose children transfer in, out and back, the answers match a model that tries every arrangement of the children. At 15 large ones, the start is no later than one that was kept free.
 - That a start with extra adults is the earliest and is only denied when there's none, that a list has nobody to spare, that staffing it makes the start an ordinary offer, and the week and the rooms of a center that's still overbooked. These match the model on 300 small centers, and on 300 more, what's said with `--effort 0` is true. At three centers of 130 children, a script staffs the printed lists and asks again, and at two of them it also takes off a few adults, one at a time. slow/ask_again.py asks again at two harder centers.
+- That the printed visits fit the printed starting room and moves, and that the whole command's output and exit code are otherwise the same. Visits match the model on 1,000 small centers, and a script works them out again at the 15 large ones.
 - Where a list's lines begin and end, and their order.
 - The printed text, including the starting room, the room that a move is from and the order of the moves. The model follows the moves at the small centers. A script replays the printed ones for a chain of about 3,000 children, with transfers, closed days and changes in staffing.
 - That records which fit together are accepted, that a faulty set of rooms is refused, and that an alternative's days are distinct and begin in an earlier week.
