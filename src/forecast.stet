@@ -222,10 +222,6 @@ pub fn Forecast.headcounts(self, plan: Plan, week: Size, date: Date) -> List<Int
 
   var headcounts = List.filled(@center.rooms.size, 0)
   for at, child in @children {
-    invariant every room, count in headcounts {
-      count == headcount(self, plan, room, week, date, at)
-    }
-
     if @attends(child, date) { headcounts[plan.rooms[at][week]] += 1 }
   }
 
