@@ -86,26 +86,32 @@ NOTES.md has the finer rules.
 src/guarantees.stet states the rules for the prover, with its own account of ages, leeway, staffing and bookings.
 
 **Proved**
-- A center's forecast has every child on its list, and every open day from the first Monday until they and the new child are all too old for it. A child is counted on just the days that their bookings call for.
-- An offer is for the family's date of birth, on their weekdays or, for an alternative, as many others. It keeps within `--from` and `--until`, and has each weekday at least once. The new child is counted on every one of those days that the center is open, from the start until `--until` or until they outgrow it.
-- A start with extra adults is on the weekdays asked for, and the line above holds for it too. It's on an earlier date than the ordinary offer for those weekdays.
-- Take a child on one list with a booking at another center or a transfer from it, where both lists were read. If that center makes an offer, it counts the child on the days that this record sends them there, unless they've outgrown it. If both make offers, they never count the child on the same day. From the day of a transfer, the booking that it replaces isn't counted.
-- Once a child outgrows a booking that has no last day, it takes no day from one at another center. A center makes no offer while one of its children is booked at a center that the chain doesn't have.
-- A child who's still to come doesn't lose their room when the booking that named it ends, if the center still has that room.
+- A center's forecast has every child on its list. It has every open day from the first Monday until they and the new child are all too old for the center. A child is counted on just the days that their bookings call for.
+- An offer is for the family's date of birth and their weekdays, or as many weekdays if it's an alternative. It keeps within `--from` and `--until`, and has each weekday at least once. The new child is counted on each of those days that the center is open, from the start until `--until` or until they outgrow it.
+- The same holds for a start with extra adults. It's on the weekdays asked for, and on an earlier date than the ordinary offer for them.
+- If one center's list sends a child to another center, that center's offers count the child on those days, unless they've outgrown it.
+- If a child's record names two centers, their offers never both count the child on the same day.
+- From the day of a transfer, the bookings that began before it at the old center aren't counted.
+- Once a child outgrows a booking that has no last day, their booking at another center gets those days back.
+- A center makes no offer while one of its children is booked at a center that the chain doesn't have.
+- If a child renews or returns and the new booking names no room, they're planned from the room that they were last in, if the center still has it.
 - Following a child's listed moves puts them in the room that the plan has for them, in every week that they come.
-- Every visit is on an open day in the 14 before the start, and not before the first Monday. The child is old enough to start in the room that the plan starts them in, and with them it keeps within its capacity and what its own adults may look after. The visits are the latest N such days, in order, or all of them if there are fewer.
-- Adding visits to a center's answer adds one line if it has an offer on the weekdays asked for, and none otherwise. It changes no other line, nor whether the answer counts as an offer or as complete for the exit code.
+- Every visit is on an open day in the 14 before the start, and not before the first Monday. The child is old enough for their starting room. Given the offer's moves, that room has the space and its own staff for one more. The visits are the latest N such days, in order, or all of them if there are fewer.
+- Visits add one line to a center's answer if it has an offer on the weekdays asked for, and none otherwise. They change no other line, nor what the exit code is worked out from.
 
 **Checked on every offer and every list of extra adults, before it's printed.** The program stops if the check fails. It's proved that none skips the check, that the check covers all of the forecast's children and weeks, and that it passes exactly the plans in which:
 - Every booked child, and the new one, has a room in every week.
 - No room has more children than its capacity, or than the adults on duty may look after, on any open day. Extra adults only count in the room and on the days that their line names.
-- The lines add up to no more than `--extra-adults` on any open day of the forecast. An ordinary offer counts on none.
+- The extra adults add up to no more than `--extra-adults` on any open day. An ordinary offer counts on none.
 - Children are only moved up, and only within the leeway, with the exceptions in NOTES.md for booked children.
 
-**Where the proofs stop**
+**Where the proofs and the check stop**
+- A booked child is sure of a place, but not of a particular room. The plan begins from the room that they're in today, or that their promised start names. A room that's named in a later booking may be offered to the new child. A child with no room named may be put in any that their age allows, even one below the room that they're really in.
+- A transfer doesn't end a booking at the old center that begins after it. The child is taken to go back then, and their place at the new center may be offered.
+- No day after the forecast ends is checked, even for a child whose `last_day` is later.
+- They only know of the lists that were read. They miss a transfer that's only in a list that failed, any booking that's made afterward, and visits that were suggested to another family.
 - They begin with the records and the options as they were read, and don't cover how anything is put into words.
 - They say that an offer is sound, and not that one is made.
-- A list that failed isn't compared, so a transfer that only it has goes unseen. So does any booking that's made after the lists were read.
 
 **Only tested**
 - That a start is the earliest, that no sooner weekdays are missed, and that a center is only called full or overbooked when it is. On 1,500 small centers, whose children transfer in, out and back, the answers match a model that tries every arrangement of the children. At 15 large ones, the start is no later than one that was kept free.
