@@ -3,6 +3,8 @@ import server/scenarios {
   Behavior, CommandResult, FakeResponse, PeerRequest, Peers, checkpoint, peer_address, run_command,
   set_peer, set_peer_behavior,
 }
+import ./calendar { days_after }
+import ./samples { date }
 
 with scenarios
 
@@ -760,5 +762,119 @@ test "each center's offer gets its own visits, and nothing else changes" {
       ..run,
       stdout: lines.filter(line => not line.contains("Visits")).join("\n") + "\n",
     } == plain
+  })
+}
+
+// ## Promised places
+
+// Each of its rooms has one place.
+fn small_pine(leeway_weeks: Int = 0) -> Text {
+  pine
+    .replace(`"closed": ["2027-01-18"]`, `"closed": []`)
+    .replace(`_weeks": 0`, "_weeks\": {leeway_weeks}")
+    .replace(`"capacity": 4`, `"capacity": 1`)
+    .replace(`"children_per_adult": 2`, `"children_per_adult": 1`)
+}
+
+// It's for Monday to Friday. `more` has any other fields.
+fn booked(center: Str, first_day: Str, more: [(Str, Str)] = []) -> Text {
+  fields = more.map(((name, value)) => ", \"{name}\": \"{value}\"").join("")
+  """
+    \{"center": "{center}", "first_day": "{first_day}",
+      "days": ["mon", "tue", "wed", "thu", "fri"]{fields}}
+    """
+}
+
+fn child_k(bookings: [Text], born: Str = "2026-06-01") -> Text {
+  "\{\"id\": \"k\", \"born\": \"{born}\", \"bookings\": [{bookings.join(",")}]}"
+}
+
+// Child k is booked in one room until that day, and in the other from the next.
+fn changing_rooms(born: Str, room: Str, last_day: Str, next_room: Str) -> Text {
+  bookings = [
+    booked("pine", "2026-10-05", [("room", room), ("last_day", last_day)]),
+    booked("pine", "{days_after(date(last_day), 1)}", [("room", next_room)]),
+  ]
+  child_k(bookings, born)
+}
+
+const until_june = "--days mon,wed --until 2027-06-30"
+
+test "a room that a child is booked into from Monday isn't offered from that Monday" {
+  center = small_pine(leeway_weeks: each(8, 0))
+  k = changing_rooms("2025-09-01", "babies", "2027-01-10", "toddlers")
+  with_chain(() => {
+    set_peer_behavior("rooms", Behavior { body: "\{\"centers\": [{center}]}" })
+    set_peer_behavior("enrollments", Behavior { body: children_json([k]) })
+    expect run_command(
+      "--today 2027-01-08 --near 44.98,-93.27 --born 2025-03-01 --days mon,wed --until 2027-02-26"
+    ) == pine_answer(1, "Mon Wed  no lasting start")
+  })
+}
+
+test "a later booking changes the child's room on the next Monday, even before the leeway allows" {
+  k = changing_rooms("2025-09-01", "babies", "2027-01-19", "toddlers")
+  with_chain(() => {
+    expect ask_pine(small_pine(), [k], "--born 2026-07-01 {until_june} --moves")
+      == pine_answer(0, """
+        Mon Wed  from Mon 2027-01-25 to 2027-06-30, starting in babies
+          week of 2027-01-25: k moves from babies to toddlers
+          week of 2027-01-25: the new child starts in babies
+        """)
+  })
+}
+
+test "a later booking can change between rooms for the same ages" {
+  twin = `
+    {"id": "b", "capacity": 1, "ages": {"from_months": 18, "under_months": 36},
+     "children_per_adult": 1, "staffing": [{"from": "2026-01-01", "adults": [1, 1, 1, 1, 1]}]}
+    `
+  center = small_pine().replace(`"toddlers"`, `"a"`).replace("1}]}", "1}, {twin}]}")
+  k = changing_rooms("2025-01-01", "a", "2027-01-31", "b")
+  with_chain(() => {
+    expect ask_pine(center, [k], "--born 2025-03-01 {until_june} --moves") == pine_answer(0, """
+      Mon Wed  from Mon 2027-02-01 to 2027-06-30, starting in a
+        week of 2027-02-01: k moves from a to b
+        week of 2027-02-01: the new child starts in a
+      """)
+  })
+}
+
+test "a renewal that names a younger room takes nobody down" {
+  k = changing_rooms("2025-07-01", "toddlers", "2027-01-31", "babies")
+  with_chain(() => {
+    expect ask_pine(small_pine(leeway_weeks: 8), [k], "--born 2026-07-01 {until_june} --moves")
+      == pine_answer(0, """
+        Mon Wed  from Mon 2027-01-11 to 2027-06-30, starting in babies
+          week of 2027-01-11: the new child starts in babies
+        """)
+  })
+}
+
+test "a room that a later booking names counts for visits and for extra adults" {
+  k = changing_rooms("2025-09-01", "babies", "2027-01-20", "toddlers")
+  roomy = small_pine().replace(`"capacity": 1`, `"capacity": 2`)
+  toddler = "--born 2025-03-01 --days mon,wed --until 2027-02-26"
+  leaving = k.replace(`"room": "toddlers"`, `"room": "toddlers", "last_day": "2027-01-28"`)
+  with_chain(() => {
+    expect ask_pine(roomy, [leaving], "{toddler} --visits 3") == pine_answer(0, """
+      Mon Wed  from Mon 2027-02-01 to 2027-02-24, starting in toddlers
+        Visits: Thu 2027-01-21, Fri 2027-01-22, Fri 2027-01-29
+      """)
+
+    expect ask_pine(roomy, [k], "{toddler} --extra-adults 1") == pine_answer(1, """
+      Mon Wed  no lasting start
+      With extra adults:
+        Mon Wed  from Mon 2027-01-11 to 2027-02-24, starting in toddlers
+          toddlers: Mon +1 Wed +1 from 2027-01-25 to 2027-02-24
+      """)
+  })
+}
+
+test "a later booking in a room that the center doesn't have frees no place" {
+  k = changing_rooms("2025-09-01", "babies", "2027-01-19", "Toddlers")
+  with_chain(() => {
+    expect ask_pine(small_pine(), [k], "--born 2025-03-01 --days mon,wed --until 2027-02-26")
+      == pine_answer(3, "Unknown: child k is in room Toddlers, which it doesn't have")
   })
 }
