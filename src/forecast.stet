@@ -5,10 +5,10 @@ import ./calendar { Week, weeks_from }
 import ./centers { Center, Chain, Headcount, Room }
 import ./children { Child }
 import ./guarantees {
-  adults_sent, extra_adults_in, has_each_child_once, has_no_tie, headcount, is_fair_path,
-  is_open_day, is_over, is_owed_a_place, is_too_old_for, is_within_leeway, keeps_every_rule,
-  keeps_from, leaves_nobody_out, may_have, outlasts, sees_everyone_out, skips_no_day,
-  stays_in_chain,
+  adults_sent, extra_adults_in, has_each_child_once, has_no_tie, headcount, heeds_bookings,
+  is_fair_path, is_open_day, is_over, is_owed_a_place, is_too_old_for, is_within_leeway,
+  keeps_every_rule, keeps_from, leaves_nobody_out, may_have, outlasts, sees_everyone_out,
+  skips_no_day, stays_in_chain,
 }
 
 pub data Forecast {
@@ -280,4 +280,14 @@ pub proof fn needs_nobody_extra(
 
   prove plan.assignments.sum(assignment => adults_sent(assignment, date)) <= 0
   prove every assignment in plan.assignments { adults_sent(assignment, date) == 0 }
+}
+
+// No plan that passes, with extra adults or without, leaves a child out of a room that they've been
+// booked into, so that it could go to a new child or a visitor.
+pub proof fn named_room_is_kept(forecast: Forecast, plan: Plan, child: Size, week: Size) {
+  require keeps_every_rule(forecast, plan)
+  require child < forecast.children.size and week < forecast.weeks.size
+
+  spec room = forecast.center.rooms[plan.rooms[child][week]]
+  claim heeds_bookings(forecast, forecast.children[child], room, forecast.weeks[week].monday)
 }

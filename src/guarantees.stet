@@ -160,6 +160,29 @@ pub spec fn names_former_room(child: Child, booking: Booking, center: Center, to
     }
 }
 
+// Whether the booking is at this center and hasn't begun today, but has by that Monday.
+pub spec fn begins_by(forecast: Forecast, booking: Booking, monday: Date) -> Bool {
+  booking.center == forecast.center.id and forecast.today < booking.first_day <= monday
+}
+
+// Whether a child who's in that room has had what each of their later bookings names. It's the
+// named room, or one for older children, or one for the same ages that's been named since.
+pub spec fn heeds_bookings(forecast: Forecast, child: Child, room: Room, monday: Date) -> Bool {
+  every booking in child.bookings {
+    if begins_by(forecast, booking, monday) and booking.room is some(id) {
+      if forecast.center.find_room(id) is some(at) {
+        named = forecast.center.rooms[at]
+        is_for_older(room, named)
+          or (room.ages == named.ages and any last in child.bookings {
+            last.room == room.id
+              and begins_by(forecast, last, monday)
+              and booking.first_day <= last.first_day
+          })
+      }
+    }
+  }
+}
+
 // ## One child in several lists
 
 // From today on, no two centers have an equal claim on the child.

@@ -96,7 +96,26 @@ fn World.room_today(self, child: Child) -> Size? {
   none
 }
 
-fn World.may_go(self, child: Child, today_in: Size?, from: Size?, to: Size, monday: Date) -> Bool {
+// Makes the center's own changes of room that fall on this Monday, one after another. Of two
+// bookings from one day, the first in the list has the last word, as it does once they've begun.
+fn World.after_changes(self, child: Child, from: Size?, monday: Date) -> Size? {
+  due = child.bookings.filter(booking => {
+    booking.center == @center.id
+      and booking.first_day > @today
+      and plus(booking.first_day, 6).monday() == monday
+  })
+
+  var room = from
+  for booking in due.reversed().sorted_by(booking => booking.first_day) {
+    to = @center.rooms.find_where(named => booking.room == named.id) else continue
+    is_down = room is some(at) and rank(@center.rooms[to]) < rank(@center.rooms[at])
+    if not is_down { room = to }
+  }
+
+  room
+}
+
+fn World.may_go(self, child: Child, from: Size?, to: Size, monday: Date) -> Bool {
   room = @center.rooms[to]
   if from is some(before) and before != to and rank(@center.rooms[before]) >= rank(room) {
     return false
@@ -105,7 +124,7 @@ fn World.may_go(self, child: Child, today_in: Size?, from: Size?, to: Size, mond
   opens = plus(turns(child.born, room.ages.from_months), -7 * @center.leeway.early_weeks)
   shuts = plus(turns(child.born, room.ages.under_months), 7 * @center.leeway.late_weeks)
   ranks = @center.rooms.map(other => rank(other))
-  (opens <= monday or ranks.min() == rank(room) or today_in == to)
+  (opens <= monday or ranks.min() == rank(room) or from == to)
     and (monday < shuts or ranks.max() == rank(room))
 }
 
@@ -187,15 +206,15 @@ pub fn World.with_newcomer(self, stay: Stay) -> World {
 
 // Returns the Monday of the first week that no arrangement survives, or none if one lasts.
 pub fn World.first_bad_week(self) -> Date? {
-  rooms_today = @children.map(child => @room_today(child))
-  var arrangements: List<List<Size?>> = [rooms_today]
+  var arrangements: List<List<Size?>> = [@children.map(child => @room_today(child))]
   var monday = @first_monday()
   while monday < @end {
     for at, child in @children {
       var moved = Set<List<Size?>>()
       for arrangement in arrangements {
+        from = @after_changes(child, arrangement[at], monday)
         for room in 0..@center.rooms.size {
-          if not @may_go(child, rooms_today[at], arrangement[at], room, monday) { continue }
+          if not @may_go(child, from, room, monday) { continue }
           var next = copy arrangement
           next[at] = room
           moved.add(next)
@@ -268,21 +287,23 @@ pub fn World.earliest(
   })
 }
 
-// Does as the staff would with an offer's list of moves, and expects every rule to hold.
+// Does as the staff would with an offer's list of moves, and expects every rule to hold. The
+// center's own changes have to be in the list by the time that the child next comes.
 pub fn World.follow(self, stay: Stay, first_room: Str, placements: [Placement]) {
   Stay { born, days, first_day, last_day } = stay
   booking = Booking { center: @center.id, days, first_day, last_day }
   children = @children + [Child { id: "the new child", born, bookings: [booking] }]
-  rooms_today = children.map(child => @room_today(child))
-  var rooms = copy rooms_today, monday = @first_monday(), next = 0
+  var listed = children.map(child => @room_today(child))
+  var rooms = copy listed, monday = @first_monday(), next = 0
   while monday < @end {
+    for at, child in children { rooms[at] = @after_changes(child, rooms[at], monday) }
     while placements.get(next) is some(placement) and placement.monday == monday {
       at = children.find_where(child => child.id == placement.child) else panic("it's a child here")
       to = @center.rooms.find_where(room => room.id == placement.room)
         else panic("it's a room here")
-      expect placement.previous_room == rooms[at].map(from => @center.rooms[from].id)
-      expect rooms[at] != to and @may_go(children[at], rooms_today[at], rooms[at], to, monday)
-      rooms[at] = to
+      expect placement.previous_room == listed[at].map(from => @center.rooms[from].id)
+      expect listed[at] != to and @may_go(children[at], rooms[at], to, monday)
+      (listed[at], rooms[at]) = (to, to)
       next += 1
     }
 
@@ -291,7 +312,7 @@ pub fn World.follow(self, stay: Stay, first_room: Str, placements: [Placement]) 
       for at, child in children {
         if not @is_here(child, date) { continue }
         room = rooms[at] else panic("a child who comes has been given a room")
-        expect @may_go(child, rooms_today[at], room, room, monday)
+        expect listed[at] == room and @may_go(child, room, room, monday)
         headcounts[room] += 1
       }
 
@@ -330,7 +351,7 @@ pub fn World.visits(
     date = plus(stay.first_day, -days_before)
     if visits.size == count or date < @first_monday() { break }
     if date < turns(stay.born, @youngest_age()) { break }
-    if not @is_open(date) or not @may_go(visitor, none, none, at, date.monday()) { continue }
+    if not @is_open(date) or not @may_go(visitor, none, at, date.monday()) { continue }
 
     others = @children.count(
       child => @is_here(child, date) and @room_on(child, placements, date) == first_room
