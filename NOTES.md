@@ -2,12 +2,13 @@
 
 ## Open questions
 - **May a child visit a room that's full that day?** The ticket takes the latest open days, and says nothing of places. But a visitor spends the day in the room without a parent, so on a full or unstaffed day they'd break rule 2. That rule is kept: such a day is passed over like a closed one, and an earlier one is taken if there is any. All of the ticket's cases come out as written. It does mean that a family who's waiting for a place to come free often gets fewer visits than they asked for, or none. If visitors needn't be counted, or extra adults could cover them, that's for the owner to say.
+- **Is a return a promised start, while the child's present booking is still running?** It's taken for a later booking, so its room is theirs from the Monday on or after its first day. Once the present booking has ended, it's a promised start, and has its room from the first day itself. So for a return in midweek, the rest of that week in the new room can be offered until then.
 
 ## Rules that must always hold
 1. An offer never costs an enrolled or promised child a day, at any point in the forecast.
 2. No room has more children than its capacity, or than its adults may look after, on any day. A child who's there for a visit counts.
 3. A child who transfers between centers takes exactly one place on each day that they attend.
-4. A child is only moved up, and only within the leeway that the center permits.
+4. A child is never moved down. Unless a booking names the room, they're only moved up, and only within the leeway that the center permits.
 5. An offered place lasts: the new child has it on each of their days until they leave.
 6. A start that's called the earliest is the earliest. A family isn't kept waiting when some permitted set of moves would let them in.
 7. If the listed extra adults are staffed and the family asks again, that start is an ordinary offer.
@@ -15,6 +16,7 @@
 9. A start is never denied without knowing that there's none.
 10. Asking for visits never changes an offer, its moves or the exit code.
 11. Every visit is before the start, on a day that the center is open.
+12. A room that a later booking names counts, from its Monday, for every offer, visit and list of extra adults.
 
 ## Other rules
 - The forecast begins on the Monday on or after today, by the local date, so nobody is offered what's left of this week. Centers are open Monday to Friday.
@@ -22,12 +24,14 @@
 - A center that's overbooked on any day of the forecast makes no ordinary offer, even if the trouble is in another room, or is over before the family would start.
 - Children change rooms on Mondays, and their age on Monday counts for the whole week. A new child may start on any of their weekdays.
 - Age is in whole months, so a child born on January 31 is a month old on March 1.
-- A move is always to a room for older children, and never between two rooms for the same ages.
+- A move that no booking names is always to a room for older children, and never between two rooms for the same ages.
 - The leeway also applies to the room that a child starts in. It doesn't apply to the ages at which a new child can join the center or has to leave it.
 - A booked child is never too young for the youngest room or the one they're already in, and never too old for the oldest. One who's overdue to move up moves on the first Monday.
 - A child with no last day who's already too old for the center, today or at their start, keeps their place for the whole forecast.
 - If two of a child's bookings cover a day, the one that began later is used. Without `transfer_from`, the earlier one keeps its other days, and has them all back once the later one ends or the child outgrows its center.
-- A child's room today is named by the latest of their running bookings at the center that names one. If none is running, it's named by the first to begin. Failing that, a child who's still to come is in the last room that an ended booking names, if the center still has it. A room that's named for a later booking isn't kept to, and `--moves` says where the child goes.
+- A child's room today is named by the latest of their running bookings at the center that names one. If none is running, it's named by the first to begin. Failing that, a child who's still to come is in the last room that an ended booking names, if the center still has it.
+- A booking that hasn't begun, and names a room, changes the child's room on the Monday on or after its first day, even if it's over by then. From then they're planned as if they were in that room today, so they may move up from it by the usual rules, even on that Monday. The change may come before the leeway allows, or be between rooms for the same ages. A child who's in a room for older children by then stays there. `--moves` lists it like any move.
+- Changes that fall on one Monday are made in the order of their first days. Of two bookings from one day that name rooms for the same ages, the first in the list counts.
 - If no booking names a room, the plan puts the child in any room that their age allows, and `--moves` says "starts in" for them.
 - A room has no adults before its first staffing entry, and its last entry holds for good.
 - An offer includes each of its weekdays at least once.
@@ -37,7 +41,7 @@
 - The distant centers' lists are read after the nearby ones, and only if one of those could be read. One that fails is named on standard error, and the exit code is 3. A list that can't be read stops no other center's offers.
 - Centers are listed nearest first, by distance in a straight line.
 - A center is reported as unknown if its rooms leave a gap in ages or have ages strictly inside another's, or if a room, a child or a room's staffing date is listed twice.
-- It's also unknown if one of its children has no booking there, is in a room that it doesn't have, has a booking that isn't over at a center that the chain doesn't have, is due over a year from now, has a booking that ends before it begins, or starts at two centers on the same date for the same weekday.
+- It's also unknown if one of its children has no booking there, is in a room that it doesn't have or has a later booking in one, has a booking that isn't over at a center that the chain doesn't have, is due over a year from now, has a booking that ends before it begins, or starts at two centers on the same date for the same weekday.
 - It's also unknown if it still lists a child who has outgrown it with no last day, while another center lists them with an earlier booking for one of the same weekdays. That other center holds the day.
 - Two records with one id, of which neither names the other's center, are taken for two children.
 - If two lists disagree about a child, both centers are unknown. They disagree if one has a child with a booking at the other's center or a transfer from it, and the other has different bookings or another date of birth for that id, or lacks the child though they haven't left or outgrown it. Rooms and order don't count. A list with a child who has no booking there doesn't put another center in doubt by what it lacks.

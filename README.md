@@ -77,7 +77,7 @@ Both send JSON, as in demo/, with each list in one reply. `ROOMS_TOKEN` and `ENR
 |-|-|
 | `center`, `days`, `first_day` | Where, on which of `mon` to `fri`, and from when. |
 | `last_day` | Optional. Without it, the child stays until they outgrow the center. |
-| `room` | The room that an enrolled child is in now. A promised start can leave it out. |
+| `room` | The room that an enrolled child is in now. A promised start can leave it out, and otherwise has it from its first day. A later booking that names one changes the child's room on the Monday on or after its first day, whatever the leeway, but never takes them down. |
 | `transfer_from` | Optional. The child's earlier bookings at that center end as this one begins. |
 
 NOTES.md has the finer rules.
@@ -93,7 +93,7 @@ src/guarantees.stet states the rules for the prover, with its own account of age
 - If a child's record names two centers, their offers never both count the child on the same day.
 - From the day of a transfer, the bookings that began before it at the old center aren't counted.
 - Once a child outgrows a booking that has no last day, their booking at another center gets those days back.
-- A center makes no offer while one of its children is booked at a center that the chain doesn't have.
+- A center makes no offer while one of its children is booked at a center that the chain doesn't have, or has a later booking there in a room that it doesn't have.
 - If a child renews or returns and the new booking names no room, they're planned from the last room that an earlier booking named, if the center still has it.
 - Following a child's listed moves puts them in the room that the plan has for them, in every week that they come.
 - Every visit is on an open day in the 14 before the start, and not before the first Monday. The child is old enough for their starting room. Given the offer's moves, that room has the space and its own staff for one more. The visits are the latest N such days, in order, or all of them if there are fewer.
@@ -103,10 +103,11 @@ src/guarantees.stet states the rules for the prover, with its own account of age
 - Every booked child, and the new one, has a room in every week.
 - No room has more children than its capacity, or than the adults on duty may look after, on any open day. Extra adults only count in the room and on the days that their line names.
 - The extra adults add up to no more than `--extra-adults` on any open day. An ordinary offer counts on none.
-- Children are only moved up, and only within the leeway, with the exceptions in NOTES.md for booked children.
+- From the Monday on or after a later booking begins, the child is in the room that it names, one for older children, or one for the same ages that's been named since.
+- No child is moved down. Any move that no booking names is up, and within the leeway, with the exceptions in NOTES.md for booked children.
 
 **Where the proofs and the check stop**
-- A booked child is sure of a place, but not of a particular room. The plan begins from the room that they're in today, or that their promised start names. A room that's named in a later booking may be offered to the new child. A child with no room named may be put in any that their age allows, even one below the room that they're really in.
+- A booked child is sure of a place, but may be moved up out of a named room as soon as the leeway allows, even before they've spent a day in it. A child with no room named may be put in any that their age allows, even one below the room that they're really in.
 - A transfer doesn't end a booking at the old center that begins after it. The child is taken to go back then, and their place at the new center may be offered.
 - No day after the forecast ends is checked, even for a child whose `last_day` is later.
 - They only know of the lists that were read. They miss a transfer that's only in a list that failed, any booking that's made afterward, and visits that were suggested to another family.
@@ -114,7 +115,7 @@ src/guarantees.stet states the rules for the prover, with its own account of age
 - They say that an offer is sound, and not that one is made.
 
 **Only tested**
-- That a start is the earliest, that no sooner weekdays are missed, and that a center is only called full or overbooked when it is. On 1,500 small centers, whose children transfer in, out and back, the answers match a model that tries every arrangement of the children. At 15 large ones, the start is no later than one that was kept free.
+- That a start is the earliest, that no sooner weekdays are missed, and that a center is only called full or overbooked when it is. On 1,500 small centers, whose children change rooms and transfer in, out and back, the answers match a model that tries every arrangement of the children. At 15 large ones, the start is no later than one that was kept free.
 - That a start with extra adults is the earliest and is only denied when there's none, that a list has nobody to spare, that staffing it makes the start an ordinary offer, and the week and the rooms of a center that's still overbooked. These match the model on 300 small centers, and on 300 more, what's said with `--effort 0` is true. At three centers of 130 children, a script staffs the printed lists and asks again, and at two of them it also takes off a few adults, one at a time. slow/ask_again.py asks again at two harder centers.
 - That the printed visits fit the printed starting room and moves, and that the whole command's output and exit code are otherwise the same. Visits match the model on 1,000 small centers, and a script works them out again at the 15 large ones.
 - Where a list's lines begin and end, and their order.

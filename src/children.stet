@@ -185,6 +185,25 @@ fn Child.former_room(self, center: Center, today: Date) -> Text? {
   ended.max_by(booking => booking.first_day)?.room
 }
 
+// Returns a room that the child is in or is booked into, and that the center doesn't have.
+pub fn Child.unknown_room(self, center: Center, today: Date) -> Text? {
+  claim if result is none {
+    every booking in @bookings {
+      if booking.center == center.id and booking.first_day > today and booking.room is some(id) {
+        center.find_room(id) is not none
+      }
+    }
+  }
+
+  if @present_room(center, today) is some(id) and center.find_room(id) is none { return id }
+  for booking in @bookings {
+    if booking.center != center.id or booking.first_day <= today { continue }
+    if booking.room is some(id) and center.find_room(id) is none { return id }
+  }
+
+  none
+}
+
 // A center that the child has left for good may have closed since.
 pub fn Child.unknown_center(self, chain: Chain, today: Date) -> Text? {
   claim if result is none { stays_in_chain(chain, self, today) }

@@ -5,10 +5,10 @@ import ./calendar { Week, weeks_from }
 import ./centers { Center, Chain, Headcount, Room }
 import ./children { Child }
 import ./guarantees {
-  adults_sent, extra_adults_in, has_each_child_once, has_no_tie, headcount, heeds_bookings,
-  is_fair_path, is_open_day, is_over, is_owed_a_place, is_too_old_for, is_within_leeway,
-  keeps_every_rule, keeps_from, leaves_nobody_out, may_have, outlasts, sees_everyone_out,
-  skips_no_day, stays_in_chain,
+  adults_sent, begins_by, extra_adults_in, has_each_child_once, has_no_tie, headcount,
+  heeds_bookings, is_fair_path, is_fair_step, is_for_older, is_open_day, is_over, is_owed_a_place,
+  is_too_old_for, is_within_leeway, keeps_every_rule, keeps_from, leaves_nobody_out, may_have,
+  outlasts, sees_everyone_out, skips_no_day, stays_in_chain,
 }
 
 pub data Forecast {
@@ -55,6 +55,11 @@ pub fn Forecast.new(
     every child in children { stays_in_chain(chain, child, today) }
   }
 
+  // No room that a later booking names is overlooked because the center doesn't have it.
+  claim if succeeds {
+    every child in children { child.unknown_room(center, today) is none }
+  }
+
   if center.defect() is some(reason) { fail Defect { reason } }
 
   var ids = Set<Text>(), youngest = newcomer_born
@@ -66,7 +71,7 @@ pub fn Forecast.new(
 
     if child.defect(today) is some(reason) { fail Defect { reason } }
     if ids.has(child.id) { fail Defect { reason: "child {child.id} is listed twice" } }
-    if child.present_room(center, today) is some(id) and center.find_room(id) is none {
+    if child.unknown_room(center, today) is some(id) {
       fail Defect { reason: "child {child.id} is in room {id}, which it doesn't have" }
     }
 
@@ -162,21 +167,76 @@ pub fn Forecast.present_room(self, child: Child) -> Size? {
   @center.find_room(try child.present_room(@center, @today))
 }
 
+// Returns the room that the child's later bookings have brought them to by that Monday. None of
+// them takes a child down, so it's the one for the oldest children, and of those the last named.
+pub fn Forecast.promised_room(self, child: Child, monday: Date) -> Size? {
+  claim if result is some(at) {
+    at < @center.rooms.size
+      and heeds_bookings(self, child, @center.rooms[at], monday)
+      and any booking in child.bookings {
+        begins_by(self, booking, monday) and booking.room == @center.rooms[at].id
+      }
+  }
+
+  claim every booking in child.bookings {
+    if result is none and begins_by(self, booking, monday) and booking.room is some(id) {
+      @center.find_room(id) is none
+    }
+  }
+
+  var best: (Size, Date)? = none
+  for done, booking in child.bookings {
+    invariant if best is some((at, since)) {
+      at < @center.rooms.size and any named in child.bookings {
+        begins_by(self, named, monday)
+          and named.room == @center.rooms[at].id
+          and named.first_day == since
+      }
+    }
+
+    invariant every other in child.bookings[..done] {
+      if begins_by(self, other, monday)
+          and other.room is some(id)
+          and @center.find_room(id) is some(named) {
+        best is some((at, since))
+          and (is_for_older(@center.rooms[at], @center.rooms[named])
+            or (@center.rooms[at].ages == @center.rooms[named].ages and other.first_day <= since))
+      }
+    }
+
+    if booking.center != @center.id or not (@today < booking.first_day <= monday) { continue }
+    id = booking.room else continue
+    at = @center.find_room(id) else continue
+    if best is some((other, since)) {
+      if @center.rooms[at].is_below(@center.rooms[other]) { continue }
+      if @center.rooms[at].ages == @center.rooms[other].ages and booking.first_day <= since {
+        continue
+      }
+    }
+
+    best = (at, booking.first_day)
+  }
+
+  best?.0
+}
+
 // Whether the room's age limits, with the leeway, let the child be in it in the week of `monday`.
-// A child who has been booked is never too young for the youngest room or the one they're already
-// in, and never too old for the oldest.
+// A child who has been booked is never too young for the youngest room, the one they're already in
+// or the one they've been promised by then, and never too old for the oldest.
 pub fn Forecast.admits(self, room: Room, child: Child, monday: Date) -> Bool {
   claim result == is_within_leeway(self, room, child, monday)
 
   is_old_enough = @center.leeway.is_old_enough(room.ages, child.born, monday)
     or not @center.rooms.any(other => other.is_below(room))
     or child.present_room(@center, @today) == room.id
+    or (@promised_room(child, monday) is some(at) and @center.rooms[at].id == room.id)
   is_young_enough = not @center.leeway.is_too_old(room.ages, child.born, monday)
     or not @center.rooms.any(other => room.is_below(other))
   is_old_enough and is_young_enough
 }
 
-// Whether `path` gives the child a room that admits them in every week, and only moves them up.
+// Whether `path` gives the child a room that admits them in every week, makes the changes that
+// their later bookings name, and otherwise only moves them up.
 fn Forecast.is_permitted(self, child: Child, path: [Size]) -> Bool {
   claim result
     == (path.size == @weeks.size
@@ -188,15 +248,25 @@ fn Forecast.is_permitted(self, child: Child, path: [Size]) -> Bool {
   var previous = @present_room(child)
   for week, room in path {
     if room >= @center.rooms.size { return false }
-    if not @admits(@center.rooms[room], child, @weeks[week].monday) { return false }
-    if previous is some(before) and before != room {
-      if not @center.rooms[before].is_below(@center.rooms[room]) { return false }
-    }
+    if not @may_follow(child, previous else room, room, @weeks[week].monday) { return false }
 
     previous = room
   }
 
   true
+}
+
+// Whether the child may have that room in the week of `monday`, after a week in the other.
+fn Forecast.may_follow(self, child: Child, before: Size, room: Size, monday: Date) -> Bool {
+  proved require before < @center.rooms.size and room < @center.rooms.size
+  claim result == is_fair_step(self, child, before, room, monday)
+
+  rooms = @center.rooms
+  promised = @promised_room(child, monday)
+  if not @admits(rooms[room], child, monday) { return false }
+  if promised == room { return not rooms[room].is_below(rooms[before]) }
+  if promised is some(at) and not rooms[at].is_below(rooms[room]) { return false }
+  before == room or rooms[before].is_below(rooms[room])
 }
 
 fn Forecast.is_within_limits(self, plan: Plan, week: Size, date: Date) -> Bool {

@@ -61,6 +61,46 @@ test "a child is never moved down or sideways, but may stay where they were move
   expect works(center, [enrolled("a", "2026-09-01", "toddlers")], ["111"])
 }
 
+// The child has renewals that begin on these days, in these rooms.
+fn renewed(take child: Child, renewals: [(Str, Str)]) -> Child {
+  for (first_day, room_id) in renewals {
+    child.bookings.push(Booking { ..booking("elm", [:mon], first_day), room: room_id })
+  }
+
+  child
+}
+
+test "a later booking's room is the child's from the Monday on or after its first day" {
+  center = elm(two_rooms() + [room("also toddlers", 12, 24, 1)])
+  change = [(each("2027-03-09", "2027-03-15"), "also toddlers")]
+  baby = renewed(enrolled("a", "2026-09-01", "babies"), change)
+  expect works(center, [baby], ["0022"])
+  expect not works(center, [baby], [each("0000", "0002", "0222", "0011", "0021", "0020")])
+
+  toddler = renewed(enrolled("a", "2026-01-01", "toddlers"), change)
+  expect works(center, [toddler], ["1122"])
+  expect not works(center, [toddler], [each("1111", "1222", "1121")])
+}
+
+test "a child may move up before or after a later booking's Monday, and is never taken down" {
+  center = elm(two_rooms() + [room("also babies", 0, 12, 1)], early_weeks: 4, late_weeks: 4)
+  child = renewed(enrolled("a", "2026-03-15", "babies"), [("2027-03-15", "also babies")])
+  expect works(center, [child], [each("0022", "0021", "0011", "0111")])
+  expect not works(center, [child], [each("0001", "0122")])
+
+  renewals = [("2027-03-02", "toddlers"), (each("2027-03-04", "2027-03-15"), "babies")]
+  early = renewed(enrolled("a", "2026-09-01", "babies"), renewals)
+  expect works(center, [early], ["0111"])
+  expect not works(center, [early], [each("0000", "0100")])
+}
+
+test "a promised start has its room from its first day, even in the middle of a week" {
+  var child = promised("a", "2026-09-01", "2027-03-10")
+  child.bookings[0].room = "toddlers"
+  expect works(elm(two_rooms()), [child], ["111"])
+  expect not works(elm(two_rooms()), [child], ["001"])
+}
+
 test "a room can be shared by children who come on different days" {
   center = elm(two_rooms())
   first = enrolled("a", "2026-09-01", "babies", [:mon, :tue])

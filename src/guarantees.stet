@@ -35,6 +35,7 @@ pub spec fn is_within_leeway(forecast: Forecast, room: Room, child: Child, monda
   is_early = not has_turned(child.born, room.ages.from_months, ahead)
   is_late = has_turned(child.born, room.ages.under_months, behind)
   is_there_already = child.present_room(forecast.center, forecast.today) == room.id
+    or (forecast.promised_room(child, monday) is some(at) and rooms[at].id == room.id)
   (if is_early and not is_there_already {
     every other in rooms { not is_for_older(room, other) }
   })
@@ -337,13 +338,28 @@ pub spec fn crowds_no_room(forecast: Forecast, plan: Plan) -> Bool {
   }
 }
 
-// A child only changes to a room for older children, and only within the leeway.
-pub spec fn is_fair_path(forecast: Forecast, child: Child, path: [Size]) -> Bool {
+// A child only changes to a room for older children, and only within the leeway, unless a later
+// booking names the room. They then have that room or an older one, and still never go down.
+pub spec fn is_fair_step(
+  forecast: Forecast,
+  child: Child,
+  before: Int,
+  room: Int,
+  monday: Date,
+) -> Bool {
   rooms = forecast.center.rooms
+  promised = forecast.promised_room(child, monday)
+  is_within_leeway(forecast, rooms[room], child, monday)
+    and (if promised is some(at) { at == room or is_for_older(rooms[room], rooms[at]) })
+    and (before == room
+      or is_for_older(rooms[room], rooms[before])
+      or (promised == room and rooms[room].ages == rooms[before].ages))
+}
+
+pub spec fn is_fair_path(forecast: Forecast, child: Child, path: [Size]) -> Bool {
   every week, room in path {
     before = if week == 0 { forecast.present_room(child) else room } else { path[week - 1] }
-    is_within_leeway(forecast, rooms[room], child, forecast.weeks[week].monday)
-      and (before == room or is_for_older(rooms[room], rooms[before]))
+    is_fair_step(forecast, child, before, room, forecast.weeks[week].monday)
   }
 }
 

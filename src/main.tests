@@ -860,6 +860,11 @@ test "a room that a later booking names counts for visits and for extra adults" 
     expect ask_pine(roomy, [leaving], "{toddler} --visits 3") == pine_answer(0, """
       Mon Wed  from Mon 2027-02-01 to 2027-02-24, starting in toddlers
         Visits: Thu 2027-01-21, Fri 2027-01-22, Fri 2027-01-29
+      Sooner on other days:
+        Mon Fri  from Fri 2027-01-29 to 2027-02-26, starting in toddlers
+        Wed Fri  from Fri 2027-01-29 to 2027-02-26, starting in toddlers
+        Tue Fri  from Fri 2027-01-29 to 2027-02-26, starting in toddlers
+        Thu Fri  from Fri 2027-01-29 to 2027-02-26, starting in toddlers
       """)
 
     expect ask_pine(roomy, [k], "{toddler} --extra-adults 1") == pine_answer(1, """

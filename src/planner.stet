@@ -1,8 +1,9 @@
 // Searches for a plan that fits a forecast, by putting its rules to the solver.
 //
 // There are three kinds of choice. One is whether a child has reached a stage, for each week in
-// which the leeway leaves that open. Another is which of a stage's rooms the child uses. The last,
-// if the forecast allows extra adults, is how many of them each room gets on each day.
+// which the leeway leaves that open. Another is which of a stage's rooms the child uses, until a
+// booking names one. The last, if the forecast allows extra adults, is how many of them each room
+// gets on each day.
 import time { Date }
 import ./adults { Shortage, assignments_for }
 import ./calendar { age_in_months }
@@ -29,7 +30,8 @@ type Need {
   attendance: List<u8>,   // By week. Bit n is set if the child comes on that week's nth open day.
   windows: List<Window>,  // By stage.
   present_room: Size?,
-  first_try: List<Size>,  // By week, the room that the search tries first.
+  promised_rooms: List<Size?>,  // By week.
+  first_try: List<Size>,        // By week, the room that the search tries first.
 }
 
 // The child can't have reached the stage before week `earliest`, and has to have by week `latest`.
@@ -84,26 +86,35 @@ fn Planner.next_need(self, child: Child) -> Need {
   weeks = @forecast.weeks
   leeway = @forecast.center.leeway
   present_room = @forecast.present_room(child)
-  present_stage =
-    @stages.find_where(stage => present_room is some(room) and stage.rooms.has(room)) else 0
+  present_stage = @stage_of(present_room)
+  promised_rooms = weeks.map(week => @forecast.promised_room(child, week.monday))
 
   windows = List.filled_by(@stages.size, stage => {
     if stage <= present_stage { return Window { earliest: 0, latest: 0 } }
     (below, ages) = (@stages[stage - 1].ages, @stages[stage].ages)
-    Window {
-      earliest: weeks.partition_point(
-        week => not leeway.is_old_enough(ages, child.born, week.monday)
-      ),
-      latest: weeks.partition_point(week => not leeway.is_too_old(below, child.born, week.monday)),
-    }
+    earliest =
+      weeks.partition_point(week => not leeway.is_old_enough(ages, child.born, week.monday))
+    latest = weeks.partition_point(week => not leeway.is_too_old(below, child.born, week.monday))
+    promised = promised_rooms.partition_point(room => @stage_of(room) < stage)
+    Window { earliest: min(earliest, promised), latest: min(latest, promised) }
   })
 
-  // The first try uses no leeway, and deals the children out among a stage's rooms.
-  first_try = weeks.map(week => {
-    age = age_in_months(child.born, week.monday)
+  // The first try uses no leeway, and deals the children out among a stage's rooms. A child who's
+  // going to be promised one of them goes straight to it.
+  usual_rooms = @stages.map(stage => {
+    promised = promised_rooms.filter_map(room => room).first_where(room => stage.rooms.has(room))
+    promised else stage.rooms[@needs.size % stage.rooms.size]
+  })
+
+  first_try = List.filled_by(weeks.size, week => {
+    age = age_in_months(child.born, weeks[week].monday)
     due = @stages.find_last_where(stage => stage.ages.from_months <= age) else 0
+    if promised_rooms[week] is some(room) and max(due, present_stage) <= @stage_of(room) {
+      return room
+    }
+
     if due <= present_stage and present_room is some(room) { return room }
-    @stages[due].rooms[@needs.size % @stages[due].rooms.size]
+    usual_rooms[due]
   })
 
   attendance = weeks.map(week => {
@@ -115,7 +126,12 @@ fn Planner.next_need(self, child: Child) -> Need {
     days
   })
 
-  Need { attendance, windows, present_room, first_try }
+  Need { attendance, windows, present_room, promised_rooms, first_try }
+}
+
+// A child with no room named is at the first stage or above.
+fn Planner.stage_of(self, room: Size?) -> Size {
+  @stages.find_where(stage => room is some(at) and stage.rooms.has(at)) else 0
 }
 
 fn Need.attends(self, week: Size, day: Size) -> Bool { (@attendance[week] >> day) & 1 == 1 }
@@ -280,8 +296,9 @@ fn Need.span(self, week: Size) -> Span {
 
 // The solver's choices for one child.
 type ChildPath {
-  moves: List<Move>,           // By stage.
-  uses_room: List<Condition>,  // By room: whether it's the child's while they're in its stage.
+  moves: List<Move>,            // By stage.
+  uses_room: List<Condition>,   // By room: whether it's the child's on reaching its stage.
+  promised_rooms: List<Size?>,  // By week.
 }
 
 // Whether the child has reached a stage, for each week of its window.
@@ -292,9 +309,23 @@ fn ChildPath.has_reached(self, stage: Size, week: Size) -> Condition {
   if week < move.earliest { no } else { move.is_made.get(week - move.earliest) else yes }
 }
 
+// Whether that room of the stage is the child's, if they're in the stage in that week.
+fn ChildPath.has_room(self, stage: Stage, room: Size, week: Size) -> Condition {
+  if @promised_rooms[week] is some(promised) and stage.rooms.has(promised) {
+    return if promised == room { yes } else { no }
+  }
+
+  @uses_room[room]
+}
+
 fn Planner.new_path(self, edit solver: Solver, need: Need) -> ChildPath {
   rooms = @forecast.center.rooms
-  var path = ChildPath { moves: [], uses_room: List.filled(rooms.size, no) }
+  var path = ChildPath {
+    moves: [],
+    uses_room: List.filled(rooms.size, no),
+    promised_rooms: need.promised_rooms,
+  }
+
   for at, stage in @stages {
     window = need.windows[at]
     var is_made = List<Condition>()
@@ -311,8 +342,9 @@ fn Planner.new_path(self, edit solver: Solver, need: Need) -> ChildPath {
     if need.present_room is some(room) and stage.rooms.has(room) {
       path.uses_room[room] = yes
     } else {
+      first_room = need.first_try.first_where(room => stage.rooms.has(room))
       for room in stage.rooms {
-        path.uses_room[room] = solver.new_choice(guess: need.first_try.has(room))
+        path.uses_room[room] = solver.new_choice(guess: first_room == room)
       }
 
       solver.at_least(1, stage.rooms.map(room => path.uses_room[room]))
@@ -373,7 +405,8 @@ fn Planner.limit_rooms(
     is_in_room = children.map(child => {
       path = paths[child]
       has_left = path.has_reached(stage + 1, week)
-      solver.all_of([path.has_reached(stage, week), has_left.negated(), path.uses_room[room]])
+      has_room = path.has_room(@stages[stage], room, week)
+      solver.all_of([path.has_reached(stage, week), has_left.negated(), has_room])
     })
 
     for day in open_days {
@@ -391,7 +424,8 @@ fn Planner.chosen_rooms(self, solver: Solver, path: ChildPath) -> List<Size> {
   var stage: Size = 0
   List.filled_by(@forecast.weeks.size, week => {
     while solver.holds(path.has_reached(stage + 1, week)) { stage += 1 }
-    @stages[stage].rooms.first_where(room => solver.holds(path.uses_room[room]))
-      else panic("a child uses one of each stage's rooms")
+    @stages[stage].rooms.first_where(
+      room => solver.holds(path.has_room(@stages[stage], room, week))
+    ) else panic("a child uses one of each stage's rooms")
   })
 }
