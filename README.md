@@ -119,6 +119,6 @@ src/guarantees.stet states the rules for the prover, with its own account of age
 - That a start with extra adults is the earliest and is only denied when there's none, that a list has nobody to spare, that staffing it makes the start an ordinary offer, and the week and the rooms of a center that's still overbooked. These match the model on 300 small centers, and on 300 more, what's said with `--effort 0` is true. At three centers of 130 children, a script staffs the printed lists and asks again, and at two of them it also takes off a few adults, one at a time. slow/ask_again.py asks again at two harder centers.
 - That the printed visits fit the printed starting room and moves, and that the whole command's output and exit code are otherwise the same. Visits match the model on 1,000 small centers, and a script works them out again at the 15 large ones.
 - Where a list's lines begin and end, and their order.
-- The printed text, including the starting room, the room that a move is from and the order of the moves. The model follows the moves at the small centers. A script replays the printed ones for a chain of about 3,000 children, with transfers, closed days and changes in staffing.
+- The printed text, including the starting room, the room that a move is from and the order of the moves. The model follows the moves at the small centers. A script replays the printed ones for a chain of about 3,000 children, with transfers, renewals that name a room, closed days and changes in staffing.
 - That records which fit together are accepted, that a faulty set of rooms is refused, and that an alternative's days are distinct and begin in an earlier week.
 - Reading the options and the JSON, handing them, the chain's centers and every list that was read to each center's search, handing the ordinary answer to the search with extra adults, distances, and the calls to the servers and their failures.

@@ -1,6 +1,6 @@
 #!/usr/bin/env python3
 # Runs the built program over real sockets, on a chain of large centers that are close to full.
-# They have closed days and changes in staffing, and children transfer between them.
+# They have closed days and changes in staffing, and children change rooms and transfer.
 # Then it replays the moves that were printed, and counts the children in every room on every day.
 # The visits have to be on just the days that this leaves a place.
 import collections
@@ -27,6 +27,9 @@ RATIOS = [4, 4, 7, 10]
 
 # A child comes to the center on these weekdays, from the day numbered `first` until before `end`.
 Spell = collections.namedtuple("Spell", "center weekdays first end")
+
+# A booking at the center from the day numbered `first` names this room.
+Renewal = collections.namedtuple("Renewal", "center first room")
 
 
 def day(number):
@@ -86,7 +89,15 @@ def make_center(number, rooms_per_stage, leeway):
     }
 
 
-def random_path(center, born):
+def room_after(renewal, center, room, monday):
+    """Returns the room that a renewal leaves a child in, if they'd otherwise be in this one."""
+    if renewal is None or renewal.center != center or monday < renewal.first:
+        return room
+    # A room's id ends with its stage and a letter.
+    return room if room is not None and room[:-1] > renewal.room[:-1] else renewal.room
+
+
+def random_path(center, born, renewal):
     """Returns a permitted room for each week, as a function."""
     leeway = centers[center]["leeway"]["early_weeks"]
     path = [
@@ -96,12 +107,12 @@ def random_path(center, born):
         )
         for low, _ in AGES
     ]
-    return lambda week: next(room for since, room in reversed(path) if since <= week)
+    return lambda week: room_after(renewal, center, next(room for since, room in reversed(path) if since <= week), 7 * week)
 
 
-def reserve(born, spells):
+def reserve(born, spells, renewal=None):
     """Takes places along random permitted paths and returns the paths, unless they don't fit."""
-    paths = {spell.center: random_path(spell.center, born) for spell in spells}
+    paths = {spell.center: random_path(spell.center, born, renewal) for spell in spells}
 
     def seats():
         return ((spell.center, paths[spell.center](n // 7), n) for spell in spells for n in visits(spell))
@@ -126,6 +137,17 @@ def random_spells(home, born):
     return spells
 
 
+def random_renewal(born, spell):
+    """It may name a room that the child is too young or too old for, or the twin of their own."""
+    first = max(spell.first, 0) + rng.randrange(1, 200)
+    if rng.random() < 0.7 or first >= spell.end:
+        return None
+    due = first + rng.randrange(-120, 120)
+    stage = sum(turns(born, low) <= due for low, _ in AGES[1:])
+    rooms = [room["id"] for room in centers[spell.center]["rooms"] if room["ages"]["from_months"] == AGES[stage][0]]
+    return Renewal(spell.center, first, rng.choice(rooms))
+
+
 def fill():
     """Books random children while they fit, so that some plan exists."""
     homes = [number for number, center in enumerate(centers) for _ in range(250 * len(center["rooms"]))]
@@ -134,7 +156,8 @@ def fill():
         born = day(rng.randrange(-1780, 200))
         born = born.replace(day=min(born.day, 28))
         spells = random_spells(home, born)
-        if not (paths := reserve(born, spells)):
+        renewal = random_renewal(born, spells[0]) if spells else None
+        if not (paths := reserve(born, spells, renewal)):
             continue
 
         bookings = []
@@ -145,12 +168,14 @@ def fill():
             if bookings:
                 booking["transfer_from"] = bookings[-1]["center"]
             bookings.append(booking)
+        if renewal:
+            bookings.append({**bookings[0], "first_day": str(day(renewal.first)), "room": renewal.room})
 
         for center in paths:
             record = {"id": f"child{attempt}", "born": str(born), "bookings": rng.sample(bookings, len(bookings))}
             rolls[f"center{center}"].append(record)
             room = paths[center](-1) if any(s.center == center and s.first < 0 < s.end for s in spells) else None
-            expected[center].append((record["id"], born, room, [s for s in spells if s.center == center]))
+            expected[center].append((record["id"], born, room, renewal, [s for s in spells if s.center == center]))
 
 
 def replay(center, section, wanted_from):
@@ -168,18 +193,21 @@ def replay(center, section, wanted_from):
 
     ages = {room["id"]: room["ages"] for room in centers[center]["rooms"]}
     leeway, taken = 7 * centers[center]["leeway"]["early_weeks"], collections.Counter()
-    for child, born, room, spells in expected[center] + [("the new child", BORN, None, [stay])]:
+    for child, born, room, renewal, spells in expected[center] + [("the new child", BORN, None, None, [stay])]:
         pending = moves.pop(child, [])
         for n in (n for spell in spells for n in visits(spell)):
             monday = n - n % 7
+            named = room_after(renewal, center, None, monday)
             if pending and pending[0][0] == monday:
                 _, old, new = pending.pop(0)
                 assert old == room, (child, "isn't in", old)
-                assert old is None or ages[old]["from_months"] < ages[new]["from_months"], (child, "isn't moved up")
+                is_up = old is None or ages[old]["from_months"] < ages[new]["from_months"]
+                assert is_up or (new == named and ages[old] == ages[new]), (child, "isn't moved up")
                 room = new
 
+            assert room == room_after(renewal, center, room, monday), (child, "isn't in", named)
             low, high = ages[room]["from_months"], ages[room]["under_months"]
-            assert low == 0 or turns(born, low) - leeway <= monday, (child, "is moved too early")
+            assert low == 0 or room == named or turns(born, low) - leeway <= monday, (child, "is moved too early")
             assert monday < turns(born, high) + leeway, (child, "is moved too late")
             taken[room, n] += 1
             assert taken[room, n] <= places(center, room, n), (room, day(n))
@@ -223,8 +251,9 @@ assert all(reserve(BORN, [spell]) for spell in kept_free)
 # What the server sends for each center, and when each of those children really comes.
 rolls, expected = collections.defaultdict(list), collections.defaultdict(list)
 fill()
-transfers = sum(len(child["bookings"]) > 1 for roll in rolls.values() for child in roll)
-assert transfers >= 300 and sum(map(len, rolls.values())) >= 2_900
+transfers = sum(any("transfer_from" in booking for booking in child["bookings"]) for roll in rolls.values() for child in roll)
+renewals = sum(renewal is not None for children in expected.values() for _, _, _, renewal, _ in children)
+assert transfers >= 300 and renewals >= 300 and sum(map(len, rolls.values())) >= 2_900
 
 server = http.server.ThreadingHTTPServer(("127.0.0.1", int(os.environ["PORT"])), Servers)
 threading.Thread(target=server.serve_forever, daemon=True).start()
@@ -239,7 +268,7 @@ for wanted_from in (0, 290):
         capture_output=True,
         text=True,
     )
-    print(f"{sum(map(len, rolls.values()))} records, {transfers} with transfers, took {time.monotonic() - began:.1f} s")
+    print(f"{sum(map(len, rolls.values()))} records, {transfers} with transfers, {renewals} with renewals, took {time.monotonic() - began:.1f} s")
     assert run.returncode == 0, run.stderr + re.sub(r" +week of.*\n", "", run.stdout)
     for center, section in zip(range(len(centers)), run.stdout.split("\n\n"), strict=True):
         replay(center, section, wanted_from)
