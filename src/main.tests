@@ -883,3 +883,33 @@ test "a later booking in a room that the center doesn't have frees no place" {
       == pine_answer(3, "Unknown: child k is in room Toddlers, which it doesn't have")
   })
 }
+
+// Oak has Pine's rooms, and is that far north.
+fn ask_pine_and_oak(latitude: F64, at_pine: [Text], at_oak: [Text]) -> CommandResult {
+  oak = small_pine().replace("pine", "oak").replace("Pine", "Oak").replace("44.98", "{latitude}")
+  set_peer_behavior("rooms", Behavior { body: "\{\"centers\": [{small_pine()}, {oak}]}" })
+  for (id, children) in [("pine", at_pine), ("oak", at_oak)] {
+    set_peer_behavior("enrollments", Behavior {
+      path: "/centers/{id}/children",
+      body: children_json(children.map(child => child[..])),
+    })
+  }
+
+  run_command("--today 2027-01-11 --near 44.98,-93.27 --born 2026-07-01 {until_june}")
+}
+
+fn in_babies() -> Text { booked("pine", "2026-10-05", [("room", "babies")]) }
+fn transfer_to_oak() -> Text { booked("oak", "2027-02-01", [("transfer_from", "pine")]) }
+
+test "an unrelated record doesn't hide a disputed transfer" {
+  k = child_k([in_babies(), transfer_to_oak()])
+  other_k = child_k([booked("oak", "2027-05-03")])
+  w: Text = `{"id": "w", "born": "2026-06-01", "bookings": []}`
+  disputes: List<List<Text>> = [[other_k, w], [w], [k, other_k]]
+  with_chain(() => {
+    expect ask_pine_and_oak(45.98, [k], disputes[each(0..disputes.size)])
+      == pine_answer(3, "Unknown: its list and Oak's disagree about child k")
+    expect ask_pine_and_oak(45.98, [k], [w, k])
+      == pine_answer(0, "Mon Wed  from Mon 2027-02-01 to 2027-06-30, starting in babies")
+  })
+}
