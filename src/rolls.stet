@@ -7,8 +7,8 @@ import ./centers { Center, Chain }
 import ./children { Booking, Child }
 import ./forecast { Defect, Forecast, never_at_two_centers }
 import ./guarantees {
-  covers, has_each_child_once, has_no_tie, honors, is_owed_a_place, is_too_old_for, keeps_from,
-  sees_everyone_out,
+  covers, has_aged_out, has_each_child_once, has_no_tie, honors, is_over, is_owed_a_place,
+  is_too_old_for, keeps_from, sees_everyone_out,
 }
 
 // The children that the enrollment server lists for a center.
@@ -38,6 +38,23 @@ spec fn shares_cleanly(forecast: Forecast, center: Str, record: Child, date: Dat
         and not keeps_from(forecast, record, center, date)
     }
   }
+}
+
+// Whether the list has the child if another center's record books them there, and never
+// differently. Its other children have no bearing on that.
+spec fn bears_out(roll: Roll, record: Child, today: Date) -> Bool {
+  is_due = any booking in record.bookings {
+    booking.center == roll.center.id
+      and not is_over(record, booking, today)
+      and not has_aged_out(record, booking, roll.center, today)
+  }
+
+  (if is_due {
+    any own in roll.children { own.id == record.id }
+  })
+    and every own in roll.children {
+      if own.id == record.id and record.names_center(roll.center.id) { own.agrees_with(record) }
+    }
 }
 
 // Whether the forecast has the children on its center's list, and honors the other lists.
@@ -71,6 +88,14 @@ pub fn Roll.forecast(
     has_each_child_once(result.children)
       and honors_all(result, rolls)
       and every child in result.children { has_no_tie(child, today) }
+  }
+
+  // No place is freed by a transfer that another list lacks or disputes, whatever else it has.
+  claim every other in rolls {
+    if succeeds and other.center.id != @center.id {
+      (every child in @children { bears_out(other, child, today) })
+        and every child in other.children { bears_out(self, child, today) }
+    }
   }
 
   forecast = Forecast(chain, @center, @children, today, newcomer_born)
