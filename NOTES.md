@@ -17,6 +17,7 @@
 10. Asking for visits never changes an offer, its moves or the exit code.
 11. Every visit is before the start, on a day that the center is open.
 12. A room that a later booking names counts, from its Monday, for every offer, visit and list of extra adults.
+13. Adding an unrelated child to a list never hides a disagreement.
 
 ## Other rules
 - The forecast begins on the Monday on or after today, by the local date, so nobody is offered what's left of this week. Centers are open Monday to Friday.
@@ -44,7 +45,7 @@
 - It's also unknown if one of its children has no booking there, is in a room that it doesn't have or has a later booking in one, has a booking that isn't over at a center that the chain doesn't have, is due over a year from now, has a booking that ends before it begins, or starts at two centers on the same date for the same weekday.
 - It's also unknown if it still lists a child who has outgrown it with no last day, while another center lists them with an earlier booking for one of the same weekdays. That other center holds the day.
 - Two records with one id, of which neither names the other's center, are taken for two children.
-- If two lists disagree about a child, both centers are unknown. They disagree if one has a child with a booking at the other's center or a transfer from it, and the other has different bookings or another date of birth for that id, or lacks the child though they haven't left or outgrown it. Rooms and order don't count. A list with a child who has no booking there doesn't put another center in doubt by what it lacks.
+- If two lists disagree about a child, both centers are unknown. They disagree if one has a child with a booking at the other's center or a transfer from it, and the other has different bookings or another date of birth for that id, or lacks the child though they haven't left or outgrown it. Rooms and order don't count. Every list that was read counts in full, for what it has and for what it lacks, whatever else is wrong with it. If it has a child twice, both records have to agree. A reply that's malformed anywhere isn't a list that was read.
 
 ### With `--extra-adults N`
 - N is from 1 to 10,000. Each center has up to N more adults on each open day, shared among its rooms. Each spends the day in one room, even an unstaffed one, at its `children_per_adult`. Capacity and every other rule still hold.

@@ -90,6 +90,7 @@ src/guarantees.stet states the rules for the prover, with its own account of age
 - An offer is for the family's date of birth and their weekdays, or as many weekdays if it's an alternative. It keeps within `--from` and `--until`, and has each weekday at least once. The new child is counted on each of those days that the center is open, from the start until `--until` or until they outgrow it.
 - The same holds for a start with extra adults. It's on the weekdays asked for, and on an earlier date than the ordinary offer for them.
 - If one center's list sends a child to another center, that center's offers count the child on those days, unless they've outgrown it.
+- A center makes no offer while a list that was read disagrees with its own about a child, or either lacks a child whom the other books there and who hasn't left or outgrown it. That holds whatever else is in them.
 - If a child's record names two centers, their offers never both count the child on the same day.
 - From the day of a transfer, the bookings that began before it at the old center aren't counted.
 - Once a child outgrows a booking that has no last day, their booking at another center gets those days back.

@@ -270,7 +270,7 @@ test "a center whose enrollments can't be used is never taken for empty, and hid
     Behavior { path, body: "\{}" },
     Behavior { path, body: children_json([mover.replace("wed", "sun")]) },
     Behavior { path, body: children_json([mover, mover]) },
-    Behavior { path, body: children_json([baby]) },
+    Behavior { path, body: children_json([baby, mover]) },
   )
   with_chain(() => {
     set_peer_behavior("enrollments", behavior)
@@ -326,6 +326,24 @@ test "a transfer that's booked or called off between two calls leaves both cente
   with_chain(() => {
     set_peer_behavior("enrollments", behavior)
     expect run_command(family) == CommandResult { exit_code: 3, stdout: "{disputed_sections}\n" }
+  })
+}
+
+test "a list that has another center's children in place of its own puts that center in doubt" {
+  with_chain(() => {
+    set_peer_behavior("enrollments", Behavior {
+      path: "/centers/oak/children",
+      body: children_json([baby]),
+    })
+
+    run = run_command(family)
+    expect run.exit_code == 3 and run.stdout.trim_end() == """
+      Elm Street (1.1 km)
+        Unknown: its list and Oak Park's disagree about child mover
+
+      Oak Park (5.6 km)
+        Unknown: child baby is listed here, but has no booking here
+      """
   })
 }
 

@@ -170,21 +170,21 @@ pub proof fn has_no_second_place(
 
 fn Roll.disputed_child(self, other: Roll, today: Date) -> read Child? {
   claim if result is none {
-    every child in other.children { not @contradicts(child, today) }
+    (every child in other.children { not @contradicts(child, today) })
+      and every child in @children { not other.contradicts(child, today) }
   }
 
   if other.children.first_where(child => @contradicts(child, today)) is some(child) { return child }
-
-  // A list of children who aren't even booked there is no reason to doubt this one.
-  if not other.children.all(child => child.has_booking_at(other.center.id)) { return none }
   @children.first_where(child => other.contradicts(child, today))
 }
 
 // Whether this list is at odds with another center's record of a child.
 fn Roll.contradicts(self, child: Child, today: Date) -> Bool {
+  claim result == not bears_out(self, child, today)
+
   if not child.names_center(@center.id) { return false }
-  if @children.first_where(own => own.id == child.id) is some(own) {
-    return not own.agrees_with(child)
+  if @children.any(own => own.id == child.id) {
+    return @children.any(own => own.id == child.id and not own.agrees_with(child))
   }
 
   child.bookings.any(booking => @should_list(child, booking, today))
