@@ -931,3 +931,43 @@ test "an unrelated record doesn't hide a disputed transfer" {
       == pine_answer(0, "Mon Wed  from Mon 2027-02-01 to 2027-06-30, starting in babies")
   })
 }
+
+test "a booking that's left over at the old center takes no place from a child who transfers" {
+  leftover = booked("pine", "2027-03-01")
+  earlier = booked("pine", "2026-10-05", [("room", "babies"), ("last_day", "2027-02-28")])
+  k = child_k(
+    if each(false, true) {
+      [leftover, transfer_to_oak(), earlier]
+    } else {
+      [leftover, transfer_to_oak()]
+    }
+  )
+  reason = "Unknown: child k is booked again from 2027-03-01 at the center that they transfer from"
+  with_chain(() => {
+    expect ask_pine_and_oak(44.99, [k], [k]) == CommandResult {
+      exit_code: 3,
+      stdout: "Pine (0.0 km)\n  {reason}\n\nOak (1.1 km)\n  {reason}\n",
+    }
+  })
+}
+
+test "a return is accepted if it's a transfer back, or comes after the other booking's last day" {
+  returns: List<List<Text>> = [
+    [booked("pine", "2027-03-01", [("transfer_from", "oak")]), transfer_to_oak()],
+    [
+      booked("pine", "2027-03-01"),
+      booked("oak", "2027-02-01", [("transfer_from", "pine"), ("last_day", "2027-02-26")]),
+    ],
+  ]
+  k = child_k(returns[each(0..returns.size)])
+  with_chain(() => {
+    run = ask_pine_and_oak(44.99, [k], [k])
+    expect run.exit_code == 0 and run.stdout.trim_end() == """
+      Pine (0.0 km)
+        Mon Wed  no lasting start
+
+      Oak (1.1 km)
+        Mon Wed  from Mon 2027-03-01 to 2027-06-30, starting in babies
+      """
+  })
+}
