@@ -49,7 +49,7 @@ fn some_center(edit rng: random.Rng) -> Center {
 // A child has up to four bookings at up to three centers, listed in any order. Any of them may be a
 // transfer, name a room or be over already. Two begin on the same day only at the same center,
 // since the program refuses a tie between centers.
-fn some_child(edit rng: random.Rng, id: Int, center: Center) -> Child {
+pub fn some_child(edit rng: random.Rng, id: Int, center: Center) -> Child {
   var bookings = List<Booking>(), first_day = some_date(edit rng, -50, 30)
   count = [1, 1, 2, 2, 3, 4][rng.below(6)]
   at_elm = rng.below(count)

@@ -7,8 +7,8 @@ import ./children { Child }
 import ./guarantees {
   adults_sent, begins_by, extra_adults_in, has_each_child_once, has_no_tie, headcount,
   heeds_bookings, is_fair_path, is_fair_step, is_for_older, is_open_day, is_over, is_owed_a_place,
-  is_too_old_for, is_within_leeway, keeps_every_rule, keeps_from, leaves_nobody_out, may_have,
-  outlasts, sees_everyone_out, skips_no_day, stays_in_chain,
+  is_too_old_for, is_within_leeway, keeps_every_rule, keeps_from, keeps_transfers,
+  leaves_nobody_out, may_have, outlasts, sees_everyone_out, skips_no_day, stays_in_chain,
 }
 
 pub data Forecast {
@@ -53,6 +53,11 @@ pub fn Forecast.new(
   // Wherever one of its children goes from today on, it's to a center of the chain.
   claim if succeeds {
     every child in children { stays_in_chain(chain, child, today) }
+  }
+
+  // No child who transfers loses a day at their new center to the one that they've left.
+  claim if succeeds {
+    every child in children { keeps_transfers(chain, child, center.id, today) }
   }
 
   // No room that a later booking names is overlooked because the center doesn't have it.

@@ -1,3 +1,5 @@
+import random
+import ./cases { Case }
 import ./centers { Staffing }
 import ./children { Booking }
 import ./samples { booking, chain_with, date, elm, enrolled, promised, room }
@@ -182,4 +184,34 @@ test "records that don't fit together are refused" {
   expect from_march(elm(two_rooms()), [promised("a", "9999-01-01", "9999-06-01")]) fails Defect {
     reason: "child a is born over a year from now",
   }
+}
+
+// ## Against the model
+
+// Returns why the case's center can't be projected with just this child, or none if it can.
+fn refusal(drawn: Case, child: Child) -> Text? {
+  Forecast { chain, center, today, .. } = drawn.forecast
+  _ = Forecast(chain, center, [child], today, drawn.request.born) catch defect {
+    return defect.reason
+  }
+
+  none
+}
+
+test "a child is refused just when a booking of theirs could be a leftover" {
+  var rng = random.new(1), refused = 0
+  for seed in 0..300 {
+    drawn = cases.draw(seed)
+    for _ in 0..10 {
+      child = cases.some_child(edit rng, 0, drawn.world.center)
+      first_day = drawn.world.booked_again_from(child)
+      expect refusal(drawn, child) == first_day.map(day => {
+        "child c0 is booked again from {day} at the center that they transfer from"
+      })
+
+      if first_day is not none { refused += 1 }
+    }
+  }
+
+  expect refused >= 50
 }

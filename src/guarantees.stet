@@ -199,6 +199,21 @@ pub spec fn has_no_tie(child: Child, today: Date) -> Bool {
   }
 }
 
+// If the child transfers to or from this center, the old center has no claim on any day that the
+// transfer's booking holds, from today on.
+pub spec fn keeps_transfers(chain: Chain, child: Child, center: Str, today: Date) -> Bool {
+  every date: Date {
+    every transfer in child.bookings {
+      every other in child.bookings {
+        is_left = transfer.transfer_from == other.center and transfer.center != other.center
+        if today <= date and is_left and (center == transfer.center or center == other.center) {
+          not (is_live(chain, child, transfer, date) and is_live(chain, child, other, date))
+        }
+      }
+    }
+  }
+}
+
 pub spec fn stays_in_chain(chain: Chain, child: Child, today: Date) -> Bool {
   every date: Date {
     every booking in child.bookings {

@@ -59,13 +59,42 @@ fn held_on(child: Child, date: Date) -> List<Booking> {
   held.filter(booking => date <= (booking.last_day else date))
 }
 
+// The day on which the child outgrows the booking's center.
+fn World.leaves(self, child: Child, booking: Booking) -> Date {
+  center = @others.first_where(other => other.id == booking.center) else @center
+  turns(child.born, center.rooms.map(room => room.ages.under_months).max() else 0)
+}
+
 // A booking with no last day ends when the child outgrows its center, unless it began after that or
 // they're still on this center's list.
 fn World.has_left(self, child: Child, booking: Booking, date: Date) -> Bool {
-  center = @others.first_where(other => other.id == booking.center) else @center
-  leaves = turns(child.born, center.rooms.map(room => room.ages.under_months).max() else 0)
-  is_kept_on = center.id == @center.id and leaves <= @today
+  leaves = @leaves(child, booking)
+  is_kept_on = booking.center == @center.id and leaves <= @today
   booking.last_day is none and booking.first_day < leaves <= date and not is_kept_on
+}
+
+// Whether the booking is past its last day, ended by a transfer or outgrown.
+fn World.is_over(self, child: Child, booking: Booking, date: Date) -> Bool {
+  if date < booking.first_day { return false }
+  not held_on(child, date).has(booking)
+    or (booking.last_day is none and booking.first_day < @leaves(child, booking) <= date)
+}
+
+// Returns the first day of a booking that could be a leftover from before a transfer to or from
+// this center.
+pub fn World.booked_again_from(self, child: Child) -> Date? {
+  current = child.bookings.filter(booking => not @is_over(child, booking, @today))
+  var dates = List<Date>()
+  for transfer in current {
+    left = transfer.transfer_from else continue
+    if (left == @center.id) == (transfer.center == @center.id) { continue }
+    for booking in current.filter(booking => booking.center == left) {
+      if booking.first_day <= transfer.first_day or @is_over(child, transfer, booking.first_day) { continue }
+      if Set.of(booking.days).has_any(Set.of(transfer.days)) { dates.push(booking.first_day) }
+    }
+  }
+
+  dates.min()
 }
 
 fn World.is_here(self, child: Child, date: Date) -> Bool {
