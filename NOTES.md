@@ -44,6 +44,7 @@
 - A center is reported as unknown if its rooms leave a gap in ages or have ages strictly inside another's, or if a room, a child or a room's staffing date is listed twice.
 - It's also unknown if one of its children has no booking there, is in a room that it doesn't have or has a later booking in one, has a booking that isn't over at a center that the chain doesn't have, is due over a year from now, has a booking that ends before it begins, or starts at two centers on the same date for the same weekday.
 - It's also unknown if it still lists a child who has outgrown it with no last day, while another center lists them with an earlier booking for one of the same weekdays. That other center holds the day.
+- Both centers of a transfer are unknown if a booking at the old one shares a weekday with the transfer's booking, and begins after it but before it's over, unless either is over today. Here a booking is over once it's past its last day, ended by a transfer, or outgrown. The earliest such booking is named. A third center that lists the child still answers, and a `transfer_from` that names the booking's own center doesn't count.
 - Two records with one id, of which neither names the other's center, are taken for two children.
 - If two lists disagree about a child, both centers are unknown. They disagree if one has a child with a booking at the other's center or a transfer from it, and the other has different bookings or another date of birth for that id, or lacks the child though they haven't left or outgrown it. Rooms and order don't count. Every list that was read counts in full, for what it has and for what it lacks, whatever else is wrong with it. If it has a child twice, both records have to agree. A reply that's malformed anywhere isn't a list that was read.
 

@@ -80,6 +80,8 @@ Both send JSON, as in demo/, with each list in one reply. `ROOMS_TOKEN` and `ENR
 | `room` | The room that an enrolled child is in now. A promised start can leave it out, and otherwise has it from its first day. A later booking that names one changes the child's room on the Monday on or after its first day, whatever the leeway, but never takes them down. |
 | `transfer_from` | Optional. The child's earlier bookings at that center end as this one begins. |
 
+**To record a real return** after a transfer, give the booking at the old center a `transfer_from` that names the new one, or give the booking at the new center a `last_day` before the return. Otherwise, if the two share a weekday, the return looks like a booking that's left over from before the transfer, and both centers are unknown. If it is a leftover, remove it from both lists.
+
 NOTES.md has the finer rules.
 
 ## What's proved, checked and tested
@@ -93,6 +95,7 @@ src/guarantees.stet states the rules for the prover, with its own account of age
 - A center makes no offer while a list that was read disagrees with its own about a child, or either lacks a child whom the other books there and who hasn't left or outgrown it. That holds whatever else is in them.
 - If a child's record names two centers, their offers never both count the child on the same day.
 - From the day of a transfer, the bookings that began before it at the old center aren't counted.
+- Neither center of a transfer makes an offer while a booking at the old one could take a day from the transfer's booking.
 - Once a child outgrows a booking that has no last day, their booking at another center gets those days back.
 - A center makes no offer while one of its children is booked at a center that the chain doesn't have, or has a later booking there in a room that it doesn't have.
 - If a child renews or returns and the new booking names no room, they're planned from the last room that an earlier booking named, if the center still has it.
@@ -109,7 +112,7 @@ src/guarantees.stet states the rules for the prover, with its own account of age
 
 **Where the proofs and the check stop**
 - A booked child is sure of a place, but may be moved up out of a named room as soon as the leeway allows, even before they've spent a day in it. A child with no room named may be put in any that their age allows, even one below the room that they're really in.
-- A transfer doesn't end a booking at the old center that begins after it. The child is taken to go back then, and their place at the new center may be offered.
+- A transfer doesn't end a booking at the old center that begins after it. If that one shares no weekday with the transfer's booking, or begins once it's over, it's taken to be real.
 - No day after the forecast ends is checked, even for a child whose `last_day` is later.
 - They only know of the lists that were read. They miss a transfer that's only in a list that failed, any booking that's made afterward, and visits that were suggested to another family.
 - They begin with the records and the options as they were read, and don't cover how anything is put into words.
@@ -121,5 +124,6 @@ src/guarantees.stet states the rules for the prover, with its own account of age
 - That the printed visits fit the printed starting room and moves, and that the whole command's output and exit code are otherwise the same. Visits match the model on 1,000 small centers, and a script works them out again at the 15 large ones.
 - Where a list's lines begin and end, and their order.
 - The printed text, including the starting room, the room that a move is from and the order of the moves. The model follows the moves at the small centers. A script replays the printed ones for a chain of about 3,000 children, with transfers, renewals that name a room, closed days and changes in staffing.
+- That a real return isn't taken for a leftover, which matches the model on 3,000 children.
 - That records which fit together are accepted, that a faulty set of rooms is refused, and that an alternative's days are distinct and begin in an earlier week.
 - Reading the options and the JSON, handing them, the chain's centers and every list that was read to each center's search, handing the ordinary answer to the search with extra adults, distances, and the calls to the servers and their failures.

@@ -80,7 +80,7 @@ pub fn some_child(edit rng: random.Rng, id: Int, center: Center) -> Child {
 // A center that's short of staff has more space, and fewer adults than that space could use.
 pub fn draw(seed: Int, is_short_of_staff: Bool = false) -> Case {
   var rng = random.new(seed), center = some_center(edit rng)
-  children = List.filled_by(rng.between(2, 5), id => some_child(edit rng, id, center))
+  var children = List.filled_by(rng.between(2, 5), id => some_child(edit rng, id, center))
   today = some_date(edit rng, -6, 0)
   request = Request {
     born: some_date(edit rng, -70, 20),
@@ -94,6 +94,14 @@ pub fn draw(seed: Int, is_short_of_staff: Bool = false) -> Case {
     for edit made in center.rooms {
       made.capacity += rng.between(0, 2)
       made.staffing[made.staffing.size - 1].adults = [rng.between(0, 2); 5]
+    }
+  }
+
+  // The program refuses a center that may have a leftover booking, which forecast.tests checks.
+  empty = model.world(center, others, [], today, request.born)
+  for id in 0..children.size {
+    while empty.booked_again_from(children[id]) is not none {
+      children[id] = some_child(edit rng, id, center)
     }
   }
 

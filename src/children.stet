@@ -4,8 +4,8 @@ import time { Date }
 import ./calendar { Weekday, age_in_months, falls_on }
 import ./centers { Center, Chain }
 import ./guarantees {
-  covers, has_aged_out, has_no_tie, is_in_use, is_live, is_over, names_former_room, names_room_now,
-  stays_in_chain,
+  covers, has_aged_out, has_no_tie, is_in_use, is_live, is_over, keeps_transfers, names_former_room,
+  names_room_now, stays_in_chain,
 }
 
 // The bookings are the child's at every center of the chain.
@@ -84,12 +84,16 @@ pub fn Child.has_outgrown(self, booking: Booking, center: Center, date: Date) ->
     and not center.is_outgrown(@born, booking.first_day)
 }
 
+// Whether the booking is past its last day, ended by a transfer or outgrown.
+fn Child.is_done_with(self, chain: Chain, booking: Booking, date: Date) -> Bool {
+  @has_ended(booking, date)
+    or (chain.centers.get(booking.center) is some(center) and @has_outgrown(booking, center, date))
+}
+
 fn Child.holds(self, chain: Chain, booking: Booking, date: Date) -> Bool {
   claim result == is_live(chain, self, booking, date)
 
-  @is_booked(booking, date)
-    and not (chain.centers.get(booking.center) is some(center)
-      and @has_outgrown(booking, center, date))
+  @is_booked(booking, date) and not @is_done_with(chain, booking, date)
 }
 
 // Returns the one booking that the child uses on that day. Where bookings overlap, as they do while
@@ -211,6 +215,33 @@ pub fn Child.unknown_center(self, chain: Chain, today: Date) -> Text? {
   @bookings.first_where(
     booking => not chain.centers.has(booking.center) and not @has_ended(booking, today)
   )?.center
+}
+
+// Returns the first day of a booking that would take the child back during a transfer to or from
+// this center. The records can't tell one that's left over from a real return.
+pub fn Child.booked_again_from(self, chain: Chain, center: Str, today: Date) -> Date? {
+  claim if result is none and has_no_tie(self, today) {
+    keeps_transfers(chain, self, center, today)
+  }
+
+  leftovers = @bookings.filter(booking => {
+    @bookings.any(transfer => {
+      (transfer.center == center or booking.center == center)
+        and @cuts_into(chain, booking, transfer, today)
+    })
+  })
+
+  leftovers.min_by(booking => booking.first_day)?.first_day
+}
+
+fn Child.cuts_into(self, chain: Chain, booking: Booking, transfer: Booking, today: Date) -> Bool {
+  transfer.transfer_from == booking.center
+    and transfer.center != booking.center
+    and transfer.first_day < booking.first_day
+    and transfer.shares_a_day_with(booking)
+    and not @is_done_with(chain, transfer, booking.first_day)
+    and not @is_done_with(chain, transfer, today)
+    and not @is_done_with(chain, booking, today)
 }
 
 // Returns why it's unclear where the child will be, or none if it's clear.

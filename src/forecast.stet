@@ -91,6 +91,12 @@ pub fn Forecast.new(
       }
     }
 
+    if child.booked_again_from(chain, center.id, today) is some(first_day) {
+      fail Defect {
+        reason: "child {child.id} is booked again from {first_day} at the center that they transfer from",
+      }
+    }
+
     ids.add(child.id)
     if child.born > youngest { youngest = child.born }
   }

@@ -89,7 +89,10 @@ pub fn World.booked_again_from(self, child: Child) -> Date? {
     left = transfer.transfer_from else continue
     if (left == @center.id) == (transfer.center == @center.id) { continue }
     for booking in current.filter(booking => booking.center == left) {
-      if booking.first_day <= transfer.first_day or @is_over(child, transfer, booking.first_day) { continue }
+      if booking.first_day <= transfer.first_day or @is_over(child, transfer, booking.first_day) {
+        continue
+      }
+
       if Set.of(booking.days).has_any(Set.of(transfer.days)) { dates.push(booking.first_day) }
     }
   }

@@ -95,6 +95,14 @@ test "a center that keeps a child past its age can't share their weekday with an
   expect verdicts([child], [child]) == ["ok", "ok"]
 }
 
+test "a leftover booking puts the transfer's two centers in doubt, and no other" {
+  var child = moving()
+  child.bookings[1].transfer_from = "ash"
+  child.bookings.push(booking("ash", [:fri], "2027-05-07"))
+  expect verdicts([child], [child])
+    == ["ok", "child a is booked again from 2027-05-07 at the center that they transfer from"]
+}
+
 test "two centers may use one id for children who have nothing to do with the other" {
   namesake = Child { ..staying(), bookings: [booking("oak", [:mon], "2027-04-05")] }
   expect verdicts([staying()], [namesake]) == ["ok", "ok"]
