@@ -971,3 +971,19 @@ test "a return is accepted if it's a transfer back, or comes after the other boo
       """
   })
 }
+
+test "a booking with no weekdays leaves its center unknown, unless it's over" {
+  (weekdays, arguments) = (`"mon", "tue", "wed", "thu", "fri"`, "--born 2026-07-01 {until_june}")
+  ended = booked("pine", "2026-10-05", [("room", "babies"), ("last_day", "2026-12-18")])
+  with_chain(() => {
+    expect ask_pine(small_pine(), [child_k([in_babies().replace(weekdays, "")])], arguments)
+      == pine_answer(3, "Unknown: child k has a booking with no weekdays")
+    expect ask_pine(small_pine(), [child_k([ended.replace(weekdays, "")])], arguments)
+      == pine_answer(0, "Mon Wed  from Mon 2027-01-11 to 2027-06-30, starting in babies")
+
+    // It may be at another center.
+    k = child_k([in_babies(), transfer_to_oak().replace(weekdays, "")])
+    expect ask_pine_and_oak(45.98, [k], [k])
+      == pine_answer(3, "Unknown: child k has a booking with no weekdays")
+  })
+}
