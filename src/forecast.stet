@@ -5,9 +5,9 @@ import ./calendar { Week, weeks_from }
 import ./centers { Center, Chain, Headcount, Room }
 import ./children { Child }
 import ./guarantees {
-  adults_sent, begins_by, extra_adults_in, has_each_child_once, has_no_tie, headcount,
-  heeds_bookings, is_fair_path, is_fair_step, is_for_older, is_open_day, is_over, is_owed_a_place,
-  is_too_old_for, is_within_leeway, keeps_every_rule, keeps_from, keeps_transfers,
+  adults_sent, begins_by, extra_adults_in, has_each_child_once, has_no_idle_booking, has_no_tie,
+  headcount, heeds_bookings, is_fair_path, is_fair_step, is_for_older, is_open_day, is_over,
+  is_owed_a_place, is_too_old_for, is_within_leeway, keeps_every_rule, keeps_from, keeps_transfers,
   leaves_nobody_out, may_have, outlasts, sees_everyone_out, skips_no_day, stays_in_chain,
 }
 
@@ -58,6 +58,11 @@ pub fn Forecast.new(
   // No child who transfers loses a day at their new center to the one that they've left.
   claim if succeeds {
     every child in children { keeps_transfers(chain, child, center.id, today) }
+  }
+
+  // No child goes without a place because their days weren't filled in.
+  claim if succeeds {
+    every child in children { has_no_idle_booking(chain, child, today) }
   }
 
   // No room that a later booking names is overlooked because the center doesn't have it.

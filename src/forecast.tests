@@ -215,3 +215,24 @@ test "a child is refused just when a booking of theirs could be a leftover" {
 
   expect refused >= 50
 }
+
+test "a child is refused if any of their bookings loses its weekdays, unless it's over" {
+  var accepted = 0
+  for seed in 0..300 {
+    drawn = cases.draw(seed)
+    for child in drawn.world.children {
+      for at, made in child.bookings {
+        var blank = copy child
+        blank.bookings[at].days = []
+        if drawn.world.is_over(child, made, drawn.world.today) {
+          expect refusal(drawn, blank) is none
+          accepted += 1
+        } else {
+          expect refusal(drawn, blank) == "child {child.id} has a booking with no weekdays"
+        }
+      }
+    }
+  }
+
+  expect accepted >= 50
+}

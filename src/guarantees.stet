@@ -214,6 +214,19 @@ pub spec fn keeps_transfers(chain: Chain, child: Child, center: Str, today: Date
   }
 }
 
+// From today on, every booking holds a place on some weekday until it's over or outgrown.
+pub spec fn has_no_idle_booking(chain: Chain, child: Child, today: Date) -> Bool {
+  every booking in child.bookings {
+    every date: Date {
+      is_running = not is_over(child, booking, date)
+        and if chain.centers.get(booking.center) is some(center) {
+          not has_aged_out(child, booking, center, date)
+        }
+      if today <= date and is_running { any weekday: Weekday { booking.days.has(weekday) } }
+    }
+  }
+}
+
 pub spec fn stays_in_chain(chain: Chain, child: Child, today: Date) -> Bool {
   every date: Date {
     every booking in child.bookings {

@@ -74,7 +74,7 @@ fn World.has_left(self, child: Child, booking: Booking, date: Date) -> Bool {
 }
 
 // Whether the booking is past its last day, ended by a transfer or outgrown.
-fn World.is_over(self, child: Child, booking: Booking, date: Date) -> Bool {
+pub fn World.is_over(self, child: Child, booking: Booking, date: Date) -> Bool {
   if date < booking.first_day { return false }
   not held_on(child, date).has(booking)
     or (booking.last_day is none and booking.first_day < @leaves(child, booking) <= date)
