@@ -3,6 +3,7 @@
 ## Open questions
 - **May a child visit a room that's full that day?** The ticket takes the latest open days, and says nothing of places. But a visitor spends the day in the room without a parent, so on a full or unstaffed day they'd break rule 2. That rule is kept: such a day is passed over like a closed one, and an earlier one is taken if there is any. All of the ticket's cases come out as written. It does mean that a family who's waiting for a place to come free often gets fewer visits than they asked for, or none. If visitors needn't be counted, or extra adults could cover them, that's for the owner to say.
 - **Is a return a promised start, while the child's present booking is still running?** It's taken for a later booking, so its room is theirs from the Monday on or after its first day. Once the present booking has ended, it's a promised start, and has its room from the first day itself. So for a return in midweek, the rest of that week in the new room can be offered until then.
+- **Should a booking with no weekdays be refused if the child has outgrown it, but is still listed?** The ticket calls an outgrown booking over, so it isn't, and it holds no place. With its days filled in, that child would keep their place for the whole forecast.
 
 ## Rules that must always hold
 1. An offer never costs an enrolled or promised child a day, at any point in the forecast.
@@ -45,6 +46,7 @@
 - It's also unknown if one of its children has no booking there, is in a room that it doesn't have or has a later booking in one, has a booking that isn't over at a center that the chain doesn't have, is due over a year from now, has a booking that ends before it begins, or starts at two centers on the same date for the same weekday.
 - It's also unknown if it still lists a child who has outgrown it with no last day, while another center lists them with an earlier booking for one of the same weekdays. That other center holds the day.
 - Both centers of a transfer are unknown if a booking at the old one shares a weekday with the transfer's booking, and begins after it but before it's over, unless either is over today. Here a booking is over once it's past its last day, ended by a transfer, or outgrown. The earliest such booking is named. A third center that lists the child still answers, and a `transfer_from` that names the booking's own center doesn't count.
+- A center is unknown if a child on its list has a booking, at any center, that has no weekdays and isn't over in that sense.
 - Two records with one id, of which neither names the other's center, are taken for two children.
 - If two lists disagree about a child, both centers are unknown. They disagree if one has a child with a booking at the other's center or a transfer from it, and the other has different bookings or another date of birth for that id, or lacks the child though they haven't left or outgrown it. Rooms and order don't count. Every list that was read counts in full, for what it has and for what it lacks, whatever else is wrong with it. If it has a child twice, both records have to agree. A reply that's malformed anywhere isn't a list that was read.
 

@@ -4,8 +4,8 @@ import time { Date }
 import ./calendar { Weekday, age_in_months, falls_on }
 import ./centers { Center, Chain }
 import ./guarantees {
-  covers, has_aged_out, has_no_tie, is_in_use, is_live, is_over, keeps_transfers, names_former_room,
-  names_room_now, stays_in_chain,
+  covers, has_aged_out, has_no_idle_booking, has_no_tie, is_in_use, is_live, is_over,
+  keeps_transfers, names_former_room, names_room_now, stays_in_chain,
 }
 
 // The bookings are the child's at every center of the chain.
@@ -215,6 +215,13 @@ pub fn Child.unknown_center(self, chain: Chain, today: Date) -> Text? {
   @bookings.first_where(
     booking => not chain.centers.has(booking.center) and not @has_ended(booking, today)
   )?.center
+}
+
+// Whether a booking that still matters has had none of its days filled in.
+pub fn Child.lacks_weekdays(self, chain: Chain, today: Date) -> Bool {
+  claim if not result { has_no_idle_booking(chain, self, today) }
+
+  @bookings.any(booking => booking.days.is_empty() and not @is_done_with(chain, booking, today))
 }
 
 // Returns the first day of a booking that would take the child back during a transfer to or from

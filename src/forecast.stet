@@ -96,6 +96,10 @@ pub fn Forecast.new(
       }
     }
 
+    if child.lacks_weekdays(chain, today) {
+      fail Defect { reason: "child {child.id} has a booking with no weekdays" }
+    }
+
     if child.booked_again_from(chain, center.id, today) is some(first_day) {
       fail Defect {
         reason: "child {child.id} is booked again from {first_day} at the center that they transfer from",

@@ -222,7 +222,10 @@ pub spec fn has_no_idle_booking(chain: Chain, child: Child, today: Date) -> Bool
         and if chain.centers.get(booking.center) is some(center) {
           not has_aged_out(child, booking, center, date)
         }
-      if today <= date and is_running { any weekday: Weekday { booking.days.has(weekday) } }
+
+      if today <= date and is_running {
+        any weekday: Weekday { booking.days.has(weekday) }
+      }
     }
   }
 }
