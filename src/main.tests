@@ -987,3 +987,49 @@ test "a booking with no weekdays leaves its center unknown, unless it's over" {
       == pine_answer(3, "Unknown: child k has a booking with no weekdays")
   })
 }
+
+// ## Reasons for a refusal
+
+test "a stay that's too short for its weekdays isn't refused for the child's age" {
+  dates = each(
+    "--today 2027-01-11 --from 2027-01-18 --until 2027-01-22",
+    "--today 2027-01-12 --until 2027-01-15",
+  )
+  family_of = "--born {each("2026-07-01", "2023-01-01")} --days mon,tue,wed,thu,fri"
+  more = each("", "--extra-adults 1 --visits 2 --moves")
+  with_chain(() => {
+    set_peer_behavior("rooms", Behavior { body: "\{\"centers\": [{pine}]}" })
+    expect run_command("--near 44.98,-93.27 {family_of} {dates} {more}") == pine_answer(
+      1,
+      "No place: the dates asked for have too few open weekdays from 2027-01-18 on.",
+    )
+  })
+}
+
+test "the line about age stays if there are enough open weekdays, however far off they are" {
+  dates = each(
+    "--until 2027-06-30",
+    "--from 2027-01-18 --until 2027-01-20",
+    "--until 9999-12-31",
+    "--from 9999-12-30 --until 9999-12-31",
+    "--from 9999-12-31",
+  )
+  with_chain(() => {
+    expect ask_pine(pine, [], "--born 2023-01-01 --days mon,wed {dates}")
+      == pine_answer(1, "No place: it isn't open to a child of that age on the dates asked for.")
+  })
+}
+
+test "open weekdays are counted up to the calendar's last day" {
+  with_chain(() => {
+    expect ask_pine(
+      pine,
+      [],
+      "--born 2026-07-01 --days mon,wed --from 9999-12-31 --until 9999-12-31",
+    )
+      == pine_answer(
+        1,
+        "No place: the dates asked for have too few open weekdays from 9999-12-31 on.",
+      )
+  })
+}
