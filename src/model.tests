@@ -294,7 +294,7 @@ pub fn World.starts(
     @is_open(date)
       and days.any(day => Int(day) + 1 == date.weekday())
       and from <= date <= (until else date)
-      and turns(born, @youngest_age()) <= date < turns(born, @oldest_age())
+      and @is_of_age(born, date)
   })
 
   last_day = dates.last() else return []
@@ -304,6 +304,16 @@ pub fn World.starts(
         == days.size
     )
     .map(start => (start, last_day))
+}
+
+// Returns the first of the dates asked for, and those on which the center is open.
+pub fn World.open_dates(self, from: Date, until: Date) -> (Date, List<Date>) {
+  first = if from > @first_monday() { from } else { @first_monday() }
+  (first, first.through(until).filter(date => @is_open(date)))
+}
+
+pub fn World.is_of_age(self, born: Date, date: Date) -> Bool {
+  turns(born, @youngest_age()) <= date < turns(born, @oldest_age())
 }
 
 // Tries each start in turn.

@@ -1,3 +1,5 @@
+import random
+import ./calendar { days_after }
 import ./cases { Case }
 import ./centers { Center, Staffing }
 import ./report
@@ -225,4 +227,37 @@ test "every answer matches the model's" {
   var kinds = Map<Text, Int>()
   for seed in 0..1_500 { kinds.increment(compare_with_model(seed)) }
   expect ["overbooked", "sooner", "full", "open"].all(kind => (kinds.get(kind) else 0) >= 30)
+}
+
+// Asks an empty center with many closed days for a short stay, and returns why it's refused.
+fn check_reason(seed: Int) -> Text {
+  var rng = random.new(seed), drawn = cases.draw(seed)
+  Request { born, days, from, .. } = copy drawn.request
+  until = days_after(from, rng.between(0, 16))
+  drawn.world.center.closed = from.through(until).filter(_ => rng.chance(0.2))
+  forecast = Forecast(drawn.forecast.chain, drawn.world.center, [], drawn.world.today, born)
+  actual = outlook(forecast, Request { born, days, from, until }, 1_000)
+  line = report.section(actual, days, lists_moves: false).lines[0]
+
+  (first, open) = drawn.world.open_dates(from, until)
+  if Set.of(open.map(day => day.weekday())).size < days.size {
+    expect line == "No place: the dates asked for have too few open weekdays from {first} on."
+    return "weekdays"
+  }
+
+  // Age is blamed only when it's what leaves the child too few weekdays.
+  of_age = open.filter(day => drawn.world.is_of_age(born, day))
+  if Set.of(of_age.map(day => day.weekday())).size < days.size {
+    expect line == "No place: it isn't open to a child of that age on the dates asked for."
+    return "age"
+  }
+
+  expect not line.starts_with("No place")
+  "none"
+}
+
+test "the reason for refusing a short stay is true" {
+  var kinds = Map<Text, Int>()
+  for seed in 0..1_000 { kinds.increment(check_reason(seed)) }
+  expect ["weekdays", "age", "none"].all(kind => (kinds.get(kind) else 0) >= 50)
 }
