@@ -19,6 +19,7 @@
 11. Every visit is before the start, on a day that the center is open.
 12. A room that a later booking names counts, from its Monday, for every offer, visit and list of extra adults.
 13. Adding an unrelated child to a list never hides a disagreement.
+14. A reason for refusing a family is true.
 
 ## Other rules
 - The forecast begins on the Monday on or after today, by the local date, so nobody is offered what's left of this week. Centers are open Monday to Friday.
@@ -37,6 +38,7 @@
 - If no booking names a room, the plan puts the child in any room that their age allows, and `--moves` says "starts in" for them.
 - A room has no adults before its first staffing entry, and its last entry holds for good.
 - An offer includes each of its weekdays at least once.
+- The dates asked for run from `--from` or the Monday on or after today, whichever is later, through `--until`. If the center is open on fewer different weekdays in them than the number asked for, it says `No place: the dates asked for have too few open weekdays from DATE on.`, with the first of those dates, whatever the child's age. Otherwise, if the child is of an age for too few of them, it gives the line about age.
 - An alternative has as many days as were asked for, and begins in an earlier week than they do. Alternatives are listed by week, and then by how few days change.
 - `--moves` shows one plan that works, which may use more leeway than it has to.
 - If the search gives up on the booked children or on the weekdays asked for, at the default `--effort` or above, it tries once more by a stronger method. That can give up too, and then says so.
@@ -52,7 +54,7 @@
 
 ### With `--extra-adults N`
 - N is from 1 to 10,000. Each center has up to N more adults on each open day, shared among its rooms. Each spends the day in one room, even an unstaffed one, at its `children_per_adult`. Capacity and every other rule still hold.
-- The option only adds lines, at the end of a center's answer. It adds none to a center whose answer is `Unknown:`, or that isn't open to that age.
+- The option only adds lines, at the end of a center's answer. It adds none to a center whose answer is `Unknown:`, or that isn't open to that age or on enough weekdays.
 - If the ordinary search only gave up on some dates, extra adults are still tried. A start that they find may turn out to need nobody. Its list is then empty, and the exit code is 3.
 - The start is the earliest lasting one on the weekdays asked for, using the adults and the leeway together. It's printed if it's on an earlier date than the ordinary offer, even in the same week, or if there's no ordinary offer. It isn't an offer for the exit code.
 - An overbooked center first gets a list for its booked children alone, and then a start, whose list covers them too.

@@ -125,6 +125,7 @@ src/guarantees.stet states the rules for the prover, with its own account of age
 - That the printed visits fit the printed starting room and moves, and that the whole command's output and exit code are otherwise the same. Visits match the model on 1,000 small centers, and a script works them out again at the 15 large ones.
 - Where a list's lines begin and end, and their order.
 - The printed text, including the starting room, the room that a move is from and the order of the moves. The model follows the moves at the small centers. A script replays the printed ones for a chain of about 3,000 children, with transfers, renewals that name a room, closed days and changes in staffing.
+- That the reason for refusing a short stay is true, whether it's age or too few open weekdays. It matches the model on 1,000 stays.
 - That a real return isn't taken for a leftover, which matches the model on 3,000 children.
 - That records which fit together are accepted, that a faulty set of rooms is refused, and that an alternative's days are distinct and begin in an earlier week.
 - Reading the options and the JSON, handing them, the chain's centers and every list that was read to each center's search, handing the ordinary answer to the search with extra adults, distances, and the calls to the servers and their failures.

@@ -47,6 +47,23 @@ pub fn age_in_months(born: Date, date: Date) -> Int {
   if date.day < born.day { months - 1 } else { months }
 }
 
+pub fn first_monday(today: Date) -> Date {
+  claim epoch_day(result) == monday_of_week(today, 0)
+
+  days_after(today, 6).monday()
+}
+
+// Counts the different weekdays that aren't always closed from the first date through the last.
+pub fn open_weekdays(first: Date, last: Date, closed: [Date]) -> Size {
+  var open = List<Weekday>(), date = first
+  while date <= last and open.size < Weekday.all.size {
+    if weekday_of(date) is some(weekday) and not closed.has(date) { open.push_unique(weekday) }
+    date = date.plus_days(1) else break
+  }
+
+  open.size
+}
+
 pub data Week { monday: Date, open_days: List<Date> }
 
 // Lists the weeks from the first Monday on or after `today`, up to the last one that `goes_on`
@@ -55,7 +72,7 @@ pub fn weeks_from(today: Date, closed: [Date], goes_on: fn(Date) -> Bool) -> Lis
   claim skips_no_day(result, today, closed)
   claim not goes_on(date_of_epoch_day(monday_of_week(today, result.size)))
 
-  var weeks = List<Week>(), monday = days_after(today, 6).monday()
+  var weeks = List<Week>(), monday = first_monday(today)
   while goes_on(monday) {
     invariant epoch_day(monday) == monday_of_week(today, weeks.size)
 

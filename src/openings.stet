@@ -1,6 +1,6 @@
 // Finds a family's earliest lasting start at one center.
 import time { Date, epoch_day }
-import ./calendar { Weekday, falls_on, weekday_choices }
+import ./calendar { Weekday, falls_on, first_monday, open_weekdays, weekday_choices }
 import ./forecast { Forecast, Plan }
 import ./guarantees {
   is_full_stay, is_in_order, is_wanted, is_week_from, monday_of_week, sees_everyone_out,
@@ -14,9 +14,10 @@ pub data Request { born: Date, days: List<Weekday>, from: Date, until: Date? = n
 
 pub type Outlook =
   | searched(Openings)
-  | no_suitable_days  // The child is the wrong age, or the center is closed, when care is wanted.
+  | too_few_weekdays(from: Date)  // The center isn't open on enough of them when care is wanted.
+  | no_suitable_days              // It is, but the child is the wrong age for too many.
   | overbooked(by_week_of: Date)  // The children who are already booked can't all be kept.
-  | undecided  // The search gave up before it knew whether they can.
+  | undecided                     // The search gave up before it knew whether they can.
 
 pub data Openings {
   asked: Offer?,
@@ -44,6 +45,12 @@ pub fn outlook(forecast: Forecast, request: Request, max_dead_ends: Size) -> Out
       and every offer in found.sooner {
         offer.stay.days.size == request.days.size and is_full_stay(forecast, request, offer.stay)
       }
+  }
+
+  from = max(request.from, first_monday(forecast.today))
+  if request.until is some(until)
+      and open_weekdays(from, until, forecast.center.closed) < request.days.size {
+    return :too_few_weekdays(from)
   }
 
   choices = weekday_choices(request.days.size)

@@ -178,6 +178,14 @@ fn compare_with_model(seed: Int) -> Text {
   choices = List
     .filled_by(32, bits => Weekday.all.filter(weekday => (bits >> Int(weekday)) % 2 == 1))
     .filter(other => other.size == days.size)
+  if until is some(last_day) {
+    (first, open) = world.open_dates(from, last_day)
+    if Set.of(open.map(day => day.weekday())).size < days.size {
+      expect actual is :too_few_weekdays(reported) and reported == first
+      return "unsuitable"
+    }
+  }
+
   if choices.all(other => world.starts(born, other, from, until).is_empty()) {
     expect actual is :no_suitable_days
     return "unsuitable"

@@ -19,7 +19,7 @@ pub data Prospect {
 pub data Impasse { week_of: Date, rooms: List<Size> }
 
 // `ordinary` is the outlook for the same forecast and request. The prospect is empty if the center
-// is unknown, or isn't open to the child.
+// is unknown, or isn't open to the child on enough weekdays.
 pub fn prospect(
   forecast: Forecast,
   request: Request,
@@ -46,7 +46,7 @@ pub fn prospect(
   var planner = Planner(forecast, max_dead_ends, :sum)
   var stays = possible_stays(forecast, request, request.days)
   match ordinary {
-    :no_suitable_days | :undecided => Prospect {}
+    :too_few_weekdays(_) | :no_suitable_days | :undecided => Prospect {}
     :overbooked(_) => {
       planner.allow_extra_adults(max_adults)
       when_overbooked(planner, stays)

@@ -20,6 +20,9 @@ pub fn unknown(reason: Str) -> Section {
 pub fn section(outlook: Outlook, asked_days: [Weekday], lists_moves: Bool) -> Section {
   match outlook {
     :searched(openings) => openings_section(openings, asked_days, lists_moves)
+    :too_few_weekdays(from) => Section {
+      lines: ["No place: the dates asked for have too few open weekdays from {from} on."],
+    }
     :no_suitable_days => Section {
       lines: ["No place: it isn't open to a child of that age on the dates asked for."],
     }
