@@ -1,7 +1,6 @@
 # Notes
 
 ## Open questions
-- **May a child visit a room that's full that day?** The ticket takes the latest open days, and says nothing of places. But a visitor spends the day in the room without a parent, so on a full or unstaffed day they'd break rule 2. That rule is kept: such a day is passed over like a closed one, and an earlier one is taken if there is any. All of the ticket's cases come out as written. It does mean that a family who's waiting for a place to come free often gets fewer visits than they asked for, or none. If visitors needn't be counted, or extra adults could cover them, that's for the owner to say.
 - **Is a return a promised start, while the child's present booking is still running?** It's taken for a later booking, so its room is theirs from the Monday on or after its first day. Once the present booking has ended, it's a promised start, and has its room from the first day itself. So for a return in midweek, the rest of that week in the new room can be offered until then.
 - **Should a booking with no weekdays be refused if the child has outgrown it, but is still listed?** The ticket calls an outgrown booking over, so it isn't, and it holds no place. With its days filled in, that child would keep their place for the whole forecast.
 
@@ -67,5 +66,5 @@
 - N is from 1 to 10. The ordinary offer on the weekdays asked for gets one more line, straight under it and before any moves. Alternatives and starts with extra adults get none.
 - A visit is a whole day in the room that the child starts in. It's on any open weekday in the 14 days before the start, even before `--from`, but never before the Monday on or after today.
 - The child has to be old enough to start in that room on that day. So they've reached the center's youngest age on the day itself, with no leeway. For any room but the youngest, their age on that week's Monday counts too, with the leeway.
-- The room has to have a place to spare that day, with its own staff and with the other children where the offer's moves put them. Nobody is moved to make room for a visit, even if the leeway would allow it.
+- The room has to have a place to spare that day, with its own staff and with the other children where the offer's moves put them. Extra adults don't cover visits, and nobody is moved to make room for one, even if the leeway would allow it.
 - The latest N such days are listed, earliest first, or all of them if there are fewer. With none, the line is `No days for visits.`, and the offer stands.
