@@ -1,9 +1,5 @@
 # Notes
 
-## Open questions
-- **Is a return a promised start, while the child's present booking is still running?** It's taken for a later booking, so its room is theirs from the Monday on or after its first day. Once the present booking has ended, it's a promised start, and has its room from the first day itself. So for a return in midweek, the rest of that week in the new room can be offered until then.
-- **Should a booking with no weekdays be refused if the child has outgrown it, but is still listed?** The ticket calls an outgrown booking over, so it isn't, and it holds no place. With its days filled in, that child would keep their place for the whole forecast.
-
 ## Rules that must always hold
 1. An offer never costs an enrolled or promised child a day, at any point in the forecast.
 2. No room has more children than its capacity, or than its adults may look after, on any day. A child who's there for a visit counts.

@@ -113,6 +113,8 @@ src/guarantees.stet states the rules for the prover, with its own account of age
 
 **Where the proofs and the check stop**
 - A booked child is sure of a place, but may be moved up out of a named room as soon as the leeway allows, even before they've spent a day in it. A child with no room named may be put in any that their age allows, even one below the room that they're really in.
+- A return has its named room from the Monday on or after its first day while the child's present booking runs, and from the first day itself once that has ended. So until then, the rest of a midweek return's first week in that room can be offered.
+- An outgrown booking with no weekdays is accepted, and holds no place.
 - A transfer doesn't end a booking at the old center that begins after it. If that one shares no weekday with the transfer's booking, or begins once it's over, it's taken to be real.
 - No day after the forecast ends is checked, even for a child whose `last_day` is later.
 - They only know of the lists that were read. They miss a transfer that's only in a list that failed, any booking that's made afterward, and visits that were suggested to another family.
