@@ -1,64 +1,24 @@
-// These tests run the real main against two fake servers. Each begins on Monday 2027-03-01.
+// These tests run the real main against two fake servers.
+import json
 import server/scenarios {
-  Behavior, CommandResult, FakeResponse, PeerRequest, Peers, checkpoint, peer_address, run_command,
-  set_peer, set_peer_behavior,
+  Behavior, CommandResult, Peers, checkpoint, peer_address, run_command, set_peer,
+  set_peer_behavior,
 }
 import ./calendar { days_after }
-import ./samples { date }
+import ./centers { Ages }
+import ./children { Booking, Child }
+import ./samples { booking, date, promised, with_twin_rooms }
+import ./scenes/elm_and_oak {
+  ElmAndOak, baby, elm_section, elm_street, family, mover, mover_before_transfer, oak_park,
+  oak_section,
+}
 
 with scenarios
+with Peers = ElmAndOak()
 
 // ## The fake servers
 
-fn center_json(id: Str, name: Str, latitude: F64) -> Text {
-  """
-    \{"id": "{id}", "name": "{name}", "location": \{"latitude": {latitude}, "longitude": -93},
-      "leeway": \{"early_weeks": 2, "late_weeks": 2}, "rooms": [
-      \{"id": "babies", "ages": \{"from_months": 0, "under_months": 12}, "capacity": 1,
-        "children_per_adult": 4, "staffing": [\{"from": "2027-01-01", "adults": [1, 1, 1, 1, 1]}]},
-      \{"id": "toddlers", "ages": \{"from_months": 12, "under_months": 24}, "capacity": 4,
-        "children_per_adult": 2, "staffing": [\{"from": "2027-01-01", "adults": [1, 1, 1, 1, 1]}]}]}
-    """
-}
-
-const baby = `
-  {"id": "baby", "born": "2026-05-03", "bookings": [
-    {"center": "elm", "room": "babies", "days": ["mon", "tue"], "first_day": "2026-11-02"}]}
-  `
-
-// Both centers list this child, who leaves Elm for Oak in April.
-const mover = `
-  {"id": "mover", "born": "2026-10-01", "bookings": [
-    {"center": "elm", "room": "babies", "days": ["wed"], "first_day": "2027-01-04"},
-    {"center": "oak", "days": ["wed"], "first_day": "2027-04-05", "transfer_from": "elm"}]}
-  `
-
-shared type Chain {}
-
-Chain is Peers {
-  fn respond(edit self, request: PeerRequest) -> FakeResponse {
-    list = [
-      center_json("oak", "Oak Park", 45.05),
-      center_json("far", "Far Away", 46.0),
-      center_json("elm", "Elm Street", 45.01),
-    ]
-    match request.route {
-      ["GET", "centers"] if request.peer == "rooms" => FakeResponse {
-        body: "\{\"centers\": [{list.join(",")}]}",
-      }
-      ["GET", "centers", "elm", "children"] => FakeResponse { body: children_json([baby, mover]) }
-      ["GET", "centers", "oak", "children"] => FakeResponse { body: children_json([mover]) }
-      ["GET", "centers", "far" | "pine", "children"] => FakeResponse { body: children_json([]) }
-      else => FakeResponse { status: 404 }
-    }
-  }
-}
-
-fn children_json(children: [Str]) -> Text { "\{\"children\": [{children.join(",")}]}" }
-
-with Peers = Chain {}
-
-fn with_chain(scene: fn()) {
+pub fn with_servers(scene: fn()) {
   settings: [Str] = [
     "ROOMS_URL={peer_address("rooms")}",
     "ENROLLMENTS_URL={peer_address("enrollments")}",
@@ -67,35 +27,28 @@ fn with_chain(scene: fn()) {
   scenarios.run(main, autostart: false, settings: settings, scene)
 }
 
-const family = "--born 2026-12-01 --days mon,wed,fri --near 45,-93"
+pub fn centers_json(listed: [Center]) -> Text { "\{\"centers\": {json.encode(listed)}}" }
+pub fn children_json(listed: [Child]) -> Text { "\{\"children\": {json.encode(listed)}}" }
 
-const elm_section = """
-  Elm Street (1.1 km)
-    Mon Wed Fri  from Wed 2027-04-14 to 2028-11-29, starting in babies
-    Sooner on other days:
-      Wed Thu Fri  from Thu 2027-04-01 to 2028-11-30, starting in babies
-  """
+pub fn serve_centers(listed: [Center]) {
+  set_peer_behavior("rooms", Behavior { body: centers_json(listed) })
+}
 
-const oak_section = """
-  Oak Park (5.6 km)
-    Mon Wed Fri  from Fri 2027-09-17 to 2028-11-29, starting in babies
-    Sooner on other days:
-      Mon Tue Fri  from Mon 2027-03-01 to 2028-11-28, starting in babies
-      Mon Thu Fri  from Mon 2027-03-01 to 2028-11-30, starting in babies
-      Mon Tue Thu  from Mon 2027-03-01 to 2028-11-30, starting in babies
-      Tue Thu Fri  from Tue 2027-03-02 to 2028-11-30, starting in babies
-  """
+pub fn serve_list(center: Str, listed: [Child]) {
+  path = "/centers/{center}/children"
+  set_peer_behavior("enrollments", Behavior { path, body: children_json(listed) })
+}
 
 // ## Tests
 
 test "it prints each nearby center's earliest start, and the weekdays that open sooner" {
-  with_chain(() => {
+  with_servers(() => {
     expect run_command(family) == CommandResult { stdout: "{elm_section}\n\n{oak_section}\n" }
   })
 }
 
 test "an offer keeps within --from and --until" {
-  with_chain(() => {
+  with_servers(() => {
     run = run_command("{family} --within 2 --from 2027-06-01 --until 2027-08-31")
     expect run == CommandResult {
       stdout: "Elm Street (1.1 km)\n  Mon Wed Fri  from Wed 2027-06-02 to 2027-08-30, starting in babies\n",
@@ -104,7 +57,7 @@ test "an offer keeps within --from and --until" {
 }
 
 test "--moves lists what the staff have to do for the offer to last" {
-  with_chain(() => {
+  with_servers(() => {
     expect run_command("{family} --within 2 --moves").stdout.trim_end() == """
       Elm Street (1.1 km)
         Mon Wed Fri  from Wed 2027-04-14 to 2028-11-29, starting in babies
@@ -118,7 +71,7 @@ test "--moves lists what the staff have to do for the offer to last" {
 }
 
 test "it only reads, tells the servers nothing of the family, and sends a token to its own server" {
-  with_chain(() => {
+  with_servers(() => {
     since = checkpoint()
     _ = run_command(family)
     calls = since.outgoing_calls("GET")
@@ -129,7 +82,7 @@ test "it only reads, tells the servers nothing of the family, and sends a token 
 }
 
 test "it exits with 1 if there's no place, or no center" {
-  with_chain(() => {
+  with_servers(() => {
     expect run_command(
       "--born 2026-12-01 --days mon,tue,wed,thu,fri --near 45,-93 --within 2 --until 2027-04-09"
     )
@@ -148,30 +101,24 @@ test "it exits with 1 if there's no place, or no center" {
   })
 }
 
-// With two rooms for babies, the family's days can't be ruled out just by counting.
-fn twin_rooms() -> Text {
-  center_json("elm", "Elm Street", 45.01)
-    .replace(`"from_months": 12`, `"from_months": 0`)
-    .replace(`"under_months": 12`, `"under_months": 24`)
-    .replace(`"capacity": 4`, `"capacity": 1`)
+// Each pair of these three shares a day, and none has a room named.
+fn triplets_at_elm() -> List<Child> {
+  [
+    promised("x", "2026-05-03", "2026-11-02", [:mon, :wed]),
+    promised("y", "2026-05-03", "2026-11-02", [:mon, :tue]),
+    promised("z", "2026-05-03", "2026-11-02", [:wed, :tue]),
+  ]
 }
 
 test "a search that gives up says so, and exits with 3" {
-  promised = baby.replace(`"room": "babies",`, "")
-  children = children_json([promised, promised.replace("baby", "twin").replace("mon", "wed")])
-  with_chain(() => {
-    set_peer_behavior("rooms", Behavior { body: "\{\"centers\": [{twin_rooms()}]}" })
-    set_peer_behavior("enrollments", Behavior { body: children })
+  with_servers(() => {
+    serve_centers([with_twin_rooms(elm_street(), 0, 24)])
+    serve_list("elm", triplets_at_elm()[1..])
     run = run_command("{family} --effort 0")
     expect run.exit_code == 3 and run.stdout.contains("The search gave up on some dates")
     expect run_command(family).exit_code == 0
 
-    // Each pair of these three shares a day, which also takes a search to see.
-    triplet = promised.replace("baby", "triplet").replace("tue", "wed")
-    set_peer_behavior("enrollments", Behavior {
-      body: children.replace(`"children": [`, `"children": [` + triplet + ","),
-    })
-
+    serve_list("elm", triplets_at_elm())
     expect run_command("{family} --effort 0") == CommandResult {
       exit_code: 3,
       stdout: "Elm Street (1.1 km)\n  Unknown: the search gave up on the children who are already booked, so try a higher --effort\n",
@@ -180,11 +127,9 @@ test "a search that gives up says so, and exits with 3" {
 }
 
 test "weekdays that the search gave up on aren't called full" {
-  promised = baby.replace(`"room": "babies",`, "")
-  children = children_json([promised, promised.replace("baby", "twin").replace("mon", "wed")])
-  with_chain(() => {
-    set_peer_behavior("rooms", Behavior { body: "\{\"centers\": [{twin_rooms()}]}" })
-    set_peer_behavior("enrollments", Behavior { body: children })
+  with_servers(() => {
+    serve_centers([with_twin_rooms(elm_street(), 0, 24)])
+    serve_list("elm", triplets_at_elm()[1..])
     arguments = "{family} --until 2027-08-31"
     expect run_command(arguments).stdout.lines()[1] == "  Mon Wed Fri  no lasting start"
     expect run_command("{arguments} --effort 0").stdout.lines()[1] == "  Mon Wed Fri  unknown"
@@ -192,11 +137,9 @@ test "weekdays that the search gave up on aren't called full" {
 }
 
 test "an overbooked center names the week, and --today moves the forecast past it" {
-  with_chain(() => {
-    set_peer_behavior("enrollments", Behavior {
-      body: children_json([baby, baby.replace(`"baby"`, `"twin"`)]),
-    })
-
+  with_servers(() => {
+    serve_list("elm", [baby(), Child { ..baby(), id: "twin" }])
+    serve_list("oak", [])
     expect run_command("{family} --within 2") == CommandResult {
       exit_code: 1,
       stdout: "Elm Street (1.1 km)\n  No place: it's already overbooked by the week of 2027-03-01.\n",
@@ -231,7 +174,7 @@ test "a bad command line is refused before any call" {
     "{family} --visits 1.5",
     "{family} --visits 11",
   )
-  with_chain(() => {
+  with_servers(() => {
     since = checkpoint()
     run = run_command(arguments)
     expect run.exit_code == 2 and run.stdout == "" and since.outgoing_calls("GET").is_empty()
@@ -246,7 +189,7 @@ test "a missing setting is named" {
 }
 
 test "without the rooms there's no answer" {
-  with_chain(() => {
+  with_servers(() => {
     set_peer("rooms", :status(503))
     since = checkpoint()
     run = run_command(family)
@@ -255,24 +198,52 @@ test "without the rooms there's no answer" {
 }
 
 test "a center that's listed twice is refused" {
-  with_chain(() => {
-    elm = center_json("elm", "Elm Street", 45.01)
-    set_peer_behavior("rooms", Behavior { body: "\{\"centers\": [{elm}, {elm}]}" })
+  with_servers(() => {
+    serve_centers([elm_street(), elm_street()])
     run = run_command(family)
     expect run.exit_code == 3 and run.stderr.contains("two centers have the same id")
   })
 }
+
+// The other tests' replies are written from the program's own types, so they'd miss a renamed
+// field.
+test "a center and a child are read from the fields that README.md gives" {
+  center = `
+    {"id": "elm", "name": "Elm Street", "location": {"latitude": 45.01, "longitude": -93},
+     "leeway": {"early_weeks": 2, "late_weeks": 2}, "closed": ["2027-05-31"], "rooms": [
+      {"id": "babies", "ages": {"from_months": 0, "under_months": 12}, "capacity": 1,
+       "children_per_adult": 4, "staffing": [{"from": "2020-01-01", "adults": [1, 1, 1, 1, 1]}]}]}
+    `
+  expect json.decode<Center>(center)
+    == Center { ..elm_street(), closed: [date("2027-05-31")], rooms: [elm_street().rooms[0]] }
+
+  child = `
+    {"id": "mover", "born": "2026-10-01", "bookings": [
+      {"center": "elm", "room": "babies", "days": ["wed"], "first_day": "2027-01-04"},
+      {"center": "oak", "days": ["wed"], "first_day": "2027-04-05", "last_day": "2027-06-30",
+       "transfer_from": "elm"}]}
+    `
+  var expected = mover()
+  expected.bookings[1].last_day = date("2027-06-30")
+  expect json.decode<Child>(child) == expected
+}
+
+const on_sundays = `
+  {"children": [{"id": "mover", "born": "2026-10-01", "bookings": [
+    {"center": "elm", "room": "babies", "days": ["sun"], "first_day": "2027-01-04"},
+    {"center": "oak", "days": ["sun"], "first_day": "2027-04-05", "transfer_from": "elm"}]}]}
+  `
 
 test "a center whose enrollments can't be used is never taken for empty, and hides no other" {
   path = "/centers/oak/children"
   behavior = each(
     Behavior { path, response: :status(404) },
     Behavior { path, body: "\{}" },
-    Behavior { path, body: children_json([mover.replace("wed", "sun")]) },
-    Behavior { path, body: children_json([mover, mover]) },
-    Behavior { path, body: children_json([baby, mover]) },
+    Behavior { path, body: on_sundays },
+    Behavior { path, body: children_json([mover(), mover()]) },
+    Behavior { path, body: children_json([baby(), mover()]) },
   )
-  with_chain(() => {
+  with_servers(() => {
     set_peer_behavior("enrollments", behavior)
     run = run_command(family)
     expect run.exit_code == 3 and run.stdout.lines().size == 7
@@ -281,7 +252,7 @@ test "a center whose enrollments can't be used is never taken for empty, and hid
 }
 
 test "a distant list that can't be read is named, and hides no center" {
-  with_chain(() => {
+  with_servers(() => {
     set_peer_behavior("enrollments", Behavior {
       path: "/centers/far/children",
       response: :status(404),
@@ -297,18 +268,12 @@ test "a distant list that can't be read is named, and hides no center" {
 }
 
 test "the distant lists aren't waited for if no nearby one can be read" {
-  with_chain(() => {
+  with_servers(() => {
     set_peer("enrollments", :status(404))
     since = checkpoint()
     expect run_command(family).exit_code == 3 and since.outgoing_calls("GET").size == 3
   })
 }
-
-// The same child, before the transfer is booked.
-const staying = `
-  {"id": "mover", "born": "2026-10-01", "bookings": [
-    {"center": "elm", "room": "babies", "days": ["wed"], "first_day": "2027-01-04"}]}
-  `
 
 const disputed_sections = """
   Elm Street (1.1 km)
@@ -319,23 +284,19 @@ const disputed_sections = """
   """
 
 test "a transfer that's booked or called off between two calls leaves both centers unknown" {
-  behavior = each(
-    Behavior { path: "/centers/oak/children", body: children_json([]) },
-    Behavior { path: "/centers/elm/children", body: children_json([baby, staying]) },
-  )
-  with_chain(() => {
-    set_peer_behavior("enrollments", behavior)
+  with_servers(() => {
+    match each("elm", "oak") {
+      "elm" => serve_list("elm", [baby(), mover_before_transfer()])
+      else => serve_list("oak", [])
+    }
+
     expect run_command(family) == CommandResult { exit_code: 3, stdout: "{disputed_sections}\n" }
   })
 }
 
 test "a list that has another center's children in place of its own puts that center in doubt" {
-  with_chain(() => {
-    set_peer_behavior("enrollments", Behavior {
-      path: "/centers/oak/children",
-      body: children_json([baby]),
-    })
-
+  with_servers(() => {
+    serve_list("oak", [baby()])
     run = run_command(family)
     expect run.exit_code == 3 and run.stdout.trim_end() == """
       Elm Street (1.1 km)
@@ -348,12 +309,8 @@ test "a list that has another center's children in place of its own puts that ce
 }
 
 test "a place isn't offered if it's promised in the list of a center that isn't nearby" {
-  with_chain(() => {
-    set_peer_behavior("enrollments", Behavior {
-      path: "/centers/oak/children",
-      body: children_json([]),
-    })
-
+  with_servers(() => {
+    serve_list("oak", [])
     expect run_command("--born 2026-12-01 --days wed --near 45.05,-93 --within 1")
       == CommandResult {
         exit_code: 3,
@@ -363,12 +320,15 @@ test "a place isn't offered if it's promised in the list of a center that isn't 
 }
 
 test "what's said of a center doesn't depend on which others are nearby" {
-  records: List<List<Text>> = [[], [mover], [staying], [mover.replace("04-05", "05-03")]]
-  center = each("elm", "oak")
-  body = children_json(records[each(0..records.size)].map(record => record[..]))
+  lists: List<List<Child>> = [
+    [],
+    [mover()],
+    [mover_before_transfer()],
+    [mover(first_day: "2027-05-03")],
+  ]
   near = each("45.01,-93", "45.05,-93")
-  with_chain(() => {
-    set_peer_behavior("enrollments", Behavior { path: "/centers/{center}/children", body })
+  with_servers(() => {
+    serve_list(each("elm", "oak"), lists[each(0..lists.size)])
     alone = run_command("--born 2026-12-01 --days wed --near {near} --within 1").stdout
     among_all = run_command("--born 2026-12-01 --days wed --near {near} --within 500").stdout
     expect alone != "" and among_all.starts_with("{alone}\n")
@@ -377,34 +337,30 @@ test "what's said of a center doesn't depend on which others are nearby" {
 
 test "a child who outgrows one center has those days back at the other" {
   // Oak Park takes only babies, and has this child's Wednesdays until their first birthday.
-  sharer = `
-    {"id": "sharer", "born": "2026-06-02", "bookings": [
-      {"center": "elm", "room": "babies", "days": ["mon", "wed"], "first_day": "2026-12-07"},
-      {"center": "oak", "days": ["wed"], "first_day": "2027-01-06"}]}
-    `
-  elm = center_json("elm", "Elm Street", 45.01).replace(`"capacity": 4`, `"capacity": 1`)
-  oak = center_json("oak", "Oak Park", 45.05)
-    .replace(`"from_months": 12, "under_months": 24`, `"from_months": 6, "under_months": 12`)
-  with_chain(() => {
-    set_peer_behavior("rooms", Behavior { body: "\{\"centers\": [{elm}, {oak}]}" })
-    set_peer_behavior("enrollments", Behavior { body: children_json([sharer]) })
+  sharer = Child {
+    id: "sharer",
+    born: date("2026-06-02"),
+    bookings: [
+      Booking { ..booking("elm", [:mon, :wed], "2026-12-07"), room: "babies" },
+      booking("oak", [:wed], "2027-01-06"),
+    ],
+  }
+
+  var elm = elm_street(), oak = oak_park()
+  elm.rooms[1].capacity = 1
+  oak.rooms[1].ages = Ages { from_months: 6, under_months: 12 }
+  with_servers(() => {
+    serve_centers([elm, oak])
+    for center in ["elm", "oak"] { serve_list(center, [sharer]) }
     run = run_command("--born 2026-08-01 --days wed --near 45,-93")
     expect run.stdout.lines()[1] == "  Wed  from Wed 2028-06-07 to 2028-07-26, starting in toddlers"
   })
 }
 
 test "a booking at a center that the chain doesn't have frees no place" {
-  misspelled = mover.replace(`"center": "oak"`, `"center": "Elm"`)
-  with_chain(() => {
-    set_peer_behavior("enrollments", Behavior {
-      path: "/centers/elm/children",
-      body: children_json([baby, misspelled]),
-    })
-
-    set_peer_behavior("rooms", Behavior {
-      body: "\{\"centers\": [{center_json("elm", "Elm Street", 45.01)}]}",
-    })
-
+  with_servers(() => {
+    serve_centers([elm_street()])
+    serve_list("elm", [baby(), mover(to: "Elm")])
     expect run_command(family) == CommandResult {
       exit_code: 3,
       stdout: "Elm Street (1.1 km)\n  Unknown: child mover is booked at center Elm, which the chain doesn't have\n",
@@ -413,15 +369,14 @@ test "a booking at a center that the chain doesn't have frees no place" {
 }
 
 test "a server's text can't control the terminal" {
-  with_chain(() => {
-    elm = center_json("elm", `Elm\u001b[2J\nStreet`, 45.01)
-    set_peer_behavior("rooms", Behavior { body: "\{\"centers\": [{elm}]}" })
+  with_servers(() => {
+    serve_centers([Center { ..elm_street(), name: "Elm\u{1b}[2J\nStreet" }])
     expect run_command(family).stdout.starts_with("Elm�[2J�Street (1.1 km)\n")
   })
 }
 
 test "whatever fails, a center's answer is right or is marked unknown" {
-  with_chain(() => {
+  with_servers(() => {
     run = simulate(() => run_command(family))
 
     // The disk can fail too, and then the program doesn't guess today's date.
@@ -463,11 +418,11 @@ fn pine_babies() -> List<Text> { [pine_baby("a"), pine_baby("b")] }
 
 const pine_family = "--born 2026-07-01 --days mon,wed --until 2027-02-26"
 
+fn list_text(children: [Text]) -> Text { "\{\"children\": [{children.join(",")}]}" }
+
 fn ask_pine(center: Str, children: [Text], arguments: Str) -> CommandResult {
   set_peer_behavior("rooms", Behavior { body: "\{\"centers\": [{center}]}" })
-  set_peer_behavior("enrollments", Behavior {
-    body: children_json(children.map(child => child[..])),
-  })
+  set_peer_behavior("enrollments", Behavior { body: list_text(children) })
 
   run_command("--today 2027-01-11 --near 44.98,-93.27 {arguments}")
 }
@@ -478,7 +433,7 @@ fn pine_answer(exit_code: Int, section: Str) -> CommandResult {
 
 test "extra adults open a sooner start, and a closed day doesn't break their line" {
   adults = each(1, 10_000)
-  with_chain(() => {
+  with_servers(() => {
     expect ask_pine(pine, pine_babies(), "{pine_family} --extra-adults {adults}")
       == pine_answer(0, """
         Mon Wed  from Mon 2027-02-15 to 2027-02-24, starting in babies
@@ -491,7 +446,7 @@ test "extra adults open a sooner start, and a closed day doesn't break their lin
 
 test "extra adults open nothing in a room that has no more space" {
   small = pine.replace(`"babies", "capacity": 4`, `"babies", "capacity": 2`)
-  with_chain(() => {
+  with_servers(() => {
     expect ask_pine(small, pine_babies(), "{pine_family} --extra-adults 5") == pine_answer(0, """
       Mon Wed  from Mon 2027-02-15 to 2027-02-24, starting in babies
       Extra adults open no sooner start.
@@ -502,7 +457,7 @@ test "extra adults open nothing in a room that has no more space" {
 test "no adult is asked for once a child can move up, and --moves says so after the adults" {
   center = pine.replace(`"early_weeks": 0`, `"early_weeks": 2`)
   children = [pine_baby("a", born: "2025-08-15"), pine_baby("b")]
-  with_chain(() => {
+  with_servers(() => {
     expect ask_pine(center, children, "{pine_family} --extra-adults 1") == pine_answer(0, """
       Mon Wed  from Mon 2027-02-01 to 2027-02-24, starting in babies
       With extra adults:
@@ -526,7 +481,7 @@ test "no adult is asked for once a child can move up, and --moves says so after 
 
 test "a start that needs extra adults isn't an offer for the exit code" {
   arguments = "--born 2026-07-01 --days mon,wed --until 2027-01-29 --extra-adults 1"
-  with_chain(() => {
+  with_servers(() => {
     expect ask_pine(pine, pine_babies(), arguments) == pine_answer(1, """
       Mon Wed  no lasting start
       With extra adults:
@@ -537,7 +492,7 @@ test "a start that needs extra adults isn't an offer for the exit code" {
 }
 
 test "extra adults add nothing to a center that's unknown, or isn't open to that age" {
-  with_chain(() => {
+  with_servers(() => {
     expect ask_pine(pine, [pine_baby("a"), pine_baby("a")], "{pine_family} --extra-adults 1")
       == pine_answer(3, "Unknown: child a is listed twice")
     expect ask_pine(pine, pine_babies(), "--born 2020-01-01 --days mon --extra-adults 1")
@@ -554,7 +509,7 @@ fn pine_toddler(id: Str, first_day: Str, last_day: Str) -> Text {
 
 test "an overbooked center's booked children have the first call on the extra adults" {
   children = pine_babies() + ["c", "d", "e"].map(id => pine_toddler(id, "2026-10-05", "2027-01-20"))
-  with_chain(() => {
+  with_servers(() => {
     expect ask_pine(pine, children, "{pine_family} --extra-adults 1") == pine_answer(1, """
       No place: it's already overbooked by the week of 2027-01-11.
       To keep the children already booked:
@@ -580,7 +535,7 @@ test "an overbooked center's booked children have the first call on the extra ad
 test "extra adults cover a week in which a room has no staff" {
   gap = `, {"from": "2027-01-25", "adults": [0, 0, 0, 0, 0]}, {"from": "2027-02-01", "adults": [1, 1, 1, 1, 1]}`
   center = pine.replace("]}]},", "]}{gap}]},")
-  with_chain(() => {
+  with_servers(() => {
     expect ask_pine(center, pine_babies(), "{pine_family} --extra-adults 2") == pine_answer(1, """
       No place: it's already overbooked by the week of 2027-01-25.
       To keep the children already booked:
@@ -598,7 +553,7 @@ test "a center that extra adults can't mend is told the week and the room" {
   children = pine_babies()
     + ["c", "d", "e"].map(id => pine_toddler(id, "2026-10-05", "2027-02-24"))
     + ["f", "g"].map(id => pine_toddler(id, "2027-02-03", "2027-02-24"))
-  with_chain(() => {
+  with_servers(() => {
     expect ask_pine(pine, children, "{pine_family} --extra-adults 5") == pine_answer(1, """
       No place: it's already overbooked by the week of 2027-01-11.
       Still overbooked with extra adults by the week of 2027-02-01, in toddlers.
@@ -610,7 +565,7 @@ test "two rooms that need the same extra adult are both named" {
   children = pine_babies()
     + [pine_baby("f")]
     + ["c", "d", "e"].map(id => pine_toddler(id, "2027-01-20", "2027-02-24"))
-  with_chain(() => {
+  with_servers(() => {
     expect ask_pine(pine, children, "{pine_family} --extra-adults 1") == pine_answer(1, """
       No place: it's already overbooked by the week of 2027-01-11.
       Still overbooked with extra adults by the week of 2027-01-18, in babies, toddlers.
@@ -640,7 +595,7 @@ const gave_up =
 test "a search with extra adults that gives up says so last, denies no start, and exits with 3" {
   arguments = "{pine_family} --extra-adults 1"
   unstaffed = twin_pine().replace("[1, 1, 1, 1, 1]", "[0, 0, 0, 0, 0]")
-  with_chain(() => {
+  with_servers(() => {
     run = ask_pine(twin_pine(), triplets("2027-01-11")[..2], "{arguments} --effort 0")
     expect run.exit_code == 3 and run.stdout.ends_with("a sooner start.\n  {gave_up}\n")
 
@@ -666,7 +621,7 @@ test "a search with extra adults that gives up says so last, denies no start, an
 // ## Visits
 
 test "visits pass over a closed day, and may be on any weekday and before --from" {
-  with_chain(() => {
+  with_servers(() => {
     expect ask_pine(pine, [], "{pine_family} --from 2027-01-20 --visits 3") == pine_answer(0, """
       Mon Wed  from Wed 2027-01-20 to 2027-02-24, starting in babies
         Visits: Thu 2027-01-14, Fri 2027-01-15, Tue 2027-01-19
@@ -675,7 +630,7 @@ test "visits pass over a closed day, and may be on any weekday and before --from
 }
 
 test "no visit is before the first Monday, and the offer stands without any" {
-  with_chain(() => {
+  with_servers(() => {
     expect ask_pine(pine, [], "{pine_family} --visits 5") == pine_answer(0, """
       Mon Wed  from Mon 2027-01-11 to 2027-02-24, starting in babies
         No days for visits.
@@ -691,7 +646,7 @@ test "no visit is before the first Monday, and the offer stands without any" {
 const pine_days = "--days mon,wed --until 2027-02-26"
 
 test "visits begin on the day that the child is old enough for the center" {
-  with_chain(() => {
+  with_servers(() => {
     expect ask_pine(pine, [], "{pine_days} --born 2026-10-21 --from 2027-01-25 --visits 5")
       == pine_answer(0, """
         Mon Wed  from Mon 2027-01-25 to 2027-02-24, starting in babies
@@ -702,7 +657,7 @@ test "visits begin on the day that the child is old enough for the center" {
 
 test "visits to an older room begin when the child could start in it, leeway included" {
   arguments = "{pine_days} --born 2025-08-04 --from 2027-02-10 --visits 4"
-  with_chain(() => {
+  with_servers(() => {
     expect ask_pine(pine, [], arguments) == pine_answer(0, """
       Mon Wed  from Wed 2027-02-10 to 2027-02-24, starting in toddlers
         Visits: Mon 2027-02-08, Tue 2027-02-09
@@ -719,7 +674,7 @@ test "visits to an older room begin when the child could start in it, leeway inc
 test "no visit is more than 14 days before the start" {
   closed = List.filled_by(11, at => "\"2027-02-{(at + 2).zero_pad(2)}\", ").join("")
   center = pine.replace(`"closed": [`, `"closed": [` + closed)
-  with_chain(() => {
+  with_servers(() => {
     expect ask_pine(center, [], "{pine_family} --from 2027-02-15 --visits 10")
       == pine_answer(0, """
         Mon Wed  from Mon 2027-02-15 to 2027-02-24, starting in babies
@@ -733,7 +688,7 @@ test "no visit is more than 14 days before the start" {
 test "visits come before the moves, and don't count on extra adults or get listed for them" {
   children = pine_babies().map(child => child.replace("2027-02-12", "2027-02-08"))
   visits = each(1, 10)
-  with_chain(() => {
+  with_servers(() => {
     expect ask_pine(pine, children, "{pine_family} --visits {visits} --moves --extra-adults 1")
       == pine_answer(0, """
         Mon Wed  from Wed 2027-02-10 to 2027-02-24, starting in babies
@@ -750,7 +705,7 @@ test "visits come before the moves, and don't count on extra adults or get liste
 test "a center with no offer on the weekdays asked for gets no line about visits" {
   mondays = pine_babies()
     .map(child => child.replace(`"mon", "tue", "wed", "thu", "fri"`, `"mon", "tue", "wed"`))
-  with_chain(() => {
+  with_servers(() => {
     expect ask_pine(pine, [], "{pine_days} --born 2023-01-01 --visits 2")
       == pine_answer(1, "No place: it isn't open to a child of that age on the dates asked for.")
     expect ask_pine(pine, pine_babies() + [pine_baby("c")], "{pine_family} --visits 2")
@@ -768,7 +723,7 @@ test "a center with no offer on the weekdays asked for gets no line about visits
 // Park's on Wednesdays.
 test "each center's offer gets its own visits, and nothing else changes" {
   more = each("", "--moves", "--moves --extra-adults 1")
-  with_chain(() => {
+  with_servers(() => {
     plain = run_command("{family} {more}")
     run = run_command("{family} {more} --visits 4")
     lines = run.stdout.lines()
@@ -821,9 +776,9 @@ const until_june = "--days mon,wed --until 2027-06-30"
 test "a room that a child is booked into from Monday isn't offered from that Monday" {
   center = small_pine(leeway_weeks: each(8, 0))
   k = changing_rooms("2025-09-01", "babies", "2027-01-10", "toddlers")
-  with_chain(() => {
+  with_servers(() => {
     set_peer_behavior("rooms", Behavior { body: "\{\"centers\": [{center}]}" })
-    set_peer_behavior("enrollments", Behavior { body: children_json([k]) })
+    set_peer_behavior("enrollments", Behavior { body: list_text([k]) })
     expect run_command(
       "--today 2027-01-08 --near 44.98,-93.27 --born 2025-03-01 --days mon,wed --until 2027-02-26"
     ) == pine_answer(1, "Mon Wed  no lasting start")
@@ -832,7 +787,7 @@ test "a room that a child is booked into from Monday isn't offered from that Mon
 
 test "a later booking changes the child's room on the next Monday, even before the leeway allows" {
   k = changing_rooms("2025-09-01", "babies", "2027-01-19", "toddlers")
-  with_chain(() => {
+  with_servers(() => {
     expect ask_pine(small_pine(), [k], "--born 2026-07-01 {until_june} --moves")
       == pine_answer(0, """
         Mon Wed  from Mon 2027-01-25 to 2027-06-30, starting in babies
@@ -849,7 +804,7 @@ test "a later booking can change between rooms for the same ages" {
     `
   center = small_pine().replace(`"toddlers"`, `"a"`).replace("1}]}", "1}, {twin}]}")
   k = changing_rooms("2025-01-01", "a", "2027-01-31", "b")
-  with_chain(() => {
+  with_servers(() => {
     expect ask_pine(center, [k], "--born 2025-03-01 {until_june} --moves") == pine_answer(0, """
       Mon Wed  from Mon 2027-02-01 to 2027-06-30, starting in a
         week of 2027-02-01: k moves from a to b
@@ -860,7 +815,7 @@ test "a later booking can change between rooms for the same ages" {
 
 test "a renewal that names a younger room takes nobody down" {
   k = changing_rooms("2025-07-01", "toddlers", "2027-01-31", "babies")
-  with_chain(() => {
+  with_servers(() => {
     expect ask_pine(small_pine(leeway_weeks: 8), [k], "--born 2026-07-01 {until_june} --moves")
       == pine_answer(0, """
         Mon Wed  from Mon 2027-01-11 to 2027-06-30, starting in babies
@@ -874,7 +829,7 @@ test "a room that a later booking names counts for visits and for extra adults" 
   roomy = small_pine().replace(`"capacity": 1`, `"capacity": 2`)
   toddler = "--born 2025-03-01 --days mon,wed --until 2027-02-26"
   leaving = k.replace(`"room": "toddlers"`, `"room": "toddlers", "last_day": "2027-01-28"`)
-  with_chain(() => {
+  with_servers(() => {
     expect ask_pine(roomy, [leaving], "{toddler} --visits 3") == pine_answer(0, """
       Mon Wed  from Mon 2027-02-01 to 2027-02-24, starting in toddlers
         Visits: Thu 2027-01-21, Fri 2027-01-22, Fri 2027-01-29
@@ -896,7 +851,7 @@ test "a room that a later booking names counts for visits and for extra adults" 
 
 test "a later booking in a room that the center doesn't have frees no place" {
   k = changing_rooms("2025-09-01", "babies", "2027-01-19", "Toddlers")
-  with_chain(() => {
+  with_servers(() => {
     expect ask_pine(small_pine(), [k], "--born 2025-03-01 --days mon,wed --until 2027-02-26")
       == pine_answer(3, "Unknown: child k is in room Toddlers, which it doesn't have")
   })
@@ -909,7 +864,7 @@ fn ask_pine_and_oak(latitude: F64, at_pine: [Text], at_oak: [Text]) -> CommandRe
   for (id, children) in [("pine", at_pine), ("oak", at_oak)] {
     set_peer_behavior("enrollments", Behavior {
       path: "/centers/{id}/children",
-      body: children_json(children.map(child => child[..])),
+      body: list_text(children),
     })
   }
 
@@ -924,7 +879,7 @@ test "an unrelated record doesn't hide a disputed transfer" {
   other_k = child_k([booked("oak", "2027-05-03")])
   w: Text = `{"id": "w", "born": "2026-06-01", "bookings": []}`
   disputes: List<List<Text>> = [[other_k, w], [w], [k, other_k]]
-  with_chain(() => {
+  with_servers(() => {
     expect ask_pine_and_oak(45.98, [k], disputes[each(0..disputes.size)])
       == pine_answer(3, "Unknown: its list and Oak's disagree about child k")
     expect ask_pine_and_oak(45.98, [k], [w, k])
@@ -943,7 +898,7 @@ test "a booking that's left over at the old center takes no place from a child w
     }
   )
   reason = "Unknown: child k is booked again from 2027-03-01 at the center that they transfer from"
-  with_chain(() => {
+  with_servers(() => {
     expect ask_pine_and_oak(44.99, [k], [k]) == CommandResult {
       exit_code: 3,
       stdout: "Pine (0.0 km)\n  {reason}\n\nOak (1.1 km)\n  {reason}\n",
@@ -960,7 +915,7 @@ test "a return is accepted if it's a transfer back, or comes after the other boo
     ],
   ]
   k = child_k(returns[each(0..returns.size)])
-  with_chain(() => {
+  with_servers(() => {
     run = ask_pine_and_oak(44.99, [k], [k])
     expect run.exit_code == 0 and run.stdout.trim_end() == """
       Pine (0.0 km)
@@ -975,7 +930,7 @@ test "a return is accepted if it's a transfer back, or comes after the other boo
 test "a booking with no weekdays leaves its center unknown, unless it's over" {
   (weekdays, arguments) = (`"mon", "tue", "wed", "thu", "fri"`, "--born 2026-07-01 {until_june}")
   ended = booked("pine", "2026-10-05", [("room", "babies"), ("last_day", "2026-12-18")])
-  with_chain(() => {
+  with_servers(() => {
     expect ask_pine(small_pine(), [child_k([in_babies().replace(weekdays, "")])], arguments)
       == pine_answer(3, "Unknown: child k has a booking with no weekdays")
     expect ask_pine(small_pine(), [child_k([ended.replace(weekdays, "")])], arguments)
@@ -997,7 +952,7 @@ test "a stay that's too short for its weekdays isn't refused for the child's age
   )
   family_of = "--born {each("2026-07-01", "2023-01-01")} --days mon,tue,wed,thu,fri"
   more = each("", "--extra-adults 1 --visits 2 --moves")
-  with_chain(() => {
+  with_servers(() => {
     set_peer_behavior("rooms", Behavior { body: "\{\"centers\": [{pine}]}" })
     expect run_command("--near 44.98,-93.27 {family_of} {dates} {more}") == pine_answer(
       1,
@@ -1014,14 +969,14 @@ test "the line about age stays if there are enough open weekdays, however far of
     "--from 9999-12-30 --until 9999-12-31",
     "--from 9999-12-31",
   )
-  with_chain(() => {
+  with_servers(() => {
     expect ask_pine(pine, [], "--born 2023-01-01 --days mon,wed {dates}")
       == pine_answer(1, "No place: it isn't open to a child of that age on the dates asked for.")
   })
 }
 
 test "open weekdays are counted up to the calendar's last day" {
-  with_chain(() => {
+  with_servers(() => {
     expect ask_pine(
       pine,
       [],

@@ -28,6 +28,16 @@ pub fn elm(rooms: [Room], early_weeks: LeewayWeeks = 0, late_weeks: LeewayWeeks 
   }
 }
 
+// Makes every room of the center one for these ages, with space for one child. It then takes a
+// search to see whether some children fit, since counting them isn't enough.
+pub fn with_twin_rooms(take center: Center, from_months: Months, under_months: Months) -> Center {
+  for edit twin in center.rooms {
+    (twin.ages, twin.capacity) = (Ages { from_months, under_months }, 1)
+  }
+
+  center
+}
+
 // The chain's other center takes children of any age.
 pub fn chain_with(center: Center) -> Chain {
   Chain([center, Center { ..elm([room("all", 0, 216, 1)]), id: "oak" }])
