@@ -5,12 +5,16 @@ import server/scenarios {
   set_peer_behavior,
 }
 import ./calendar { days_after }
-import ./centers { Ages }
+import ./centers { Ages, Room, Staffing }
 import ./children { Booking, Child }
-import ./samples { booking, date, promised, with_twin_rooms }
+import ./samples { booking, date, triplets, with_twin_rooms }
 import ./scenes/elm_and_oak {
   ElmAndOak, baby, elm_section, elm_street, family, mover, mover_before_transfer, oak_park,
   oak_section,
+}
+import ./scenes/pine {
+  ask_pine, ask_pine_and_oak, baby_to_february, baby_to_june, booked, child, pine, pine_answer,
+  roomy_pine, toddler_to_february, toddler_to_june, two_babies,
 }
 
 with scenarios
@@ -101,19 +105,12 @@ test "it exits with 1 if there's no place, or no center" {
   })
 }
 
-// Each pair of these three shares a day, and none has a room named.
-fn triplets_at_elm() -> List<Child> {
-  [
-    promised("x", "2026-05-03", "2026-11-02", [:mon, :wed]),
-    promised("y", "2026-05-03", "2026-11-02", [:mon, :tue]),
-    promised("z", "2026-05-03", "2026-11-02", [:wed, :tue]),
-  ]
-}
+fn triplets_at_elm() -> List<Child> { triplets("2026-05-03", booking("elm", [], "2026-11-02")) }
 
 test "a search that gives up says so, and exits with 3" {
   with_servers(() => {
     serve_centers([with_twin_rooms(elm_street(), 0, 24)])
-    serve_list("elm", triplets_at_elm()[1..])
+    serve_list("elm", triplets_at_elm()[..2])
     run = run_command("{family} --effort 0")
     expect run.exit_code == 3 and run.stdout.contains("The search gave up on some dates")
     expect run_command(family).exit_code == 0
@@ -129,7 +126,7 @@ test "a search that gives up says so, and exits with 3" {
 test "weekdays that the search gave up on aren't called full" {
   with_servers(() => {
     serve_centers([with_twin_rooms(elm_street(), 0, 24)])
-    serve_list("elm", triplets_at_elm()[1..])
+    serve_list("elm", triplets_at_elm()[..2])
     arguments = "{family} --until 2027-08-31"
     expect run_command(arguments).stdout.lines()[1] == "  Mon Wed Fri  no lasting start"
     expect run_command("{arguments} --effort 0").stdout.lines()[1] == "  Mon Wed Fri  unknown"
@@ -217,7 +214,7 @@ test "a center and a child are read from the fields that README.md gives" {
   expect json.decode<Center>(center)
     == Center { ..elm_street(), closed: [date("2027-05-31")], rooms: [elm_street().rooms[0]] }
 
-  child = `
+  record = `
     {"id": "mover", "born": "2026-10-01", "bookings": [
       {"center": "elm", "room": "babies", "days": ["wed"], "first_day": "2027-01-04"},
       {"center": "oak", "days": ["wed"], "first_day": "2027-04-05", "last_day": "2027-06-30",
@@ -225,7 +222,7 @@ test "a center and a child are read from the fields that README.md gives" {
     `
   var expected = mover()
   expected.bookings[1].last_day = date("2027-06-30")
-  expect json.decode<Child>(child) == expected
+  expect json.decode<Child>(record) == expected
 }
 
 const on_sundays = `
@@ -398,43 +395,10 @@ test "whatever fails, a center's answer is right or is marked unknown" {
 
 // ## Extra adults
 
-const pine = `
-  {"id": "pine", "name": "Pine", "location": {"latitude": 44.98, "longitude": -93.27},
-   "leeway": {"early_weeks": 0, "late_weeks": 0}, "closed": ["2027-01-18"], "rooms": [
-    {"id": "babies", "capacity": 4, "ages": {"from_months": 3, "under_months": 18},
-     "children_per_adult": 2, "staffing": [{"from": "2026-01-01", "adults": [1, 1, 1, 1, 1]}]},
-    {"id": "toddlers", "capacity": 4, "ages": {"from_months": 18, "under_months": 36},
-     "staffing": [{"from": "2026-01-01", "adults": [1, 1, 1, 1, 1]}], "children_per_adult": 2}]}
-  `
-
-fn pine_baby(id: Str, born: Str = "2026-06-01") -> Text {
-  """
-    \{"id": "{id}", "born": "{born}", "bookings": [\{"center": "pine", "room": "babies",
-      "days": ["mon", "tue", "wed", "thu", "fri"], "first_day": "2026-10-05", "last_day": "2027-02-12"}]}
-    """
-}
-
-fn pine_babies() -> List<Text> { [pine_baby("a"), pine_baby("b")] }
-
-const pine_family = "--born 2026-07-01 --days mon,wed --until 2027-02-26"
-
-fn list_text(children: [Text]) -> Text { "\{\"children\": [{children.join(",")}]}" }
-
-fn ask_pine(center: Str, children: [Text], arguments: Str) -> CommandResult {
-  set_peer_behavior("rooms", Behavior { body: "\{\"centers\": [{center}]}" })
-  set_peer_behavior("enrollments", Behavior { body: list_text(children) })
-
-  run_command("--today 2027-01-11 --near 44.98,-93.27 {arguments}")
-}
-
-fn pine_answer(exit_code: Int, section: Str) -> CommandResult {
-  CommandResult { exit_code, stdout: "Pine (0.0 km)\n  {section.lines().join("\n  ")}\n" }
-}
-
 test "extra adults open a sooner start, and a closed day doesn't break their line" {
   adults = each(1, 10_000)
   with_servers(() => {
-    expect ask_pine(pine, pine_babies(), "{pine_family} --extra-adults {adults}")
+    expect ask_pine(roomy_pine(), two_babies(), "{baby_to_february} --extra-adults {adults}")
       == pine_answer(0, """
         Mon Wed  from Mon 2027-02-15 to 2027-02-24, starting in babies
         With extra adults:
@@ -445,27 +409,30 @@ test "extra adults open a sooner start, and a closed day doesn't break their lin
 }
 
 test "extra adults open nothing in a room that has no more space" {
-  small = pine.replace(`"babies", "capacity": 4`, `"babies", "capacity": 2`)
+  var small = roomy_pine()
+  small.rooms[0].capacity = 2
   with_servers(() => {
-    expect ask_pine(small, pine_babies(), "{pine_family} --extra-adults 5") == pine_answer(0, """
-      Mon Wed  from Mon 2027-02-15 to 2027-02-24, starting in babies
-      Extra adults open no sooner start.
-      """)
+    expect ask_pine(small, two_babies(), "{baby_to_february} --extra-adults 5")
+      == pine_answer(0, """
+        Mon Wed  from Mon 2027-02-15 to 2027-02-24, starting in babies
+        Extra adults open no sooner start.
+        """)
   })
 }
 
 test "no adult is asked for once a child can move up, and --moves says so after the adults" {
-  center = pine.replace(`"early_weeks": 0`, `"early_weeks": 2`)
-  children = [pine_baby("a", born: "2025-08-15"), pine_baby("b")]
+  var center = roomy_pine(), children = two_babies()
+  center.leeway.early_weeks = 2
+  children[0].born = date("2025-08-15")
   with_servers(() => {
-    expect ask_pine(center, children, "{pine_family} --extra-adults 1") == pine_answer(0, """
+    expect ask_pine(center, children, "{baby_to_february} --extra-adults 1") == pine_answer(0, """
       Mon Wed  from Mon 2027-02-01 to 2027-02-24, starting in babies
       With extra adults:
         Mon Wed  from Mon 2027-01-11 to 2027-02-24, starting in babies
           babies: Mon +1 Wed +1 from 2027-01-11 to 2027-01-27
       """)
 
-    expect ask_pine(center, children, "{pine_family} --extra-adults 1 --moves")
+    expect ask_pine(center, children, "{baby_to_february} --extra-adults 1 --moves")
       == pine_answer(0, """
         Mon Wed  from Mon 2027-02-01 to 2027-02-24, starting in babies
           week of 2027-02-01: a moves from babies to toddlers
@@ -482,7 +449,7 @@ test "no adult is asked for once a child can move up, and --moves says so after 
 test "a start that needs extra adults isn't an offer for the exit code" {
   arguments = "--born 2026-07-01 --days mon,wed --until 2027-01-29 --extra-adults 1"
   with_servers(() => {
-    expect ask_pine(pine, pine_babies(), arguments) == pine_answer(1, """
+    expect ask_pine(roomy_pine(), two_babies(), arguments) == pine_answer(1, """
       Mon Wed  no lasting start
       With extra adults:
         Mon Wed  from Mon 2027-01-11 to 2027-01-27, starting in babies
@@ -492,126 +459,126 @@ test "a start that needs extra adults isn't an offer for the exit code" {
 }
 
 test "extra adults add nothing to a center that's unknown, or isn't open to that age" {
+  a = two_babies()[0]
   with_servers(() => {
-    expect ask_pine(pine, [pine_baby("a"), pine_baby("a")], "{pine_family} --extra-adults 1")
+    expect ask_pine(roomy_pine(), [a, a], "{baby_to_february} --extra-adults 1")
       == pine_answer(3, "Unknown: child a is listed twice")
-    expect ask_pine(pine, pine_babies(), "--born 2020-01-01 --days mon --extra-adults 1")
+    expect ask_pine(roomy_pine(), two_babies(), "--born 2020-01-01 --days mon --extra-adults 1")
       == pine_answer(1, "No place: it isn't open to a child of that age on the dates asked for.")
   })
 }
 
-fn pine_toddler(id: Str, first_day: Str, last_day: Str) -> Text {
-  """
-    \{"id": "{id}", "born": "2025-01-01", "bookings": [\{"center": "pine", "room": "toddlers",
-      "days": ["wed"], "first_day": "{first_day}", "last_day": "{last_day}"}]}
-    """
+fn wednesday_toddlers(ids: [Str], from: Str, until: Str) -> List<Child> {
+  ids.map(id => child(id, [booked("toddlers", from, until, [:wed])], born: "2025-01-01"))
 }
 
 test "an overbooked center's booked children have the first call on the extra adults" {
-  children = pine_babies() + ["c", "d", "e"].map(id => pine_toddler(id, "2026-10-05", "2027-01-20"))
+  children = two_babies() + wednesday_toddlers(["c", "d", "e"], "2026-10-05", "2027-01-20")
   with_servers(() => {
-    expect ask_pine(pine, children, "{pine_family} --extra-adults 1") == pine_answer(1, """
-      No place: it's already overbooked by the week of 2027-01-11.
-      To keep the children already booked:
-        toddlers: Wed +1 from 2027-01-13 to 2027-01-20
-      With extra adults:
-        Mon Wed  from Mon 2027-01-25 to 2027-02-24, starting in babies
+    expect ask_pine(roomy_pine(), children, "{baby_to_february} --extra-adults 1")
+      == pine_answer(1, """
+        No place: it's already overbooked by the week of 2027-01-11.
+        To keep the children already booked:
           toddlers: Wed +1 from 2027-01-13 to 2027-01-20
-          babies: Mon +1 Wed +1 from 2027-01-25 to 2027-02-10
-      """)
+        With extra adults:
+          Mon Wed  from Mon 2027-01-25 to 2027-02-24, starting in babies
+            toddlers: Wed +1 from 2027-01-13 to 2027-01-20
+            babies: Mon +1 Wed +1 from 2027-01-25 to 2027-02-10
+        """)
 
-    expect ask_pine(pine, children, "{pine_family} --extra-adults 2") == pine_answer(1, """
-      No place: it's already overbooked by the week of 2027-01-11.
-      To keep the children already booked:
-        toddlers: Wed +1 from 2027-01-13 to 2027-01-20
-      With extra adults:
-        Mon Wed  from Mon 2027-01-11 to 2027-02-24, starting in babies
-          babies: Mon +1 Wed +1 from 2027-01-11 to 2027-02-10
+    expect ask_pine(roomy_pine(), children, "{baby_to_february} --extra-adults 2")
+      == pine_answer(1, """
+        No place: it's already overbooked by the week of 2027-01-11.
+        To keep the children already booked:
           toddlers: Wed +1 from 2027-01-13 to 2027-01-20
-      """)
+        With extra adults:
+          Mon Wed  from Mon 2027-01-11 to 2027-02-24, starting in babies
+            babies: Mon +1 Wed +1 from 2027-01-11 to 2027-02-10
+            toddlers: Wed +1 from 2027-01-13 to 2027-01-20
+        """)
   })
 }
 
 test "extra adults cover a week in which a room has no staff" {
-  gap = `, {"from": "2027-01-25", "adults": [0, 0, 0, 0, 0]}, {"from": "2027-02-01", "adults": [1, 1, 1, 1, 1]}`
-  center = pine.replace("]}]},", "]}{gap}]},")
+  var center = roomy_pine()
+  center.rooms[0].staffing.extend([
+    Staffing { from: date("2027-01-25"), adults: [0; 5] },
+    Staffing { from: date("2027-02-01"), adults: [1; 5] },
+  ])
   with_servers(() => {
-    expect ask_pine(center, pine_babies(), "{pine_family} --extra-adults 2") == pine_answer(1, """
-      No place: it's already overbooked by the week of 2027-01-25.
-      To keep the children already booked:
-        babies: Mon +1 Tue +1 Wed +1 Thu +1 Fri +1 from 2027-01-25 to 2027-01-29
-      With extra adults:
-        Mon Wed  from Mon 2027-01-11 to 2027-02-24, starting in babies
-          babies: Mon +1 Wed +1 from 2027-01-11 to 2027-01-20
-          babies: Mon +2 Tue +1 Wed +2 Thu +1 Fri +1 from 2027-01-25 to 2027-01-29
-          babies: Mon +1 Wed +1 from 2027-02-01 to 2027-02-10
-      """)
+    expect ask_pine(center, two_babies(), "{baby_to_february} --extra-adults 2")
+      == pine_answer(1, """
+        No place: it's already overbooked by the week of 2027-01-25.
+        To keep the children already booked:
+          babies: Mon +1 Tue +1 Wed +1 Thu +1 Fri +1 from 2027-01-25 to 2027-01-29
+        With extra adults:
+          Mon Wed  from Mon 2027-01-11 to 2027-02-24, starting in babies
+            babies: Mon +1 Wed +1 from 2027-01-11 to 2027-01-20
+            babies: Mon +2 Tue +1 Wed +2 Thu +1 Fri +1 from 2027-01-25 to 2027-01-29
+            babies: Mon +1 Wed +1 from 2027-02-01 to 2027-02-10
+        """)
   })
 }
 
 test "a center that extra adults can't mend is told the week and the room" {
-  children = pine_babies()
-    + ["c", "d", "e"].map(id => pine_toddler(id, "2026-10-05", "2027-02-24"))
-    + ["f", "g"].map(id => pine_toddler(id, "2027-02-03", "2027-02-24"))
+  children = two_babies()
+    + wednesday_toddlers(["c", "d", "e"], "2026-10-05", "2027-02-24")
+    + wednesday_toddlers(["f", "g"], "2027-02-03", "2027-02-24")
   with_servers(() => {
-    expect ask_pine(pine, children, "{pine_family} --extra-adults 5") == pine_answer(1, """
-      No place: it's already overbooked by the week of 2027-01-11.
-      Still overbooked with extra adults by the week of 2027-02-01, in toddlers.
-      """)
+    expect ask_pine(roomy_pine(), children, "{baby_to_february} --extra-adults 5")
+      == pine_answer(1, """
+        No place: it's already overbooked by the week of 2027-01-11.
+        Still overbooked with extra adults by the week of 2027-02-01, in toddlers.
+        """)
   })
 }
 
 test "two rooms that need the same extra adult are both named" {
-  children = pine_babies()
-    + [pine_baby("f")]
-    + ["c", "d", "e"].map(id => pine_toddler(id, "2027-01-20", "2027-02-24"))
+  children = two_babies()
+    + [child("f", [booked("babies", until: "2027-02-12")])]
+    + wednesday_toddlers(["c", "d", "e"], "2027-01-20", "2027-02-24")
   with_servers(() => {
-    expect ask_pine(pine, children, "{pine_family} --extra-adults 1") == pine_answer(1, """
-      No place: it's already overbooked by the week of 2027-01-11.
-      Still overbooked with extra adults by the week of 2027-01-18, in babies, toddlers.
-      """)
+    expect ask_pine(roomy_pine(), children, "{baby_to_february} --extra-adults 1")
+      == pine_answer(1, """
+        No place: it's already overbooked by the week of 2027-01-11.
+        Still overbooked with extra adults by the week of 2027-01-18, in babies, toddlers.
+        """)
   })
 }
 
-// Each pair of these children shares a day, and it takes a search to see that they need three
-// rooms.
-fn triplets(first_day: Str) -> List<Text> {
-  [("x", "mon", "tue"), ("y", "tue", "wed"), ("z", "wed", "mon")].map(((id, one, other)) => """
-    \{"id": "{id}", "born": "2026-06-01", "bookings": [
-      \{"center": "pine", "days": ["{one}", "{other}"], "first_day": "{first_day}", "last_day": "2027-02-26"}]}
-    """)
-}
-
-// Both rooms are for babies, and have space for one.
-fn twin_pine() -> Text {
-  pine
-    .replace(`"from_months": 18, "under_months": 36`, `"from_months": 3, "under_months": 18`)
-    .replace(`"capacity": 4`, `"capacity": 1`)
+fn triplets_from(first_day: Str) -> List<Child> {
+  triplets("2026-06-01", booked(from: first_day, until: "2027-02-26"))
 }
 
 const gave_up =
   "The search with extra adults gave up, so a higher --effort may find a better answer."
 
 test "a search with extra adults that gives up says so last, denies no start, and exits with 3" {
-  arguments = "{pine_family} --extra-adults 1"
-  unstaffed = twin_pine().replace("[1, 1, 1, 1, 1]", "[0, 0, 0, 0, 0]")
+  arguments = "{baby_to_february} --extra-adults 1"
+  twins = with_twin_rooms(roomy_pine(), 3, 18)
+  var unstaffed = copy twins
+  for edit twin in unstaffed.rooms { twin.staffing[0].adults = [0; 5] }
   with_servers(() => {
-    run = ask_pine(twin_pine(), triplets("2027-01-11")[..2], "{arguments} --effort 0")
+    run = ask_pine(twins, triplets_from("2027-01-11")[..2], "{arguments} --effort 0")
     expect run.exit_code == 3 and run.stdout.ends_with("a sooner start.\n  {gave_up}\n")
 
-    expect ask_pine(unstaffed, triplets("2027-02-01"), "{pine_family} --extra-adults 2 --effort 0")
+    expect ask_pine(
+      unstaffed,
+      triplets_from("2027-02-01"),
+      "{baby_to_february} --extra-adults 2 --effort 0",
+    )
       == pine_answer(3, """
         No place: it's already overbooked by the week of 2027-02-01.
         {gave_up}
         """)
-    expect ask_pine(unstaffed, triplets("2027-02-01"), "{pine_family} --extra-adults 2")
+    expect ask_pine(unstaffed, triplets_from("2027-02-01"), "{baby_to_february} --extra-adults 2")
       == pine_answer(1, """
         No place: it's already overbooked by the week of 2027-02-01.
         Still overbooked with extra adults by the week of 2027-02-01, in babies, toddlers.
         """)
 
     // If the ordinary search gave up on the booked children, the center is unknown.
-    expect ask_pine(twin_pine(), triplets("2027-01-11"), "{arguments} --effort 0") == pine_answer(
+    expect ask_pine(twins, triplets_from("2027-01-11"), "{arguments} --effort 0") == pine_answer(
       3,
       "Unknown: the search gave up on the children who are already booked, so try a higher --effort",
     )
@@ -622,24 +589,26 @@ test "a search with extra adults that gives up says so last, denies no start, an
 
 test "visits pass over a closed day, and may be on any weekday and before --from" {
   with_servers(() => {
-    expect ask_pine(pine, [], "{pine_family} --from 2027-01-20 --visits 3") == pine_answer(0, """
-      Mon Wed  from Wed 2027-01-20 to 2027-02-24, starting in babies
-        Visits: Thu 2027-01-14, Fri 2027-01-15, Tue 2027-01-19
-      """)
+    expect ask_pine(roomy_pine(), [], "{baby_to_february} --from 2027-01-20 --visits 3")
+      == pine_answer(0, """
+        Mon Wed  from Wed 2027-01-20 to 2027-02-24, starting in babies
+          Visits: Thu 2027-01-14, Fri 2027-01-15, Tue 2027-01-19
+        """)
   })
 }
 
 test "no visit is before the first Monday, and the offer stands without any" {
   with_servers(() => {
-    expect ask_pine(pine, [], "{pine_family} --visits 5") == pine_answer(0, """
+    expect ask_pine(roomy_pine(), [], "{baby_to_february} --visits 5") == pine_answer(0, """
       Mon Wed  from Mon 2027-01-11 to 2027-02-24, starting in babies
         No days for visits.
       """)
 
-    expect ask_pine(pine, [], "{pine_family} --visits 5 --from 2027-01-13") == pine_answer(0, """
-      Mon Wed  from Wed 2027-01-13 to 2027-02-24, starting in babies
-        Visits: Mon 2027-01-11, Tue 2027-01-12
-      """)
+    expect ask_pine(roomy_pine(), [], "{baby_to_february} --visits 5 --from 2027-01-13")
+      == pine_answer(0, """
+        Mon Wed  from Wed 2027-01-13 to 2027-02-24, starting in babies
+          Visits: Mon 2027-01-11, Tue 2027-01-12
+        """)
   })
 }
 
@@ -647,7 +616,7 @@ const pine_days = "--days mon,wed --until 2027-02-26"
 
 test "visits begin on the day that the child is old enough for the center" {
   with_servers(() => {
-    expect ask_pine(pine, [], "{pine_days} --born 2026-10-21 --from 2027-01-25 --visits 5")
+    expect ask_pine(roomy_pine(), [], "{pine_days} --born 2026-10-21 --from 2027-01-25 --visits 5")
       == pine_answer(0, """
         Mon Wed  from Mon 2027-01-25 to 2027-02-24, starting in babies
           Visits: Thu 2027-01-21, Fri 2027-01-22
@@ -658,24 +627,25 @@ test "visits begin on the day that the child is old enough for the center" {
 test "visits to an older room begin when the child could start in it, leeway included" {
   arguments = "{pine_days} --born 2025-08-04 --from 2027-02-10 --visits 4"
   with_servers(() => {
-    expect ask_pine(pine, [], arguments) == pine_answer(0, """
+    expect ask_pine(roomy_pine(), [], arguments) == pine_answer(0, """
       Mon Wed  from Wed 2027-02-10 to 2027-02-24, starting in toddlers
         Visits: Mon 2027-02-08, Tue 2027-02-09
       """)
 
-    expect ask_pine(pine.replace(`"early_weeks": 0`, `"early_weeks": 1`), [], arguments)
-      == pine_answer(0, """
-        Mon Wed  from Wed 2027-02-10 to 2027-02-24, starting in toddlers
-          Visits: Thu 2027-02-04, Fri 2027-02-05, Mon 2027-02-08, Tue 2027-02-09
-        """)
+    var lenient = roomy_pine()
+    lenient.leeway.early_weeks = 1
+    expect ask_pine(lenient, [], arguments) == pine_answer(0, """
+      Mon Wed  from Wed 2027-02-10 to 2027-02-24, starting in toddlers
+        Visits: Thu 2027-02-04, Fri 2027-02-05, Mon 2027-02-08, Tue 2027-02-09
+      """)
   })
 }
 
 test "no visit is more than 14 days before the start" {
-  closed = List.filled_by(11, at => "\"2027-02-{(at + 2).zero_pad(2)}\", ").join("")
-  center = pine.replace(`"closed": [`, `"closed": [` + closed)
+  var center = roomy_pine()
+  center.closed.extend(List.filled_by(11, days => days_after(date("2027-02-02"), days)))
   with_servers(() => {
-    expect ask_pine(center, [], "{pine_family} --from 2027-02-15 --visits 10")
+    expect ask_pine(center, [], "{baby_to_february} --from 2027-02-15 --visits 10")
       == pine_answer(0, """
         Mon Wed  from Mon 2027-02-15 to 2027-02-24, starting in babies
           Visits: Mon 2027-02-01
@@ -686,10 +656,14 @@ test "no visit is more than 14 days before the start" {
 // These two need the babies' one adult until Monday 2027-02-08, so asking for more visits adds
 // none.
 test "visits come before the moves, and don't count on extra adults or get listed for them" {
-  children = pine_babies().map(child => child.replace("2027-02-12", "2027-02-08"))
+  children = two_babies(until: "2027-02-08")
   visits = each(1, 10)
   with_servers(() => {
-    expect ask_pine(pine, children, "{pine_family} --visits {visits} --moves --extra-adults 1")
+    expect ask_pine(
+      roomy_pine(),
+      children,
+      "{baby_to_february} --visits {visits} --moves --extra-adults 1",
+    )
       == pine_answer(0, """
         Mon Wed  from Wed 2027-02-10 to 2027-02-24, starting in babies
           Visits: Tue 2027-02-09
@@ -703,14 +677,20 @@ test "visits come before the moves, and don't count on extra adults or get liste
 }
 
 test "a center with no offer on the weekdays asked for gets no line about visits" {
-  mondays = pine_babies()
-    .map(child => child.replace(`"mon", "tue", "wed", "thu", "fri"`, `"mon", "tue", "wed"`))
+  mondays = two_babies(days: [:mon, :tue, :wed])
   with_servers(() => {
-    expect ask_pine(pine, [], "{pine_days} --born 2023-01-01 --visits 2")
+    expect ask_pine(roomy_pine(), [], "{pine_days} --born 2023-01-01 --visits 2")
       == pine_answer(1, "No place: it isn't open to a child of that age on the dates asked for.")
-    expect ask_pine(pine, pine_babies() + [pine_baby("c")], "{pine_family} --visits 2")
-      == pine_answer(1, "No place: it's already overbooked by the week of 2027-01-11.")
-    expect ask_pine(pine, mondays, "--born 2026-07-01 --days mon,wed --until 2027-01-29 --visits 2")
+    expect ask_pine(
+      roomy_pine(),
+      two_babies() + [child("c", [booked("babies", until: "2027-02-12")])],
+      "{baby_to_february} --visits 2",
+    ) == pine_answer(1, "No place: it's already overbooked by the week of 2027-01-11.")
+    expect ask_pine(
+      roomy_pine(),
+      mondays,
+      "--born 2026-07-01 --days mon,wed --until 2027-01-29 --visits 2",
+    )
       == pine_answer(0, """
         Mon Wed  no lasting start
         Sooner on other days:
@@ -740,72 +720,39 @@ test "each center's offer gets its own visits, and nothing else changes" {
 
 // ## Promised places
 
-// Each of its rooms has one place.
-fn small_pine(leeway_weeks: Int = 0) -> Text {
-  pine
-    .replace(`"closed": ["2027-01-18"]`, `"closed": []`)
-    .replace(`_weeks": 0`, "_weeks\": {leeway_weeks}")
-    .replace(`"capacity": 4`, `"capacity": 1`)
-    .replace(`"children_per_adult": 2`, `"children_per_adult": 1`)
-}
-
-// It's for Monday to Friday. `more` has any other fields.
-fn booked(center: Str, first_day: Str, more: [(Str, Str)] = []) -> Text {
-  fields = more.map(((name, value)) => ", \"{name}\": \"{value}\"").join("")
-  """
-    \{"center": "{center}", "first_day": "{first_day}",
-      "days": ["mon", "tue", "wed", "thu", "fri"]{fields}}
-    """
-}
-
-fn child_k(bookings: [Text], born: Str = "2026-06-01") -> Text {
-  "\{\"id\": \"k\", \"born\": \"{born}\", \"bookings\": [{bookings.join(",")}]}"
-}
-
 // Child k is booked in one room until that day, and in the other from the next.
-fn changing_rooms(born: Str, room: Str, last_day: Str, next_room: Str) -> Text {
-  bookings = [
-    booked("pine", "2026-10-05", [("room", room), ("last_day", last_day)]),
-    booked("pine", "{days_after(date(last_day), 1)}", [("room", next_room)]),
-  ]
-  child_k(bookings, born)
+fn changing_rooms(born: Str, room: Str, last_day: Str, next_room: Str) -> Child {
+  next_day = "{days_after(date(last_day), 1)}"
+  child("k", [booked(room, until: last_day), booked(next_room, from: next_day)], born)
 }
-
-const until_june = "--days mon,wed --until 2027-06-30"
 
 test "a room that a child is booked into from Monday isn't offered from that Monday" {
-  center = small_pine(leeway_weeks: each(8, 0))
+  center = pine(leeway_weeks: each(8, 0))
   k = changing_rooms("2025-09-01", "babies", "2027-01-10", "toddlers")
   with_servers(() => {
-    set_peer_behavior("rooms", Behavior { body: "\{\"centers\": [{center}]}" })
-    set_peer_behavior("enrollments", Behavior { body: list_text([k]) })
-    expect run_command(
-      "--today 2027-01-08 --near 44.98,-93.27 --born 2025-03-01 --days mon,wed --until 2027-02-26"
-    ) == pine_answer(1, "Mon Wed  no lasting start")
+    expect ask_pine(center, [k], toddler_to_february, today: "2027-01-08")
+      == pine_answer(1, "Mon Wed  no lasting start")
   })
 }
 
 test "a later booking changes the child's room on the next Monday, even before the leeway allows" {
   k = changing_rooms("2025-09-01", "babies", "2027-01-19", "toddlers")
   with_servers(() => {
-    expect ask_pine(small_pine(), [k], "--born 2026-07-01 {until_june} --moves")
-      == pine_answer(0, """
-        Mon Wed  from Mon 2027-01-25 to 2027-06-30, starting in babies
-          week of 2027-01-25: k moves from babies to toddlers
-          week of 2027-01-25: the new child starts in babies
-        """)
+    expect ask_pine(pine(), [k], "{baby_to_june} --moves") == pine_answer(0, """
+      Mon Wed  from Mon 2027-01-25 to 2027-06-30, starting in babies
+        week of 2027-01-25: k moves from babies to toddlers
+        week of 2027-01-25: the new child starts in babies
+      """)
   })
 }
 
 test "a later booking can change between rooms for the same ages" {
-  twin = `
-    {"id": "b", "capacity": 1, "ages": {"from_months": 18, "under_months": 36},
-     "children_per_adult": 1, "staffing": [{"from": "2026-01-01", "adults": [1, 1, 1, 1, 1]}]}
-    `
-  center = small_pine().replace(`"toddlers"`, `"a"`).replace("1}]}", "1}, {twin}]}")
+  var center = pine()
+  center.rooms[1].id = "a"
+  center.rooms.push(Room { ..center.rooms[1], id: "b" })
   k = changing_rooms("2025-01-01", "a", "2027-01-31", "b")
   with_servers(() => {
-    expect ask_pine(center, [k], "--born 2025-03-01 {until_june} --moves") == pine_answer(0, """
+    expect ask_pine(center, [k], "{toddler_to_june} --moves") == pine_answer(0, """
       Mon Wed  from Mon 2027-02-01 to 2027-06-30, starting in a
         week of 2027-02-01: k moves from a to b
         week of 2027-02-01: the new child starts in a
@@ -816,21 +763,20 @@ test "a later booking can change between rooms for the same ages" {
 test "a renewal that names a younger room takes nobody down" {
   k = changing_rooms("2025-07-01", "toddlers", "2027-01-31", "babies")
   with_servers(() => {
-    expect ask_pine(small_pine(leeway_weeks: 8), [k], "--born 2026-07-01 {until_june} --moves")
-      == pine_answer(0, """
-        Mon Wed  from Mon 2027-01-11 to 2027-06-30, starting in babies
-          week of 2027-01-11: the new child starts in babies
-        """)
+    expect ask_pine(pine(leeway_weeks: 8), [k], "{baby_to_june} --moves") == pine_answer(0, """
+      Mon Wed  from Mon 2027-01-11 to 2027-06-30, starting in babies
+        week of 2027-01-11: the new child starts in babies
+      """)
   })
 }
 
 test "a room that a later booking names counts for visits and for extra adults" {
   k = changing_rooms("2025-09-01", "babies", "2027-01-20", "toddlers")
-  roomy = small_pine().replace(`"capacity": 1`, `"capacity": 2`)
-  toddler = "--born 2025-03-01 --days mon,wed --until 2027-02-26"
-  leaving = k.replace(`"room": "toddlers"`, `"room": "toddlers", "last_day": "2027-01-28"`)
+  roomy = pine(capacity: 2)
+  var leaving = copy k
+  leaving.bookings[1].last_day = date("2027-01-28")
   with_servers(() => {
-    expect ask_pine(roomy, [leaving], "{toddler} --visits 3") == pine_answer(0, """
+    expect ask_pine(roomy, [leaving], "{toddler_to_february} --visits 3") == pine_answer(0, """
       Mon Wed  from Mon 2027-02-01 to 2027-02-24, starting in toddlers
         Visits: Thu 2027-01-21, Fri 2027-01-22, Fri 2027-01-29
       Sooner on other days:
@@ -840,7 +786,7 @@ test "a room that a later booking names counts for visits and for extra adults" 
         Thu Fri  from Fri 2027-01-29 to 2027-02-26, starting in toddlers
       """)
 
-    expect ask_pine(roomy, [k], "{toddler} --extra-adults 1") == pine_answer(1, """
+    expect ask_pine(roomy, [k], "{toddler_to_february} --extra-adults 1") == pine_answer(1, """
       Mon Wed  no lasting start
       With extra adults:
         Mon Wed  from Mon 2027-01-11 to 2027-02-24, starting in toddlers
@@ -852,33 +798,20 @@ test "a room that a later booking names counts for visits and for extra adults" 
 test "a later booking in a room that the center doesn't have frees no place" {
   k = changing_rooms("2025-09-01", "babies", "2027-01-19", "Toddlers")
   with_servers(() => {
-    expect ask_pine(small_pine(), [k], "--born 2025-03-01 --days mon,wed --until 2027-02-26")
+    expect ask_pine(pine(), [k], toddler_to_february)
       == pine_answer(3, "Unknown: child k is in room Toddlers, which it doesn't have")
   })
 }
 
-// Oak has Pine's rooms, and is that far north.
-fn ask_pine_and_oak(latitude: F64, at_pine: [Text], at_oak: [Text]) -> CommandResult {
-  oak = small_pine().replace("pine", "oak").replace("Pine", "Oak").replace("44.98", "{latitude}")
-  set_peer_behavior("rooms", Behavior { body: "\{\"centers\": [{small_pine()}, {oak}]}" })
-  for (id, children) in [("pine", at_pine), ("oak", at_oak)] {
-    set_peer_behavior("enrollments", Behavior {
-      path: "/centers/{id}/children",
-      body: list_text(children),
-    })
-  }
-
-  run_command("--today 2027-01-11 --near 44.98,-93.27 --born 2026-07-01 {until_june}")
+fn transfer_to_oak() -> Booking {
+  booked(from: "2027-02-01", center: "oak", transfer_from: "pine")
 }
 
-fn in_babies() -> Text { booked("pine", "2026-10-05", [("room", "babies")]) }
-fn transfer_to_oak() -> Text { booked("oak", "2027-02-01", [("transfer_from", "pine")]) }
-
 test "an unrelated record doesn't hide a disputed transfer" {
-  k = child_k([in_babies(), transfer_to_oak()])
-  other_k = child_k([booked("oak", "2027-05-03")])
-  w: Text = `{"id": "w", "born": "2026-06-01", "bookings": []}`
-  disputes: List<List<Text>> = [[other_k, w], [w], [k, other_k]]
+  k = child("k", [booked("babies"), transfer_to_oak()])
+  other_k = child("k", [booked(from: "2027-05-03", center: "oak")])
+  w = child("w", [])
+  disputes: List<List<Child>> = [[other_k, w], [w], [k, other_k]]
   with_servers(() => {
     expect ask_pine_and_oak(45.98, [k], disputes[each(0..disputes.size)])
       == pine_answer(3, "Unknown: its list and Oak's disagree about child k")
@@ -888,15 +821,8 @@ test "an unrelated record doesn't hide a disputed transfer" {
 }
 
 test "a booking that's left over at the old center takes no place from a child who transfers" {
-  leftover = booked("pine", "2027-03-01")
-  earlier = booked("pine", "2026-10-05", [("room", "babies"), ("last_day", "2027-02-28")])
-  k = child_k(
-    if each(false, true) {
-      [leftover, transfer_to_oak(), earlier]
-    } else {
-      [leftover, transfer_to_oak()]
-    }
-  )
+  var k = child("k", [booked(from: "2027-03-01"), transfer_to_oak()])
+  if each(false, true) { k.bookings.push(booked("babies", until: "2027-02-28")) }
   reason = "Unknown: child k is booked again from 2027-03-01 at the center that they transfer from"
   with_servers(() => {
     expect ask_pine_and_oak(44.99, [k], [k]) == CommandResult {
@@ -907,14 +833,11 @@ test "a booking that's left over at the old center takes no place from a child w
 }
 
 test "a return is accepted if it's a transfer back, or comes after the other booking's last day" {
-  returns: List<List<Text>> = [
-    [booked("pine", "2027-03-01", [("transfer_from", "oak")]), transfer_to_oak()],
-    [
-      booked("pine", "2027-03-01"),
-      booked("oak", "2027-02-01", [("transfer_from", "pine"), ("last_day", "2027-02-26")]),
-    ],
+  returns: List<List<Booking>> = [
+    [booked(from: "2027-03-01", transfer_from: "oak"), transfer_to_oak()],
+    [booked(from: "2027-03-01"), Booking { ..transfer_to_oak(), last_day: date("2027-02-26") }],
   ]
-  k = child_k(returns[each(0..returns.size)])
+  k = child("k", returns[each(0..returns.size)])
   with_servers(() => {
     run = ask_pine_and_oak(44.99, [k], [k])
     expect run.exit_code == 0 and run.stdout.trim_end() == """
@@ -928,16 +851,16 @@ test "a return is accepted if it's a transfer back, or comes after the other boo
 }
 
 test "a booking with no weekdays leaves its center unknown, unless it's over" {
-  (weekdays, arguments) = (`"mon", "tue", "wed", "thu", "fri"`, "--born 2026-07-01 {until_june}")
-  ended = booked("pine", "2026-10-05", [("room", "babies"), ("last_day", "2026-12-18")])
+  blank = booked("babies", days: [])
+  ended = Booking { ..blank, last_day: date("2026-12-18") }
   with_servers(() => {
-    expect ask_pine(small_pine(), [child_k([in_babies().replace(weekdays, "")])], arguments)
+    expect ask_pine(pine(), [child("k", [blank])], baby_to_june)
       == pine_answer(3, "Unknown: child k has a booking with no weekdays")
-    expect ask_pine(small_pine(), [child_k([ended.replace(weekdays, "")])], arguments)
+    expect ask_pine(pine(), [child("k", [ended])], baby_to_june)
       == pine_answer(0, "Mon Wed  from Mon 2027-01-11 to 2027-06-30, starting in babies")
 
     // It may be at another center.
-    k = child_k([in_babies(), transfer_to_oak().replace(weekdays, "")])
+    k = child("k", [booked("babies"), Booking { ..transfer_to_oak(), days: [] }])
     expect ask_pine_and_oak(45.98, [k], [k])
       == pine_answer(3, "Unknown: child k has a booking with no weekdays")
   })
@@ -946,15 +869,14 @@ test "a booking with no weekdays leaves its center unknown, unless it's over" {
 // ## Reasons for a refusal
 
 test "a stay that's too short for its weekdays isn't refused for the child's age" {
-  dates = each(
-    "--today 2027-01-11 --from 2027-01-18 --until 2027-01-22",
-    "--today 2027-01-12 --until 2027-01-15",
+  (today, dates) = each(
+    ("2027-01-11", "--from 2027-01-18 --until 2027-01-22"),
+    ("2027-01-12", "--until 2027-01-15"),
   )
   family_of = "--born {each("2026-07-01", "2023-01-01")} --days mon,tue,wed,thu,fri"
   more = each("", "--extra-adults 1 --visits 2 --moves")
   with_servers(() => {
-    set_peer_behavior("rooms", Behavior { body: "\{\"centers\": [{pine}]}" })
-    expect run_command("--near 44.98,-93.27 {family_of} {dates} {more}") == pine_answer(
+    expect ask_pine(roomy_pine(), [], "{family_of} {dates} {more}", today) == pine_answer(
       1,
       "No place: the dates asked for have too few open weekdays from 2027-01-18 on.",
     )
@@ -970,7 +892,7 @@ test "the line about age stays if there are enough open weekdays, however far of
     "--from 9999-12-31",
   )
   with_servers(() => {
-    expect ask_pine(pine, [], "--born 2023-01-01 --days mon,wed {dates}")
+    expect ask_pine(roomy_pine(), [], "--born 2023-01-01 --days mon,wed {dates}")
       == pine_answer(1, "No place: it isn't open to a child of that age on the dates asked for.")
   })
 }
@@ -978,7 +900,7 @@ test "the line about age stays if there are enough open weekdays, however far of
 test "open weekdays are counted up to the calendar's last day" {
   with_servers(() => {
     expect ask_pine(
-      pine,
+      roomy_pine(),
       [],
       "--born 2026-07-01 --days mon,wed --from 9999-12-31 --until 9999-12-31",
     )

@@ -59,3 +59,16 @@ pub fn enrolled(id: Str, born: Str, room_id: Str, days: [Weekday] = Weekday.all)
 pub fn promised(id: Str, born: Str, first_day: Str, days: [Weekday] = Weekday.all) -> Child {
   Child { id, born: date(born), bookings: [booking("elm", days, first_day)] }
 }
+
+// Each pair of these three shares a day, so they need three rooms. They have that booking, but on
+// their own weekdays.
+pub fn triplets(born: Str, terms: Booking) -> List<Child> {
+  weekdays: List<(Text, List<Weekday>)> = [
+    ("x", [:mon, :tue]),
+    ("y", [:tue, :wed]),
+    ("z", [:wed, :mon]),
+  ]
+  weekdays.map(((id, days)) => {
+    Child { id, born: date(born), bookings: [Booking { ..terms, days }] }
+  })
+}
