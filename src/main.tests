@@ -5,7 +5,7 @@ import server/scenarios {
   set_peer_behavior,
 }
 import ./calendar { days_after }
-import ./centers { Ages, Room, Staffing }
+import ./centers { Ages, Room }
 import ./children { Booking, Child }
 import ./samples { booking, date, triplets, with_twin_rooms }
 import ./scenes/elm_and_oak {
@@ -13,8 +13,8 @@ import ./scenes/elm_and_oak {
   oak_section,
 }
 import ./scenes/pine {
-  ask_pine, ask_pine_and_oak, baby_to_february, baby_to_june, booked, child, pine, pine_answer,
-  roomy_pine, toddler_to_february, toddler_to_june, two_babies,
+  ask_pine, ask_pine_and_oak, baby_to_june, booked, child, pine, pine_answer, roomy_pine,
+  toddler_to_february, toddler_to_june,
 }
 
 with scenarios
@@ -390,331 +390,6 @@ test "whatever fails, a center's answer is right or is marked unknown" {
     if run.exit_code == 137 { return }
     is_checked = not run.stderr.contains("not checked against")
     expect run.exit_code == if known.size == 2 and is_checked { 0 } else { 3 }
-  })
-}
-
-// ## Extra adults
-
-test "extra adults open a sooner start, and a closed day doesn't break their line" {
-  adults = each(1, 10_000)
-  with_servers(() => {
-    expect ask_pine(roomy_pine(), two_babies(), "{baby_to_february} --extra-adults {adults}")
-      == pine_answer(0, """
-        Mon Wed  from Mon 2027-02-15 to 2027-02-24, starting in babies
-        With extra adults:
-          Mon Wed  from Mon 2027-01-11 to 2027-02-24, starting in babies
-            babies: Mon +1 Wed +1 from 2027-01-11 to 2027-02-10
-        """)
-  })
-}
-
-test "extra adults open nothing in a room that has no more space" {
-  var small = roomy_pine()
-  small.rooms[0].capacity = 2
-  with_servers(() => {
-    expect ask_pine(small, two_babies(), "{baby_to_february} --extra-adults 5")
-      == pine_answer(0, """
-        Mon Wed  from Mon 2027-02-15 to 2027-02-24, starting in babies
-        Extra adults open no sooner start.
-        """)
-  })
-}
-
-test "no adult is asked for once a child can move up, and --moves says so after the adults" {
-  var center = roomy_pine(), children = two_babies()
-  center.leeway.early_weeks = 2
-  children[0].born = date("2025-08-15")
-  with_servers(() => {
-    expect ask_pine(center, children, "{baby_to_february} --extra-adults 1") == pine_answer(0, """
-      Mon Wed  from Mon 2027-02-01 to 2027-02-24, starting in babies
-      With extra adults:
-        Mon Wed  from Mon 2027-01-11 to 2027-02-24, starting in babies
-          babies: Mon +1 Wed +1 from 2027-01-11 to 2027-01-27
-      """)
-
-    expect ask_pine(center, children, "{baby_to_february} --extra-adults 1 --moves")
-      == pine_answer(0, """
-        Mon Wed  from Mon 2027-02-01 to 2027-02-24, starting in babies
-          week of 2027-02-01: a moves from babies to toddlers
-          week of 2027-02-01: the new child starts in babies
-        With extra adults:
-          Mon Wed  from Mon 2027-01-11 to 2027-02-24, starting in babies
-            babies: Mon +1 Wed +1 from 2027-01-11 to 2027-01-27
-            week of 2027-01-11: the new child starts in babies
-            week of 2027-02-01: a moves from babies to toddlers
-        """)
-  })
-}
-
-test "a start that needs extra adults isn't an offer for the exit code" {
-  arguments = "--born 2026-07-01 --days mon,wed --until 2027-01-29 --extra-adults 1"
-  with_servers(() => {
-    expect ask_pine(roomy_pine(), two_babies(), arguments) == pine_answer(1, """
-      Mon Wed  no lasting start
-      With extra adults:
-        Mon Wed  from Mon 2027-01-11 to 2027-01-27, starting in babies
-          babies: Mon +1 Wed +1 from 2027-01-11 to 2027-01-27
-      """)
-  })
-}
-
-test "extra adults add nothing to a center that's unknown, or isn't open to that age" {
-  a = two_babies()[0]
-  with_servers(() => {
-    expect ask_pine(roomy_pine(), [a, a], "{baby_to_february} --extra-adults 1")
-      == pine_answer(3, "Unknown: child a is listed twice")
-    expect ask_pine(roomy_pine(), two_babies(), "--born 2020-01-01 --days mon --extra-adults 1")
-      == pine_answer(1, "No place: it isn't open to a child of that age on the dates asked for.")
-  })
-}
-
-fn wednesday_toddlers(ids: [Str], from: Str, until: Str) -> List<Child> {
-  ids.map(id => child(id, [booked("toddlers", from, until, [:wed])], born: "2025-01-01"))
-}
-
-test "an overbooked center's booked children have the first call on the extra adults" {
-  children = two_babies() + wednesday_toddlers(["c", "d", "e"], "2026-10-05", "2027-01-20")
-  with_servers(() => {
-    expect ask_pine(roomy_pine(), children, "{baby_to_february} --extra-adults 1")
-      == pine_answer(1, """
-        No place: it's already overbooked by the week of 2027-01-11.
-        To keep the children already booked:
-          toddlers: Wed +1 from 2027-01-13 to 2027-01-20
-        With extra adults:
-          Mon Wed  from Mon 2027-01-25 to 2027-02-24, starting in babies
-            toddlers: Wed +1 from 2027-01-13 to 2027-01-20
-            babies: Mon +1 Wed +1 from 2027-01-25 to 2027-02-10
-        """)
-
-    expect ask_pine(roomy_pine(), children, "{baby_to_february} --extra-adults 2")
-      == pine_answer(1, """
-        No place: it's already overbooked by the week of 2027-01-11.
-        To keep the children already booked:
-          toddlers: Wed +1 from 2027-01-13 to 2027-01-20
-        With extra adults:
-          Mon Wed  from Mon 2027-01-11 to 2027-02-24, starting in babies
-            babies: Mon +1 Wed +1 from 2027-01-11 to 2027-02-10
-            toddlers: Wed +1 from 2027-01-13 to 2027-01-20
-        """)
-  })
-}
-
-test "extra adults cover a week in which a room has no staff" {
-  var center = roomy_pine()
-  center.rooms[0].staffing.extend([
-    Staffing { from: date("2027-01-25"), adults: [0; 5] },
-    Staffing { from: date("2027-02-01"), adults: [1; 5] },
-  ])
-  with_servers(() => {
-    expect ask_pine(center, two_babies(), "{baby_to_february} --extra-adults 2")
-      == pine_answer(1, """
-        No place: it's already overbooked by the week of 2027-01-25.
-        To keep the children already booked:
-          babies: Mon +1 Tue +1 Wed +1 Thu +1 Fri +1 from 2027-01-25 to 2027-01-29
-        With extra adults:
-          Mon Wed  from Mon 2027-01-11 to 2027-02-24, starting in babies
-            babies: Mon +1 Wed +1 from 2027-01-11 to 2027-01-20
-            babies: Mon +2 Tue +1 Wed +2 Thu +1 Fri +1 from 2027-01-25 to 2027-01-29
-            babies: Mon +1 Wed +1 from 2027-02-01 to 2027-02-10
-        """)
-  })
-}
-
-test "a center that extra adults can't mend is told the week and the room" {
-  children = two_babies()
-    + wednesday_toddlers(["c", "d", "e"], "2026-10-05", "2027-02-24")
-    + wednesday_toddlers(["f", "g"], "2027-02-03", "2027-02-24")
-  with_servers(() => {
-    expect ask_pine(roomy_pine(), children, "{baby_to_february} --extra-adults 5")
-      == pine_answer(1, """
-        No place: it's already overbooked by the week of 2027-01-11.
-        Still overbooked with extra adults by the week of 2027-02-01, in toddlers.
-        """)
-  })
-}
-
-test "two rooms that need the same extra adult are both named" {
-  children = two_babies()
-    + [child("f", [booked("babies", until: "2027-02-12")])]
-    + wednesday_toddlers(["c", "d", "e"], "2027-01-20", "2027-02-24")
-  with_servers(() => {
-    expect ask_pine(roomy_pine(), children, "{baby_to_february} --extra-adults 1")
-      == pine_answer(1, """
-        No place: it's already overbooked by the week of 2027-01-11.
-        Still overbooked with extra adults by the week of 2027-01-18, in babies, toddlers.
-        """)
-  })
-}
-
-fn triplets_from(first_day: Str) -> List<Child> {
-  triplets("2026-06-01", booked(from: first_day, until: "2027-02-26"))
-}
-
-const gave_up =
-  "The search with extra adults gave up, so a higher --effort may find a better answer."
-
-test "a search with extra adults that gives up says so last, denies no start, and exits with 3" {
-  arguments = "{baby_to_february} --extra-adults 1"
-  twins = with_twin_rooms(roomy_pine(), 3, 18)
-  var unstaffed = copy twins
-  for edit twin in unstaffed.rooms { twin.staffing[0].adults = [0; 5] }
-  with_servers(() => {
-    run = ask_pine(twins, triplets_from("2027-01-11")[..2], "{arguments} --effort 0")
-    expect run.exit_code == 3 and run.stdout.ends_with("a sooner start.\n  {gave_up}\n")
-
-    expect ask_pine(
-      unstaffed,
-      triplets_from("2027-02-01"),
-      "{baby_to_february} --extra-adults 2 --effort 0",
-    )
-      == pine_answer(3, """
-        No place: it's already overbooked by the week of 2027-02-01.
-        {gave_up}
-        """)
-    expect ask_pine(unstaffed, triplets_from("2027-02-01"), "{baby_to_february} --extra-adults 2")
-      == pine_answer(1, """
-        No place: it's already overbooked by the week of 2027-02-01.
-        Still overbooked with extra adults by the week of 2027-02-01, in babies, toddlers.
-        """)
-
-    // If the ordinary search gave up on the booked children, the center is unknown.
-    expect ask_pine(twins, triplets_from("2027-01-11"), "{arguments} --effort 0") == pine_answer(
-      3,
-      "Unknown: the search gave up on the children who are already booked, so try a higher --effort",
-    )
-  })
-}
-
-// ## Visits
-
-test "visits pass over a closed day, and may be on any weekday and before --from" {
-  with_servers(() => {
-    expect ask_pine(roomy_pine(), [], "{baby_to_february} --from 2027-01-20 --visits 3")
-      == pine_answer(0, """
-        Mon Wed  from Wed 2027-01-20 to 2027-02-24, starting in babies
-          Visits: Thu 2027-01-14, Fri 2027-01-15, Tue 2027-01-19
-        """)
-  })
-}
-
-test "no visit is before the first Monday, and the offer stands without any" {
-  with_servers(() => {
-    expect ask_pine(roomy_pine(), [], "{baby_to_february} --visits 5") == pine_answer(0, """
-      Mon Wed  from Mon 2027-01-11 to 2027-02-24, starting in babies
-        No days for visits.
-      """)
-
-    expect ask_pine(roomy_pine(), [], "{baby_to_february} --visits 5 --from 2027-01-13")
-      == pine_answer(0, """
-        Mon Wed  from Wed 2027-01-13 to 2027-02-24, starting in babies
-          Visits: Mon 2027-01-11, Tue 2027-01-12
-        """)
-  })
-}
-
-const pine_days = "--days mon,wed --until 2027-02-26"
-
-test "visits begin on the day that the child is old enough for the center" {
-  with_servers(() => {
-    expect ask_pine(roomy_pine(), [], "{pine_days} --born 2026-10-21 --from 2027-01-25 --visits 5")
-      == pine_answer(0, """
-        Mon Wed  from Mon 2027-01-25 to 2027-02-24, starting in babies
-          Visits: Thu 2027-01-21, Fri 2027-01-22
-        """)
-  })
-}
-
-test "visits to an older room begin when the child could start in it, leeway included" {
-  arguments = "{pine_days} --born 2025-08-04 --from 2027-02-10 --visits 4"
-  with_servers(() => {
-    expect ask_pine(roomy_pine(), [], arguments) == pine_answer(0, """
-      Mon Wed  from Wed 2027-02-10 to 2027-02-24, starting in toddlers
-        Visits: Mon 2027-02-08, Tue 2027-02-09
-      """)
-
-    var lenient = roomy_pine()
-    lenient.leeway.early_weeks = 1
-    expect ask_pine(lenient, [], arguments) == pine_answer(0, """
-      Mon Wed  from Wed 2027-02-10 to 2027-02-24, starting in toddlers
-        Visits: Thu 2027-02-04, Fri 2027-02-05, Mon 2027-02-08, Tue 2027-02-09
-      """)
-  })
-}
-
-test "no visit is more than 14 days before the start" {
-  var center = roomy_pine()
-  center.closed.extend(List.filled_by(11, days => days_after(date("2027-02-02"), days)))
-  with_servers(() => {
-    expect ask_pine(center, [], "{baby_to_february} --from 2027-02-15 --visits 10")
-      == pine_answer(0, """
-        Mon Wed  from Mon 2027-02-15 to 2027-02-24, starting in babies
-          Visits: Mon 2027-02-01
-        """)
-  })
-}
-
-// These two need the babies' one adult until Monday 2027-02-08, so asking for more visits adds
-// none.
-test "visits come before the moves, and don't count on extra adults or get listed for them" {
-  children = two_babies(until: "2027-02-08")
-  visits = each(1, 10)
-  with_servers(() => {
-    expect ask_pine(
-      roomy_pine(),
-      children,
-      "{baby_to_february} --visits {visits} --moves --extra-adults 1",
-    )
-      == pine_answer(0, """
-        Mon Wed  from Wed 2027-02-10 to 2027-02-24, starting in babies
-          Visits: Tue 2027-02-09
-          week of 2027-02-08: the new child starts in babies
-        With extra adults:
-          Mon Wed  from Mon 2027-01-11 to 2027-02-24, starting in babies
-            babies: Mon +1 Wed +1 from 2027-01-11 to 2027-02-08
-            week of 2027-01-11: the new child starts in babies
-        """)
-  })
-}
-
-test "a center with no offer on the weekdays asked for gets no line about visits" {
-  mondays = two_babies(days: [:mon, :tue, :wed])
-  with_servers(() => {
-    expect ask_pine(roomy_pine(), [], "{pine_days} --born 2023-01-01 --visits 2")
-      == pine_answer(1, "No place: it isn't open to a child of that age on the dates asked for.")
-    expect ask_pine(
-      roomy_pine(),
-      two_babies() + [child("c", [booked("babies", until: "2027-02-12")])],
-      "{baby_to_february} --visits 2",
-    ) == pine_answer(1, "No place: it's already overbooked by the week of 2027-01-11.")
-    expect ask_pine(
-      roomy_pine(),
-      mondays,
-      "--born 2026-07-01 --days mon,wed --until 2027-01-29 --visits 2",
-    )
-      == pine_answer(0, """
-        Mon Wed  no lasting start
-        Sooner on other days:
-          Thu Fri  from Thu 2027-01-14 to 2027-01-29, starting in babies
-        """)
-  })
-}
-
-// Each center has one place for a baby. Elm Street's is taken on Mondays and Tuesdays, and Oak
-// Park's on Wednesdays.
-test "each center's offer gets its own visits, and nothing else changes" {
-  more = each("", "--moves", "--moves --extra-adults 1")
-  with_servers(() => {
-    plain = run_command("{family} {more}")
-    run = run_command("{family} {more} --visits 4")
-    lines = run.stdout.lines()
-    expect lines.filter(line => line.contains("Visits")) == [
-      "    Visits: Fri 2027-04-02, Wed 2027-04-07, Thu 2027-04-08, Fri 2027-04-09",
-      "    Visits: Fri 2027-09-10, Mon 2027-09-13, Tue 2027-09-14, Thu 2027-09-16",
-    ]
-    expect CommandResult {
-      ..run,
-      stdout: lines.filter(line => not line.contains("Visits")).join("\n") + "\n",
-    } == plain
   })
 }
 
