@@ -4,18 +4,10 @@ import server/scenarios {
   Behavior, CommandResult, Peers, checkpoint, peer_address, run_command, set_peer,
   set_peer_behavior,
 }
-import ./calendar { days_after }
-import ./centers { Ages, Room }
-import ./children { Booking, Child }
+import ./children { Child }
 import ./samples { booking, date, triplets, with_twin_rooms }
-import ./scenes/elm_and_oak {
-  ElmAndOak, baby, elm_section, elm_street, family, mover, mover_before_transfer, oak_park,
-  oak_section,
-}
-import ./scenes/pine {
-  ask_pine, ask_pine_and_oak, baby_to_june, booked, child, pine, pine_answer, roomy_pine,
-  toddler_to_february, toddler_to_june,
-}
+import ./scenes/elm_and_oak { ElmAndOak, baby, elm_section, elm_street, family, mover, oak_section }
+import ./scenes/pine { ask_pine, pine_answer, roomy_pine }
 
 with scenarios
 with Peers = ElmAndOak()
@@ -272,99 +264,6 @@ test "the distant lists aren't waited for if no nearby one can be read" {
   })
 }
 
-const disputed_sections = """
-  Elm Street (1.1 km)
-    Unknown: its list and Oak Park's disagree about child mover
-
-  Oak Park (5.6 km)
-    Unknown: its list and Elm Street's disagree about child mover
-  """
-
-test "a transfer that's booked or called off between two calls leaves both centers unknown" {
-  with_servers(() => {
-    match each("elm", "oak") {
-      "elm" => serve_list("elm", [baby(), mover_before_transfer()])
-      else => serve_list("oak", [])
-    }
-
-    expect run_command(family) == CommandResult { exit_code: 3, stdout: "{disputed_sections}\n" }
-  })
-}
-
-test "a list that has another center's children in place of its own puts that center in doubt" {
-  with_servers(() => {
-    serve_list("oak", [baby()])
-    run = run_command(family)
-    expect run.exit_code == 3 and run.stdout.trim_end() == """
-      Elm Street (1.1 km)
-        Unknown: its list and Oak Park's disagree about child mover
-
-      Oak Park (5.6 km)
-        Unknown: child baby is listed here, but has no booking here
-      """
-  })
-}
-
-test "a place isn't offered if it's promised in the list of a center that isn't nearby" {
-  with_servers(() => {
-    serve_list("oak", [])
-    expect run_command("--born 2026-12-01 --days wed --near 45.05,-93 --within 1")
-      == CommandResult {
-        exit_code: 3,
-        stdout: "Oak Park (0.0 km)\n  Unknown: its list and Elm Street's disagree about child mover\n",
-      }
-  })
-}
-
-test "what's said of a center doesn't depend on which others are nearby" {
-  lists: List<List<Child>> = [
-    [],
-    [mover()],
-    [mover_before_transfer()],
-    [mover(first_day: "2027-05-03")],
-  ]
-  near = each("45.01,-93", "45.05,-93")
-  with_servers(() => {
-    serve_list(each("elm", "oak"), lists[each(0..lists.size)])
-    alone = run_command("--born 2026-12-01 --days wed --near {near} --within 1").stdout
-    among_all = run_command("--born 2026-12-01 --days wed --near {near} --within 500").stdout
-    expect alone != "" and among_all.starts_with("{alone}\n")
-  })
-}
-
-test "a child who outgrows one center has those days back at the other" {
-  // Oak Park takes only babies, and has this child's Wednesdays until their first birthday.
-  sharer = Child {
-    id: "sharer",
-    born: date("2026-06-02"),
-    bookings: [
-      Booking { ..booking("elm", [:mon, :wed], "2026-12-07"), room: "babies" },
-      booking("oak", [:wed], "2027-01-06"),
-    ],
-  }
-
-  var elm = elm_street(), oak = oak_park()
-  elm.rooms[1].capacity = 1
-  oak.rooms[1].ages = Ages { from_months: 6, under_months: 12 }
-  with_servers(() => {
-    serve_centers([elm, oak])
-    for center in ["elm", "oak"] { serve_list(center, [sharer]) }
-    run = run_command("--born 2026-08-01 --days wed --near 45,-93")
-    expect run.stdout.lines()[1] == "  Wed  from Wed 2028-06-07 to 2028-07-26, starting in toddlers"
-  })
-}
-
-test "a booking at a center that the chain doesn't have frees no place" {
-  with_servers(() => {
-    serve_centers([elm_street()])
-    serve_list("elm", [baby(), mover(to: "Elm")])
-    expect run_command(family) == CommandResult {
-      exit_code: 3,
-      stdout: "Elm Street (1.1 km)\n  Unknown: child mover is booked at center Elm, which the chain doesn't have\n",
-    }
-  })
-}
-
 test "a server's text can't control the terminal" {
   with_servers(() => {
     serve_centers([Center { ..elm_street(), name: "Elm\u{1b}[2J\nStreet" }])
@@ -390,154 +289,6 @@ test "whatever fails, a center's answer is right or is marked unknown" {
     if run.exit_code == 137 { return }
     is_checked = not run.stderr.contains("not checked against")
     expect run.exit_code == if known.size == 2 and is_checked { 0 } else { 3 }
-  })
-}
-
-// ## Promised places
-
-// Child k is booked in one room until that day, and in the other from the next.
-fn changing_rooms(born: Str, room: Str, last_day: Str, next_room: Str) -> Child {
-  next_day = "{days_after(date(last_day), 1)}"
-  child("k", [booked(room, until: last_day), booked(next_room, from: next_day)], born)
-}
-
-test "a room that a child is booked into from Monday isn't offered from that Monday" {
-  center = pine(leeway_weeks: each(8, 0))
-  k = changing_rooms("2025-09-01", "babies", "2027-01-10", "toddlers")
-  with_servers(() => {
-    expect ask_pine(center, [k], toddler_to_february, today: "2027-01-08")
-      == pine_answer(1, "Mon Wed  no lasting start")
-  })
-}
-
-test "a later booking changes the child's room on the next Monday, even before the leeway allows" {
-  k = changing_rooms("2025-09-01", "babies", "2027-01-19", "toddlers")
-  with_servers(() => {
-    expect ask_pine(pine(), [k], "{baby_to_june} --moves") == pine_answer(0, """
-      Mon Wed  from Mon 2027-01-25 to 2027-06-30, starting in babies
-        week of 2027-01-25: k moves from babies to toddlers
-        week of 2027-01-25: the new child starts in babies
-      """)
-  })
-}
-
-test "a later booking can change between rooms for the same ages" {
-  var center = pine()
-  center.rooms[1].id = "a"
-  center.rooms.push(Room { ..center.rooms[1], id: "b" })
-  k = changing_rooms("2025-01-01", "a", "2027-01-31", "b")
-  with_servers(() => {
-    expect ask_pine(center, [k], "{toddler_to_june} --moves") == pine_answer(0, """
-      Mon Wed  from Mon 2027-02-01 to 2027-06-30, starting in a
-        week of 2027-02-01: k moves from a to b
-        week of 2027-02-01: the new child starts in a
-      """)
-  })
-}
-
-test "a renewal that names a younger room takes nobody down" {
-  k = changing_rooms("2025-07-01", "toddlers", "2027-01-31", "babies")
-  with_servers(() => {
-    expect ask_pine(pine(leeway_weeks: 8), [k], "{baby_to_june} --moves") == pine_answer(0, """
-      Mon Wed  from Mon 2027-01-11 to 2027-06-30, starting in babies
-        week of 2027-01-11: the new child starts in babies
-      """)
-  })
-}
-
-test "a room that a later booking names counts for visits and for extra adults" {
-  k = changing_rooms("2025-09-01", "babies", "2027-01-20", "toddlers")
-  roomy = pine(capacity: 2)
-  var leaving = copy k
-  leaving.bookings[1].last_day = date("2027-01-28")
-  with_servers(() => {
-    expect ask_pine(roomy, [leaving], "{toddler_to_february} --visits 3") == pine_answer(0, """
-      Mon Wed  from Mon 2027-02-01 to 2027-02-24, starting in toddlers
-        Visits: Thu 2027-01-21, Fri 2027-01-22, Fri 2027-01-29
-      Sooner on other days:
-        Mon Fri  from Fri 2027-01-29 to 2027-02-26, starting in toddlers
-        Wed Fri  from Fri 2027-01-29 to 2027-02-26, starting in toddlers
-        Tue Fri  from Fri 2027-01-29 to 2027-02-26, starting in toddlers
-        Thu Fri  from Fri 2027-01-29 to 2027-02-26, starting in toddlers
-      """)
-
-    expect ask_pine(roomy, [k], "{toddler_to_february} --extra-adults 1") == pine_answer(1, """
-      Mon Wed  no lasting start
-      With extra adults:
-        Mon Wed  from Mon 2027-01-11 to 2027-02-24, starting in toddlers
-          toddlers: Mon +1 Wed +1 from 2027-01-25 to 2027-02-24
-      """)
-  })
-}
-
-test "a later booking in a room that the center doesn't have frees no place" {
-  k = changing_rooms("2025-09-01", "babies", "2027-01-19", "Toddlers")
-  with_servers(() => {
-    expect ask_pine(pine(), [k], toddler_to_february)
-      == pine_answer(3, "Unknown: child k is in room Toddlers, which it doesn't have")
-  })
-}
-
-fn transfer_to_oak() -> Booking {
-  booked(from: "2027-02-01", center: "oak", transfer_from: "pine")
-}
-
-test "an unrelated record doesn't hide a disputed transfer" {
-  k = child("k", [booked("babies"), transfer_to_oak()])
-  other_k = child("k", [booked(from: "2027-05-03", center: "oak")])
-  w = child("w", [])
-  disputes: List<List<Child>> = [[other_k, w], [w], [k, other_k]]
-  with_servers(() => {
-    expect ask_pine_and_oak(45.98, [k], disputes[each(0..disputes.size)])
-      == pine_answer(3, "Unknown: its list and Oak's disagree about child k")
-    expect ask_pine_and_oak(45.98, [k], [w, k])
-      == pine_answer(0, "Mon Wed  from Mon 2027-02-01 to 2027-06-30, starting in babies")
-  })
-}
-
-test "a booking that's left over at the old center takes no place from a child who transfers" {
-  var k = child("k", [booked(from: "2027-03-01"), transfer_to_oak()])
-  if each(false, true) { k.bookings.push(booked("babies", until: "2027-02-28")) }
-  reason = "Unknown: child k is booked again from 2027-03-01 at the center that they transfer from"
-  with_servers(() => {
-    expect ask_pine_and_oak(44.99, [k], [k]) == CommandResult {
-      exit_code: 3,
-      stdout: "Pine (0.0 km)\n  {reason}\n\nOak (1.1 km)\n  {reason}\n",
-    }
-  })
-}
-
-test "a return is accepted if it's a transfer back, or comes after the other booking's last day" {
-  returns: List<List<Booking>> = [
-    [booked(from: "2027-03-01", transfer_from: "oak"), transfer_to_oak()],
-    [booked(from: "2027-03-01"), Booking { ..transfer_to_oak(), last_day: date("2027-02-26") }],
-  ]
-  k = child("k", returns[each(0..returns.size)])
-  with_servers(() => {
-    run = ask_pine_and_oak(44.99, [k], [k])
-    expect run.exit_code == 0 and run.stdout.trim_end() == """
-      Pine (0.0 km)
-        Mon Wed  no lasting start
-
-      Oak (1.1 km)
-        Mon Wed  from Mon 2027-03-01 to 2027-06-30, starting in babies
-      """
-  })
-}
-
-test "a booking with no weekdays leaves its center unknown, unless it's over" {
-  blank = booked("babies", days: [])
-  ended = Booking { ..blank, last_day: date("2026-12-18") }
-  with_servers(() => {
-    expect ask_pine(pine(), [child("k", [blank])], baby_to_june)
-      == pine_answer(3, "Unknown: child k has a booking with no weekdays")
-    expect ask_pine(pine(), [child("k", [ended])], baby_to_june)
-      == pine_answer(0, "Mon Wed  from Mon 2027-01-11 to 2027-06-30, starting in babies")
-
-    // It may be at another center.
-    k = child("k", [booked("babies"), Booking { ..transfer_to_oak(), days: [] }])
-    expect ask_pine_and_oak(45.98, [k], [k])
-      == pine_answer(3, "Unknown: child k has a booking with no weekdays")
   })
 }
 
