@@ -1,13 +1,14 @@
-// These tests run the real main against two fake servers.
+// These tests and those in scenes/ run the real main against two fake servers. The ones here are
+// about the command line and the servers, and each file there has one part of the answer. Their
+// centers and their dates come from scenes/elm_and_oak.tests and scenes/pine.tests.
 import json
 import server/scenarios {
   Behavior, CommandResult, Peers, checkpoint, peer_address, run_command, set_peer,
   set_peer_behavior,
 }
 import ./children { Child }
-import ./samples { booking, date, triplets, with_twin_rooms }
+import ./samples { date }
 import ./scenes/elm_and_oak { ElmAndOak, baby, elm_section, elm_street, family, mover, oak_section }
-import ./scenes/pine { ask_pine, pine_answer, roomy_pine }
 
 with scenarios
 with Peers = ElmAndOak()
@@ -30,119 +31,13 @@ pub fn serve_centers(listed: [Center]) {
   set_peer_behavior("rooms", Behavior { body: centers_json(listed) })
 }
 
+// This only replaces a reply's body, so the test's fake has to know the center.
 pub fn serve_list(center: Str, listed: [Child]) {
   path = "/centers/{center}/children"
   set_peer_behavior("enrollments", Behavior { path, body: children_json(listed) })
 }
 
-// ## Tests
-
-test "it prints each nearby center's earliest start, and the weekdays that open sooner" {
-  with_servers(() => {
-    expect run_command(family) == CommandResult { stdout: "{elm_section}\n\n{oak_section}\n" }
-  })
-}
-
-test "an offer keeps within --from and --until" {
-  with_servers(() => {
-    run = run_command("{family} --within 2 --from 2027-06-01 --until 2027-08-31")
-    expect run == CommandResult {
-      stdout: "Elm Street (1.1 km)\n  Mon Wed Fri  from Wed 2027-06-02 to 2027-08-30, starting in babies\n",
-    }
-  })
-}
-
-test "--moves lists what the staff have to do for the offer to last" {
-  with_servers(() => {
-    expect run_command("{family} --within 2 --moves").stdout.trim_end() == """
-      Elm Street (1.1 km)
-        Mon Wed Fri  from Wed 2027-04-14 to 2028-11-29, starting in babies
-          week of 2027-04-12: the new child starts in babies
-          week of 2027-04-19: baby moves from babies to toddlers
-          week of 2027-12-06: the new child moves from babies to toddlers
-        Sooner on other days:
-          Wed Thu Fri  from Thu 2027-04-01 to 2028-11-30, starting in babies
-      """
-  })
-}
-
-test "it only reads, tells the servers nothing of the family, and sends a token to its own server" {
-  with_servers(() => {
-    since = checkpoint()
-    _ = run_command(family)
-    calls = since.outgoing_calls("GET")
-    expect calls.size == 4 and since.outgoing_calls("POST").is_empty()
-    expect not calls.any(call => call.contains("2026-12-01") or call.contains("-93"))
-    expect calls.all(call => call.contains("placeholder-token") == call.contains("/children"))
-  })
-}
-
-test "it exits with 1 if there's no place, or no center" {
-  with_servers(() => {
-    expect run_command(
-      "--born 2026-12-01 --days mon,tue,wed,thu,fri --near 45,-93 --within 2 --until 2027-04-09"
-    )
-      == CommandResult {
-        exit_code: 1,
-        stdout: "Elm Street (1.1 km)\n  Mon Tue Wed Thu Fri  no lasting start\n",
-      }
-
-    expect run_command("--born 2020-01-01 --days mon --near 45,-93 --within 2") == CommandResult {
-      exit_code: 1,
-      stdout: "Elm Street (1.1 km)\n  No place: it isn't open to a child of that age on the dates asked for.\n",
-    }
-
-    expect run_command("{family} --within 1")
-      == CommandResult { exit_code: 1, stderr: "place-opens: no center is within 1 km\n" }
-  })
-}
-
-fn triplets_at_elm() -> List<Child> { triplets("2026-05-03", booking("elm", [], "2026-11-02")) }
-
-test "a search that gives up says so, and exits with 3" {
-  with_servers(() => {
-    serve_centers([with_twin_rooms(elm_street(), 0, 24)])
-    serve_list("elm", triplets_at_elm()[..2])
-    run = run_command("{family} --effort 0")
-    expect run.exit_code == 3 and run.stdout.contains("The search gave up on some dates")
-    expect run_command(family).exit_code == 0
-
-    serve_list("elm", triplets_at_elm())
-    expect run_command("{family} --effort 0") == CommandResult {
-      exit_code: 3,
-      stdout: "Elm Street (1.1 km)\n  Unknown: the search gave up on the children who are already booked, so try a higher --effort\n",
-    }
-  })
-}
-
-test "weekdays that the search gave up on aren't called full" {
-  with_servers(() => {
-    serve_centers([with_twin_rooms(elm_street(), 0, 24)])
-    serve_list("elm", triplets_at_elm()[..2])
-    arguments = "{family} --until 2027-08-31"
-    expect run_command(arguments).stdout.lines()[1] == "  Mon Wed Fri  no lasting start"
-    expect run_command("{arguments} --effort 0").stdout.lines()[1] == "  Mon Wed Fri  unknown"
-  })
-}
-
-test "an overbooked center names the week, and --today moves the forecast past it" {
-  with_servers(() => {
-    serve_list("elm", [baby(), Child { ..baby(), id: "twin" }])
-    serve_list("oak", [])
-    expect run_command("{family} --within 2") == CommandResult {
-      exit_code: 1,
-      stdout: "Elm Street (1.1 km)\n  No place: it's already overbooked by the week of 2027-03-01.\n",
-    }
-
-    // By then the twins are toddlers, and they fill that room on Mondays until they turn two.
-    expect run_command("{family} --within 2 --today 2027-05-01").stdout.trim_end() == """
-      Elm Street (1.1 km)
-        Mon Wed Fri  from Wed 2028-05-03 to 2028-11-29, starting in toddlers
-        Sooner on other days:
-          Wed Thu Fri  from Wed 2027-05-05 to 2028-11-30, starting in babies
-      """
-  })
-}
+// ## The command line and the settings
 
 test "a bad command line is refused before any call" {
   arguments = each(
@@ -177,20 +72,16 @@ test "a missing setting is named" {
   })
 }
 
-test "without the rooms there's no answer" {
-  with_servers(() => {
-    set_peer("rooms", :status(503))
-    since = checkpoint()
-    run = run_command(family)
-    expect run.exit_code == 3 and run.stdout == "" and since.outgoing_calls("GET").size == 3
-  })
-}
+// ## The calls and their replies
 
-test "a center that's listed twice is refused" {
+test "it only reads, tells the servers nothing of the family, and sends a token to its own server" {
   with_servers(() => {
-    serve_centers([elm_street(), elm_street()])
-    run = run_command(family)
-    expect run.exit_code == 3 and run.stderr.contains("two centers have the same id")
+    since = checkpoint()
+    _ = run_command(family)
+    calls = since.outgoing_calls("GET")
+    expect calls.size == 4 and since.outgoing_calls("POST").is_empty()
+    expect not calls.any(call => call.contains("2026-12-01") or call.contains("-93"))
+    expect calls.all(call => call.contains("placeholder-token") == call.contains("/children"))
   })
 }
 
@@ -215,6 +106,32 @@ test "a center and a child are read from the fields that README.md gives" {
   var expected = mover()
   expected.bookings[1].last_day = date("2027-06-30")
   expect json.decode<Child>(record) == expected
+}
+
+test "a server's text can't control the terminal" {
+  with_servers(() => {
+    serve_centers([Center { ..elm_street(), name: "Elm\u{1b}[2J\nStreet" }])
+    expect run_command(family).stdout.starts_with("Elm�[2J�Street (1.1 km)\n")
+  })
+}
+
+// ## Servers that fail
+
+test "without the rooms there's no answer" {
+  with_servers(() => {
+    set_peer("rooms", :status(503))
+    since = checkpoint()
+    run = run_command(family)
+    expect run.exit_code == 3 and run.stdout == "" and since.outgoing_calls("GET").size == 3
+  })
+}
+
+test "a center that's listed twice is refused" {
+  with_servers(() => {
+    serve_centers([elm_street(), elm_street()])
+    run = run_command(family)
+    expect run.exit_code == 3 and run.stderr.contains("two centers have the same id")
+  })
 }
 
 const on_sundays = `
@@ -264,13 +181,6 @@ test "the distant lists aren't waited for if no nearby one can be read" {
   })
 }
 
-test "a server's text can't control the terminal" {
-  with_servers(() => {
-    serve_centers([Center { ..elm_street(), name: "Elm\u{1b}[2J\nStreet" }])
-    expect run_command(family).stdout.starts_with("Elm�[2J�Street (1.1 km)\n")
-  })
-}
-
 test "whatever fails, a center's answer is right or is marked unknown" {
   with_servers(() => {
     run = simulate(() => run_command(family))
@@ -289,50 +199,5 @@ test "whatever fails, a center's answer is right or is marked unknown" {
     if run.exit_code == 137 { return }
     is_checked = not run.stderr.contains("not checked against")
     expect run.exit_code == if known.size == 2 and is_checked { 0 } else { 3 }
-  })
-}
-
-// ## Reasons for a refusal
-
-test "a stay that's too short for its weekdays isn't refused for the child's age" {
-  (today, dates) = each(
-    ("2027-01-11", "--from 2027-01-18 --until 2027-01-22"),
-    ("2027-01-12", "--until 2027-01-15"),
-  )
-  family_of = "--born {each("2026-07-01", "2023-01-01")} --days mon,tue,wed,thu,fri"
-  more = each("", "--extra-adults 1 --visits 2 --moves")
-  with_servers(() => {
-    expect ask_pine(roomy_pine(), [], "{family_of} {dates} {more}", today) == pine_answer(
-      1,
-      "No place: the dates asked for have too few open weekdays from 2027-01-18 on.",
-    )
-  })
-}
-
-test "the line about age stays if there are enough open weekdays, however far off they are" {
-  dates = each(
-    "--until 2027-06-30",
-    "--from 2027-01-18 --until 2027-01-20",
-    "--until 9999-12-31",
-    "--from 9999-12-30 --until 9999-12-31",
-    "--from 9999-12-31",
-  )
-  with_servers(() => {
-    expect ask_pine(roomy_pine(), [], "--born 2023-01-01 --days mon,wed {dates}")
-      == pine_answer(1, "No place: it isn't open to a child of that age on the dates asked for.")
-  })
-}
-
-test "open weekdays are counted up to the calendar's last day" {
-  with_servers(() => {
-    expect ask_pine(
-      roomy_pine(),
-      [],
-      "--born 2026-07-01 --days mon,wed --from 9999-12-31 --until 9999-12-31",
-    )
-      == pine_answer(
-        1,
-        "No place: the dates asked for have too few open weekdays from 9999-12-31 on.",
-      )
   })
 }
