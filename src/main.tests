@@ -9,17 +9,18 @@ import server/scenarios {
 import ./children { Child }
 import ./samples { date }
 import ./scenes/elm_and_oak { ElmAndOak, baby, elm_section, elm_street, family, mover, oak_section }
+import ./scenes/pine { ask_pine, baby_to_june, pine, pine_answer }
 
 with scenarios
 with Peers = ElmAndOak()
 
 // ## The fake servers
 
-pub fn with_servers(scene: fn()) {
+pub fn with_servers(token_name: Str = "ENROLLMENTS_TOKEN", scene: fn()) {
   settings: [Str] = [
     "ROOMS_URL={peer_address("rooms")}",
     "ENROLLMENTS_URL={peer_address("enrollments")}",
-    "ENROLLMENTS_TOKEN=placeholder-token",
+    "{token_name}=placeholder-token",
   ]
   scenarios.run(main, autostart: false, settings: settings, scene)
 }
@@ -82,6 +83,19 @@ test "it only reads, tells the servers nothing of the family, and sends a token 
     expect calls.size == 4 and since.outgoing_calls("POST").is_empty()
     expect not calls.any(call => call.contains("2026-12-01") or call.contains("-93"))
     expect calls.all(call => call.contains("placeholder-token") == call.contains("/children"))
+  })
+}
+
+test "the rooms server's token is a bearer token, and only goes to that server" {
+  with_servers("ROOMS_TOKEN", () => {
+    since = checkpoint()
+    expect ask_pine(pine(), [], baby_to_june)
+      == pine_answer(0, "Mon Wed  from Mon 2027-01-11 to 2027-06-30, starting in babies")
+    [for_centers, for_children] = since.outgoing_calls("GET") else panic("there are two calls")
+    expect for_centers.header("authorization") == "Bearer placeholder-token"
+    expect for_children.contains("/children")
+      and not for_children.text.lower_ascii().contains("authorization")
+      and not for_children.contains("placeholder-token")
   })
 }
 

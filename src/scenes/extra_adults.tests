@@ -4,7 +4,10 @@ import ../centers { Staffing }
 import ../children { Child }
 import ../main { with_servers }
 import ../samples { date, triplets, with_twin_rooms }
-import ./pine { ask_pine, baby_to_february, booked, child, pine_answer, roomy_pine, two_babies }
+import ./pine {
+  ask_pine, baby_to_february, baby_to_june, booked, child, pine, pine_answer, roomy_pine,
+  two_babies,
+}
 
 with scenarios
 
@@ -18,6 +21,20 @@ test "extra adults open a sooner start, and a closed day doesn't break their lin
           Mon Wed  from Mon 2027-01-11 to 2027-02-24, starting in babies
             babies: Mon +1 Wed +1 from 2027-01-11 to 2027-02-10
         """)
+  })
+}
+
+test "a start that's sooner in the same week is printed, with its one day's adult" {
+  var center = pine()
+  center.rooms[0].capacity = 2
+  k = child("k", [booked("babies", until: "2027-01-12")])
+  with_servers(() => {
+    expect ask_pine(center, [k], "{baby_to_june} --extra-adults 1") == pine_answer(0, """
+      Mon Wed  from Wed 2027-01-13 to 2027-06-30, starting in babies
+      With extra adults:
+        Mon Wed  from Mon 2027-01-11 to 2027-06-30, starting in babies
+          babies: Mon +1 from 2027-01-11 to 2027-01-11
+      """)
   })
 }
 
@@ -109,6 +126,20 @@ test "an overbooked center's booked children have the first call on the extra ad
             babies: Mon +1 Wed +1 from 2027-01-11 to 2027-02-10
             toddlers: Wed +1 from 2027-01-13 to 2027-01-20
         """)
+  })
+}
+
+test "extra adults may keep the booked children, and still open no start" {
+  var center = pine()
+  center.rooms[0].capacity = 2
+  children = ["j", "k"].map(id => child(id, [booked("babies", until: "2027-06-30")]))
+  with_servers(() => {
+    expect ask_pine(center, children, "{baby_to_june} --extra-adults 1") == pine_answer(1, """
+      No place: it's already overbooked by the week of 2027-01-11.
+      To keep the children already booked:
+        babies: Mon +1 Tue +1 Wed +1 Thu +1 Fri +1 from 2027-01-11 to 2027-06-30
+      Extra adults open no sooner start.
+      """)
   })
 }
 

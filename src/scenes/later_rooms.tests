@@ -1,7 +1,7 @@
 // What the command does when a later booking names a room.
 import server/scenarios
 import ../calendar { days_after }
-import ../centers { Room }
+import ../centers { Center, Room }
 import ../children { Child }
 import ../main { with_servers }
 import ../samples { date }
@@ -37,16 +37,48 @@ test "a later booking changes the child's room on the next Monday, even before t
   })
 }
 
+fn pine_with_toddlers_in(room_ids: [Str]) -> Center {
+  [babies, toddlers] = pine().rooms else panic("Pine has two rooms")
+  Center { ..pine(), rooms: [babies] + room_ids.map(id => Room { ..toddlers, id }) }
+}
+
 test "a later booking can change between rooms for the same ages" {
-  var center = pine()
-  center.rooms[1].id = "a"
-  center.rooms.push(Room { ..center.rooms[1], id: "b" })
+  center = pine_with_toddlers_in(["a", "b"])
   k = changing_rooms("2025-01-01", "a", "2027-01-31", "b")
   with_servers(() => {
     expect ask_pine(center, [k], "{toddler_to_june} --moves") == pine_answer(0, """
       Mon Wed  from Mon 2027-02-01 to 2027-06-30, starting in a
         week of 2027-02-01: k moves from a to b
         week of 2027-02-01: the new child starts in a
+      """)
+  })
+}
+
+test "two changes of room on one Monday are one move, and the room between them stays free" {
+  bookings = [booked("a"), booked("b", from: "2027-01-26"), booked("c", from: "2027-01-28")]
+  k = child("k", bookings, born: "2025-01-01")
+  with_servers(() => {
+    expect ask_pine(pine_with_toddlers_in(["a", "b", "c"]), [k], "{toddler_to_june} --moves")
+      == pine_answer(0, """
+        Mon Wed  from Mon 2027-01-11 to 2027-06-30, starting in b
+          week of 2027-01-11: the new child starts in b
+          week of 2027-02-01: k moves from a to c
+        """)
+  })
+}
+
+test "a midweek return has its room from the next Monday, until the present booking has ended" {
+  bookings = [booked("babies", until: "2027-01-29"), booked("toddlers", from: "2027-03-03")]
+  k = child("k", bookings, born: "2025-10-01")
+  arguments = "--born 2025-03-01 --days wed --until 2027-03-05"
+  with_servers(() => {
+    expect ask_pine(pine(), [k], arguments)
+      == pine_answer(0, "Wed  from Wed 2027-01-13 to 2027-03-03, starting in toddlers")
+    expect ask_pine(pine(), [k], arguments, today: "2027-02-01") == pine_answer(0, """
+      Wed  no lasting start
+      Sooner on other days:
+        Mon  from Mon 2027-02-01 to 2027-03-01, starting in toddlers
+        Tue  from Tue 2027-02-02 to 2027-03-02, starting in toddlers
       """)
   })
 }

@@ -5,7 +5,9 @@ import ../children { Booking, Child }
 import ../main { serve_centers, serve_list, with_servers }
 import ../samples { booking, date }
 import ./elm_and_oak { ElmAndOak, baby, elm_street, family, mover, mover_before_transfer, oak_park }
-import ./pine { ask_pine, ask_pine_and_oak, baby_to_june, booked, child, pine, pine_answer }
+import ./pine {
+  ask_pine, ask_pine_and_oak, baby_to_june, booked, child, pine, pine_answer, toddler_to_june,
+}
 
 with scenarios
 with Peers = ElmAndOak()
@@ -40,6 +42,32 @@ test "a booking with no weekdays leaves its center unknown, unless it's over" {
     k = child("k", [booked("babies"), Booking { ..transfer_to_oak(), days: [] }])
     expect ask_pine_and_oak(45.98, [k], [k])
       == pine_answer(3, "Unknown: child k has a booking with no weekdays")
+  })
+}
+
+test "an outgrown booking with no weekdays is accepted, and holds no place" {
+  blank = child("k", [booked("toddlers", days: [])], born: "2024-01-01")
+  filled_in = child("k", [booked("toddlers")], born: "2024-01-01")
+  with_servers(() => {
+    expect ask_pine(pine(), [blank], toddler_to_june)
+      == pine_answer(0, "Mon Wed  from Mon 2027-01-11 to 2027-06-30, starting in toddlers")
+    expect ask_pine(pine(), [filled_in], toddler_to_june)
+      == pine_answer(1, "Mon Wed  no lasting start")
+  })
+}
+
+test "of several defects, the rooms' comes first, and then the first child's" {
+  k = child("k", [booked("attic", days: [])])
+  j = child("j", [booked("babies", days: [])])
+  var with_gap = pine()
+  with_gap.rooms[1].ages = Ages { from_months: 19, under_months: 36 }
+  with_servers(() => {
+    expect ask_pine(pine(), [k, j], baby_to_june)
+      == pine_answer(3, "Unknown: child k is in room attic, which it doesn't have")
+    expect ask_pine(pine(), [j, k], baby_to_june)
+      == pine_answer(3, "Unknown: child j has a booking with no weekdays")
+    expect ask_pine(with_gap, [j, k], baby_to_june)
+      == pine_answer(3, "Unknown: no room takes children of 18 months")
   })
 }
 
