@@ -97,7 +97,7 @@ pub fn draw(seed: Int, is_short_of_staff: Bool = false) -> Case {
     }
   }
 
-  // The program refuses a center that may have a leftover booking, which forecast.tests checks.
+  // The program refuses a center that may have a leftover booking, which defects.tests checks.
   empty = model.world(center, others, [], today, request.born)
   for id in 0..children.size {
     while empty.booked_again_from(children[id]) is not none {

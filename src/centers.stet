@@ -95,31 +95,6 @@ pub fn Leeway.is_too_old(self, ages: Ages, born: Date, monday: Date) -> Bool {
   age_in_months(born, days_after(monday, -7 * @late_weeks)) >= ages.under_months
 }
 
-// Returns why the center can't be projected, or none if it can.
-pub fn Center.defect(self) -> Text? {
-  if @rooms.is_empty() { return "it has no rooms" }
-  for room in @rooms {
-    if @rooms.count(other => other.id == room.id) > 1 { return "room {room.id} is listed twice" }
-    if Set.of(room.staffing.map(entry => entry.from)).size < room.staffing.size {
-      return "room {room.id} has two staffing entries from the same day"
-    }
-  }
-
-  stages = @stages()
-  for at in 1..stages.size {
-    (younger, older) = (stages[at - 1], stages[at])
-    if older.from_months > younger.under_months {
-      return "no room takes children of {younger.under_months} months"
-    }
-
-    if older.under_months < younger.under_months {
-      return "one room's ages lie inside another's, so it's unclear which way is up"
-    }
-  }
-
-  none
-}
-
 // Every center that the rooms server lists, near or not. Each forecast shares it.
 pub data Chain { centers: Frozen<Map<Text, Center>> }
 

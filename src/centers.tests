@@ -1,3 +1,4 @@
+import ./defects
 import ./samples { date, elm, room }
 
 test "a room's places follow its capacity and the staffing that's in force" {
@@ -35,18 +36,7 @@ test "leeway is counted from the day that a child reaches the age limit" {
 test "rooms for the same ages are one stage, and stages may overlap" {
   center = elm([room("b", 12, 36, 1), room("a", 0, 18, 1), room("c", 12, 36, 1)])
   expect center.stages().map(ages => Int(ages.from_months)) == [0, 12]
-  expect center.defect() is none
-}
-
-test "rooms that don't form a ladder are a defect" {
-  babies = room("a", 0, 12, 1)
-  expect elm([]).defect() == "it has no rooms"
-  expect elm([babies, babies]).defect() == "room a is listed twice"
-  expect elm([babies, room("b", 13, 24, 1)]).defect() == "no room takes children of 12 months"
-  expect elm([babies, room("b", 3, 9, 1)]).defect()
-    == "one room's ages lie inside another's, so it's unclear which way is up"
-  expect elm([Room { ..babies, staffing: babies.staffing + babies.staffing }]).defect()
-    == "room a has two staffing entries from the same day"
+  expect defects.in_rooms(center) is none
 }
 
 test "nearby centers come nearest first" {

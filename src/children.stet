@@ -4,8 +4,7 @@ import time { Date }
 import ./calendar { Weekday, age_in_months, falls_on }
 import ./centers { Center, Chain }
 import ./guarantees {
-  covers, has_aged_out, has_no_idle_booking, has_no_tie, is_in_use, is_live, is_over,
-  keeps_transfers, names_former_room, names_room_now, stays_in_chain,
+  covers, has_aged_out, is_in_use, is_live, is_over, names_former_room, names_room_now,
 }
 
 // The bookings are the child's at every center of the chain.
@@ -85,7 +84,7 @@ pub fn Child.has_outgrown(self, booking: Booking, center: Center, date: Date) ->
 }
 
 // Whether the booking is past its last day, ended by a transfer or outgrown.
-fn Child.is_done_with(self, chain: Chain, booking: Booking, date: Date) -> Bool {
+pub fn Child.is_done_with(self, chain: Chain, booking: Booking, date: Date) -> Bool {
   @has_ended(booking, date)
     or (chain.centers.get(booking.center) is some(center) and @has_outgrown(booking, center, date))
 }
@@ -187,93 +186,4 @@ fn Child.former_room(self, center: Center, today: Date) -> Text? {
   })
 
   ended.max_by(booking => booking.first_day)?.room
-}
-
-// Returns a room that the child is in or is booked into, and that the center doesn't have.
-pub fn Child.unknown_room(self, center: Center, today: Date) -> Text? {
-  claim if result is none {
-    every booking in @bookings {
-      if booking.center == center.id and booking.first_day > today and booking.room is some(id) {
-        center.find_room(id) is not none
-      }
-    }
-  }
-
-  if @present_room(center, today) is some(id) and center.find_room(id) is none { return id }
-  for booking in @bookings {
-    if booking.center != center.id or booking.first_day <= today { continue }
-    if booking.room is some(id) and center.find_room(id) is none { return id }
-  }
-
-  none
-}
-
-// A center that the child has left for good may have closed since.
-pub fn Child.unknown_center(self, chain: Chain, today: Date) -> Text? {
-  claim if result is none { stays_in_chain(chain, self, today) }
-
-  @bookings.first_where(
-    booking => not chain.centers.has(booking.center) and not @has_ended(booking, today)
-  )?.center
-}
-
-// Whether a booking that still matters has had none of its days filled in.
-pub fn Child.lacks_weekdays(self, chain: Chain, today: Date) -> Bool {
-  claim if not result { has_no_idle_booking(chain, self, today) }
-
-  @bookings.any(booking => booking.days.is_empty() and not @is_done_with(chain, booking, today))
-}
-
-// Returns the first day of a booking that would take the child back during a transfer to or from
-// this center. The records can't tell one that's left over from a real return.
-pub fn Child.booked_again_from(self, chain: Chain, center: Str, today: Date) -> Date? {
-  claim if result is none and has_no_tie(self, today) {
-    keeps_transfers(chain, self, center, today)
-  }
-
-  leftovers = @bookings.filter(booking => {
-    @bookings.any(transfer => {
-      (transfer.center == center or booking.center == center)
-        and @cuts_into(chain, booking, transfer, today)
-    })
-  })
-
-  leftovers.min_by(booking => booking.first_day)?.first_day
-}
-
-fn Child.cuts_into(self, chain: Chain, booking: Booking, transfer: Booking, today: Date) -> Bool {
-  transfer.transfer_from == booking.center
-    and transfer.center != booking.center
-    and transfer.first_day < booking.first_day
-    and transfer.shares_a_day_with(booking)
-    and not @is_done_with(chain, transfer, booking.first_day)
-    and not @is_done_with(chain, transfer, today)
-    and not @is_done_with(chain, booking, today)
-}
-
-// Returns why it's unclear where the child will be, or none if it's clear.
-pub fn Child.defect(self, today: Date) -> Text? {
-  claim if result is none { has_no_tie(self, today) }
-
-  if not is_plausible_birth(@born, today) { return "child {@id} is born over a year from now" }
-  for booking in @bookings {
-    if booking.last_day is some(last_day) and last_day < booking.first_day {
-      return "child {@id} has a booking that ends before it begins"
-    }
-
-    // A guess could give away the place at the center where the child does turn up.
-    if @bookings.any(other => @is_tie(booking, other, today)) {
-      return "child {@id} starts at two centers on {booking.first_day}, for the same weekday"
-    }
-  }
-
-  none
-}
-
-fn Child.is_tie(self, one: Booking, other: Booking, today: Date) -> Bool {
-  one.center != other.center
-    and one.first_day == other.first_day
-    and one.shares_a_day_with(other)
-    and not @has_ended(one, today)
-    and not @has_ended(other, today)
 }

@@ -76,16 +76,3 @@ test "a child who's coming back keeps their last room, if the center still has i
   expect child_with(past + [renewal]).present_room(elm([]), today) is none
   expect child_with(past).present_room(center, today) is none
 }
-
-test "records that leave it unclear where a child will be are defects" {
-  today = date("2027-03-01")
-  at_elm = booking("elm", [:mon, :tue], "2027-04-05")
-  expect child_with([at_elm, booking("oak", [:wed], "2027-04-05")]).defect(today) is none
-  expect child_with([at_elm, at_elm]).defect(today) is none
-  expect child_with([at_elm, booking("oak", [:tue], "2027-04-05")]).defect(today)
-    == "child c1 starts at two centers on 2027-04-05, for the same weekday"
-  expect child_with([Booking { ..at_elm, last_day: date("2027-04-04") }]).defect(today)
-    == "child c1 has a booking that ends before it begins"
-  expect Child { ..child_with([]), born: date("2028-03-02") }.defect(today)
-    == "child c1 is born over a year from now"
-}

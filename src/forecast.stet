@@ -4,11 +4,13 @@ import ./adults { Assignment }
 import ./calendar { Week, weeks_from }
 import ./centers { Center, Chain, Headcount, Room }
 import ./children { Child }
+import ./defects
 import ./guarantees {
   adults_sent, begins_by, extra_adults_in, has_each_child_once, has_no_idle_booking, has_no_tie,
   headcount, heeds_bookings, is_fair_path, is_fair_step, is_for_older, is_open_day, is_over,
   is_owed_a_place, is_too_old_for, is_within_leeway, keeps_every_rule, keeps_from, keeps_transfers,
-  leaves_nobody_out, may_have, outlasts, sees_everyone_out, skips_no_day, stays_in_chain,
+  leaves_nobody_out, may_have, names_only_real_rooms, outlasts, sees_everyone_out, skips_no_day,
+  stays_in_chain,
 }
 
 pub data Forecast {
@@ -24,11 +26,8 @@ pub data Forecast {
 // lists. So children change rooms on Mondays, and are never in two rooms at once.
 pub data Plan { rooms: List<List<Size>>, assignments: List<Assignment> = [] }
 
-// Says why the servers' records for a center can't be projected.
-pub data Defect { reason: Text }
-
 // The forecast runs until the center has been outgrown by all of these children, and by a new one
-// with that date of birth.
+// with that date of birth. It fails with a Defect if the records don't fit together.
 pub fn Forecast.new(
   chain: Chain,
   center: Center,
@@ -67,46 +66,16 @@ pub fn Forecast.new(
 
   // No room that a later booking names is overlooked because the center doesn't have it.
   claim if succeeds {
-    every child in children { child.unknown_room(center, today) is none }
+    every child in children { names_only_real_rooms(center, child, today) }
   }
 
-  if center.defect() is some(reason) { fail Defect { reason } }
+  if defects.in_rooms(center) is some(defect) { fail defect }
+  if defects.in_list(chain, center, children, today) is some(defect) { fail defect }
 
-  var ids = Set<Text>(), youngest = newcomer_born
+  var youngest = newcomer_born
   for at, child in children {
     invariant newcomer_born <= youngest and every other in children[..at] { other.born <= youngest }
 
-    invariant has_each_child_once(children[..at])
-      and every other in children[..at] { ids.has(other.id) and has_no_tie(other, today) }
-
-    if child.defect(today) is some(reason) { fail Defect { reason } }
-    if ids.has(child.id) { fail Defect { reason: "child {child.id} is listed twice" } }
-    if child.unknown_room(center, today) is some(id) {
-      fail Defect { reason: "child {child.id} is in room {id}, which it doesn't have" }
-    }
-
-    // If the servers spelled a center's id differently, a full center would look empty.
-    if not child.has_booking_at(center.id) {
-      fail Defect { reason: "child {child.id} is listed here, but has no booking here" }
-    }
-
-    if child.unknown_center(chain, today) is some(id) {
-      fail Defect {
-        reason: "child {child.id} is booked at center {id}, which the chain doesn't have",
-      }
-    }
-
-    if child.lacks_weekdays(chain, today) {
-      fail Defect { reason: "child {child.id} has a booking with no weekdays" }
-    }
-
-    if child.booked_again_from(chain, center.id, today) is some(first_day) {
-      fail Defect {
-        reason: "child {child.id} is booked again from {first_day} at the center that they transfer from",
-      }
-    }
-
-    ids.add(child.id)
     if child.born > youngest { youngest = child.born }
   }
 

@@ -1,7 +1,6 @@
-import random
-import ./cases { Case }
 import ./centers { Staffing }
 import ./children { Booking }
+import ./defects { Defect }
 import ./samples { booking, chain_with, date, elm, enrolled, promised, room }
 
 fn from_march(center: Center, children: [Child]) -> Forecast {
@@ -184,55 +183,4 @@ test "records that don't fit together are refused" {
   expect from_march(elm(two_rooms()), [promised("a", "9999-01-01", "9999-06-01")]) fails Defect {
     reason: "child a is born over a year from now",
   }
-}
-
-// ## Against the model
-
-// Returns why the case's center can't be projected with just this child, or none if it can.
-fn refusal(drawn: Case, child: Child) -> Text? {
-  Forecast { chain, center, today, .. } = drawn.forecast
-  _ = Forecast(chain, center, [child], today, drawn.request.born) catch defect {
-    return defect.reason
-  }
-
-  none
-}
-
-test "a child is refused just when a booking of theirs could be a leftover" {
-  var rng = random.new(1), refused = 0
-  for seed in 0..300 {
-    drawn = cases.draw(seed)
-    for _ in 0..10 {
-      child = cases.some_child(edit rng, 0, drawn.world.center)
-      first_day = drawn.world.booked_again_from(child)
-      expect refusal(drawn, child) == first_day.map(day => {
-        "child c0 is booked again from {day} at the center that they transfer from"
-      })
-
-      if first_day is not none { refused += 1 }
-    }
-  }
-
-  expect refused >= 50
-}
-
-test "a child is refused if any of their bookings loses its weekdays, unless it's over" {
-  var accepted = 0
-  for seed in 0..300 {
-    drawn = cases.draw(seed)
-    for child in drawn.world.children {
-      for at, made in child.bookings {
-        var blank = copy child
-        blank.bookings[at].days = []
-        if drawn.world.is_over(child, made, drawn.world.today) {
-          expect refusal(drawn, blank) is none
-          accepted += 1
-        } else {
-          expect refusal(drawn, blank) == "child {child.id} has a booking with no weekdays"
-        }
-      }
-    }
-  }
-
-  expect accepted >= 50
 }

@@ -161,6 +161,16 @@ pub spec fn names_former_room(child: Child, booking: Booking, center: Center, to
     }
 }
 
+// Whether the center has the child's present room, and every room that a later booking there names.
+pub spec fn names_only_real_rooms(center: Center, child: Child, today: Date) -> Bool {
+  (if child.present_room(center, today) is some(id) { center.find_room(id) is not none })
+    and every booking in child.bookings {
+      if booking.center == center.id and booking.first_day > today and booking.room is some(id) {
+        center.find_room(id) is not none
+      }
+    }
+}
+
 // Whether the booking is at this center and hasn't begun today, but has by that Monday.
 pub spec fn begins_by(forecast: Forecast, booking: Booking, monday: Date) -> Bool {
   booking.center == forecast.center.id and forecast.today < booking.first_day <= monday

@@ -5,7 +5,8 @@ part proofs/rolls
 import time { Date }
 import ./centers { Center, Chain }
 import ./children { Booking, Child }
-import ./forecast { Defect, Forecast, never_at_two_centers }
+import ./defects { Defect }
+import ./forecast { Forecast, never_at_two_centers }
 import ./guarantees {
   covers, has_aged_out, has_each_child_once, has_no_tie, honors, is_over, is_owed_a_place,
   is_too_old_for, keeps_from, sees_everyone_out,
