@@ -9,6 +9,7 @@ import ./guarantees {
   has_each_child_once, has_no_idle_booking, has_no_tie, keeps_transfers, names_only_real_rooms,
   stays_in_chain,
 }
+import ./rolls { Roll }
 
 pub data Defect { reason: Text }
 
@@ -43,6 +44,10 @@ pub fn in_list(chain: Chain, center: Center, children: [Child], today: Date) -> 
   }
 
   none
+}
+
+pub fn between_lists(roll: Roll, other: Roll, today: Date) -> Defect? {
+  disagreement(roll, other, today) else weekday_held_twice(roll, other, today)
 }
 
 spec fn is_sound(chain: Chain, center: Center, child: Child, today: Date) -> Bool {
@@ -209,4 +214,24 @@ fn cuts_into(child: Child, chain: Chain, booking: Booking, transfer: Booking, to
     and not child.is_done_with(chain, transfer, booking.first_day)
     and not child.is_done_with(chain, transfer, today)
     and not child.is_done_with(chain, booking, today)
+}
+
+// ## Another center's list
+
+fn disagreement(roll: Roll, other: Roll, today: Date) -> Defect? {
+  claim if result is none {
+    (every child in other.children { not roll.contradicts(child, today) })
+      and every child in roll.children { not other.contradicts(child, today) }
+  }
+
+  id = try (other.children.first_where(child => roll.contradicts(child, today))?.id
+    else roll.children.first_where(child => other.contradicts(child, today))?.id)
+  Defect { reason: "its list and {other.center.name}'s disagree about child {id}" }
+}
+
+fn weekday_held_twice(roll: Roll, other: Roll, today: Date) -> Defect? {
+  child = try other.children.first_where(child => roll.keeps_from(other.center, child, today))
+  Defect {
+    reason: "child {child.id} has outgrown it with no last day, and has the same weekday at {other.center.name}",
+  }
 }

@@ -34,6 +34,33 @@ test "records that leave it unclear where a child will be are defects" {
   expect reason_for([], born: "2028-03-02") == "child c1 is born over a year from now"
 }
 
+test "a child's defects are reported in the order of the rules" {
+  transfer = Booking { ..booking("oak", [:mon], "2027-04-05"), transfer_from: "elm" }
+  faults: List<(Booking, Text)> = [
+    (
+      Booking { ..transfer, last_day: date("2027-04-04") },
+      "has a booking that ends before it begins",
+    ),
+    (
+      Booking { ..booking("elm", [:tue], "2027-03-02"), room: "attic" },
+      "is in room attic, which it doesn't have",
+    ),
+    (
+      booking("gone", [:wed], "2027-03-03"),
+      "is booked at center gone, which the chain doesn't have",
+    ),
+    (booking("elm", [], "2027-03-04"), "has a booking with no weekdays"),
+    (
+      booking("elm", [:mon], "2027-05-03"),
+      "is booked again from 2027-05-03 at the center that they transfer from",
+    ),
+  ]
+  first = each(0..faults.size)
+  bookings = [transfer] + faults[first..].reversed().map(fault => fault.0)
+  expect reason_for(bookings) == "child c1 {faults[first].1}"
+  expect reason_for(bookings, born: "2028-03-02") == "child c1 is born over a year from now"
+}
+
 // ## Against the model
 
 // Returns why the case's center can't be projected with just this child, or none if it can.

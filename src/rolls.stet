@@ -5,7 +5,7 @@ part proofs/rolls
 import time { Date }
 import ./centers { Center, Chain }
 import ./children { Booking, Child }
-import ./defects { Defect }
+import ./defects
 import ./forecast { Forecast, never_at_two_centers }
 import ./guarantees {
   covers, has_aged_out, has_each_child_once, has_no_tie, honors, is_over, is_owed_a_place,
@@ -102,15 +102,7 @@ pub fn Roll.forecast(
   forecast = Forecast(chain, @center, @children, today, newcomer_born)
   for other in rolls {
     if other.center.id == @center.id { continue }
-    if @disputed_child(other, today) is some(child) {
-      fail Defect { reason: "its list and {other.center.name}'s disagree about child {child.id}" }
-    }
-
-    if other.children.first_where(child => @keeps_from(other.center, child, today)) is some(child) {
-      fail Defect {
-        reason: "child {child.id} has outgrown it with no last day, and has the same weekday at {other.center.name}",
-      }
-    }
+    if defects.between_lists(self, other, today) is some(defect) { fail defect }
 
     prove every record in other.children {
       every date: Date {
@@ -169,18 +161,8 @@ pub proof fn has_no_second_place(
   never_at_two_centers(here, there, child, date)
 }
 
-fn Roll.disputed_child(self, other: Roll, today: Date) -> read Child? {
-  claim if result is none {
-    (every child in other.children { not @contradicts(child, today) })
-      and every child in @children { not other.contradicts(child, today) }
-  }
-
-  if other.children.first_where(child => @contradicts(child, today)) is some(child) { return child }
-  @children.first_where(child => other.contradicts(child, today))
-}
-
 // Whether this list is at odds with another center's record of a child.
-fn Roll.contradicts(self, child: Child, today: Date) -> Bool {
+pub fn Roll.contradicts(self, child: Child, today: Date) -> Bool {
   claim result == not bears_out(self, child, today)
 
   if not child.names_center(@center.id) { return false }
@@ -200,7 +182,7 @@ fn Roll.should_list(self, child: Child, booking: Booking, today: Date) -> Bool {
 
 // Whether this list still has a child who has outgrown the center, on a weekday that has gone back
 // to the other one. Nothing says at which of the two they'll turn up.
-fn Roll.keeps_from(self, other: Center, child: Child, today: Date) -> Bool {
+pub fn Roll.keeps_from(self, other: Center, child: Child, today: Date) -> Bool {
   child.bookings.any(kept => {
     kept.center == @center.id
       and not child.has_ended(kept, today)
