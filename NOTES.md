@@ -26,6 +26,7 @@
 - The leeway also applies to the room that a child starts in. It doesn't apply to the ages at which a new child can join the center or has to leave it.
 - A booked child is never too young for the youngest room or the one they're already in, and never too old for the oldest. One who's overdue to move up moves on the first Monday.
 - A child with no last day who's already too old for the center, today or at their start, keeps their place for the whole forecast.
+- A booking has *ended* once it's past its last day, or a transfer has replaced it. It's *over* once it has ended or been outgrown.
 - If two of a child's bookings cover a day, the one that began later is used. Without `transfer_from`, the earlier one keeps its other days, and has them all back once the later one ends or the child outgrows its center.
 - A child's room today is named by the latest of their running bookings at the center that names one. If none is running, it's named by the first to begin. Failing that, a child who's still to come is in the last room that an ended booking names, if the center still has it.
 - A booking that hasn't begun, and names a room, changes the child's room on the Monday on or after its first day, even if it's over by then. From then they're planned as if they were in that room today, so they may move up from it by the usual rules, even on that Monday. The change may come before the leeway allows, or be between rooms for the same ages. A child who's in a room for older children by then stays there. `--moves` lists it like any move.
@@ -40,10 +41,10 @@
 - The distant centers' lists are read after the nearby ones, and only if one of those could be read. One that fails is named on standard error, and the exit code is 3. A list that can't be read stops no other center's offers.
 - Centers are listed nearest first, by distance in a straight line.
 - A center is reported as unknown if its rooms leave a gap in ages or have ages strictly inside another's, or if a room, a child or a room's staffing date is listed twice.
-- It's also unknown if one of its children has no booking there, is in a room that it doesn't have or has a later booking in one, has a booking that isn't over at a center that the chain doesn't have, is due over a year from now, has a booking that ends before it begins, or starts at two centers on the same date for the same weekday.
+- It's also unknown if one of its children has no booking there, is in a room that it doesn't have or has a later booking in one, has a booking that hasn't ended at a center that the chain doesn't have, is due over a year from now, has a booking that ends before it begins, or starts at two centers on the same date for the same weekday.
 - It's also unknown if it still lists a child who has outgrown it with no last day, while another center lists them with an earlier booking for one of the same weekdays. That other center holds the day.
-- Both centers of a transfer are unknown if a booking at the old one shares a weekday with the transfer's booking, and begins after it but before it's over, unless either is over today. Here a booking is over once it's past its last day, ended by a transfer, or outgrown. The earliest such booking is named. A third center that lists the child still answers, and a `transfer_from` that names the booking's own center doesn't count.
-- A center is unknown if a child on its list has a booking, at any center, that has no weekdays and isn't over in that sense.
+- Both centers of a transfer are unknown if a booking at the old one shares a weekday with the transfer's booking, and begins after it but before it's over, unless either is over today. The earliest such booking is named. A third center that lists the child still answers, and a `transfer_from` that names the booking's own center doesn't count.
+- A center is unknown if a child on its list has a booking, at any center, that has no weekdays and isn't over.
 - Two records with one id, of which neither names the other's center, are taken for two children.
 - If two lists disagree about a child, both centers are unknown. They disagree if one has a child with a booking at the other's center or a transfer from it, and the other has different bookings or another date of birth for that id, or lacks the child though they haven't left or outgrown it. Rooms and order don't count. Every list that was read counts in full, for what it has and for what it lacks, whatever else is wrong with it. If it has a child twice, both records have to agree. A reply that's malformed anywhere isn't a list that was read.
 

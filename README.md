@@ -98,7 +98,7 @@ src/guarantees.stet states the rules for the prover, with its own account of age
 - Neither center of a transfer makes an offer while a booking at the old one could take a day from the transfer's booking.
 - Once a child outgrows a booking that has no last day, their booking at another center gets those days back.
 - A center makes no offer while one of its children is booked at a center that the chain doesn't have, or has a later booking there in a room that it doesn't have.
-- A center makes no offer while one of its children has a booking with no weekdays, at any center, that isn't over or outgrown.
+- A center makes no offer while one of its children has a booking with no weekdays, at any center, that isn't over.
 - If a child renews or returns and the new booking names no room, they're planned from the last room that an earlier booking named, if the center still has it.
 - Following a child's listed moves puts them in the room that the plan has for them, in every week that they come.
 - Every visit is on an open day in the 14 before the start, and not before the first Monday. The child is old enough for their starting room. Given the offer's moves, that room has the space and its own staff for one more. The visits are the latest N such days, in order, or all of them if there are fewer.

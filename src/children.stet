@@ -4,7 +4,7 @@ import time { Date }
 import ./calendar { Weekday, age_in_months, falls_on }
 import ./centers { Center, Chain }
 import ./guarantees {
-  covers, has_aged_out, is_in_use, is_live, is_over, names_former_room, names_room_now,
+  covers, has_outgrown, is_in_use, is_live, has_ended, names_former_room, names_room_now,
 }
 
 // The bookings are the child's at every center of the chain.
@@ -60,8 +60,9 @@ fn Booking.replaces(self, earlier: Booking) -> Bool {
   @transfer_from == earlier.center and earlier.first_day < @first_day
 }
 
+// Whether the booking is past its last day, or a transfer has replaced it.
 pub fn Child.has_ended(self, booking: Booking, date: Date) -> Bool {
-  claim result == is_over(self, booking, date)
+  claim result == has_ended(self, booking, date)
 
   if booking.last_day is some(last_day) and last_day < date { return true }
   @bookings.any(other => other.first_day <= date and other.replaces(booking))
@@ -76,15 +77,15 @@ pub fn Child.is_booked(self, booking: Booking, date: Date) -> Bool {
 // A booking with no last day runs out when the child outgrows its center, unless it began past that
 // age.
 pub fn Child.has_outgrown(self, booking: Booking, center: Center, date: Date) -> Bool {
-  claim result == has_aged_out(self, booking, center, date)
+  claim result == has_outgrown(self, booking, center, date)
 
   booking.last_day is none
     and center.is_outgrown(@born, date)
     and not center.is_outgrown(@born, booking.first_day)
 }
 
-// Whether the booking is past its last day, ended by a transfer or outgrown.
-pub fn Child.is_done_with(self, chain: Chain, booking: Booking, date: Date) -> Bool {
+// Whether the booking has ended or been outgrown.
+pub fn Child.is_over(self, chain: Chain, booking: Booking, date: Date) -> Bool {
   @has_ended(booking, date)
     or (chain.centers.get(booking.center) is some(center) and @has_outgrown(booking, center, date))
 }
@@ -92,7 +93,7 @@ pub fn Child.is_done_with(self, chain: Chain, booking: Booking, date: Date) -> B
 fn Child.holds(self, chain: Chain, booking: Booking, date: Date) -> Bool {
   claim result == is_live(chain, self, booking, date)
 
-  @is_booked(booking, date) and not @is_done_with(chain, booking, date)
+  @is_booked(booking, date) and not @is_over(chain, booking, date)
 }
 
 // Returns the one booking that the child uses on that day. Where bookings overlap, as they do while

@@ -180,7 +180,7 @@ fn no_weekdays(child: Child, chain: Chain, today: Date) -> Defect? {
   claim if result is none { has_no_idle_booking(chain, child, today) }
 
   has_blank = child.bookings.any(
-    booking => booking.days.is_empty() and not child.is_done_with(chain, booking, today)
+    booking => booking.days.is_empty() and not child.is_over(chain, booking, today)
   )
   if not has_blank { return none }
   Defect { reason: "child {child.id} has a booking with no weekdays" }
@@ -211,9 +211,9 @@ fn cuts_into(child: Child, chain: Chain, booking: Booking, transfer: Booking, to
     and transfer.center != booking.center
     and transfer.first_day < booking.first_day
     and transfer.shares_a_day_with(booking)
-    and not child.is_done_with(chain, transfer, booking.first_day)
-    and not child.is_done_with(chain, transfer, today)
-    and not child.is_done_with(chain, booking, today)
+    and not child.is_over(chain, transfer, booking.first_day)
+    and not child.is_over(chain, transfer, today)
+    and not child.is_over(chain, booking, today)
 }
 
 // ## Another center's list

@@ -7,7 +7,7 @@ import ./children { Child }
 import ./defects
 import ./guarantees {
   adults_sent, begins_by, extra_adults_in, has_each_child_once, has_no_idle_booking, has_no_tie,
-  headcount, heeds_bookings, is_fair_path, is_fair_step, is_for_older, is_open_day, is_over,
+  headcount, heeds_bookings, is_fair_path, is_fair_step, is_for_older, is_open_day, has_ended,
   is_owed_a_place, is_too_old_for, is_within_leeway, keeps_every_rule, keeps_from, keeps_transfers,
   leaves_nobody_out, may_have, names_only_real_rooms, outlasts, sees_everyone_out, skips_no_day,
   stays_in_chain,
@@ -144,7 +144,7 @@ pub fn Forecast.present_room(self, child: Child) -> Size? {
 
   // A child who's still to come doesn't lose their room when the booking that named it ends.
   spec is_to_come = any booking in child.bookings {
-    booking.center == @center.id and not is_over(child, booking, @today)
+    booking.center == @center.id and not has_ended(child, booking, @today)
   }
 
   claim every booking in child.bookings {

@@ -81,20 +81,22 @@ pub spec fn is_one_of(days: [Weekday], date: Date) -> Bool {
   any weekday in days { Int(weekday) + 1 == time.weekday_of(date) }
 }
 
-// A booking is over after its last day, and from the day that a later one transfers from its
-// center.
-pub spec fn is_over(child: Child, booking: Booking, date: Date) -> Bool {
+// A booking has ended after its last day, and from the day that a later one transfers from its
+// center. It's over once it has ended or been outgrown.
+pub spec fn has_ended(child: Child, booking: Booking, date: Date) -> Bool {
   (booking.last_day is some(last_day) and date > last_day) or any later in child.bookings {
     later.transfer_from == booking.center and booking.first_day < later.first_day <= date
   }
 }
 
 pub spec fn covers(child: Child, booking: Booking, date: Date) -> Bool {
-  date >= booking.first_day and is_one_of(booking.days, date) and not is_over(child, booking, date)
+  date >= booking.first_day
+    and is_one_of(booking.days, date)
+    and not has_ended(child, booking, date)
 }
 
 // Whether the child has grown too old for that center since beginning a booking with no last day.
-pub spec fn has_aged_out(child: Child, booking: Booking, center: Center, date: Date) -> Bool {
+pub spec fn has_outgrown(child: Child, booking: Booking, center: Center, date: Date) -> Bool {
   booking.last_day is none
     and is_too_old_for(center, child.born, date)
     and not is_too_old_for(center, child.born, booking.first_day)
@@ -103,7 +105,7 @@ pub spec fn has_aged_out(child: Child, booking: Booking, center: Center, date: D
 pub spec fn is_live(chain: Chain, child: Child, booking: Booking, date: Date) -> Bool {
   covers(child, booking, date)
     and if chain.centers.get(booking.center) is some(center) {
-      not has_aged_out(child, booking, center, date)
+      not has_outgrown(child, booking, center, date)
     }
 }
 
@@ -122,7 +124,7 @@ pub spec fn is_in_use(chain: Chain, child: Child, at: Int, date: Date) -> Bool {
 pub spec fn is_kept_on(forecast: Forecast, child: Child, booking: Booking, date: Date) -> Bool {
   booking.center == forecast.center.id
     and covers(child, booking, date)
-    and has_aged_out(child, booking, forecast.center, forecast.today)
+    and has_outgrown(child, booking, forecast.center, forecast.today)
 }
 
 // Whether the child has a right to a place at this center on that day.
@@ -142,22 +144,22 @@ pub spec fn is_owed_a_place(forecast: Forecast, child: Child, date: Date) -> Boo
 pub spec fn names_room_now(child: Child, booking: Booking, center: Str, today: Date) -> Bool {
   booking.center == center
     and booking.room is not none
-    and not is_over(child, booking, today)
+    and not has_ended(child, booking, today)
     and (booking.first_day <= today or every other in child.bookings {
-      if other.center == center and not is_over(child, other, today) {
+      if other.center == center and not has_ended(child, other, today) {
         booking.first_day <= other.first_day
       }
     })
 }
 
-// Whether the booking is over and names a room that the center still has, and the child has another
-// there that isn't over.
+// Whether the booking has ended and names a room that the center still has, and the child has
+// another there that hasn't ended.
 pub spec fn names_former_room(child: Child, booking: Booking, center: Center, today: Date) -> Bool {
   booking.center == center.id
-    and is_over(child, booking, today)
+    and has_ended(child, booking, today)
     and (any room in center.rooms { booking.room == room.id })
     and any other in child.bookings {
-      other.center == center.id and not is_over(child, other, today)
+      other.center == center.id and not has_ended(child, other, today)
     }
 }
 
@@ -224,13 +226,13 @@ pub spec fn keeps_transfers(chain: Chain, child: Child, center: Str, today: Date
   }
 }
 
-// From today on, every booking holds a place on some weekday until it's over or outgrown.
+// From today on, every booking holds a place on some weekday until it's over.
 pub spec fn has_no_idle_booking(chain: Chain, child: Child, today: Date) -> Bool {
   every booking in child.bookings {
     every date: Date {
-      is_running = not is_over(child, booking, date)
+      is_running = not has_ended(child, booking, date)
         and if chain.centers.get(booking.center) is some(center) {
-          not has_aged_out(child, booking, center, date)
+          not has_outgrown(child, booking, center, date)
         }
 
       if today <= date and is_running {

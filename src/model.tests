@@ -65,7 +65,7 @@ fn World.leaves(self, child: Child, booking: Booking) -> Date {
   turns(child.born, center.rooms.map(room => room.ages.under_months).max() else 0)
 }
 
-// A booking with no last day ends when the child outgrows its center, unless it began after that or
+// A child leaves a booking with no last day on outgrowing its center, unless it began after that or
 // they're still on this center's list.
 fn World.has_left(self, child: Child, booking: Booking, date: Date) -> Bool {
   leaves = @leaves(child, booking)

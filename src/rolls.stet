@@ -8,7 +8,7 @@ import ./children { Booking, Child }
 import ./defects
 import ./forecast { Forecast, never_at_two_centers }
 import ./guarantees {
-  covers, has_aged_out, has_each_child_once, has_no_tie, honors, is_over, is_owed_a_place,
+  covers, has_outgrown, has_each_child_once, has_no_tie, honors, has_ended, is_owed_a_place,
   is_too_old_for, keeps_from, sees_everyone_out,
 }
 
@@ -46,8 +46,8 @@ spec fn shares_cleanly(forecast: Forecast, center: Str, record: Child, date: Dat
 spec fn bears_out(roll: Roll, record: Child, today: Date) -> Bool {
   is_due = any booking in record.bookings {
     booking.center == roll.center.id
-      and not is_over(record, booking, today)
-      and not has_aged_out(record, booking, roll.center, today)
+      and not has_ended(record, booking, today)
+      and not has_outgrown(record, booking, roll.center, today)
   }
 
   (if is_due {
