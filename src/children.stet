@@ -139,14 +139,15 @@ pub fn Child.booking_on(self, chain: Chain, date: Date) -> read Booking? {
 // Returns the room that the child is in today at that center, or is going to start in, or else was
 // last in.
 pub fn Child.present_room(self, center: Center, today: Date) -> Text? {
-  spec named = @named_room(center.id, today)
+  spec named = @room_named_now(center.id, today)
   claim if named is none { result == @former_room(center, today) } else { result == named }
 
-  @named_room(center.id, today) else @former_room(center, today)
+  @room_named_now(center.id, today) else @former_room(center, today)
 }
 
-// A room that's only named for later on says nothing about where the child is until then.
-fn Child.named_room(self, center: Str, today: Date) -> Text? {
+// Returns the room that a running booking names, or else a promised start. One that only a later
+// booking names says nothing about where the child is until then.
+fn Child.room_named_now(self, center: Str, today: Date) -> Text? {
   claim (result is not none)
     == any booking in @bookings { names_room_now(self, booking, center, today) }
   claim if result is some(room) {

@@ -156,9 +156,10 @@ pub fn Forecast.present_room(self, child: Child) -> Size? {
   @center.find_room(try child.present_room(@center, @today))
 }
 
-// Returns the room that the child's later bookings have brought them to by that Monday. None of
-// them takes a child down, so it's the one for the oldest children, and of those the last named.
-pub fn Forecast.promised_room(self, child: Child, monday: Date) -> Size? {
+// Returns the room that the child's later bookings, which haven't begun today, have brought them to
+// by that Monday. None of them takes a child down, so it's the one for the oldest children, and of
+// those the last named.
+pub fn Forecast.later_room(self, child: Child, monday: Date) -> Size? {
   claim if result is some(at) {
     at < @center.rooms.size
       and heeds_bookings(self, child, @center.rooms[at], monday)
@@ -211,14 +212,14 @@ pub fn Forecast.promised_room(self, child: Child, monday: Date) -> Size? {
 
 // Whether the room's age limits, with the leeway, let the child be in it in the week of `monday`.
 // A child who has been booked is never too young for the youngest room, the one they're already in
-// or the one they've been promised by then, and never too old for the oldest.
+// or their later room by then, and never too old for the oldest.
 pub fn Forecast.admits(self, room: Room, child: Child, monday: Date) -> Bool {
   claim result == is_within_leeway(self, room, child, monday)
 
   is_old_enough = @center.leeway.is_old_enough(room.ages, child.born, monday)
     or not @center.rooms.any(other => other.is_below(room))
     or child.present_room(@center, @today) == room.id
-    or (@promised_room(child, monday) is some(at) and @center.rooms[at].id == room.id)
+    or (@later_room(child, monday) is some(at) and @center.rooms[at].id == room.id)
   is_young_enough = not @center.leeway.is_too_old(room.ages, child.born, monday)
     or not @center.rooms.any(other => room.is_below(other))
   is_old_enough and is_young_enough
@@ -251,10 +252,10 @@ fn Forecast.may_follow(self, child: Child, before: Size, room: Size, monday: Dat
   claim result == is_fair_step(self, child, before, room, monday)
 
   rooms = @center.rooms
-  promised = @promised_room(child, monday)
+  later = @later_room(child, monday)
   if not @admits(rooms[room], child, monday) { return false }
-  if promised == room { return not rooms[room].is_below(rooms[before]) }
-  if promised is some(at) and not rooms[at].is_below(rooms[room]) { return false }
+  if later == room { return not rooms[room].is_below(rooms[before]) }
+  if later is some(at) and not rooms[at].is_below(rooms[room]) { return false }
   before == room or rooms[before].is_below(rooms[room])
 }
 
@@ -343,7 +344,7 @@ pub proof fn needs_nobody_extra(
 
 // No plan that passes, with extra adults or without, leaves a child out of a room that they've been
 // booked into, so that it could go to a new child or a visitor.
-pub proof fn named_room_is_kept(forecast: Forecast, plan: Plan, child: Size, week: Size) {
+pub proof fn later_room_is_kept(forecast: Forecast, plan: Plan, child: Size, week: Size) {
   require keeps_every_rule(forecast, plan)
   require child < forecast.children.size and week < forecast.weeks.size
 

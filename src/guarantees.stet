@@ -34,9 +34,9 @@ pub spec fn is_within_leeway(forecast: Forecast, room: Room, child: Child, monda
   behind = date_of_epoch_day(epoch_day(monday) - 7 * leeway.late_weeks)
   is_early = not has_turned(child.born, room.ages.from_months, ahead)
   is_late = has_turned(child.born, room.ages.under_months, behind)
-  is_there_already = child.present_room(forecast.center, forecast.today) == room.id
-    or (forecast.promised_room(child, monday) is some(at) and rooms[at].id == room.id)
-  (if is_early and not is_there_already {
+  is_booked_into = child.present_room(forecast.center, forecast.today) == room.id
+    or (forecast.later_room(child, monday) is some(at) and rooms[at].id == room.id)
+  (if is_early and not is_booked_into {
     every other in rooms { not is_for_older(room, other) }
   })
     and if is_late {
@@ -391,12 +391,12 @@ pub spec fn is_fair_step(
   monday: Date,
 ) -> Bool {
   rooms = forecast.center.rooms
-  promised = forecast.promised_room(child, monday)
+  later = forecast.later_room(child, monday)
   is_within_leeway(forecast, rooms[room], child, monday)
-    and (if promised is some(at) { at == room or is_for_older(rooms[room], rooms[at]) })
+    and (if later is some(at) { at == room or is_for_older(rooms[room], rooms[at]) })
     and (before == room
       or is_for_older(rooms[room], rooms[before])
-      or (promised == room and rooms[room].ages == rooms[before].ages))
+      or (later == room and rooms[room].ages == rooms[before].ages))
 }
 
 pub spec fn is_fair_path(forecast: Forecast, child: Child, path: [Size]) -> Bool {

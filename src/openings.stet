@@ -15,7 +15,7 @@ pub data Request { born: Date, days: List<Weekday>, from: Date, until: Date? = n
 pub type Outlook =
   | searched(Openings)
   | too_few_weekdays(from: Date)  // The center isn't open on enough of them when care is wanted.
-  | no_suitable_days              // It is, but the child is the wrong age for too many.
+  | wrong_age                     // It is, but the child is the wrong age for too many.
   | overbooked(by_week_of: Date)  // The children who are already booked can't all be kept.
   | undecided                     // The search gave up before it knew whether they can.
 
@@ -54,9 +54,7 @@ pub fn outlook(forecast: Forecast, request: Request, max_dead_ends: Size) -> Out
   }
 
   choices = weekday_choices(request.days.size)
-  if choices.all(days => possible_stays(forecast, request, days).is_empty()) {
-    return :no_suitable_days
-  }
+  if choices.all(days => possible_stays(forecast, request, days).is_empty()) { return :wrong_age }
 
   var planner = Planner(forecast, max_dead_ends)
   var search = planner.search(forecast.weeks.size)

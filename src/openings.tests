@@ -91,10 +91,10 @@ test "a child whose booking has been renewed isn't put back among the babies" {
   expect start_at(center, [toddler], request) == "never"
 }
 
-test "a child of the wrong age has no suitable days" {
+test "a child who's too old for that many weekdays is the wrong age" {
   center = elm([room("all", 0, 24, 1)])
   request = request_for(each("2025-03-01", "2025-03-02"), [:mon, :fri])
-  expect outlook_at(center, [], request) is :no_suitable_days
+  expect outlook_at(center, [], request) is :wrong_age
 
   // This one is young enough until Tuesday, so only other weekdays are left.
   nearly_two = request_for("2025-03-03", [:mon, :fri])
@@ -182,13 +182,13 @@ fn compare_with_model(seed: Int) -> Text {
     (first, open) = world.open_dates(from, last_day)
     if Set.of(open.map(day => day.weekday())).size < days.size {
       expect actual is :too_few_weekdays(reported) and reported == first
-      return "unsuitable"
+      return "too few weekdays"
     }
   }
 
   if choices.all(other => world.starts(born, other, from, until).is_empty()) {
-    expect actual is :no_suitable_days
-    return "unsuitable"
+    expect actual is :wrong_age
+    return "wrong age"
   }
 
   if world.first_bad_week() is some(monday) {

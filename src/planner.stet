@@ -30,8 +30,8 @@ type Need {
   attendance: List<u8>,   // By week. Bit n is set if the child comes on that week's nth open day.
   windows: List<Window>,  // By stage.
   present_room: Size?,
-  promised_rooms: List<Size?>,  // By week.
-  first_try: List<Size>,        // By week, the room that the search tries first.
+  later_rooms: List<Size?>,  // By week.
+  first_try: List<Size>,     // By week, the room that the search tries first.
 }
 
 // The child can't have reached the stage before week `earliest`, and has to have by week `latest`.
@@ -87,7 +87,7 @@ fn Planner.next_need(self, child: Child) -> Need {
   leeway = @forecast.center.leeway
   present_room = @forecast.present_room(child)
   present_stage = @stage_of(present_room)
-  promised_rooms = weeks.map(week => @forecast.promised_room(child, week.monday))
+  later_rooms = weeks.map(week => @forecast.later_room(child, week.monday))
 
   windows = List.filled_by(@stages.size, stage => {
     if stage <= present_stage { return Window { earliest: 0, latest: 0 } }
@@ -95,21 +95,21 @@ fn Planner.next_need(self, child: Child) -> Need {
     earliest =
       weeks.partition_point(week => not leeway.is_old_enough(ages, child.born, week.monday))
     latest = weeks.partition_point(week => not leeway.is_too_old(below, child.born, week.monday))
-    promised = promised_rooms.partition_point(room => @stage_of(room) < stage)
-    Window { earliest: min(earliest, promised), latest: min(latest, promised) }
+    later = later_rooms.partition_point(room => @stage_of(room) < stage)
+    Window { earliest: min(earliest, later), latest: min(latest, later) }
   })
 
-  // The first try uses no leeway, and deals the children out among a stage's rooms. A child who's
-  // going to be promised one of them goes straight to it.
+  // The first try uses no leeway, and deals the children out among a stage's rooms. A child
+  // whose later booking names one of them goes straight to it.
   usual_rooms = @stages.map(stage => {
-    promised = promised_rooms.filter_map(room => room).first_where(room => stage.rooms.has(room))
-    promised else stage.rooms[@needs.size % stage.rooms.size]
+    later = later_rooms.filter_map(room => room).first_where(room => stage.rooms.has(room))
+    later else stage.rooms[@needs.size % stage.rooms.size]
   })
 
   first_try = List.filled_by(weeks.size, week => {
     age = age_in_months(child.born, weeks[week].monday)
     due = @stages.find_last_where(stage => stage.ages.from_months <= age) else 0
-    if promised_rooms[week] is some(room) and max(due, present_stage) <= @stage_of(room) {
+    if later_rooms[week] is some(room) and max(due, present_stage) <= @stage_of(room) {
       return room
     }
 
@@ -126,7 +126,7 @@ fn Planner.next_need(self, child: Child) -> Need {
     days
   })
 
-  Need { attendance, windows, present_room, promised_rooms, first_try }
+  Need { attendance, windows, present_room, later_rooms, first_try }
 }
 
 // A child with no room named is at the first stage or above.
@@ -296,9 +296,9 @@ fn Need.span(self, week: Size) -> Span {
 
 // The solver's choices for one child.
 type ChildPath {
-  moves: List<Move>,            // By stage.
-  uses_room: List<Condition>,   // By room: whether it's the child's on reaching its stage.
-  promised_rooms: List<Size?>,  // By week.
+  moves: List<Move>,           // By stage.
+  uses_room: List<Condition>,  // By room: whether it's the child's on reaching its stage.
+  later_rooms: List<Size?>,    // By week.
 }
 
 // Whether the child has reached a stage, for each week of its window.
@@ -311,8 +311,8 @@ fn ChildPath.has_reached(self, stage: Size, week: Size) -> Condition {
 
 // Whether that room of the stage is the child's, if they're in the stage in that week.
 fn ChildPath.has_room(self, stage: Stage, room: Size, week: Size) -> Condition {
-  if @promised_rooms[week] is some(promised) and stage.rooms.has(promised) {
-    return if promised == room { yes } else { no }
+  if @later_rooms[week] is some(later) and stage.rooms.has(later) {
+    return if later == room { yes } else { no }
   }
 
   @uses_room[room]
@@ -323,7 +323,7 @@ fn Planner.new_path(self, edit solver: Solver, need: Need) -> ChildPath {
   var path = ChildPath {
     moves: [],
     uses_room: List.filled(rooms.size, no),
-    promised_rooms: need.promised_rooms,
+    later_rooms: need.later_rooms,
   }
 
   for at, stage in @stages {

@@ -46,7 +46,7 @@ pub fn prospect(
   var planner = Planner(forecast, max_dead_ends, :sum)
   var stays = possible_stays(forecast, request, request.days)
   match ordinary {
-    :too_few_weekdays(_) | :no_suitable_days | :undecided => Prospect {}
+    :too_few_weekdays(_) | :wrong_age | :undecided => Prospect {}
     :overbooked(_) => {
       planner.allow_extra_adults(max_adults)
       when_overbooked(planner, stays)

@@ -42,9 +42,9 @@ fn compare_with_model(seed: Int, max_dead_ends: Size) -> Text {
   ordinary = outlook(forecast, request, 100_000)
   actual = prospect(forecast, request, ordinary, max_adults, max_dead_ends)
   expect actual.is_complete or max_dead_ends < 100_000
-  if ordinary is :too_few_weekdays(_) | :no_suitable_days {
+  if ordinary is :too_few_weekdays(_) | :wrong_age {
     expect actual == Prospect {}
-    return "unsuitable"
+    return "not tried"
   }
 
   if actual.impasse is some(impasse) {

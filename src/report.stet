@@ -23,7 +23,7 @@ pub fn section(outlook: Outlook, asked_days: [Weekday], lists_moves: Bool) -> Se
     :too_few_weekdays(from) => Section {
       lines: ["No place: the dates asked for have too few open weekdays from {from} on."],
     }
-    :no_suitable_days => Section {
+    :wrong_age => Section {
       lines: ["No place: it isn't open to a child of that age on the dates asked for."],
     }
     :overbooked(monday) => Section {
