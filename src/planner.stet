@@ -50,12 +50,12 @@ pub fn Planner.new(forecast: Forecast, max_dead_ends: Size, lesson: Lesson = :cl
   }
 
   var planner = Planner { forecast, stages, needs: [], max_dead_ends, lesson }
-  for child in forecast.children { planner.needs.push(planner.next_need(child)) }
+  for at, child in forecast.children { planner.needs.push(planner.need_of(child, at)) }
   planner
 }
 
 pub fn Planner.add(edit self, child: Child) {
-  @needs.push(@next_need(child))
+  @needs.push(@need_of(child, @needs.size))
   @forecast.children.push(child)
 }
 
@@ -82,32 +82,67 @@ pub fn Planner.start_from(edit self, plan: Plan) {
   for at, path in plan.rooms { @needs[at].first_try = path }
 }
 
-fn Planner.next_need(self, child: Child) -> Need {
+// `position` is the child's place among the forecast's children.
+fn Planner.need_of(self, child: Child, position: Size) -> Need {
+  present_room = @forecast.present_room(child)
+  later_rooms = @forecast.weeks.map(week => @forecast.later_room(child, week.monday))
+  Need {
+    attendance: @attendance_of(child),
+    windows: @windows_for(child.born, present_room, later_rooms),
+    first_try: @first_try_for(child.born, present_room, later_rooms, position),
+    present_room,
+    later_rooms,
+  }
+}
+
+fn Planner.attendance_of(self, child: Child) -> List<u8> {
+  @forecast.weeks.map(week => {
+    var days = u8(0)
+    for day, date in week.open_days {
+      if @forecast.attends(child, date) { days |= 1 << day }
+    }
+
+    days
+  })
+}
+
+// The leeway sets each window, unless a later booking takes the child to that stage sooner.
+fn Planner.windows_for(
+  self,
+  born: Date,
+  present_room: Size?,
+  later_rooms: [Size?],
+) -> List<Window> {
   weeks = @forecast.weeks
   leeway = @forecast.center.leeway
-  present_room = @forecast.present_room(child)
   present_stage = @stage_of(present_room)
-  later_rooms = weeks.map(week => @forecast.later_room(child, week.monday))
-
-  windows = List.filled_by(@stages.size, stage => {
+  List.filled_by(@stages.size, stage => {
     if stage <= present_stage { return Window { earliest: 0, latest: 0 } }
     (below, ages) = (@stages[stage - 1].ages, @stages[stage].ages)
-    earliest =
-      weeks.partition_point(week => not leeway.is_old_enough(ages, child.born, week.monday))
-    latest = weeks.partition_point(week => not leeway.is_too_old(below, child.born, week.monday))
-    later = later_rooms.partition_point(room => @stage_of(room) < stage)
-    Window { earliest: min(earliest, later), latest: min(latest, later) }
+    earliest = weeks.partition_point(week => not leeway.is_old_enough(ages, born, week.monday))
+    latest = weeks.partition_point(week => not leeway.is_too_old(below, born, week.monday))
+    booked = later_rooms.partition_point(room => @stage_of(room) < stage)
+    Window { earliest: min(earliest, booked), latest: min(latest, booked) }
   })
+}
 
-  // The first try uses no leeway, and deals the children out among a stage's rooms. A child
-  // whose later booking names one of them goes straight to it.
+// The first try uses no leeway, and deals the children out among a stage's rooms by their
+// positions. A child whose later booking names one of those rooms goes straight to it.
+fn Planner.first_try_for(
+  self,
+  born: Date,
+  present_room: Size?,
+  later_rooms: [Size?],
+  position: Size,
+) -> List<Size> {
+  present_stage = @stage_of(present_room)
   usual_rooms = @stages.map(stage => {
     later = later_rooms.filter_map(room => room).first_where(room => stage.rooms.has(room))
-    later else stage.rooms[@needs.size % stage.rooms.size]
+    later else stage.rooms[position % stage.rooms.size]
   })
 
-  first_try = List.filled_by(weeks.size, week => {
-    age = age_in_months(child.born, weeks[week].monday)
+  List.filled_by(@forecast.weeks.size, week => {
+    age = age_in_months(born, @forecast.weeks[week].monday)
     due = @stages.find_last_where(stage => stage.ages.from_months <= age) else 0
     if later_rooms[week] is some(room) and max(due, present_stage) <= @stage_of(room) {
       return room
@@ -116,17 +151,6 @@ fn Planner.next_need(self, child: Child) -> Need {
     if due <= present_stage and present_room is some(room) { return room }
     usual_rooms[due]
   })
-
-  attendance = weeks.map(week => {
-    var days = u8(0)
-    for day, date in week.open_days {
-      if @forecast.attends(child, date) { days |= 1 << day }
-    }
-
-    days
-  })
-
-  Need { attendance, windows, present_room, later_rooms, first_try }
 }
 
 // A child with no room named is at the first stage or above.
@@ -140,8 +164,7 @@ fn Need.attends(self, week: Size, day: Size) -> Bool { (@attendance[week] >> day
 pub fn Planner.search(self, week_count: Size) -> Search {
   var puzzle = @pose(week_count)
   match puzzle.solver.solve(@max_dead_ends) {
-    :solved =>
-      :found(@plan_for(puzzle.days, puzzle.paths.map(path => @chosen_rooms(puzzle.solver, path))))
+    :solved => :found(@plan_for(puzzle.days, @chosen_rooms(puzzle)))
     :impossible => :impossible
     :gave_up => :gave_up
   }
@@ -161,7 +184,7 @@ pub fn Planner.trim(take self, plan: Plan) -> (Plan, Bool) {
       while shortages[at].adults[room] > 0 {
         last = puzzle.days[at].supplies[room].adults[shortages[at].adults[room] - 1]
         match puzzle.solver.solve(@max_dead_ends, wanted: last.condition.negated()) {
-          :solved => rooms = puzzle.paths.map(path => @chosen_rooms(puzzle.solver, path))
+          :solved => rooms = @chosen_rooms(puzzle)
           :impossible => break
           // There may be thousands more to try, and each could take as long.
           :gave_up => return (Plan { rooms, assignments: assignments_for(shortages) }, false)
@@ -298,7 +321,6 @@ fn Need.span(self, week: Size) -> Span {
 type ChildPath {
   moves: List<Move>,           // By stage.
   uses_room: List<Condition>,  // By room: whether it's the child's on reaching its stage.
-  later_rooms: List<Size?>,    // By week.
 }
 
 // Whether the child has reached a stage, for each week of its window.
@@ -309,9 +331,10 @@ fn ChildPath.has_reached(self, stage: Size, week: Size) -> Condition {
   if week < move.earliest { no } else { move.is_made.get(week - move.earliest) else yes }
 }
 
-// Whether that room of the stage is the child's, if they're in the stage in that week.
-fn ChildPath.has_room(self, stage: Stage, room: Size, week: Size) -> Condition {
-  if @later_rooms[week] is some(later) and stage.rooms.has(later) {
+// Whether that room of the stage is the child's, in a week when they're in the stage and have that
+// later room.
+fn ChildPath.has_room(self, stage: Stage, room: Size, later_room: Size?) -> Condition {
+  if later_room is some(later) and stage.rooms.has(later) {
     return if later == room { yes } else { no }
   }
 
@@ -320,12 +343,7 @@ fn ChildPath.has_room(self, stage: Stage, room: Size, week: Size) -> Condition {
 
 fn Planner.new_path(self, edit solver: Solver, need: Need) -> ChildPath {
   rooms = @forecast.center.rooms
-  var path = ChildPath {
-    moves: [],
-    uses_room: List.filled(rooms.size, no),
-    later_rooms: need.later_rooms,
-  }
-
+  var path = ChildPath { moves: [], uses_room: List.filled(rooms.size, no) }
   for at, stage in @stages {
     window = need.windows[at]
     var is_made = List<Condition>()
@@ -405,7 +423,7 @@ fn Planner.limit_rooms(
     is_in_room = children.map(child => {
       path = paths[child]
       has_left = path.has_reached(stage + 1, week)
-      has_room = path.has_room(@stages[stage], room, week)
+      has_room = path.has_room(@stages[stage], room, @needs[child].later_rooms[week])
       solver.all_of([path.has_reached(stage, week), has_left.negated(), has_room])
     })
 
@@ -420,12 +438,17 @@ fn Planner.limit_rooms(
   }
 }
 
-fn Planner.chosen_rooms(self, solver: Solver, path: ChildPath) -> List<Size> {
-  var stage: Size = 0
-  List.filled_by(@forecast.weeks.size, week => {
-    while solver.holds(path.has_reached(stage + 1, week)) { stage += 1 }
-    @stages[stage].rooms.first_where(
-      room => solver.holds(path.has_room(@stages[stage], room, week))
-    ) else panic("a child uses one of each stage's rooms")
+// Reads each child's room in each week from a puzzle that's been solved.
+fn Planner.chosen_rooms(self, puzzle: Puzzle) -> List<List<Size>> {
+  List.filled_by(@needs.size, child => {
+    path = puzzle.paths[child]
+    var stage: Size = 0
+    List.filled_by(@forecast.weeks.size, week => {
+      while puzzle.solver.holds(path.has_reached(stage + 1, week)) { stage += 1 }
+      later_room = @needs[child].later_rooms[week]
+      @stages[stage].rooms.first_where(
+        room => puzzle.solver.holds(path.has_room(@stages[stage], room, later_room))
+      ) else panic("a child uses one of each stage's rooms")
+    })
   })
 }
