@@ -21,7 +21,6 @@ pub type Planner {
   max_dead_ends: Size,
   lesson: Lesson,
   unlimited_rooms: List<Size> = [],
-  is_trimming: Bool = false,  // No room gets more extra adults than the first try needs there.
 }
 
 type Stage { ages: Ages, rooms: List<Size> }
@@ -162,7 +161,7 @@ fn Need.attends(self, week: Size, day: Size) -> Bool { (@attendance[week] >> day
 
 // Looks for a plan that keeps the rooms within their limits for that many weeks.
 pub fn Planner.search(self, week_count: Size) -> Search {
-  var puzzle = @pose(week_count)
+  var puzzle = @pose(week_count, (spans, week, day) => @demands(spans, week, day))
   match puzzle.solver.solve(@max_dead_ends) {
     :solved => :found(@plan_for(puzzle.days, @chosen_rooms(puzzle)))
     :impossible => :impossible
@@ -176,8 +175,13 @@ pub fn Planner.search(self, week_count: Size) -> Search {
 // One pass is enough. No day ever gets an adult back, so one who was needed stays needed.
 pub fn Planner.trim(take self, plan: Plan) -> (Plan, Bool) {
   @start_from(plan)
-  @is_trimming = true
-  var puzzle = @pose(@forecast.weeks.size), rooms = plan.rooms
+
+  // No room is offered more extra adults than the plan already needs there.
+  var puzzle = @pose(@forecast.weeks.size, (spans, week, day) => {
+    @demands(spans, week, day).map(demand => Demand { ..demand, most: demand.likely })
+  })
+
+  var rooms = plan.rooms
   var shortages = @cap_adults(edit puzzle, rooms)
   for at in 0..puzzle.days.size {
     for room in 0..@forecast.center.rooms.size {
@@ -234,14 +238,20 @@ fn Day.limit(self, edit solver: Solver, rooms: [Size], count: Int, conditions: [
   }
 }
 
-fn Planner.pose(self, week_count: Size) -> Puzzle {
+// `demands_on` says how many children each room should be offered extra adults for, given the
+// children's spans, the week and the day's position in it.
+fn Planner.pose(
+  self,
+  week_count: Size,
+  demands_on: fn([Span], Size, Size) -> List<Demand>,
+) -> Puzzle {
   var solver = Solver(@lesson), days = List<Day>()
   paths = @needs.map(need => @new_path(edit solver, need))
   for week in 0..week_count {
     spans = @needs.map(need => need.span(week))
     open_days = List.filled_by(
       @forecast.weeks[week].open_days.size,
-      at => @new_day(edit solver, spans, week, at),
+      at => @new_day(edit solver, demands_on(spans, week, at), week, at),
     )
     for day in open_days { @limit_stages(edit solver, paths, spans, day) }
     for stage in 0..@stages.size {
@@ -257,10 +267,9 @@ fn Planner.pose(self, week_count: Size) -> Puzzle {
 }
 
 // Shares the day's extra adults among the rooms.
-fn Planner.new_day(self, edit solver: Solver, spans: [Span], week: Size, at: Size) -> Day {
+fn Planner.new_day(self, edit solver: Solver, demands: [Demand], week: Size, at: Size) -> Day {
   date = @forecast.weeks[week].open_days[at]
   (rooms, max_adults) = (@forecast.center.rooms, @forecast.max_extra_adults)
-  demands = @demands(spans, week, at)
   supplies = List.filled_by(rooms.size, room => {
     if @unlimited_rooms.has(room) { return Supply { places: @needs.size, adults: [] } }
     Supply(edit solver, rooms[room], date, max_adults, demands[room])
@@ -282,10 +291,6 @@ fn Planner.demands(self, spans: [Span], week: Size, day: Size) -> List<Demand> {
     for stage in @stages[spans[child].lowest..spans[child].highest + 1] {
       for room in stage.rooms { demands[room].most += 1 }
     }
-  }
-
-  if @is_trimming {
-    for edit demand in demands { demand.most = demand.likely }
   }
 
   demands
