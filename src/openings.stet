@@ -7,7 +7,7 @@ import ./guarantees {
   skips_no_day,
 }
 import ./offers { Offer, Stay }
-import ./planner { Planner }
+import ./planner { Best, Planner }
 
 // No weekday is in `days` twice.
 pub data Request { born: Date, days: List<Weekday>, from: Date, until: Date? = none }
@@ -20,10 +20,29 @@ pub type Outlook =
   | undecided                     // The search gave up before it knew whether they can.
 
 pub data Openings {
-  asked: Offer?,
-  is_full: Bool,        // The weekdays that were asked for are known to have no start.
-  sooner: List<Offer>,  // On as many other weekdays, the soonest first.
-  is_complete: Bool,    // If it's false, the search gave up on a sooner start.
+  asked: Start,               // On the weekdays that were asked for.
+  sooner: Best<List<Offer>>,  // On as many other weekdays, the soonest first.
+}
+
+pub fn Openings.is_complete(self) -> Bool { @asked.is_complete() and @sooner.is_complete }
+
+// What came of the search for the first of some stays that fits.
+pub type Start =
+  | found(Best<Offer>)
+  | impossible  // It's known that none of them does.
+  | gave_up     // None was found, but one may fit.
+
+pub fn Start.offer(self) -> read Offer? {
+  :found(best) = self else return none
+  best.value
+}
+
+pub fn Start.is_complete(self) -> Bool {
+  match self {
+    :found(best) => best.is_complete
+    :impossible => true
+    :gave_up => false
+  }
 }
 
 // Scheduling is hard in general, so each search gives up after `max_dead_ends`. Any answer that
@@ -33,16 +52,16 @@ pub fn outlook(forecast: Forecast, request: Request, max_dead_ends: Size) -> Out
 
   // No offer is made by leaving out a child who's booked, or a week of the forecast.
   claim if result is :searched(found) {
-    (if found.asked is some(offer) { offer.builds_on(forecast) })
-      and every offer in found.sooner { offer.builds_on(forecast) }
+    (if found.asked.offer() is some(offer) { offer.builds_on(forecast) })
+      and every offer in found.sooner.value { offer.builds_on(forecast) }
   }
 
   // Each offer is for the family's child and dates, on the weekdays asked for or as many others.
   claim if result is :searched(found) {
-    (if found.asked is some(offer) {
+    (if found.asked.offer() is some(offer) {
       offer.stay.days == request.days and is_full_stay(forecast, request, offer.stay)
     })
-      and every offer in found.sooner {
+      and every offer in found.sooner.value {
         offer.stay.days.size == request.days.size and is_full_stay(forecast, request, offer.stay)
       }
   }
@@ -61,44 +80,44 @@ pub fn outlook(forecast: Forecast, request: Request, max_dead_ends: Size) -> Out
   if search is :gave_up and planner.try_harder() { search = planner.search(forecast.weeks.size) }
   match search {
     :found(plan) => planner.start_from(plan)
-    :impossible => return :overbooked(forecast.weeks[first_overbooked_week(planner).0].monday)
+    :impossible => return :overbooked(forecast.weeks[first_overbooked_week(planner).value].monday)
     :gave_up => return :undecided
   }
 
   stays = possible_stays(forecast, request, request.days)
-  var (asked, is_complete) = earliest(planner, stays)
-  if not is_complete and planner.try_harder() and earliest(planner, stays) is (found, true) {
-    (asked, is_complete) = (found, true)
+  var asked = earliest(planner, stays)
+  if not asked.is_complete() and planner.try_harder() {
+    second = earliest(planner, stays)
+    if second.is_complete() { asked = second }
   }
 
-  var openings = Openings { asked, is_full: asked is none and is_complete, sooner: [], is_complete }
-  openings.add_alternatives(planner, request)
-  :searched(openings)
+  :searched(Openings { sooner: alternatives(planner, request, asked), asked })
 }
 
 // An alternative has to begin in an earlier week. Otherwise a family that asked for Fridays would
 // always be told that Mondays open sooner.
-fn Openings.add_alternatives(edit self, planner: Planner, request: Request) {
+fn alternatives(planner: Planner, request: Request, asked: Start) -> Best<List<Offer>> {
   proved require sees_everyone_out(planner.forecast, request.born)
-  proved require @sooner.is_empty()
-  claim every offer in @sooner { offer.builds_on(planner.forecast) }
-  claim every offer in @sooner {
+  claim every offer in result.value { offer.builds_on(planner.forecast) }
+  claim every offer in result.value {
     offer.stay.days.size == request.days.size
       and is_full_stay(planner.forecast, request, offer.stay)
   }
 
-  asked_week = @asked.map(offer => offer.stay.first_day.monday())
+  asked_week = asked.offer().map(offer => offer.stay.first_day.monday())
+  var offers = List<Offer>(), is_complete = true
   for days in weekday_choices(request.days.size) {
     if changed_days(request, days) == 0 { continue }
 
     var stays = possible_stays(planner.forecast, request, days)
     if asked_week is some(monday) { stays.retain(stay => stay.first_day < monday) }
-    (found, is_complete) = earliest(planner, stays)
-    if found is some(offer) { @sooner.push(offer) }
-    if not is_complete { @is_complete = false }
+    start = earliest(planner, stays)
+    if not start.is_complete() { is_complete = false }
+    if take start is :found(best) { offers.push(best.value) }
   }
 
-  @sooner.sort_by(offer => (offer.stay.first_day.monday(), changed_days(request, offer.stay.days)))
+  offers.sort_by(offer => (offer.stay.first_day.monday(), changed_days(request, offer.stay.days)))
+  Best { value: offers, is_complete }
 }
 
 fn changed_days(request: Request, days: [Weekday]) -> Int {
@@ -177,12 +196,14 @@ fn wants_care(forecast: Forecast, request: Request, date: Date) -> Bool {
   forecast.center.takes(request.born, date)
 }
 
-// Returns an offer of the first stay that fits, and whether all before it are known not to. Each
-// stay's days are among those of the one before, so once one fits, so do the rest.
-pub fn earliest(planner: Planner, stays: [Stay]) -> (Offer?, Bool) {
+// Looks for the first stay that fits. Each stay's days are among those of the one before, so once
+// one fits, so do the rest.
+pub fn earliest(planner: Planner, stays: [Stay]) -> Start {
   spec booked = planner.forecast
   proved require skips_no_day(booked.weeks, booked.today, booked.center.closed)
-  claim if result.0 is some(offer) { offer.builds_on(planner.forecast) and stays.has(offer.stay) }
+  claim if result.offer() is some(offer) {
+    offer.builds_on(planner.forecast) and stays.has(offer.stay)
+  }
 
   var low = 0, high = stays.size, best_plan: Plan? = none, is_complete = true
   while low < high {
@@ -197,12 +218,12 @@ pub fn earliest(planner: Planner, stays: [Stay]) -> (Offer?, Bool) {
     }
   }
 
-  (best_plan.map(plan => Offer(planner.forecast, stays[high], plan)), is_complete)
+  plan = best_plan else return if is_complete { :impossible } else { :gave_up }
+  :found(Best { value: Offer(planner.forecast, stays[high], plan), is_complete })
 }
 
-// Returns the first week that's known to be beyond any plan, and whether the one before it is known
-// not to be.
-pub fn first_overbooked_week(planner: Planner) -> (Size, Bool) {
+// Returns the first week that's known to be beyond any plan.
+pub fn first_overbooked_week(planner: Planner) -> Best<Size> {
   var low = 0, high = planner.forecast.weeks.size - 1, is_complete = true
   while low < high {
     week = (low + high) / 2
@@ -213,5 +234,5 @@ pub fn first_overbooked_week(planner: Planner) -> (Size, Bool) {
     }
   }
 
-  (high, is_complete)
+  Best { value: high, is_complete }
 }

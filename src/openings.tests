@@ -25,8 +25,8 @@ fn outlook_at(
 
 fn start_at(center: Center, children: [Child], request: Request) -> Text {
   :searched(openings) = outlook_at(center, children, request) else panic("the center is searched")
-  expect openings.is_complete
-  openings.asked.map(offer => "{offer.stay.first_day}") else "never"
+  expect openings.is_complete()
+  openings.asked.offer().map(offer => "{offer.stay.first_day}") else "never"
 }
 
 test "an empty center offers the first of the asked days on which the child is old enough" {
@@ -99,7 +99,7 @@ test "a child who's too old for that many weekdays is the wrong age" {
   // This one is young enough until Tuesday, so only other weekdays are left.
   nearly_two = request_for("2025-03-03", [:mon, :fri])
   expect start_at(center, [], nearly_two) == "never"
-  expect alternatives(center, [], nearly_two) == ["mon,tue 2027-03-01"]
+  expect sooner_days(center, [], nearly_two) == ["mon,tue 2027-03-01"]
 }
 
 test "an overbooked center offers nothing, and says when the trouble comes" {
@@ -120,13 +120,13 @@ test "a search that gives up says so, and doesn't call the center full" {
   request = request_for("2026-12-01", [:mon, :wed])
   expect outlook_at(center, children, request, max_dead_ends: 0) is :undecided
   expect outlook_at(center, children[..2], request, max_dead_ends: 0) is :searched(openings)
-    and not openings.is_complete
+    and not openings.is_complete()
   expect start_at(center, children[..2], request) == "2028-08-30"
 }
 
-fn alternatives(center: Center, children: [Child], request: Request) -> List<Text> {
+fn sooner_days(center: Center, children: [Child], request: Request) -> List<Text> {
   :searched(openings) = outlook_at(center, children, request) else panic("the center is searched")
-  openings.sooner.map(offer => {
+  openings.sooner.value.map(offer => {
     "{offer.stay.days.map(weekday => weekday.name).join(",")} {offer.stay.first_day}"
   })
 }
@@ -135,7 +135,7 @@ test "other weekdays are listed by their week, and then by how few days change" 
   var short = enrolled("short", "2026-05-03", "all", [:mon])
   short.bookings[0].last_day = date("2027-03-31")
   children = [enrolled("long", "2026-05-03", "all", [:tue]), short]
-  expect alternatives(elm([room("all", 0, 60, 1)]), children, request_for("2026-12-01", [
+  expect sooner_days(elm([room("all", 0, 60, 1)]), children, request_for("2026-12-01", [
     :tue,
     :fri,
   ]))
@@ -150,21 +150,20 @@ test "other weekdays are listed by their week, and then by how few days change" 
 }
 
 test "an earlier day of the same week isn't sooner" {
-  expect alternatives(elm([room("all", 0, 60, 1)]), [], request_for("2026-12-01", [:fri]))
-    .is_empty()
+  expect sooner_days(elm([room("all", 0, 60, 1)]), [], request_for("2026-12-01", [:fri])).is_empty()
 }
 
 test "if the asked days never open, any that do are listed" {
   var center = elm([room("all", 0, 60, 1)])
   center.rooms[0].staffing[0].adults = [0, 1, 0, 0, 0]
-  expect alternatives(center, [], request_for("2026-12-01", [:fri])) == ["tue 2027-03-02"]
+  expect sooner_days(center, [], request_for("2026-12-01", [:fri])) == ["tue 2027-03-02"]
 }
 
 test "if the center is closed on the asked days, the other weekdays are still listed" {
   var center = elm([room("all", 0, 60, 1)])
   center.closed = [date("2027-03-01"), date("2027-03-08")]
   request = Request { ..request_for("2026-12-01", [:mon]), until: date("2027-03-12") }
-  expect alternatives(center, [], request)
+  expect sooner_days(center, [], request)
     == ["tue 2027-03-02", "wed 2027-03-03", "thu 2027-03-04", "fri 2027-03-05"]
 }
 
@@ -198,8 +197,8 @@ fn compare_with_model(seed: Int) -> Text {
 
   :searched(openings) = actual else panic("the model finds nothing wrong with seed {seed}")
   asked = world.earliest(born, days, from, until)
-  expect openings.is_complete
-  expect openings.asked.map(offer => (offer.stay.first_day, offer.stay.last_day)) == asked
+  expect openings.is_complete()
+  expect openings.asked.offer().map(offer => (offer.stay.first_day, offer.stay.last_day)) == asked
 
   // A search that gives up may miss a start, but what it prints is still true.
   hasty = report.section(outlook(forecast, request, 0), days, lists_moves: false)
@@ -217,13 +216,14 @@ fn compare_with_model(seed: Int) -> Text {
     sooner[other] = stay
   }
 
-  expect openings.sooner.size == sooner.size
+  expect openings.sooner.value.size == sooner.size
   expect Map.of(
-    openings.sooner,
+    openings.sooner.value,
     offer => (offer.stay.days, (offer.stay.first_day, offer.stay.last_day)),
   ) == sooner
 
-  for offer in [openings.asked, openings.sooner.first()].filter_map(offer => offer) {
+  followed: List<Offer?> = [openings.asked.offer(), openings.sooner.value.first()]
+  for offer in followed.filter_map(offer => offer) {
     world.follow(offer.stay, offer.first_room(), offer.placements())
   }
 

@@ -38,6 +38,10 @@ type Window { earliest: Size, latest: Size }
 
 pub type Search = found(Plan) | impossible | gave_up
 
+// The best answer that some searches came to. It's true either way, but if it isn't complete then
+// one of them gave up, and there may be a better one.
+pub data Best<T> { value: T, is_complete: Bool }
+
 pub const usual_max_dead_ends = 100_000
 
 pub fn Planner.new(forecast: Forecast, max_dead_ends: Size, lesson: Lesson = :clause) -> Planner {
@@ -169,11 +173,11 @@ pub fn Planner.search(self, week_count: Size) -> Search {
   }
 }
 
-// Takes extra adults off a plan that works, one at a time, moving children where that helps. Also
-// returns whether it's known that none are left to spare.
+// Takes extra adults off a plan that works, one at a time, moving children where that helps,
+// until none are left to spare.
 //
 // One pass is enough. No day ever gets an adult back, so one who was needed stays needed.
-pub fn Planner.trim(take self, plan: Plan) -> (Plan, Bool) {
+pub fn Planner.trim(take self, plan: Plan) -> Best<Plan> {
   @start_from(plan)
 
   // No room is offered more extra adults than the plan already needs there.
@@ -191,7 +195,7 @@ pub fn Planner.trim(take self, plan: Plan) -> (Plan, Bool) {
           :solved => rooms = @chosen_rooms(puzzle)
           :impossible => break
           // There may be thousands more to try, and each could take as long.
-          :gave_up => return (Plan { rooms, assignments: assignments_for(shortages) }, false)
+          :gave_up => return Best { value: plan_with(rooms, shortages), is_complete: false }
         }
 
         shortages = @cap_adults(edit puzzle, rooms)
@@ -199,7 +203,11 @@ pub fn Planner.trim(take self, plan: Plan) -> (Plan, Bool) {
     }
   }
 
-  (Plan { rooms, assignments: assignments_for(shortages) }, true)
+  Best { value: plan_with(rooms, shortages), is_complete: true }
+}
+
+fn plan_with(take rooms: List<List<Size>>, shortages: [Shortage]) -> Plan {
+  Plan { rooms, assignments: assignments_for(shortages) }
 }
 
 // Returns the adults that these rooms need, and holds later answers to no more than that.
@@ -299,7 +307,8 @@ fn Planner.demands(self, spans: [Span], week: Size, day: Size) -> List<Demand> {
 // The solver may choose adults that nobody needs, so they're worked out again from the rooms.
 fn Planner.plan_for(self, days: [Day], take rooms: List<List<Size>>) -> Plan {
   if @forecast.max_extra_adults == 0 { return Plan { rooms } }
-  Plan { assignments: assignments_for(days.map(day => @shortage(day, rooms))), rooms }
+  shortages = days.map(day => @shortage(day, rooms))
+  plan_with(rooms, shortages)
 }
 
 fn Planner.shortage(self, day: Day, rooms: [List<Size>]) -> Shortage {

@@ -126,7 +126,7 @@ test "trimming moves a child early if that saves an adult" {
 
   expect plan.assignments == [Assignment { ..first, last_day: date("2027-03-16") }]
 
-  (trimmed, is_complete) = planner.trim(plan)
+  Best { value: trimmed, is_complete } = planner.trim(plan)
   expect trimmed.assignments == [first] and is_complete and planner.forecast.is_workable(trimmed)
 }
 

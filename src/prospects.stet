@@ -5,7 +5,7 @@ import ./forecast { Forecast, Plan }
 import ./guarantees { is_full_stay, keeps_every_rule, sees_everyone_out, skips_no_day }
 import ./offers { Offer, Stay }
 import ./openings { Outlook, Request, earliest, first_overbooked_week, possible_stays }
-import ./planner { Planner }
+import ./planner { Best, Planner }
 
 pub data Prospect {
   rescue: Plan? = none,  // It keeps the booked children of an overbooked center.
@@ -38,7 +38,7 @@ pub fn prospect(
   }
 
   claim if result.sooner is some(offer) and ordinary is :searched(openings) {
-    if openings.asked is some(asked) { offer.stay.first_day < asked.stay.first_day }
+    if openings.asked.offer() is some(asked) { offer.stay.first_day < asked.stay.first_day }
   }
 
   claim if result.rescue is some(plan) { keeps_every_rule(allowed, plan) }
@@ -52,7 +52,7 @@ pub fn prospect(
       when_overbooked(planner, stays)
     }
     :searched(openings) => {
-      if openings.asked is some(asked) {
+      if openings.asked.offer() is some(asked) {
         stays.retain(stay => stay.first_day < asked.stay.first_day)
       }
 
@@ -70,34 +70,37 @@ fn when_overbooked(take planner: Planner, stays: [Stay]) -> Prospect {
   claim if result.sooner is some(offer) { offer.builds_on(booked) and stays.has(offer.stay) }
   claim if result.rescue is some(plan) { keeps_every_rule(booked, plan) }
 
-  (rescue, is_trimmed) = match planner.search(planner.forecast.weeks.size) {
+  rescue = match planner.search(planner.forecast.weeks.size) {
     :found(plan) => (copy planner).trim(plan)
     :impossible => return still_overbooked(planner)
     :gave_up => return Prospect { is_complete: false }
   }
 
-  if not planner.forecast.is_workable(rescue) {
+  if not planner.forecast.is_workable(rescue.value) {
     panic("the search found a plan that breaks a rule")
   }
 
-  planner.start_from(rescue)
+  planner.start_from(rescue.value)
   start = first_start(planner, stays)
-  Prospect { ..start, rescue, is_complete: is_trimmed and start.is_complete }
+  Prospect { ..start, rescue: rescue.value, is_complete: rescue.is_complete and start.is_complete }
 }
 
 // Lifts the limits of one room after another, and names those whose lifting would end the trouble.
 fn still_overbooked(take planner: Planner) -> Prospect {
-  (week, is_first_week) = first_overbooked_week(planner)
-  var rooms = List<Size>(), is_complete = is_first_week
+  week = first_overbooked_week(planner)
+  var rooms = List<Size>(), is_complete = week.is_complete
   for room in 0..planner.forecast.center.rooms.size {
     var trial = copy planner
     trial.lift_limits(room)
-    search = trial.search(week + 1)
+    search = trial.search(week.value + 1)
     if search is :impossible { planner = trial } else { rooms.push(room) }
     if search is :gave_up { is_complete = false }
   }
 
-  Prospect { impasse: Impasse { week_of: planner.forecast.weeks[week].monday, rooms }, is_complete }
+  Prospect {
+    impasse: Impasse { week_of: planner.forecast.weeks[week.value].monday, rooms },
+    is_complete,
+  }
 }
 
 fn first_start(planner: Planner, stays: [Stay]) -> Prospect {
@@ -105,14 +108,17 @@ fn first_start(planner: Planner, stays: [Stay]) -> Prospect {
   proved require skips_no_day(booked.weeks, booked.today, booked.center.closed)
   claim if result.sooner is some(offer) { offer.builds_on(booked) and stays.has(offer.stay) }
 
-  (found, is_earliest) = earliest(planner, stays)
-  offer = found else return Prospect { has_no_sooner_start: is_earliest, is_complete: is_earliest }
+  start = earliest(planner, stays)
+  :found(Best { value: offer, is_complete }) = start else return Prospect {
+    has_no_sooner_start: start is :impossible,
+    is_complete: start.is_complete(),
+  }
 
   var trial = copy planner
   trial.add(offer.stay.as_child(planner.forecast.center.id))
-  (plan, is_trimmed) = trial.trim(offer.plan)
+  trimmed = trial.trim(offer.plan)
   Prospect {
-    sooner: Offer(planner.forecast, offer.stay, plan),
-    is_complete: is_earliest and is_trimmed,
+    sooner: Offer(planner.forecast, offer.stay, trimmed.value),
+    is_complete: is_complete and trimmed.is_complete,
   }
 }

@@ -67,7 +67,7 @@ fn compare_with_model(seed: Int, max_dead_ends: Size) -> Text {
   }
 
   var sooner = world.earliest(born, days, from, until)
-  if ordinary is :searched(openings) and openings.asked?.stay.first_day == sooner?.0 {
+  if ordinary is :searched(openings) and openings.asked.offer()?.stay.first_day == sooner?.0 {
     sooner = none
   }
 
@@ -85,7 +85,7 @@ fn compare_with_model(seed: Int, max_dead_ends: Size) -> Text {
 
     expect_none_to_spare(with_child, offer.plan.assignments)
     expect outlook(Forecast { ..forecast, center }, request, 100_000) is :searched(again)
-      and again.asked?.stay == offer.stay
+      and again.asked.offer()?.stay == offer.stay
   }
 
   if not actual.is_complete { return "gave up" }

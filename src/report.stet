@@ -35,24 +35,28 @@ pub fn section(outlook: Outlook, asked_days: [Weekday], lists_moves: Bool) -> Se
 }
 
 fn openings_section(openings: Openings, asked_days: [Weekday], lists_moves: Bool) -> Section {
-  verdict = if openings.is_full { "no lasting start" } else { "unknown" }
-  var lines: List<Text> = [
-    openings.asked.map(offer => offer_line(offer)) else "{days_text(asked_days)}  {verdict}",
-  ]
-  if lists_moves and openings.asked is some(offer) {
+  asked_line = match openings.asked {
+    :found(best) => offer_line(best.value)
+    :impossible => "{days_text(asked_days)}  no lasting start"
+    :gave_up => "{days_text(asked_days)}  unknown"
+  }
+
+  var lines: List<Text> = [asked_line]
+  if lists_moves and openings.asked.offer() is some(offer) {
     lines.extend(offer.placements().map(placement => "  {placement_line(placement)}"))
   }
 
-  if not openings.sooner.is_empty() { lines.push("Sooner on other days:") }
-  for offer in openings.sooner { lines.push("  {offer_line(offer)}") }
-  if not openings.is_complete {
+  sooner = openings.sooner.value
+  if not sooner.is_empty() { lines.push("Sooner on other days:") }
+  for offer in sooner { lines.push("  {offer_line(offer)}") }
+  if not openings.is_complete() {
     lines.push("The search gave up on some dates, so a higher --effort may find a sooner start.")
   }
 
   Section {
     lines,
-    has_offer: openings.asked is not none or not openings.sooner.is_empty(),
-    is_complete: openings.is_complete,
+    has_offer: openings.asked is :found(_) or not sooner.is_empty(),
+    is_complete: openings.is_complete(),
   }
 }
 
@@ -61,13 +65,14 @@ pub fn Section.add_visits(edit self, outlook: Outlook, count: VisitCount) {
   // The offers and the moves stay as they were, and so does all that the exit code depends on.
   claim @has_offer == old @has_offer and @is_complete == old @is_complete
   claim old @lines
-    == if outlook is :searched(openings) and openings.asked is not none {
+    == if outlook is :searched(openings) and openings.asked is :found(_) {
       @lines[..1] + @lines[2..]
     } else {
       @lines
     }
 
-  :searched(Openings { asked: some(offer), .. }) = outlook else return
+  :searched(openings) = outlook else return
+  offer = openings.asked.offer() else return
   @lines.insert(1, "  {visits_line(visit_days(offer, count))}")
 }
 

@@ -3,6 +3,7 @@ import ./centers { Center, Staffing }
 import ./children { Booking, Child }
 import ./forecast { Forecast }
 import ./openings { Openings, Request, outlook }
+import ./planner { Best }
 import ./report
 import ./samples { booking, chain_with, date, elm, enrolled, promised, room }
 
@@ -12,7 +13,7 @@ fn visits_at(center: Center, children: [Child], born: Str, count: VisitCount = 1
   request = Request { born: date(born), days: [:mon], from: date("2027-03-15") }
   forecast = Forecast(chain_with(center), center, children, date("2027-03-01"), request.born)
   :searched(openings) = outlook(forecast, request, 1_000) else panic("the center is searched")
-  offer = openings.asked else panic("there's a place")
+  offer = openings.asked.offer() else panic("there's a place")
   expect offer.stay.first_day == request.from
   visit_days(offer, count).map(visit => Int(visit.day))
 }
@@ -77,7 +78,7 @@ fn compare_with_model(seed: Int, max_dead_ends: Size) -> Text {
   plain = report.section(actual, request.days, lists_moves: true)
   var section = copy plain
   section.add_visits(actual, count)
-  :searched(Openings { asked: some(offer), .. }) = actual else {
+  :searched(Openings { asked: :found(Best { value: offer, .. }), .. }) = actual else {
     expect section == plain
     return "no offer"
   }
