@@ -41,56 +41,59 @@ fn compare_with_model(seed: Int, max_dead_ends: Size) -> Text {
   world = World { ..unaided, extra_adults: max_adults }
   ordinary = outlook(forecast, request, 100_000)
   actual = prospect(forecast, request, ordinary, max_adults, max_dead_ends)
-  expect actual.is_complete or max_dead_ends < 100_000
+  expect actual.is_complete() or max_dead_ends < 100_000
   if ordinary is :too_few_weekdays(_) | :wrong_age {
-    expect actual == Prospect {}
+    expect actual is :not_tried
     return "not tried"
   }
 
-  if actual.impasse is some(impasse) {
-    Impasse { week_of, rooms } = impasse
-    expect actual == Prospect { impasse, is_complete: actual.is_complete }
+  if actual is :still_overbooked(impasse) {
+    Impasse { week_of, rooms } = impasse.value
     expect rooms.is_sorted() and is_impasse(world, week_of, rooms)
-    if not actual.is_complete { return "gave up" }
+    if not actual.is_complete() { return "gave up" }
 
     expect world.first_bad_week() == week_of
     expect not rooms.any(spare => is_impasse(world, week_of, rooms.filter(room => room != spare)))
     return if rooms.size == 1 { "one room" } else { "several rooms" }
   }
 
-  if actual.rescue is some(plan) {
-    expect ordinary is :overbooked(_)
-    _ = expect_enough(world, plan.assignments)
-    if actual.is_complete { expect_none_to_spare(world, plan.assignments) }
-  } else if ordinary is :overbooked(_) {
-    expect actual == Prospect { is_complete: false }
+  expect (ordinary is :overbooked(_)) == (actual is :rescued(_, _) | :undecided)
+  if actual is :undecided {
+    expect not actual.is_complete()
+    return "gave up"
   }
 
+  if actual is :rescued(rescue, _) {
+    _ = expect_enough(world, rescue.value.assignments)
+    if actual.is_complete() { expect_none_to_spare(world, rescue.value.assignments) }
+  }
+
+  :searched(start) | :rescued(_, start) = actual else panic("a start is tried for seed {seed}")
   var sooner = world.earliest(born, days, from, until)
   if ordinary is :searched(openings) and openings.asked.offer()?.stay.first_day == sooner?.0 {
     sooner = none
   }
 
-  if actual.has_no_sooner_start { expect sooner is none }
-  if actual.is_complete {
-    expect actual.sooner.map(offer => (offer.stay.first_day, offer.stay.last_day)) == sooner
-    expect actual.has_no_sooner_start == (sooner is none)
+  if start is :impossible { expect sooner is none }
+  if actual.is_complete() {
+    expect start.offer().map(offer => (offer.stay.first_day, offer.stay.last_day)) == sooner
+    expect (start is :impossible) == (sooner is none)
   }
 
-  if actual.sooner is some(offer) {
+  if start.offer() is some(offer) {
     with_child = world.with_newcomer(offer.stay)
     center = expect_enough(with_child, offer.plan.assignments).center
     World { ..unaided, center }.follow(offer.stay, offer.first_room(), offer.placements())
-    if not actual.is_complete { return "gave up" }
+    if not actual.is_complete() { return "gave up" }
 
     expect_none_to_spare(with_child, offer.plan.assignments)
     expect outlook(Forecast { ..forecast, center }, request, 100_000) is :searched(again)
       and again.asked.offer()?.stay == offer.stay
   }
 
-  if not actual.is_complete { return "gave up" }
-  start = if sooner is none { "no start" } else { "start" }
-  if actual.rescue is none { start } else { "rescue and {start}" }
+  if not actual.is_complete() { return "gave up" }
+  kind = if sooner is none { "no start" } else { "start" }
+  if actual is :rescued(_, _) { "rescue and {kind}" } else { kind }
 }
 
 test "what extra adults open matches the model" {

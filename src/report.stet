@@ -5,9 +5,9 @@ import ./adults { Assignment }
 import ./calendar { Weekday, weekday_of }
 import ./centers { Center }
 import ./offers { Offer, Placement }
-import ./openings { Openings, Outlook }
+import ./openings { Openings, Outlook, Start }
 import ./places { Location }
-import ./prospects { Prospect }
+import ./prospects { Impasse, Prospect }
 import ./visits { VisitCount, visit_days }
 
 // What's printed about one center, below its name.
@@ -78,31 +78,38 @@ pub fn Section.add_visits(edit self, outlook: Outlook, count: VisitCount) {
 
 // A start that needs extra adults doesn't count as an offer.
 pub fn Section.add_prospect(edit self, prospect: Prospect, center: Center, lists_moves: Bool) {
-  if prospect.rescue is some(plan) {
-    @lines.push("To keep the children already booked:")
-    for made in plan.assignments { @lines.push("  {assignment_line(made, center)}") }
-  }
-
-  if prospect.impasse is some(impasse) {
-    rooms = impasse.rooms.map(room => center.rooms[room].id).join(", ")
-    @lines.push("Still overbooked with extra adults by the week of {impasse.week_of}, in {rooms}.")
-  }
-
-  if prospect.sooner is some(offer) {
-    @lines.extend(["With extra adults:", "  {offer_line(offer)}"])
-    for made in offer.plan.assignments { @lines.push("    {assignment_line(made, center)}") }
-    if lists_moves {
-      for placement in offer.placements() { @lines.push("    {placement_line(placement)}") }
+  match prospect {
+    :not_tried | :undecided => {}
+    :searched(start) => @add_aided_start(start, center, lists_moves)
+    :rescued(rescue, start) => {
+      @lines.push("To keep the children already booked:")
+      for made in rescue.value.assignments { @lines.push("  {assignment_line(made, center)}") }
+      @add_aided_start(start, center, lists_moves)
     }
+    :still_overbooked(impasse) => @lines.push(impasse_line(impasse.value, center))
   }
 
-  if prospect.has_no_sooner_start { @lines.push("Extra adults open no sooner start.") }
-  if not prospect.is_complete {
+  if not prospect.is_complete() {
     @lines.push(
       "The search with extra adults gave up, so a higher --effort may find a better answer."
     )
     @is_complete = false
   }
+}
+
+fn Section.add_aided_start(edit self, start: Start, center: Center, lists_moves: Bool) {
+  if start is :impossible { @lines.push("Extra adults open no sooner start.") }
+  offer = start.offer() else return
+  @lines.extend(["With extra adults:", "  {offer_line(offer)}"])
+  for made in offer.plan.assignments { @lines.push("    {assignment_line(made, center)}") }
+  if lists_moves {
+    for placement in offer.placements() { @lines.push("    {placement_line(placement)}") }
+  }
+}
+
+fn impasse_line(impasse: Impasse, center: Center) -> Text {
+  rooms = impasse.rooms.map(room => center.rooms[room].id).join(", ")
+  "Still overbooked with extra adults by the week of {impasse.week_of}, in {rooms}."
 }
 
 fn assignment_line(assignment: Assignment, center: Center) -> Text {
