@@ -7,7 +7,7 @@ import ./guarantees {
   skips_no_day,
 }
 import ./offers { Offer, Stay }
-import ./planner { Best, Planner }
+import ./planner { Best, Outcome, Planner }
 
 // No weekday is in `days` twice.
 pub data Request { born: Date, days: List<Weekday>, from: Date, until: Date? = none }
@@ -37,11 +37,13 @@ pub fn Start.offer(self) -> read Offer? {
   best.value
 }
 
-pub fn Start.is_complete(self) -> Bool {
-  match self {
-    :found(best) => best.is_complete
-    :impossible => true
-    :gave_up => false
+pub Start is Outcome {
+  fn is_complete(self) -> Bool {
+    match self {
+      :found(best) => best.is_complete
+      :impossible => true
+      :gave_up => false
+    }
   }
 }
 
@@ -66,6 +68,24 @@ pub fn outlook(forecast: Forecast, request: Request, max_dead_ends: Size) -> Out
       }
   }
 
+  if refusal(forecast, request) is some(refused) { return refused }
+
+  var planner = Planner(forecast, max_dead_ends)
+  match planner.with_second_try(tried => tried.search(forecast.weeks.size)) {
+    :found(plan) => planner.start_from(plan)
+    :impossible => return :overbooked(forecast.weeks[first_overbooked_week(planner).value].monday)
+    :gave_up => return :undecided
+  }
+
+  stays = possible_stays(forecast, request, request.days)
+  asked = planner.with_second_try(tried => earliest(tried, stays))
+  :searched(Openings { sooner: alternatives(planner, request, asked), asked })
+}
+
+// Returns why the family couldn't come on that many weekdays even if the center were empty.
+fn refusal(forecast: Forecast, request: Request) -> Outlook? {
+  proved require sees_everyone_out(forecast, request.born)
+
   from = max(request.from, first_monday(forecast.today))
   if request.until is some(until)
       and open_weekdays(from, until, forecast.center.closed) < request.days.size {
@@ -74,24 +94,7 @@ pub fn outlook(forecast: Forecast, request: Request, max_dead_ends: Size) -> Out
 
   choices = weekday_choices(request.days.size)
   if choices.all(days => possible_stays(forecast, request, days).is_empty()) { return :wrong_age }
-
-  var planner = Planner(forecast, max_dead_ends)
-  var search = planner.search(forecast.weeks.size)
-  if search is :gave_up and planner.try_harder() { search = planner.search(forecast.weeks.size) }
-  match search {
-    :found(plan) => planner.start_from(plan)
-    :impossible => return :overbooked(forecast.weeks[first_overbooked_week(planner).value].monday)
-    :gave_up => return :undecided
-  }
-
-  stays = possible_stays(forecast, request, request.days)
-  var asked = earliest(planner, stays)
-  if not asked.is_complete() and planner.try_harder() {
-    second = earliest(planner, stays)
-    if second.is_complete() { asked = second }
-  }
-
-  :searched(Openings { sooner: alternatives(planner, request, asked), asked })
+  none
 }
 
 // An alternative has to begin in an earlier week. Otherwise a family that asked for Fridays would

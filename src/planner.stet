@@ -36,7 +36,14 @@ type Need {
 // The child can't have reached the stage before week `earliest`, and has to have by week `latest`.
 type Window { earliest: Size, latest: Size }
 
+// What came of one or more searches. It isn't complete if one that gave up leaves it in doubt.
+pub trait Outcome { is_complete(self) -> Bool }
+
 pub type Search = found(Plan) | impossible | gave_up
+
+pub Search is Outcome {
+  fn is_complete(self) -> Bool { self is not :gave_up }
+}
 
 // The best answer that some searches came to. It's true either way, but if it isn't complete then
 // one of them gave up, and there may be a better one.
@@ -66,10 +73,20 @@ pub fn Planner.allow_extra_adults(edit self, max_adults: Headcount) {
   @forecast.max_extra_adults = max_adults
 }
 
+// Makes the attempt, and if it isn't complete, may make it again by a stronger method that later
+// searches then use too. The second outcome only counts if it's complete.
+pub fn Planner.with_second_try<T: Outcome + Owned>(edit self, attempt: fn(Planner) -> T) -> T {
+  first = attempt(self)
+  if first.is_complete() or not @try_harder() { return first }
+
+  second = attempt(self)
+  if second.is_complete() { second } else { first }
+}
+
 // Has later searches learn sums, and returns whether that's worth a second try. A center that has
 // staffed a trimmed list has nobody to spare, and clauses often can't find the plan that the list
 // was made for. Someone who has lowered the effort wants a quick answer, and gets no second try.
-pub fn Planner.try_harder(edit self) -> Bool {
+fn Planner.try_harder(edit self) -> Bool {
   if @lesson == :sum or @max_dead_ends < usual_max_dead_ends { return false }
 
   @lesson = :sum

@@ -137,3 +137,24 @@ test "there's one second try, and none if the effort has been lowered" {
   expect usual.try_harder() and usual.lesson == :sum
   expect not usual.try_harder() and not hasty.try_harder() and hasty.lesson == :clause
 }
+
+// Says which method an attempt used.
+data Attempt { lesson: Lesson, is_settled: Bool }
+
+Attempt is Outcome {
+  fn is_complete(self) -> Bool { @is_settled }
+}
+
+test "a second try only follows an incomplete first one, and only counts if it's complete" {
+  center = elm([room("all", 0, 24, 1)])
+  forecast = Forecast(chain_with(center), center, [], date("2027-03-01"), date("2026-01-01"))
+  (first_settles, second_settles) = (each(false, true), each(false, true))
+  var planner = Planner(forecast, 100_000)
+  kept = planner.with_second_try(tried => Attempt {
+    lesson: tried.lesson,
+    is_settled: if tried.lesson == :clause { first_settles } else { second_settles },
+  })
+
+  expect (kept.lesson == :sum) == (second_settles and not first_settles)
+  expect (planner.lesson == :clause) == first_settles
+}
