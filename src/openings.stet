@@ -33,6 +33,12 @@ pub type Start =
   | gave_up     // None was found, but one may fit.
 
 pub fn Start.offer(self) -> read Offer? {
+  // Other claims speak of an offer through this, so it mustn't hide one from them.
+  claim match self {
+    :found(best) => result is some(offer) and identical(offer, best.value)
+    :impossible | :gave_up => result is none
+  }
+
   :found(best) = self else return none
   best.value
 }
