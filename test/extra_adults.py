@@ -2,38 +2,16 @@
 # Runs the built program with --extra-adults, at centers of 130 children in six rooms that are short
 # of staff. Then it does as the director would: it staffs the adults that were printed, and asks again.
 import collections
-import datetime
-import http.server
-import json
-import os
 import random
 import re
-import subprocess
-import threading
 import time
 
-TODAY = datetime.date(2027, 3, 1)
-FAMILY = f"--born 2026-12-01 --days mon,wed,fri --near 45,-93 --today {TODAY}"
-WEEKDAYS = ["mon", "tue", "wed", "thu", "fri"]
-WEEKS = 320
+import fake_chain
+from fake_chain import WEEKDAYS, WEEKS, day, day_number, random_birth, random_path, random_weekdays, turns
 
 Room = collections.namedtuple("Room", "from_months under_months capacity children_per_adult")
 SIX_AGES = [Room(0, 12, 16, 4), Room(12, 18, 12, 4), Room(18, 24, 15, 5), Room(24, 36, 24, 6), Room(36, 48, 28, 7), Room(48, 60, 30, 10)]
 TWO_FOR_EACH_AGE = [Room(0, 18, 16, 4)] * 2 + [Room(18, 36, 20, 5)] * 2 + [Room(36, 60, 24, 8)] * 2
-
-
-def day(number):
-    return TODAY + datetime.timedelta(days=number)
-
-
-def day_number(text):
-    return (datetime.date.fromisoformat(text) - TODAY).days
-
-
-def turns(born, months):
-    """Returns the number of the day on which a child is that many months old."""
-    year, month = divmod(born.year * 12 + born.month - 1 + months, 12)
-    return (datetime.date(year, month + 1, born.day) - TODAY).days
 
 
 class Center:
@@ -41,26 +19,19 @@ class Center:
 
     def __init__(self, rooms, leeway, seed):
         self.rooms, self.leeway, self.rng = rooms, leeway, random.Random(seed)
+        self.stages = {
+            low: [at for at, room in enumerate(rooms) if room.from_months == low]
+            for low in sorted({room.from_months for room in rooms}, reverse=True)
+        }
         self.closed = set(self.rng.sample(range(7 * WEEKS), 40))
         self.children, self.taken = [], collections.Counter()
         while len(self.children) < 130:
             self.book_random_child()
 
     def book_random_child(self):
-        born = day(self.rng.randrange(-1780, 200))
-        born = born.replace(day=min(born.day, 28))
-        path = [
-            (
-                -(-turns(born, low) // 7) + self.rng.randint(-self.leeway, self.leeway) if low else -WEEKS,
-                self.rng.choice([at for at, room in enumerate(self.rooms) if room.from_months == low]),
-            )
-            for low in sorted({room.from_months for room in self.rooms}, reverse=True)
-        ]
-
-        def room_in(week):
-            return next(room for since, room in path if since <= week)
-
-        weekdays = sorted(self.rng.sample(range(5), self.rng.choice([2, 3, 3, 4, 5, 5, 5])))
+        born = random_birth(self.rng)
+        room_in = random_path(self.rng, born, self.leeway, self.stages)
+        weekdays = random_weekdays(self.rng)
         first = max(turns(born, 3), self.rng.choice([-30, -30, -30, self.rng.randrange(300)]))
         seats = [(room_in(n // 7), n) for n in range(max(first, 0), turns(born, 60)) if n % 7 in weekdays]
         if all(self.taken[seat] < self.rooms[seat[0]].capacity for seat in seats):
@@ -99,13 +70,7 @@ class Center:
             "closed": [str(day(n)) for n in self.closed],
             "rooms": rooms,
         }
-        replies.update({"/centers": {"centers": [center]}, "/centers/pine/children": {"children": self.children}})
-        return subprocess.run(
-            [os.environ["PROGRAM"], *f"{FAMILY} {arguments}".split()],
-            env={**os.environ, "ROOMS_URL": url, "ENROLLMENTS_URL": url},
-            capture_output=True,
-            text=True,
-        )
+        return fake_chain.ask([center], {"pine": self.children}, arguments)
 
     def adults_in(self, lines):
         adults = collections.Counter()
@@ -140,23 +105,6 @@ def check(center, missing, max_adults, spot_checks):
             fewer = center.ask(missing, adults - collections.Counter([place]))
             assert fewer.returncode in (0, 1) and not works(fewer.stdout), (place, fewer.stdout)
 
-
-class Servers(http.server.BaseHTTPRequestHandler):
-    def do_GET(self):
-        body = json.dumps(replies[self.path]).encode()
-        self.send_response(200)
-        self.send_header("Content-Length", str(len(body)))
-        self.end_headers()
-        self.wfile.write(body)
-
-    def log_message(self, *_):
-        pass
-
-
-replies = {}
-server = http.server.ThreadingHTTPServer(("127.0.0.1", int(os.environ["PORT"])), Servers)
-threading.Thread(target=server.serve_forever, daemon=True).start()
-url = f"http://127.0.0.1:{server.server_port}"
 
 if __name__ == "__main__":
     # Every room is an adult short for good, and then has no staff at all.

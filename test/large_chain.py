@@ -4,22 +4,14 @@
 # Then it replays the moves that were printed, and counts the children in every room on every day.
 # The visits have to be on just the days that this leaves a place.
 import collections
-import datetime
 import functools
-import http.server
-import json
-import os
 import random
 import re
-import subprocess
-import threading
 import time
 
-TODAY = datetime.date(2027, 3, 1)
-BORN = datetime.date(2026, 12, 1)
-WEEKDAYS = ["mon", "tue", "wed", "thu", "fri"]
+from fake_chain import BORN, WEEKDAYS, WEEKS, ask, day, day_number, random_birth, random_path, random_weekdays, turns
+
 WANTED = [0, 2, 4]
-WEEKS = 320
 AGES = [(0, 12), (12, 24), (24, 36), (36, 60)]
 CAPACITIES = [12, 12, 14, 26]
 RATIOS = [4, 4, 7, 10]
@@ -32,28 +24,29 @@ Spell = collections.namedtuple("Spell", "center weekdays first end")
 Renewal = collections.namedtuple("Renewal", "center first room")
 
 
-def day(number):
-    return TODAY + datetime.timedelta(days=number)
-
-
-@functools.cache
-def turns(born, months):
-    """Returns the number of the day on which a child is that many months old."""
-    year, month = divmod(born.year * 12 + born.month - 1 + months, 12)
-    return (datetime.date(year, month + 1, born.day) - TODAY).days
-
-
-def day_number(text):
-    return (datetime.date.fromisoformat(text) - TODAY).days
-
-
-def visits(spell):
+def attended_days(spell):
     return (n for n in range(max(spell.first, 0), spell.end) if n % 7 in spell.weekdays and n not in closed[spell.center])
 
 
 @functools.cache
-def places(center, room_id, n):
+def find_room(center, room_id):
     [room] = (room for room in centers[center]["rooms"] if room["id"] == room_id)
+    return room
+
+
+def lowest_age(center, room_id):
+    return find_room(center, room_id)["ages"]["from_months"]
+
+
+@functools.cache
+def stages(center):
+    """Returns the ids of the center's rooms, by their lowest age."""
+    return {low: [room["id"] for room in centers[center]["rooms"] if room["ages"]["from_months"] == low] for low, _ in AGES}
+
+
+@functools.cache
+def places(center, room_id, n):
+    room = find_room(center, room_id)
     entry = max((entry for entry in room["staffing"] if day_number(entry["from"]) <= n), key=lambda entry: entry["from"])
     return min(room["capacity"], entry["adults"][n % 7] * room["children_per_adult"])
 
@@ -93,29 +86,22 @@ def room_after(renewal, center, room, monday):
     """Returns the room that a renewal leaves a child in, if they'd otherwise be in this one."""
     if renewal is None or renewal.center != center or monday < renewal.first:
         return room
-    # A room's id ends with its stage and a letter.
-    return room if room is not None and room[:-1] > renewal.room[:-1] else renewal.room
+    is_older = room is not None and lowest_age(center, room) > lowest_age(center, renewal.room)
+    return room if is_older else renewal.room
 
 
-def random_path(center, born, renewal):
-    """Returns a permitted room for each week, as a function."""
-    leeway = centers[center]["leeway"]["early_weeks"]
-    path = [
-        (
-            -(-turns(born, low) // 7) + rng.randint(-leeway, leeway) if low else -WEEKS * 2,
-            rng.choice([room["id"] for room in centers[center]["rooms"] if room["ages"]["from_months"] == low]),
-        )
-        for low, _ in AGES
-    ]
-    return lambda week: room_after(renewal, center, next(room for since, room in reversed(path) if since <= week), 7 * week)
+def renewed_path(center, born, renewal):
+    """Returns a random path that also makes the renewal's change of room."""
+    room_in = random_path(rng, born, centers[center]["leeway"]["early_weeks"], stages(center))
+    return lambda week: room_after(renewal, center, room_in(week), 7 * week)
 
 
 def reserve(born, spells, renewal=None):
     """Takes places along random permitted paths and returns the paths, unless they don't fit."""
-    paths = {spell.center: random_path(spell.center, born, renewal) for spell in spells}
+    paths = {spell.center: renewed_path(spell.center, born, renewal) for spell in spells}
 
     def seats():
-        return ((spell.center, paths[spell.center](n // 7), n) for spell in spells for n in visits(spell))
+        return ((spell.center, paths[spell.center](n // 7), n) for spell in spells for n in attended_days(spell))
 
     if all(reserved[seat] < places(*seat) for seat in seats()):
         reserved.update(seats())
@@ -132,7 +118,7 @@ def random_spells(home, born):
             break
         if spells:
             spells[-1] = spells[-1]._replace(end=first)
-        spells.append(Spell(center, sorted(rng.sample(range(5), rng.choice([2, 3, 3, 4, 5, 5, 5]))), first, leaves))
+        spells.append(Spell(center, random_weekdays(rng), first, leaves))
         first += rng.randrange(10, 400)
     return spells
 
@@ -144,8 +130,7 @@ def random_renewal(born, spell):
         return None
     due = first + rng.randrange(-120, 120)
     stage = sum(turns(born, low) <= due for low, _ in AGES[1:])
-    rooms = [room["id"] for room in centers[spell.center]["rooms"] if room["ages"]["from_months"] == AGES[stage][0]]
-    return Renewal(spell.center, first, rng.choice(rooms))
+    return Renewal(spell.center, first, rng.choice(stages(spell.center)[AGES[stage][0]]))
 
 
 def fill():
@@ -153,8 +138,7 @@ def fill():
     homes = [number for number, center in enumerate(centers) for _ in range(250 * len(center["rooms"]))]
     rng.shuffle(homes)
     for attempt, home in enumerate(homes):
-        born = day(rng.randrange(-1780, 200))
-        born = born.replace(day=min(born.day, 28))
+        born = random_birth(rng)
         spells = random_spells(home, born)
         renewal = random_renewal(born, spells[0]) if spells else None
         if not (paths := reserve(born, spells, renewal)):
@@ -182,9 +166,9 @@ def replay(center, section, wanted_from):
     """Checks the offer in one center's part of the output."""
     offer = re.search(r"^  Mon Wed Fri  from \w+ (\S+) to (\S+), starting in (\S+)", section, re.MULTILINE)
     stay = Spell(center, WANTED, day_number(offer[1]), day_number(offer[2]) + 1)
-    free_from = next(n for n in visits(kept_free[center]) if n >= wanted_from)
-    assert wanted_from <= stay.first == next(visits(stay)) <= free_from, "a sooner start would have fit"
-    assert stay.end - 1 == max(visits(kept_free[center])), "the place doesn't last"
+    free_from = next(n for n in attended_days(kept_free[center]) if n >= wanted_from)
+    assert wanted_from <= stay.first == next(attended_days(stay)) <= free_from, "a sooner start would have fit"
+    assert stay.end - 1 == max(attended_days(kept_free[center])), "the place doesn't last"
 
     moves = collections.defaultdict(list)
     for monday, child, old, new in re.findall(r"week of (\S+): (.+) (?:starts in|moves from (\S+) to) (\S+)", section):
@@ -195,7 +179,7 @@ def replay(center, section, wanted_from):
     leeway, taken = 7 * centers[center]["leeway"]["early_weeks"], collections.Counter()
     for child, born, room, renewal, spells in expected[center] + [("the new child", BORN, None, None, [stay])]:
         pending = moves.pop(child, [])
-        for n in (n for spell in spells for n in visits(spell)):
+        for n in (n for spell in spells for n in attended_days(spell)):
             monday = n - n % 7
             named = room_after(renewal, center, None, monday)
             if pending and pending[0][0] == monday:
@@ -217,23 +201,10 @@ def replay(center, section, wanted_from):
     room = offer[3]
     visit_days = [
         f"{day(n):%a %F}"
-        for n in visits(Spell(center, range(5), stay.first - 14, stay.first))
+        for n in attended_days(Spell(center, range(5), stay.first - 14, stay.first))
         if turns(BORN, ages[room]["from_months"]) - leeway <= n - n % 7 and taken[room, n] < places(center, room, n)
     ]
     assert section.splitlines()[2] == (f"    Visits: {', '.join(visit_days)}" if visit_days else "    No days for visits.")
-
-
-class Servers(http.server.BaseHTTPRequestHandler):
-    def do_GET(self):
-        reply = {"centers": centers} if self.path == "/centers" else {"children": rolls[self.path.split("/")[2]]}
-        body = json.dumps(reply).encode()
-        self.send_response(200)
-        self.send_header("Content-Length", str(len(body)))
-        self.end_headers()
-        self.wfile.write(body)
-
-    def log_message(self, *_):
-        pass
 
 
 shapes = [(rooms_per_stage, leeway) for rooms_per_stage in (1, 2, 3) for leeway in (0, 2, 4, 8, 13)]
@@ -255,19 +226,10 @@ transfers = sum(any("transfer_from" in booking for booking in child["bookings"])
 renewals = sum(renewal is not None for children in expected.values() for _, _, _, renewal, _ in children)
 assert transfers >= 300 and renewals >= 300 and sum(map(len, rolls.values())) >= 2_900
 
-server = http.server.ThreadingHTTPServer(("127.0.0.1", int(os.environ["PORT"])), Servers)
-threading.Thread(target=server.serve_forever, daemon=True).start()
-url = f"http://127.0.0.1:{server.server_port}"
-
 # Most centers can take the child on the first Monday, so it takes a later start to try the visits.
 for wanted_from in (0, 290):
     began = time.monotonic()
-    run = subprocess.run(
-        [os.environ["PROGRAM"], *f"--born {BORN} --days mon,wed,fri --near 45,-93 --today {TODAY} --from {day(wanted_from)} --moves --visits 10".split()],
-        env={**os.environ, "ROOMS_URL": url, "ENROLLMENTS_URL": url},
-        capture_output=True,
-        text=True,
-    )
+    run = ask(centers, rolls, f"--from {day(wanted_from)} --moves --visits 10")
     print(f"{sum(map(len, rolls.values()))} records, {transfers} with transfers, {renewals} with renewals, took {time.monotonic() - began:.1f} s")
     assert run.returncode == 0, run.stderr + re.sub(r" +week of.*\n", "", run.stdout)
     for center, section in zip(range(len(centers)), run.stdout.split("\n\n"), strict=True):
