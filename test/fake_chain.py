@@ -1,4 +1,5 @@
 """What the scripts share: their calendar, random children, and the servers that the program asks."""
+import contextlib
 import datetime
 import functools
 import http.server
@@ -51,7 +52,7 @@ def random_path(rng, born, leeway, stages):
     return lambda week: next(room for since, room in oldest_first if since <= week)
 
 
-def ask(centers, lists, arguments=""):
+def ask(centers, lists, arguments="", stdout=subprocess.PIPE):
     """Runs the built program for the family. `lists` has each center's children, by its id."""
     replies = {"/centers": {"centers": centers}}
     replies.update({f"/centers/{center}/children": {"children": children} for center, children in lists.items()})
@@ -62,7 +63,8 @@ def ask(centers, lists, arguments=""):
             self.send_response(200)
             self.send_header("Content-Length", str(len(body)))
             self.end_headers()
-            self.wfile.write(body)
+            with contextlib.suppress(ConnectionError):  # The program hangs up on a reply that's too large.
+                self.wfile.write(body)
 
         def log_message(self, *_):
             pass
@@ -74,7 +76,8 @@ def ask(centers, lists, arguments=""):
             return subprocess.run(
                 [os.environ["PROGRAM"], *f"{FAMILY} {arguments}".split()],
                 env={**os.environ, "ROOMS_URL": url, "ENROLLMENTS_URL": url},
-                capture_output=True,
+                stdout=stdout,
+                stderr=subprocess.PIPE,
                 text=True,
             )
         finally:
