@@ -182,7 +182,7 @@ fn Need.attends(self, week: Size, day: Size) -> Bool { (@attendance[week] >> day
 
 // Looks for a plan that keeps the rooms within their limits for that many weeks.
 pub fn Planner.search(self, week_count: Size) -> Search {
-  var puzzle = @pose(week_count, (spans, week, day) => @demands(spans, week, day))
+  var puzzle = @pose(week_count, :any_that_help)
   match puzzle.solver.solve(@max_dead_ends) {
     :solved => :found(@plan_for(puzzle.days, @chosen_rooms(puzzle)))
     :impossible => :impossible
@@ -196,13 +196,7 @@ pub fn Planner.search(self, week_count: Size) -> Search {
 // One pass is enough. No day ever gets an adult back, so one who was needed stays needed.
 pub fn Planner.trim(take self, plan: Plan) -> Best<Plan> {
   @start_from(plan)
-
-  // No room is offered more extra adults than the plan already needs there.
-  var puzzle = @pose(@forecast.weeks.size, (spans, week, day) => {
-    @demands(spans, week, day).map(demand => Demand { ..demand, most: demand.likely })
-  })
-
-  var rooms = plan.rooms
+  var puzzle = @pose(@forecast.weeks.size, :no_more_than_first_try), rooms = plan.rooms
   var shortages = @cap_adults(edit puzzle, rooms)
   for at in 0..puzzle.days.size {
     for room in 0..@forecast.center.rooms.size {
@@ -263,20 +257,17 @@ fn Day.limit(self, edit solver: Solver, rooms: [Size], count: Int, conditions: [
   }
 }
 
-// `demands_on` says how many children each room should be offered extra adults for, given the
-// children's spans, the week and the day's position in it.
-fn Planner.pose(
-  self,
-  week_count: Size,
-  demands_on: fn([Span], Size, Size) -> List<Demand>,
-) -> Puzzle {
+// The extra adults that the solver may choose from, for each room and day.
+type AdultChoices = any_that_help | no_more_than_first_try
+
+fn Planner.pose(self, week_count: Size, choices: AdultChoices) -> Puzzle {
   var solver = Solver(@lesson), days = List<Day>()
   paths = @needs.map(need => @new_path(edit solver, need))
   for week in 0..week_count {
     spans = @needs.map(need => need.span(week))
     open_days = List.filled_by(
       @forecast.weeks[week].open_days.size,
-      at => @new_day(edit solver, demands_on(spans, week, at), week, at),
+      at => @new_day(edit solver, @demands(spans, week, at, choices), week, at),
     )
     for day in open_days { @limit_stages(edit solver, paths, spans, day) }
     for stage in 0..@stages.size {
@@ -306,7 +297,13 @@ fn Planner.new_day(self, edit solver: Solver, demands: [Demand], week: Size, at:
 }
 
 // Only the choices of extra adults depend on these, so an ordinary search doesn't count them.
-fn Planner.demands(self, spans: [Span], week: Size, day: Size) -> List<Demand> {
+fn Planner.demands(
+  self,
+  spans: [Span],
+  week: Size,
+  day: Size,
+  choices: AdultChoices,
+) -> List<Demand> {
   var demands = List.filled(@forecast.center.rooms.size, Demand { most: 0, likely: 0 })
   if @forecast.max_extra_adults == 0 { return demands }
 
@@ -316,6 +313,10 @@ fn Planner.demands(self, spans: [Span], week: Size, day: Size) -> List<Demand> {
     for stage in @stages[spans[child].lowest..spans[child].highest + 1] {
       for room in stage.rooms { demands[room].most += 1 }
     }
+  }
+
+  if choices == :no_more_than_first_try {
+    for edit demand in demands { demand.most = demand.likely }
   }
 
   demands
